@@ -1,0 +1,248 @@
+// A brewer's formula, such as `abv = (og - fg) * 131.25`: reading it, and measuring how far it is
+// from holding. A formula has no direction, so either side can be any expression.
+import scan
+
+// The parts of a formula, each after its operands, which it names by position. The last one is the
+// left side minus the right side.
+pub type Formula {
+  nodes: List<Node>,
+  // The positions in the recipe of the figures that it uses, each once.
+  pub readonly figures: List<Size>,
+}
+
+type Node =
+  | constant(F64)
+  | figure(slot: Size)  // a position in `Formula.figures`
+  | unary(Unary, Size)
+  | binary(Binary, Size, Size)
+
+type Unary = negate | sqrt | exp | ln | log10
+type Binary = add | subtract | multiply | divide | power | min | max
+
+pub data Unreadable { reason: Text }
+pub data UnknownFigure { name: Text }
+
+const digits = ascii_set("0123456789.")
+
+// A name can have any character outside ASCII, as in "Hallertau Mittelfrüh".
+fn is_in_name(c: Char) -> Bool {
+  c is 'a'..='z' | 'A'..='Z' | '0'..='9' | '_' | ' ' | '\t' or Int(c) >= 0x80
+}
+
+// Reads a name of one or more words, such as "Crystal 60". It's empty if no name comes next.
+pub fn read_name(edit input: scan.Scanner) -> Text {
+  if input.skip_to_token() is some(first) and first.is_digit() { return "" }
+  input.eat_chars_while(is_in_name).words().list().join(" ")
+}
+
+// Names that differ only in ASCII case are the same name.
+pub fn name_key(name: Str) -> Text { name.lower_ascii() }
+
+// `positions` has each figure's position in the recipe, by its `name_key`.
+pub fn parse(text: Str, positions: Map<Text, Size>) -> Formula {
+  var parser = Parser { input: scan.new(text), positions }
+  parser.equation() catch TooDeep(_) { fail Unreadable { reason: "it's nested too deeply" } }
+  Formula { nodes: parser.nodes, figures: parser.figures }
+}
+
+type Parser {
+  input: scan.Scanner,
+  positions: read Map<Text, Size>,
+  nodes: List<Node> = [],
+  figures: List<Size> = [],
+}
+
+fn Parser.add(edit self, node: Node) -> Size {
+  @nodes.push(node)
+  @nodes.size - 1
+}
+
+fn Parser.expected(self, what: Str) -> Unreadable {
+  rest = @input.rest.trim()
+  place = if rest.is_empty() { "at the end" } else { "before \"{rest}\"" }
+  Unreadable { reason: "expected {what} {place}" }
+}
+
+fn Parser.skip(edit self, token: Str) {
+  if not @input.eat_token(token) { fail @expected("\"{token}\"") }
+}
+
+fn Parser.equation(edit self) {
+  left = @sum()
+  @skip("=")
+  right = @sum()
+  if @input.skip_to_token() is not none { fail @expected("an operator") }
+  _ = @add(:binary(:subtract, left, right))
+}
+
+fn Parser.sum(edit self) -> Size {
+  var left = @product()
+  loop {
+    operator: Binary = if @input.eat_token("+") {
+      :add
+    } else if @input.eat_token("-") {
+      :subtract
+    } else {
+      break
+    }
+
+    right = @product()
+    left = @add(:binary(operator, left, right))
+  }
+
+  left
+}
+
+fn Parser.product(edit self) -> Size {
+  var left = @factor()
+  loop {
+    operator: Binary = if @input.eat_token("*") {
+      :multiply
+    } else if @input.eat_token("/") {
+      :divide
+    } else {
+      break
+    }
+
+    right = @factor()
+    left = @add(:binary(operator, left, right))
+  }
+
+  left
+}
+
+// As in mathematics, -2^2 is -4, and 2^3^2 is 2^9.
+fn Parser.factor(edit self) -> Size {
+  max_depth 500  // This only keeps a damaged file from overflowing the stack.
+
+  if @input.eat_token("-") {
+    operand = @factor()
+    return @add(:unary(:negate, operand))
+  }
+
+  base = @operand()
+  if not @input.eat_token("^") { return base }
+  exponent = @factor()
+  @add(:binary(:power, base, exponent))
+}
+
+fn Parser.operand(edit self) -> Size {
+  if @input.eat_token("(") {
+    inner = @sum()
+    @skip(")")
+    return inner
+  }
+
+  number = @input.eat_word(digits)
+  if not number.is_empty() {
+    value = number.to_float() else fail Unreadable { reason: "{number} isn't a number" }
+    return @add(:constant(value))
+  }
+
+  name = read_name(edit @input)
+  if name.is_empty() { fail @expected("a number or a name") }
+  if @input.eat_token("(") { return @call(name) }
+
+  position = @positions.get(name_key(name)) else fail UnknownFigure { name }
+  slot = @figures.find(position) else @figures.size
+  if slot == @figures.size { @figures.push(position) }
+  @add(:figure(slot))
+}
+
+fn Parser.call(edit self, name: Str) -> Size {
+  first = @sum()
+  node: Node = match name_key(name) {
+    "sqrt" => :unary(:sqrt, first)
+    "exp" => :unary(:exp, first)
+    "ln" => :unary(:ln, first)
+    "log10" => :unary(:log10, first)
+    "min" => :binary(:min, first, @next_argument())
+    "max" => :binary(:max, first, @next_argument())
+    else => fail Unreadable { reason: "there's no function called {name}" }
+  }
+
+  @skip(")")
+  @add(node)
+}
+
+fn Parser.next_argument(edit self) -> Size {
+  @skip(",")
+  @sum()
+}
+
+// Returns the result, and its derivative.
+fn Unary.apply(self, x: F64) -> (F64, F64) {
+  match self {
+    :negate => (-x, -1.0)
+    :sqrt => (x.sqrt(), 0.5 / x.sqrt())
+    :exp => (x.exp(), x.exp())
+    :ln => (x.ln(), 1.0 / x)
+    :log10 => (x.log10(), 1.0 / (x * F64(10).ln()))
+  }
+}
+
+// Returns the result, and its derivatives by `a` and by `b`.
+fn Binary.apply(self, a: F64, b: F64) -> (F64, F64, F64) {
+  match self {
+    :add => (a + b, 1.0, 1.0)
+    :subtract => (a - b, 1.0, -1.0)
+    :multiply => (a * b, b, a)
+    :divide => (a / b, 1.0 / b, -a / b / b)
+    :power => (a.pow(b), b * a.pow(b - 1.0), a.pow(b) * a.ln())
+    :min => if a <= b { (a, 1.0, 0.0) } else { (b, 0.0, 1.0) }
+    :max => if a >= b { (a, 1.0, 0.0) } else { (b, 0.0, 1.0) }
+  }
+}
+
+pub data Reading {
+  gap: F64,           // the left side minus the right side
+  slopes: List<F64>,  // how fast the gap grows with each of `Formula.figures`
+  holds: Bool,        // whether the gap is no more than the arithmetic's own error
+}
+
+const relative_tolerance = 1e-10
+
+// Measures the formula, given a value for each figure of the recipe. Returns none if some part of
+// it has no value, as after a division by zero.
+pub fn Formula.measure(self, values: [F64]) -> Reading? {
+  // Each node's value, and its derivatives by its operands.
+  var results = List<(F64, F64, F64)>()
+  for node in @nodes {
+    outcome = match node {
+      :constant(value) => (value, 0.0, 0.0)
+      :figure(slot) => (values[@figures[slot]], 0.0, 0.0)
+      :unary(operator, a) => {
+        (value, slope) = operator.apply(results[a].0)
+        (value, slope, 0.0)
+      }
+      :binary(operator, a, b) => operator.apply(results[a].0, results[b].0)
+    }
+
+    if not outcome.0.is_finite() { return none }
+    results.push(outcome)
+  }
+
+  // The chain rule, from the whole formula down to its figures.
+  var weights = List.filled(@nodes.size, 0.0), slopes = List.filled(@figures.size, 0.0)
+  weights[@nodes.size - 1] = 1.0
+  var size = 0.0
+  for at, node in reverse @nodes {
+    // A root has no slope at zero, and a power of a negative number has none by its exponent.
+    weight = if weights[at].is_finite() { weights[at] } else { 0.0 }
+    (value, by_first, by_second) = results[at]
+    match node {
+      :constant(_) => {}
+      :figure(slot) => slopes[slot] += weight
+      :unary(_, a) => weights[a] = weight * by_first
+      :binary(_, a, b) => (weights[a], weights[b]) = (weight * by_first, weight * by_second)
+    }
+
+    size = max(size, (weight * value).abs())
+  }
+
+  if not size.is_finite() { return none }
+  gap = results[@nodes.size - 1].0
+  Reading { gap, slopes, holds: gap.abs() <= relative_tolerance * size }
+}
+
+pub fn Formula.holds(self, values: [F64]) -> Bool { @measure(values)?.holds else false }
