@@ -1,0 +1,58 @@
+// Numbers as a recipe shows them: what a written number stands for, and how to round a new one.
+
+// An F64 has no more digits than this to show.
+pub type Places = Int where 0 <= it <= 15
+
+pub data Number {
+  value: F64,
+  places: Places,
+  has_sign: Bool,  // A figure may cross zero only if it's written with + or -.
+}
+
+const digits = ascii_set("0123456789")
+const most_added_places = 6
+
+// Reads a plain decimal, such as 20, 1.052, .5 or -2.
+pub fn parse(text: Str) -> Number? {
+  has_sign = text.starts_with("+") or text.starts_with("-")
+  (whole, rest) = text[if has_sign { 1 } else { 0 }..].cut('.')
+  fraction = rest else ""
+  if whole.skip(0, digits) < whole.size or fraction.skip(0, digits) < fraction.size { return none }
+  value = try text.to_float()
+  if not value.is_finite() { return none }
+  Number { value, places: min(fraction.size, 15), has_sign }
+}
+
+// How far the true value may be from the written one. That's half of the last place, but a short
+// number isn't taken to be vague: nobody who writes 4 kg means 4.4. A number near 1 may be a
+// specific gravity, where only the digits after the point matter.
+pub fn Number.slack(self) -> F64 {
+  half_place = 0.5 / F64(10).powi(@places)
+  most = if 0.9 <= @value <= 1.2 { 0.0005 } else { @value.abs() / 100.0 }
+  least = 0.5 / F64(10).powi(most_added_places)
+
+  // The extra billionth lets 5.25 be written as 5.2 or 5.3, though neither is exact in binary.
+  min(half_place, max(most, least)) * (1.0 + 1e-9)
+}
+
+pub fn Number.stands_for(self, value: F64) -> Bool { (value - @value).abs() <= @slack() }
+
+// Writes a value with this many decimal places, or more if those would stray too far from it.
+pub fn write(value: F64, places: Places, has_sign: Bool) -> Text {
+  for shown in places..most_added_places {
+    text = to_places(value, shown, has_sign)
+    if parse(text) is some(number) and number.stands_for(value) { return text }
+  }
+
+  to_places(value, max(places, most_added_places), has_sign)
+}
+
+fn to_places(value: F64, places: Places, has_sign: Bool) -> Text {
+  sign = if value < 0.0 { "-" } else if has_sign { "+" } else { "" }
+  sign + value.abs().to_fixed(places)
+}
+
+// The places that show three significant digits, for a figure that never had a number.
+pub fn usual_places(value: F64) -> Places {
+  if value.abs() >= 100.0 { 0 } else if value.abs() >= 10.0 { 1 } else { 2 }
+}

@@ -1,0 +1,26 @@
+test "only a plain decimal is a number" {
+  expect parse("1.050") == Number { value: 1.05, places: 3, has_sign: false }
+  expect parse("-2") == Number { value: -2.0, places: 0, has_sign: true }
+  expect parse("+.5") == Number { value: 0.5, places: 1, has_sign: true }
+  expect parse(each("", ".", "-", "1e3", "1.2.3", "20,5", "--1", "inf")) is none
+  expect parse("9".repeat(400)) is none
+}
+
+test "a value keeps the places that were typed, unless they'd be misleading" {
+  expect write(5.2271, 2, false) == "5.23"
+  expect write(35.3, 0, false) == "35"
+  expect write(4.6, 0, false) == "4.6"
+  expect write(1.0537, 2, false) == "1.054"
+  expect write(0.004321, 1, false) == "0.0043"
+  expect write(1e-12, 2, false) == "0.00"
+  expect write(2.0, 1, true) == "+2.0" and write(-2.0, 1, true) == "-2.0"
+}
+
+type Scale = Int where -12 <= it <= 25
+
+test "what's written stands for its value" (mantissa: i32, scale: Scale, places: Places) {
+  value = F64.from_decimal(mantissa, scale)
+  written = parse(write(value, places, true)) else panic("what's written is a number")
+  expect written.places >= places and written.has_sign
+  expect (written.value - value).abs() <= written.slack() + value.abs() * F64.epsilon()
+}
