@@ -1,0 +1,150 @@
+// The text of a recipe: finding its figures and formulas, and putting new numbers back in.
+import scan
+import ./formula { Formula }
+import ./number { Number }
+
+// A line such as "Pale malt: 4.50 kg".
+pub data Figure {
+  name: Text,
+  key: Text,
+  written: Text,    // the number as it's spelled, or "?"
+  number: Number?,  // none for "?", which asks the watcher to work it out
+  is_locked: Bool,
+  lead: Text,  // all the text between the previous figure's number and this one
+}
+
+// A line such as "abv = (og - fg) * 131.25".
+pub data Equation { line_number: Int, text: Text, formula: Formula }
+
+// A recipe without the watcher's own lines, which line numbers don't count either.
+pub data Recipe {
+  figures: List<Figure> = [],
+  equations: List<Equation> = [],
+  mistakes: List<Text> = [],  // a note on each line that can't be used
+  version: Text = "",         // from the version line, and empty if there's none
+  tail: Text = "",            // all the text after the last figure's number
+}
+
+const own_prefix = "[balance]"
+const version_prefix = "[balance] version "
+const byte_order_mark = "\u{feff}"
+const number_bytes = ascii_set("0123456789.+-?")
+const joiners = ascii_set(" \t,'/:*^+-")
+
+pub fn parse(text: Str) -> Recipe {
+  var recipe = Recipe {}, versions = List<Str>(), formulas = List<(Int, Str)>(), line_number = 0
+  var input = scan.new(text)
+  if input.eat(byte_order_mark) { recipe.tail.add(byte_order_mark) }
+  while not input.is_at_end() {
+    start = input.offset()
+    _ = input.eat_until('\n')
+    _ = input.eat("\n")
+    line = input.text_since(start)
+    if line.trim_start().starts_with(own_prefix) {
+      if line.trim().strip_prefix(version_prefix) is some(version) { versions.push(version) }
+      continue
+    }
+
+    line_number += 1
+    if recipe.add_line(line) is some(source) { formulas.push((line_number, source)) }
+  }
+
+  // Text that was pasted together from several versions is none of them.
+  recipe.version = versions.join(" ")
+  recipe.add_equations(formulas)
+  recipe
+}
+
+// Adds the line's text, and its figure if it has one. Returns its formula if it has one of those.
+fn Recipe.add_line(edit self, line: Str) -> Str? {
+  var input = scan.new(line)
+  name = formula.read_name(edit input)
+  if name.is_empty() or not input.eat(":") {
+    @tail.add(line)
+    code = line.cut('#').0.trim()
+
+    // A row of equals signs is an underline.
+    return if code.has('=') and not code.starts_with("==") { code } else { none }
+  }
+
+  _ = input.skip_to_token()
+  @tail.add(input.text_since(0))
+  written = input.eat_while(number_bytes)
+  value = number.parse(written)
+  if (value is none and written != "?") or continues_number(input.rest) {
+    @tail.add("{written}{input.rest}")
+    return none
+  }
+
+  lead = replace(edit @tail, copy input.rest)
+  is_locked = says_locked(input.rest)
+  @figures.push(Figure {
+    name,
+    key: formula.name_key(name),
+    written,
+    number: value,
+    is_locked,
+    lead,
+  })
+
+  none
+}
+
+// Whether the digits before this are only the start of something like 20,5 or 1 1/2 or 2e9.
+fn continues_number(rest: Str) -> Bool {
+  more = if rest.starts_with("e") or rest.starts_with("E") { rest[1..] } else { rest }
+  more.get(more.skip(0, joiners)) is some(next) and next.is_digit()
+}
+
+const non_letters = ascii_set_where(c => c is not 'a'..='z')
+
+fn says_locked(rest: Str) -> Bool { rest.lower_ascii().split_in(non_letters).has("locked") }
+
+fn Recipe.add_equations(edit self, formulas: [(Int, Str)]) {
+  var positions = Map<Text, Size>(), repeated = Set<Text>(), used = Set<Size>()
+  for position, figure in @figures {
+    if positions.has(figure.key) { repeated.add(figure.key) }
+    positions[figure.key] = position
+  }
+
+  for (line_number, text) in formulas {
+    parsed = formula.parse(text, positions) catch e {
+      @mistakes.push(match e {
+        formula.Unreadable(problem) =>
+          "Can't read the formula on line {line_number}: {problem.reason}."
+        formula.UnknownFigure(figure) =>
+          "Line {line_number} needs a figure with a plain number, such as \"{figure.name}: 1.5\"."
+      })
+
+      continue
+    }
+
+    used.extend(parsed.figures)
+    @equations.push(Equation { line_number, text, formula: parsed })
+  }
+
+  for position in used {
+    figure = @figures[position]
+    if repeated.has(figure.key) { @mistakes.push("{figure.name} is given more than once.") }
+    if figure.is_locked and figure.number is none {
+      @mistakes.push("{figure.name} is locked, so it needs a number.")
+    }
+  }
+}
+
+// Returns the recipe's text with these numbers for its figures, and the watcher's lines at the end.
+pub fn Recipe.text(self, numbers: [Text], notes: [Text], version: Str) -> Text {
+  require numbers.size == @figures.size
+
+  var text = ""
+  for position, figure in @figures { text.add("{figure.lead}{numbers[position]}") }
+  text.add(@tail)
+  if notes.is_empty() and version.is_empty() { return text }
+
+  line_end = if text.contains("\r\n") or text.ends_with("\r") { "\r\n" } else { "\n" }
+  if not text.ends_with("\n") { text.add(line_end) }
+  if not text.ends_with("\n{line_end}") { text.add(line_end) }
+  for note in notes { text.add("{own_prefix} {note}{line_end}") }
+  if not version.is_empty() { text.add("{version_prefix}{version}{line_end}") }
+  text
+}

@@ -1,0 +1,85 @@
+fn numbers_in(recipe: Recipe) -> List<Text> { recipe.figures.map(figure => figure.written) }
+
+test "figures and formulas are found among the prose" {
+  recipe = parse("""
+    Pale ale
+    ========
+    Brewed: 2027-01-09
+    Source: http://example.com/?id=3
+      Pale  Malt :  4.50kg  # from the new sack
+    # old: 3 = 4
+    batch: 20 L (Locked)
+    strength: ? unlocked
+    strength = pale malt / batch  # roughly
+    """)
+  expect recipe.mistakes.is_empty()
+  expect recipe.figures.map(figure => "{figure.key}|{figure.written}|{figure.is_locked}")
+    == ["pale malt|4.50|false", "batch|20|true", "strength|?|false"]
+  [equation] = recipe.equations else panic("there's one formula")
+  expect equation.line_number == 9 and equation.formula.figures == [2, 0, 1]
+}
+
+test "the start of a longer number is never taken for a figure" {
+  amount =
+    each("20,5", "1 1/2", "1/2", "2e9", "2e-3", "4-5", "4 - 5", "1 000", "1:30", "?.", "lots")
+  expect parse("a: {amount} L\na = 1").mistakes
+    == ["Line 2 needs a figure with a plain number, such as \"a: 1.5\"."]
+}
+
+test "a figure that a formula uses has to be clear, and others needn't be" {
+  expect parse("a: 1\nA: 2\na = 1").mistakes == ["A is given more than once."]
+  expect parse("a: ? locked\na = 1").mistakes == ["a is locked, so it needs a number."]
+  expect parse("step: 1\nstep: 2\nb: ? locked").mistakes.is_empty()
+  expect parse("a: 1\na = (1").mistakes
+    == ["Can't read the formula on line 2: expected \")\" at the end."]
+}
+
+test "the watcher's lines are replaced, and move to the end" {
+  recipe = parse("a: 1 kg\n[balance] Old note\n[balance] version abc\na = 2")
+  expect recipe.version == "abc" and recipe.equations[0].line_number == 2
+  expect recipe.text(["2"], [], "") == "a: 2 kg\na = 2"
+  expect recipe.text(["1"], ["New"], "xyz")
+    == "a: 1 kg\na = 2\n\n[balance] New\n[balance] version xyz\n"
+}
+
+test "a byte-order mark and CR LF are kept" {
+  recipe = parse("\u{feff}a: 1\r\na = 2\r\n")
+  expect recipe.mistakes.is_empty()
+  expect recipe.text(["2"], [], "v") == "\u{feff}a: 2\r\na = 2\r\n\r\n[balance] version v\r\n"
+}
+
+test "a last line that ends in half a CR LF is only rewritten once" {
+  rewritten = parse("\r").text([], [], "v")
+  expect parse(rewritten).text([], [], "v") == rewritten
+}
+
+table Piece | text: Str {
+  name      | "a"
+  label     | "\nbé: "
+  colon     | ":"
+  digit     | "1"
+  point     | "."
+  blank     | "?"
+  space     | " "
+  equals    | "="
+  minus     | "-"
+  comment   | "#"
+  locked    | "locked"
+  line_feed | "\n"
+  crlf      | "\r\n"
+  mark      | "\u{feff}"
+}
+
+test "any text is put back as it was, and new numbers read back" (pieces: List<Piece>, end: Text) {
+  text = pieces.map(piece => piece.text).join("") + end.replace("[", "(")
+  recipe = parse(text)
+  expect recipe.text(numbers_in(recipe), [], "") == text
+
+  numbers = List<Text>.filled_by(recipe.figures.size, position => "{position}.5")
+  rewritten = recipe.text(numbers, recipe.mistakes, "v")
+  reread = parse(rewritten)
+  expect numbers_in(reread) == numbers and reread.version == "v"
+  expect reread.figures.map(f => (f.key, f.is_locked))
+    == recipe.figures.map(f => (f.key, f.is_locked))
+  expect reread.text(numbers, reread.mistakes, "v") == rewritten
+}
