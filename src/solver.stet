@@ -1,0 +1,303 @@
+// Finds values that satisfy a set of formulas, with each figure inside a range. It's Newton's
+// method with damping (Levenberg-Marquardt), so it may miss a solution, but it checks each one it
+// returns.
+import graph
+import random
+import ./formula { Formula, Reading }
+
+pub data Range { low: F64, high: F64 }
+
+pub fn Range.only(value: F64) -> Range { Range { low: value, high: value } }
+pub fn Range.has(self, value: F64) -> Bool { @low <= value <= @high }
+fn Range.nearest(self, value: F64) -> F64 { value.clamp(@low, @high) }
+
+// Returns a value for each figure, or none if it finds no solution. The search begins at `start`,
+// and then at `fallback`. Figures stay at `start` unless they're tied to a formula that's off
+// there.
+pub fn solve(formulas: [Formula], ranges: [Range], start: [F64], fallback: [F64]) -> List<F64>? {
+  claim if result is some(solution) { is_solution(formulas, ranges, solution) }
+
+  var values = List.filled_by(ranges.size, at => ranges[at].nearest(start[at]))
+  for group in groups(formulas, ranges) {
+    if group.formulas.all(at => formulas[at].holds(values)) { continue }
+    search = Search { formulas, ranges, start, group }
+    if not search.run(edit values, fallback) { return none }
+  }
+
+  if is_solution(formulas, ranges, values) { values } else { none }
+}
+
+pub fn is_solution(formulas: [Formula], ranges: [Range], values: [F64]) -> Bool {
+  values.size == ranges.size
+    and (every at in 0..ranges.size { ranges[at].has(values[at]) })
+    and formulas.all(formula => formula.holds(values))
+}
+
+// Formulas that have to be solved together, and the figures in them that can move.
+data Group { formulas: List<Size> = [], figures: List<Size> = [] }
+
+fn groups(formulas: [Formula], ranges: [Range]) -> List<Group> {
+  var links = graph.UnionFind.new(), first_user = Map<Size, Size>()
+  for at, formula in formulas {
+    for figure in formula.figures {
+      if ranges[figure].low < ranges[figure].high {
+        _ = links.union(at, first_user.get_or_insert(figure, at))
+      }
+    }
+  }
+
+  var by_root = Map<Size, Group>()
+  for at in 0..formulas.size {
+    by_root.get_or_insert(links.find(at), Group {}).formulas.push(at)
+  }
+
+  for figure, at in first_user { by_root[links.find(at)].figures.push(figure) }
+
+  // The small ones come first, since one failure settles the matter and theirs is quick.
+  by_root.values().sorted_by(group => group.figures.size)
+}
+
+type Search { formulas: [Formula], ranges: [Range], start: [F64], group: read Group }
+
+// A search can begin where a formula is flat or has no value, so it's tried again from guesses that
+// are ever further from the start. These say how far, in powers of ten.
+const restarts = [0.03, 0.1, 0.3, 0.5, 1.0, 1.0, 2.0, 3.0, 6.0]
+
+// A bold step solves a straight formula at once, and can reach zero or cross it. But it can also
+// overshoot to where a curve is flat, or lose its way in a bend, which a careful one doesn't.
+type Stride = bold | careful
+
+const max_steps = 200
+const dampings = [1e-12, 1e-6, 1e-3, 0.03, 1.0, 10.0, 1e2, 1e4, 1e6]
+
+fn Search.run(self, edit values: [F64], fallback: [F64]) -> Bool {
+  if @group.figures.is_empty() { return false }
+  if @descend_from(edit values) { return true }
+
+  for figure in @group.figures { values[figure] = @ranges[figure].nearest(fallback[figure]) }
+  if @descend_from(edit values) { return true }
+
+  var rng = random.new(1)  // The seed is fixed, so that a recipe always gets the same answer.
+  for reach in restarts {
+    for figure in @group.figures {
+      factor = F64(10).pow(reach * (2.0 * rng.float() - 1.0))
+      guess = @magnitude(figure).copysign(@start[figure]) * factor
+      values[figure] = @ranges[figure].nearest(guess)
+    }
+
+    if @descend_from(edit values) { return true }
+  }
+
+  false
+}
+
+fn Search.magnitude(self, figure: Size) -> F64 {
+  if @start[figure] == 0.0 { 1.0 } else { @start[figure].abs() }
+}
+
+fn Search.measure(self, values: [F64]) -> List<Reading>? {
+  var readings = List<Reading>()
+  for at in @group.formulas { readings.push(try @formulas[at].measure(values)) }
+  readings
+}
+
+fn Search.descend_from(self, edit values: [F64]) -> Bool {
+  guesses = @group.figures.map(figure => values[figure])
+  for stride in Stride.all {
+    for at, figure in @group.figures { values[figure] = guesses[at] }
+    if @descend(edit values, stride) { return true }
+  }
+
+  false
+}
+
+// Takes steps until the formulas hold, or the steps stop helping.
+fn Search.descend(self, edit values: [F64], stride: Stride) -> Bool {
+  var readings = @measure(values) else return false
+  var slow_steps = 0
+  for _ in 0..max_steps {
+    if readings.all(reading => reading.holds) { return true }
+    model = @linearize(values, readings, stride)
+    before = model.error(readings)
+    readings = @step(edit values, model, before) else return false
+
+    // A figure that's far too small has to grow for a while before the error shows it.
+    var is_slow = model.error(readings) > 0.99 * before
+    for at, column in model.columns {
+      if values[@group.figures[at]].abs() > 1.05 * column.unit { is_slow = false }
+    }
+
+    slow_steps = if is_slow { slow_steps + 1 } else { 0 }
+    if slow_steps == 3 { return false }
+  }
+
+  false
+}
+
+// Takes the boldest step that reduces the error, and returns the readings after it.
+fn Search.step(self, edit values: [F64], model: Model, error: F64) -> List<Reading>? {
+  for damping in dampings {
+    for at, moved in model.step(damping) {
+      figure = @group.figures[at]
+      is_noise = moved.abs() < 1e-10 * @magnitude(figure)
+      values[figure] = @ranges[figure].nearest(if is_noise { 0.0 } else { moved })
+    }
+
+    if @measure(values) is some(readings) and model.error(readings) < error { return readings }
+  }
+
+  none
+}
+
+// The formulas as straight lines through the current values. Each row is scaled to length 1, so
+// that grams and gravities count alike.
+data Model { columns: List<Column>, gaps: List<F64>, weights: List<F64> }
+
+data Column {
+  value: F64,
+  unit: F64,                  // the size of a move that counts as 1
+  limits: Range,              // where one step may take the value
+  slopes: List<(Size, F64)>,  // for each row that it's in
+}
+
+fn Search.column(self, figure: Size, value: F64, stride: Stride) -> Column {
+  var limits = @ranges[figure]
+  if stride is :careful and value != 0.0 {
+    reach = value.abs() / 10.0
+    limits = Range { low: limits.nearest(value - reach), high: limits.nearest(value + reach) }
+    return Column { value, unit: value.abs(), limits, slopes: [] }
+  }
+
+  unit = max(value.abs(), @magnitude(figure))
+
+  // A product has no slope once two of its factors are zero, so a figure nears zero by stages.
+  if limits.low == 0.0 and value > 1e-3 * @magnitude(figure) { limits.low = value / 10.0 }
+  Column { value, unit, limits, slopes: [] }
+}
+
+fn Search.linearize(self, values: [F64], readings: [Reading], stride: Stride) -> Model {
+  var columns = Map.of(@group.figures, figure => (figure, @column(figure, values[figure], stride)))
+  var gaps = List<F64>(), weights = List<F64>()
+  for row, reading in readings {
+    figures = @formulas[@group.formulas[row]].figures
+    var length = 0.0
+    for slot, figure in figures {
+      if columns.get(figure) is some(column) {
+        length = length.hypot(reading.slopes[slot] * column.unit)
+      }
+    }
+
+    weight = if length > 0.0 { 1.0 / length } else { 1.0 }
+    for slot, figure in figures {
+      if edit columns.get(figure) is some(column) {
+        column.slopes.push((row, reading.slopes[slot] * column.unit * weight))
+      }
+    }
+
+    gaps.push(reading.gap * weight)
+    weights.push(weight)
+  }
+
+  Model { columns: columns.values(), gaps, weights }
+}
+
+fn Model.error(self, readings: [Reading]) -> F64 {
+  var total = 0.0
+  for row, reading in readings { total += (reading.gap * @weights[row]).powi(2) }
+  total
+}
+
+// Returns each column's value after the shortest step that closes the gaps, or comes nearest to
+// that within the limits. This is bounded least squares: a figure that reaches a limit stops there
+// while the others make up for it, and is let go again if they'd rather have it back.
+fn Model.step(self, damping: F64) -> List<F64> {
+  var moved = @columns.map(column => column.value), is_stopped = @columns.map(_ => false)
+
+  // Rounding errors could otherwise stop and free the same figure forever.
+  for _ in 0..3 * @columns.size {
+    wanted = @wanted(moved, is_stopped, damping)
+    shares = List.filled_by(moved.size, at => {
+      if is_stopped[at] { 1.0 } else { @columns[at].limits.share_inside(moved[at], wanted[at]) }
+    })
+
+    share = shares.min_by(each => each) else panic("a model has a column")
+    for at, column in @columns {
+      if is_stopped[at] { continue }
+      is_stopped[at] = shares[at] == share and share < 1.0
+      goal = if shares[at] == share {
+        wanted[at]
+      } else {
+        moved[at] + share * (wanted[at] - moved[at])
+      }
+
+      moved[at] = column.limits.nearest(goal)
+    }
+
+    if share < 1.0 { continue }
+    pulled_back =
+      List.filled_by(moved.size, at => @columns[at].limits.nearest(wanted[at]) != moved[at])
+    is_stopped[pulled_back.find(true) else break] = false
+  }
+
+  moved
+}
+
+// How much of the way from `from` to `to` is inside the range, from 0 to 1.
+fn Range.share_inside(self, from: F64, to: F64) -> F64 {
+  if @has(to) { 1.0 } else { (@nearest(to) - from) / (to - from) }
+}
+
+// Where each column is pulled to, while the stopped ones are held where they've been moved.
+fn Model.wanted(self, moved: [F64], is_stopped: [Bool], damping: F64) -> List<F64> {
+  var gaps = copy @gaps
+  for at, column in @columns {
+    if not is_stopped[at] { continue }
+    units = (moved[at] - column.value) / column.unit
+    for (row, slope) in column.slopes { gaps[row] += slope * units }
+  }
+
+  pulls = solve_symmetric(@normal_matrix(is_stopped, damping), gaps)
+  @columns.map(column => {
+    column.value - column.unit * column.slopes.sum(((row, slope)) => slope * pulls[row])
+  })
+}
+
+// The lower triangle of J Jᵀ + damping I, where J has the slopes of the columns that can still
+// move.
+fn Model.normal_matrix(self, is_stopped: [Bool], damping: F64) -> List<List<F64>> {
+  var matrix = List.filled_by(@gaps.size, row => List.filled(row + 1, 0.0))
+  for row in 0..@gaps.size { matrix[row][row] = damping }
+  for at, column in @columns {
+    if is_stopped[at] { continue }
+    for (row, slope) in column.slopes {
+      for (other, other_slope) in column.slopes {
+        if other <= row { matrix[row][other] += slope * other_slope }
+      }
+    }
+  }
+
+  matrix
+}
+
+// Solves a positive definite system, given its lower triangle, by Cholesky's method.
+fn solve_symmetric(take matrix: List<List<F64>>, take sides: List<F64>) -> List<F64> {
+  for row in 0..sides.size {
+    // A row's leading zeros stay zero.
+    first = matrix[row].find_where(entry => entry != 0.0) else row
+    for column in first..=row {
+      var entry = matrix[row][column]
+      for k in first..column { entry -= matrix[row][k] * matrix[column][k] }
+      matrix[row][column] = if column < row { entry / matrix[column][column] } else { entry.sqrt() }
+    }
+
+    for k in first..row { sides[row] -= matrix[row][k] * sides[k] }
+    sides[row] /= matrix[row][row]
+  }
+
+  for row in reverse 0..sides.size {
+    sides[row] /= matrix[row][row]
+    for k in 0..row { sides[k] -= matrix[row][k] * sides[row] }
+  }
+
+  sides
+}
