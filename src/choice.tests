@@ -1,0 +1,83 @@
+import random
+
+const names = ["a", "b", "c", "d", "e", "f"]
+
+fn formulas_of(texts: [Text]) -> List<Formula> {
+  var positions = Map<Text, Size>()
+  for at, name in names { positions[name] = at }
+  texts.map(text => formula.parse(text, positions))
+}
+
+fn free(value: F64) -> Candidate { Candidate { value, possible: Range { low: 0.0, high: 1e6 } } }
+
+fn fixed(value: F64) -> Candidate {
+  Candidate { ..free(value), fixed_to: Range { low: value - 0.05, high: value + 0.05 } }
+}
+
+fn balanced(text: Str, candidates: [Candidate], keep_order: [Size]) -> Text? {
+  values = try balance(formulas_of([text]), candidates, keep_order)
+  values.map(value => value.to_fixed(2)).join(" ")
+}
+
+test "the last figure that can give way does" {
+  candidates = [fixed(12.0), free(5.0), free(5.0), free(1.0)]
+  expect balanced("a = b + c", candidates, [0, 1, 2, 3]) == "12.00 5.00 7.00 1.00"
+  expect balanced("a = b + c", candidates, [0, 2, 1, 3]) == "12.00 7.00 5.00 1.00"
+}
+
+test "a figure that would go below zero is passed over" {
+  expect balanced("a = b + c", [fixed(4.0), free(5.0), free(1.0)], [0, 1, 2]) == "4.00 3.00 1.00"
+}
+
+test "figures that each can't do it alone share the change" {
+  expect balanced("a = b + c", [fixed(3.0), free(5.0), free(5.0)], [0, 1, 2]) == "3.00 1.50 1.50"
+}
+
+test "fixed figures can disagree by their rounding, and no more" {
+  expect balanced("a = 3 * b", [fixed(1.0), fixed(0.3)], [0, 1]) == "1.00 0.33"
+  expect balanced("a = 3 * b", [fixed(1.0), fixed(0.41)], [0, 1]) is none
+}
+
+// The rank of some rows, counting only the columns that are marked, in exact arithmetic.
+fn rank(rows: [List<Int>], is_counted: [Bool]) -> Int {
+  var left = copy rows, found = 0
+  for column, counts in is_counted {
+    if not counts { continue }
+    pivot = left.remove(left.find_where(row => row[column] != 0) else continue)
+    left = left.map(row => {
+      List.filled_by(row.size, at => row[at] * pivot[column] - pivot[at] * row[column])
+    })
+
+    found += 1
+  }
+
+  found
+}
+
+// Linear algebra says exactly when straight formulas have a solution. Each row has a factor for
+// each figure's move, and ends with what those moves have to add up to.
+fn is_solvable(rows: [List<Int>], can_move: [Bool]) -> Bool {
+  rank(rows, can_move + [false]) == rank(rows, can_move + [true])
+}
+
+test "the figures that move are the ones that linear algebra picks" (seed: u64) {
+  var rng = random.new(seed), rows = List<List<Int>>(), texts = List<Text>()
+  for _ in 0..=rng.below(4) {
+    row = List.filled_by(names.size + 1, _ => if rng.below(2) == 0 { 0 } else { rng.below(7) - 3 })
+    terms = List.filled_by(names.size, at => "{row[at]} * ({names[at]} - 10)")
+    texts.push("{terms.join(" + ")} = {row[names.size]}")
+    rows.push(row)
+  }
+
+  var keep_order = List<Size>.filled_by(names.size, at => at)
+  rng.shuffle(edit keep_order)
+  var can_move = List.filled(names.size, true)
+  for figure in keep_order {
+    can_move[figure] = false
+    can_move[figure] = not is_solvable(rows, can_move)
+  }
+
+  candidates = names.map(_ => Candidate { value: 10.0, possible: Range { low: -1e6, high: 1e6 } })
+  moved = balance(formulas_of(texts), candidates, keep_order).map(all => all.map(v => v != 10.0))
+  expect moved == if is_solvable(rows, can_move) { some(can_move) } else { none }
+}
