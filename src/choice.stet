@@ -1,4 +1,4 @@
-// Chooses which figures give way.
+// Chooses which figures give way, and finds out why when none can.
 import ./formula { Formula }
 import ./solver { Range }
 
@@ -27,6 +27,68 @@ pub fn balance(formulas: [Formula], candidates: [Candidate], keep_order: [Size])
   })
 
   solution
+}
+
+// Formulas and fixed figures that can't all hold, though they could without any one of them. It has
+// no figures if the formulas can't hold whatever the figures are.
+pub data Conflict { formulas: List<Size>, figures: List<Size> }
+
+// Returns conflicts that share no formula, until the formulas that are left can be solved.
+pub fn conflicts(formulas: [Formula], candidates: [Candidate]) -> List<Conflict> {
+  fixed = positions(candidates.size).filter(at => candidates[at].fixed_to is not none)
+  var found = List<Conflict>(), rest = positions(formulas.size)
+  while not can_hold(formulas, rest, candidates, fixed) {
+    involved = essential(rest, chosen => not can_hold(formulas, chosen, candidates, fixed))
+    figures = essential(fixed, chosen => not can_hold(formulas, involved, candidates, chosen))
+    rest.retain(at => not involved.has(at))
+    found.push(Conflict { formulas: involved, figures })
+    if involved.is_empty() { panic("with no formulas, there's nothing to conflict") }
+  }
+
+  found.sorted_by(conflict => conflict.formulas[0])
+}
+
+fn positions(count: Size) -> List<Size> { List.filled_by(count, at => at) }
+
+// Whether the chosen formulas have a solution, if only the figures in `fixed` are fixed.
+fn can_hold(formulas: [Formula], chosen: [Size], candidates: [Candidate], fixed: [Size]) -> Bool {
+  start = candidates.map(candidate => candidate.value)
+  var ranges = candidates.map(candidate => candidate.possible)
+  for figure in fixed { ranges[figure] = candidates[figure].allowed() }
+  solver.solve(chosen.map(at => formulas[at]), ranges, start, start) is not none
+}
+
+// Leaves out every item that the rest still conflict without.
+fn essential(items: [Size], is_conflict: fn([Size]) -> Bool) -> List<Size> {
+  var kept = copy items
+  take_greedily(items, left_out => {
+    dropped = Set.of(left_out)
+    fewer = kept.filter(item => not dropped.has(item))
+    if not is_conflict(fewer) { return false }
+    kept = fewer
+    true
+  })
+
+  kept
+}
+
+// Returns those of the `blanks` that could have another value with all other figures as they are.
+pub fn undetermined(
+  formulas: [Formula],
+  candidates: [Candidate],
+  solution: [F64],
+  blanks: [Size],
+) -> List<Size> {
+  var ranges = solution.map(value => Range.only(value))
+  for blank in blanks { ranges[blank] = candidates[blank].possible }
+  blanks.filter(blank => {
+    nudge = if solution[blank] == 0.0 { 0.001 } else { solution[blank] / 1000.0 }
+    [solution[blank] + nudge, solution[blank] - nudge].any(other => {
+      var nudged = copy ranges
+      nudged[blank] = Range.only(other)
+      ranges[blank].has(other) and solver.solve(formulas, nudged, solution, solution) is not none
+    })
+  })
 }
 
 // Offers each item in turn to `accept`, which takes all that it's offered or none. Offering them

@@ -38,6 +38,30 @@ test "fixed figures can disagree by their rounding, and no more" {
   expect balanced("a = 3 * b", [fixed(1.0), fixed(0.41)], [0, 1]) is none
 }
 
+test "a conflict names only what takes part in it" {
+  formulas = formulas_of(["e = 2 * a", "c = a + b", "d = 2 * c"])
+  candidates = [fixed(1.0), fixed(2.0), free(3.0), fixed(9.0), fixed(2.0)]
+  expect conflicts(formulas, candidates) == [Conflict { formulas: [1, 2], figures: [0, 1, 3] }]
+}
+
+test "separate conflicts are each named" {
+  candidates = [fixed(1.0), fixed(2.0), fixed(3.0), fixed(4.0)]
+  expect conflicts(formulas_of(["a = b", "c = d"]), candidates)
+    == [Conflict { formulas: [0], figures: [0, 1] }, Conflict { formulas: [1], figures: [2, 3] }]
+}
+
+test "no figure is blamed for formulas that contradict each other" {
+  expect conflicts(formulas_of(["a = b + 1", "a = b + 2"]), [fixed(2.0), free(1.0)])
+    == [Conflict { formulas: [0, 1], figures: [] }]
+}
+
+test "a blank needs formulas that settle it" {
+  candidates = names.map(_ => free(1.0))
+  formulas = formulas_of(["a = b + c", "d = 2 * a", "e + f = 0"])
+  expect undetermined(formulas, candidates, [3.0, 1.0, 2.0, 6.0, 0.0, 0.0], [1, 2, 3, 4, 5])
+    == [1, 2]
+}
+
 // The rank of some rows, counting only the columns that are marked, in exact arithmetic.
 fn rank(rows: [List<Int>], is_counted: [Bool]) -> Int {
   var left = copy rows, found = 0
