@@ -25,6 +25,8 @@ pub data Recipe {
   tail: Text = "",            // all the text after the last figure's number
 }
 
+pub fn Recipe.formula_texts(self) -> List<Text> { @equations.map(equation => equation.text) }
+
 const own_prefix = "[balance]"
 const version_prefix = "[balance] version "
 const byte_order_mark = "\u{feff}"

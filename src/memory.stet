@@ -1,0 +1,95 @@
+// What the watcher remembers of a recipe, so that it can tell what the brewer did to it since.
+import json { Json }
+import ./number { Places }
+import ./recipe { Figure, Recipe }
+
+// A figure as it was when the recipe last balanced.
+pub data Settled {
+  written: Text,
+  value: F64,      // before rounding, so that rounding never feeds into a later change
+  places: Places,  // as the brewer typed it, whatever places the watcher had to add
+}
+
+pub data Known {
+  key: Text,
+  seen: Text,     // its number in the latest text, whoever wrote it
+  age: Size,      // 0 for the figure that was touched most recently
+  is_held: Bool,  // it was typed, and the recipe hasn't balanced since
+  settled: Settled? = none,
+}
+
+pub type Status = unreadable | unsolved | balanced(formulas: List<Text>)
+
+// An empty Memory is that of a new recipe, in which every number is just typed.
+pub data Memory { figures: List<Known> = [], status: Status = :unsolved }
+pub Memory is Json { is_saved = true }
+
+pub fn Memory.has_seen(self, figure: Figure) -> Bool {
+  @figures.any(known => known.key == figure.key and known.seen == figure.written)
+}
+
+pub fn Memory.is_typed(self, figure: Figure) -> Bool {
+  figure.number is not none and not @has_seen(figure)
+}
+
+// Whether the recipe has the very numbers and formulas that were last found to balance.
+pub fn Memory.is_unedited(self, recipe: Recipe) -> Bool {
+  @status is :balanced(formulas)
+    and formulas == recipe.formula_texts()
+    and recipe.mistakes.is_empty()
+    and recipe.figures.all(figure => @has_seen(figure))
+}
+
+// Returns the memory of a save that hasn't been balanced yet. It has the recipe's figures in order.
+pub fn Memory.after_save(self, recipe: Recipe) -> Memory {
+  claim result.figures.size == recipe.figures.size
+  claim every at, figure in recipe.figures {
+    result.figures[at].key == figure.key and result.figures[at].seen == figure.written
+  }
+
+  claim every at, figure in recipe.figures {
+    if @is_typed(figure) { result.figures[at].is_held }
+  }
+
+  // Typing a figure says that it matters more than those of an earlier conflict. But figures that
+  // were typed beside a mistake haven't had their turn yet.
+  keeps_holds = @status is :unreadable or not recipe.figures.any(figure => @is_typed(figure))
+  ages = @ages_after(recipe)
+  figures = List.filled_by(recipe.figures.size, at => {
+    figure = recipe.figures[at]
+    was = @find(figure)
+    is_still_held = keeps_holds and figure.number is not none and (was?.is_held else false)
+    is_held = @is_typed(figure) or is_still_held
+    Known { key: figure.key, seen: figure.written, age: ages[at], is_held, settled: was?.settled }
+  })
+
+  Memory { figures, status: if recipe.mistakes.is_empty() { :unsolved } else { :unreadable } }
+}
+
+fn Memory.find(self, figure: Figure) -> read Known? {
+  @figures.first_where(known => known.key == figure.key)
+}
+
+// Typed figures become the newest, from the top of the file down, and blanks the oldest.
+fn Memory.ages_after(self, recipe: Recipe) -> List<Size> {
+  ranks = recipe.figures.map(figure => {
+    if figure.number is none { return (2, 0) }
+    if @is_typed(figure) { return (0, 0) }
+    (1, Int(@find(figure)?.age else panic("a figure that wasn't typed is known")))
+  })
+
+  var ages = List<Size>.filled(ranks.size, 0)
+  for age, at in List.filled_by(ranks.size, at => at).sorted_by(at => ranks[at]) { ages[at] = age }
+  ages
+}
+
+// Returns the memory of a recipe whose figures have been settled like this.
+pub fn Memory.after_balance(self, recipe: Recipe, settled: [Settled]) -> Memory {
+  require settled.size == @figures.size
+
+  figures = List.filled_by(settled.size, at => {
+    Known { ..@figures[at], seen: settled[at].written, is_held: false, settled: settled[at] }
+  })
+
+  Memory { figures, status: :balanced(recipe.formula_texts()) }
+}
