@@ -66,8 +66,10 @@ pub fn Memory.after_save(self, recipe: Recipe) -> Memory {
   Memory { figures, status: if recipe.mistakes.is_empty() { :unsolved } else { :unreadable } }
 }
 
+// A name can be there twice for a while, as when he types a new line before he deletes the old one.
 fn Memory.find(self, figure: Figure) -> read Known? {
-  @figures.first_where(known => known.key == figure.key)
+  @figures.first_where(known => known.key == figure.key and known.seen == figure.written)
+    else @figures.first_where(known => known.key == figure.key)
 }
 
 // Typed figures become the newest, from the top of the file down, and blanks the oldest.

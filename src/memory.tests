@@ -26,6 +26,10 @@ test "a figure that was typed beside a mistake is still held once that's mended"
   expect after(["a: 2\nb: 1\nc: 1\na = (", "a: 2\nb: 3\nc: 1"]).held() == "a b"
 }
 
+test "a figure that was typed below its old line is still held once that's deleted" {
+  expect after(["a: 1\na: 2\nb: 1\na = b", "a: 2\nb: 1\na = b"]).held() == "a"
+}
+
 test "figures are ordered by when they were typed" {
   expect after([]).newest_first() == "a b c"
   expect after(["a: 1\nb: 1\nc: 2", "a: 1\nb: 2\nc: 2"]).newest_first() == "b c a"
