@@ -86,11 +86,12 @@ fn Memory.ages_after(self, recipe: Recipe) -> List<Size> {
 }
 
 // Returns the memory of a recipe whose figures have been settled like this.
-pub fn Memory.after_balance(self, recipe: Recipe, settled: [Settled]) -> Memory {
+pub fn Memory.after_balance(self, recipe: Recipe, settled: [Settled?]) -> Memory {
   require settled.size == @figures.size
 
   figures = List.filled_by(settled.size, at => {
-    Known { ..@figures[at], seen: settled[at].written, is_held: false, settled: settled[at] }
+    seen = settled[at]?.written else @figures[at].seen
+    Known { ..@figures[at], seen, is_held: false, settled: settled[at] }
   })
 
   Memory { figures, status: :balanced(recipe.formula_texts()) }

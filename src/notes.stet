@@ -1,0 +1,38 @@
+// The words of the notes on a recipe that can't be solved.
+import ./choice { Conflict }
+import ./recipe { Figure, Recipe }
+
+pub const closing = "No number was changed."
+
+pub fn on_conflict(recipe: Recipe, conflict: Conflict) -> Text {
+  equations = conflict.formulas.map(at => recipe.equations[at])
+  lines = listed(equations.map(equation => "{equation.line_number}"))
+  formulas = if equations.size == 1 { "the formula on line" } else { "the formulas on lines" }
+  opening = "Conflict: {formulas} {lines} can't hold"
+  if conflict.figures.is_empty() {
+    used = Set.of(equations.flat_map(equation => equation.formula.figures)).keys().sorted()
+    if used.is_empty() { return "{opening}." }
+    return "{opening} for any amounts of {names(recipe, used)}."
+  }
+
+  figures = listed(conflict.figures.map(at => described(recipe.figures[at])))
+  "{opening} with {figures}. Change one, or write ? for its number."
+}
+
+pub fn on_undetermined(recipe: Recipe, blanks: [Size]) -> Text {
+  "The formulas don't settle {names(recipe, blanks)}. Type a number for one."
+}
+
+fn described(figure: Figure) -> Text {
+  "{figure.name} at {figure.written} ({if figure.is_locked { "locked" } else { "just typed" }})"
+}
+
+fn names(recipe: Recipe, figures: [Size]) -> Text {
+  listed(figures.map(at => recipe.figures[at].name))
+}
+
+// Joins items as in "a, b and c".
+fn listed(items: [Text]) -> Text {
+  last = items.last() else panic("a note names something")
+  if items.size == 1 { last } else { "{items[..items.size - 1].join(", ")} and {last}" }
+}

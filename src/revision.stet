@@ -1,0 +1,147 @@
+// Decides what becomes of one save: which numbers change, or which notes it gets instead.
+import ./choice { Candidate }
+import ./memory { Known, Memory, Settled }
+import ./notes
+import ./number
+import ./recipe { Figure, Recipe }
+import ./solver { Range }
+
+pub data Revision {
+  numbers: List<Text>,  // for each figure of the recipe
+  notes: List<Text>,    // empty if the recipe balances
+  memory: Memory,       // of the recipe with these numbers in it
+}
+
+pub fn revise(recipe: Recipe, last: Memory) -> Revision {
+  claim result.numbers.size == recipe.figures.size
+
+  // A figure that he just typed, or marked as locked, is never changed.
+  claim every at, figure in recipe.figures {
+    if figure.is_locked or last.is_typed(figure) { result.numbers[at] == figure.written }
+  }
+
+  // A recipe that gets a note keeps all its numbers, and so does one that he hasn't edited.
+  claim if not result.notes.is_empty() or last.is_unedited(recipe) {
+    every at, figure in recipe.figures { result.numbers[at] == figure.written }
+  }
+
+  // Every number that's written is remembered.
+  claim result.memory.figures.size == recipe.figures.size
+  claim every at, figure in recipe.figures {
+    result.memory.figures[at].key == figure.key
+      and result.memory.figures[at].seen == result.numbers[at]
+  }
+
+  claim if result.notes.is_empty() { result.memory.status == :balanced(recipe.formula_texts()) }
+
+  saved = last.after_save(recipe)
+  written = recipe.figures.map(figure => figure.written)
+  if last.is_unedited(recipe) {
+    return Revision { numbers: written, notes: [], memory: Memory { ..saved, status: last.status } }
+  }
+
+  values = solve(recipe, saved.figures) catch Unsolved(unsolved) {
+    return Revision { numbers: written, notes: unsolved.notes + [notes.closing], memory: saved }
+  }
+
+  settled = List.filled_by(recipe.figures.size, at => {
+    settle(recipe.figures[at], saved.figures[at], values[at])
+  })
+
+  balanced = saved.after_balance(recipe, settled)
+  Revision { numbers: balanced.figures.map(known => known.seen), notes: [], memory: balanced }
+}
+
+data Unsolved { notes: List<Text> }
+
+// Returns a value for each figure that a formula uses.
+fn solve(recipe: Recipe, known: [Known]) -> List<F64?> {
+  if not recipe.mistakes.is_empty() { fail Unsolved { notes: recipe.mistakes } }
+
+  formulas = recipe.equations.map(equation => equation.formula)
+  candidates = List.filled_by(known.size, at => candidate(recipe.figures[at], known[at]))
+  used = Set.of(formulas.flat_map(formula => formula.figures))
+  blanks = used.keys().filter(at => recipe.figures[at].number is none).sorted()
+  keep_order = used.keys()
+    .filter(at => recipe.figures[at].number is not none)
+    .sorted_by(at => (not recipe.figures[at].is_locked, not known[at].is_held, known[at].age))
+
+  values = choice.balance(formulas, candidates, keep_order) else {
+    conflicts = choice.conflicts(formulas, candidates)
+    fail Unsolved { notes: conflicts.map(conflict => notes.on_conflict(recipe, conflict)) }
+  }
+
+  open = choice.undetermined(formulas, candidates, values, blanks)
+  if not open.is_empty() {
+    fail Unsolved { notes: [notes.on_undetermined(recipe, open)] }
+  }
+
+  List.filled_by(values.size, at => if used.has(at) { some(values[at]) } else { none })
+}
+
+fn is_fixed(figure: Figure, known: Known) -> Bool { figure.is_locked or known.is_held }
+
+// The figure as it was last settled, if it still has that number or has been given it again.
+fn unchanged(figure: Figure, known: Known) -> Settled? {
+  if known.settled?.written == figure.written { known.settled } else { none }
+}
+
+// Without a limit, a batch of trillions of litres would pass for a way to reach a gravity of 1.000.
+const most_growth = 1e6
+const largest_blank = 1e15
+
+fn candidate(figure: Figure, known: Known) -> Candidate {
+  typed = figure.number else {
+    guess = known.settled?.value else 1.0
+    return Candidate { value: guess, possible: Range { low: 0.0, high: largest_blank } }
+  }
+
+  value = unchanged(figure, known)?.value else typed.value
+  high = max(value.abs(), 1.0) * most_growth
+  possible = Range { low: if typed.has_sign { -high } else { 0.0 }, high }
+  rounding = Range {
+    low: min(value, max(typed.value - typed.slack(), possible.low)),
+    high: max(value, typed.value + typed.slack()),
+  }
+
+  Candidate { value, possible, fixed_to: if is_fixed(figure, known) { rounding } else { none } }
+}
+
+// Decides how a figure is written, given the value that the formulas found for it, if any uses it.
+// Returns none for a blank that stays blank.
+fn settle(figure: Figure, known: Known, solved: F64?) -> Settled? {
+  claim if is_fixed(figure, known) and result is some(kept) { kept.written == figure.written }
+
+  typed = figure.number else {
+    value = solved else return none
+    if is_fixed(figure, known) { panic("a locked blank is a mistake, and no blank is held") }
+    places = known.settled?.places else number.usual_places(value)
+    return Settled { written: number.write(value, places, false), value, places }
+  }
+
+  was = unchanged(figure, known)
+    else Settled { written: figure.written, value: typed.value, places: typed.places }
+  value = solved else was.value
+  if is_fixed(figure, known) or value == was.value or typed.stands_for(value) {
+    return Settled { ..was, value }
+  }
+
+  Settled { written: number.write(value, was.places, typed.has_sign), value, places: was.places }
+}
+
+// The watcher's own numbers are never taken for an edit. If he saves a recipe with the numbers that
+// a revision gave it, none of them counts as typed. If it balanced, and he has changed nothing but
+// its prose or its locks, then no number changes.
+pub proof fn own_numbers_cause_no_drift(first: Recipe, last: Memory, again: Recipe) {
+  require again.figures.size == first.figures.size
+  require every at, figure in again.figures {
+    figure.key == first.figures[at].key and figure.written == revise(first, last).numbers[at]
+  }
+
+  claim every figure in again.figures { not revise(first, last).memory.is_typed(figure) }
+  claim if revise(first, last).notes.is_empty() and again.formula_texts() == first.formula_texts() {
+    every at, figure in again.figures {
+      revise(again, revise(first, last).memory).numbers[at] == figure.written
+    }
+  }
+}

@@ -1,0 +1,125 @@
+const pale_ale = """
+  Batch: 20.0 L
+  Efficiency: 72 % locked
+  Pale: 4.50 kg
+  Crystal: 0.40 kg
+  Hops: 40 g
+  OG: 1.054
+  ABV: 5.3 %
+  IBU: 24
+  OG = 1 + (Pale * 308 + Crystal * 284) * Efficiency / 100 / Batch / 1000
+  ABV = (OG - 1) * 0.75 * 131.25
+  IBU = 1.65 * 0.000125^(OG - 1) * 0.219 * Hops * 54 / Batch
+  """
+
+// A brewer whose editor always shows what the watcher last wrote.
+type Brewer { text: Text, memory: Memory = Memory {}, notes: List<Text> = [] }
+
+fn Brewer.new(text: Str) -> Brewer {
+  var brewer = Brewer { text }
+  _ = brewer.save()
+  brewer
+}
+
+// Returns the figures that the watcher changed.
+fn Brewer.save(edit self) -> Text {
+  saved = recipe.parse(@text)
+  revision = revise(saved, @memory)
+  (@text, @memory, @notes) = (saved.text(revision.numbers, [], ""), revision.memory, revision.notes)
+  var changes = List<Text>()
+  for at, figure in saved.figures {
+    if revision.numbers[at] != figure.written {
+      changes.push("{figure.name} {revision.numbers[at]}")
+    }
+  }
+
+  changes.join(", ")
+}
+
+fn Brewer.change(edit self, from: Str, to: Str) -> Text {
+  expect @text.count(from) == 1
+  @text = @text.replace(from, to)
+  @save()
+}
+
+test "a recipe that was rounded by hand is left alone" {
+  brewer = Brewer(pale_ale)
+  expect brewer.text == pale_ale and brewer.notes == []
+}
+
+test "the figures that he touched least recently give way, in either direction" {
+  var brewer = Brewer(pale_ale)
+  expect brewer.change("Batch: 20.0", "Batch: 25.0") == "OG 1.043, ABV 4.25, IBU 21"
+  expect brewer.change("OG: 1.043", "OG: 1.060") == "Crystal 2.46, ABV 5.9, IBU 18.2"
+  expect brewer.change("Crystal: 2.46", "Crystal: 0.50") == "Pale 6.30"
+  expect brewer.change("IBU: 18.2", "IBU: 35") == "Hops 77"
+  expect brewer.change("Pale: 6.30", "Pale: 5.00") == "Batch 20.2, Hops 62"
+}
+
+test "going back to the old batch size brings back every old number, however often" {
+  var brewer = Brewer(pale_ale)
+  for _ in 0..20 {
+    _ = brewer.change("Batch: 20.0", "Batch: 23.7")
+    _ = brewer.change("Batch: 23.7", "Batch: 20.0")
+    expect brewer.text == pale_ale
+  }
+}
+
+test "locking a rounded figure doesn't pass its rounding on to the grain" {
+  var brewer = Brewer(pale_ale)
+  _ = brewer.change("Batch: 20.0", "Batch: 25.0")
+  expect brewer.change("OG: 1.043", "OG: 1.043 locked") == ""
+  expect brewer.change("Hops: 40", "Hops: 80") == "IBU 42"
+}
+
+test "a conflict is named, stays as it is, and goes when its cause does" {
+  var brewer = Brewer(pale_ale)
+  _ = brewer.change("OG: 1.054", "OG: 1.054 locked")
+  expect brewer.change("ABV: 5.3", "ABV: 8.0") == "" and brewer.save() == ""
+  expect brewer.notes == [
+    "Conflict: the formula on line 10 can't hold with OG at 1.054 (locked) and ABV at 8.0 (just typed). Change one, or write ? for its number.",
+    "No number was changed.",
+  ]
+
+  match each(0, 1, 2) {
+    0 => expect brewer.change("ABV: 8.0", "ABV: 5.3") == ""
+    1 => expect brewer.change("ABV: 8.0", "ABV: ?") == "ABV 5.3"
+    else => expect brewer.change("1.054 locked", "1.054") == "Crystal 3.07, OG 1.081, IBU 18.8"
+  }
+
+  expect brewer.notes == []
+}
+
+test "a new recipe's blanks are worked out, and its numbers are never changed" {
+  expect Brewer("a: 3\nb: ?\nc: ?\nunused: ?\nb = a / 7\nc * b = 100").text
+    == "a: 3\nb: 0.43\nc: 233\nunused: ?\nb = a / 7\nc * b = 100"
+  expect Brewer("a: 1\nb: 1\nc: 3\nc = a + b").notes[0].starts_with("Conflict")
+  expect Brewer("a: 3\nb: ?\nc: ?\na = b + c").notes[0]
+    == "The formulas don't settle b and c. Type a number for one."
+}
+
+test "contradictory formulas and mistakes leave every number as it is" {
+  var brewer = Brewer("a: 1\nb: 2\nc: 1\nd: 1\nb = a + 1\nc = d")
+  expect brewer.change("d: 1", "d: 5\nb = a") == ""
+  expect brewer.notes[0]
+    == "Conflict: the formulas on lines 5 and 6 can't hold for any amounts of a and b."
+  expect brewer.change("b = a\n", "b = (\n") == "" and brewer.notes[0].starts_with("Can't read")
+  expect brewer.change("b = (\n", "") == "c 5"
+}
+
+test "editing a formula rebalances the recipe" {
+  var brewer = Brewer(pale_ale)
+  expect brewer.change("0.75", "0.85") == "ABV 6.0"
+}
+
+test "only a figure that's written with a sign can cross zero" {
+  var signed = Brewer("a: 5\nb: +1.0\nb = a - 4"), plain = Brewer("a: 5\nb: 1.0\nb = a - 4")
+  expect signed.change("a: 5", "a: 2") == "b -2.0" and signed.change("a: 2", "a: 7") == "b +3.0"
+  expect plain.change("a: 5", "a: 2") == "" and plain.notes[0].contains("a at 2 (just typed)")
+}
+
+test "a gravity of 1.000 takes away the grain, and doesn't flood the brewery" {
+  var brewer = Brewer("grain: 5.0\nbatch: 20\nog: 1.050\nog = 1 + 0.2 * grain / batch")
+  expect brewer.change("og: 1.050", "og: 1.000") == "grain 0.0"
+  expect brewer.change("og: 1.000", "og: 1.040") == "grain 4.0"
+}
