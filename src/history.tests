@@ -1,0 +1,145 @@
+const start = "grain: 5.00\nbatch: 20.0\nog: 1.050\nog = 1 + 0.2 * grain / batch\n"
+
+fn History.numbers_after(edit self, text: Str) -> Text {
+  recipe.parse(@respond(text).text).figures.map(figure => figure.written).join(" ")
+}
+
+fn watching() -> History {
+  var history = History.new()
+  expect history.respond(start).text == start
+  history
+}
+
+test "old numbers from an editor that hasn't reloaded aren't taken for edits" {
+  var history = watching()
+  buffer = start.replace("20.0", "25.0")
+  written = history.respond(buffer).text
+  expect written.contains("og: 1.040")
+  for _ in 0..100 { expect history.respond(buffer).text == written }
+  expect history.numbers_after(buffer.replace("5.00", "7.50")) == "7.50 25.0 1.060"
+}
+
+test "an old number that he types back in is an edit" {
+  var history = watching()
+  written = history.respond(start.replace("20.0", "25.0")).text
+  expect history.numbers_after(written.replace("1.040", "1.050")) == "6.25 25.0 1.050"
+}
+
+test "a number that he types back in without reloading is an edit too" {
+  var history = watching()
+  _ = history.respond(start.replace("20.0", "25.0"))
+  expect history.numbers_after(start.replace("1.050", "1.060")) == "6.00 20.0 1.060"
+}
+
+test "undoing the watcher's change and then his own brings back the old recipe" {
+  var history = watching()
+  buffer = start.replace("20.0", "25.0")
+  _ = history.respond(history.respond(buffer).text)
+  _ = history.respond(buffer)
+  expect history.respond(start).text == start
+}
+
+test "if the version is deleted, unknown or forgotten, no number changes" {
+  var history = watching()
+  var text = history.respond(start.replace("20.0", "25.0")).text
+  early = copy text
+  for grams in 10..70 {
+    from = recipe.parse(text).figures[0].written
+    text = history.respond(text.replace("grain: {from}", "grain: {grams}")).text
+  }
+
+  expect history.versions.size == versions_kept
+  stale = each(start, start + "[balance] version other\n", early)
+  response = history.respond(stale.replace("5.00", "9.00"))
+  expect response.changes == [] and response.notes[0].starts_with("Conflict")
+}
+
+// The rest plays random sessions, and judges each save by the text alone.
+table Name | usual: F64 | places: Int {
+  batch    | 20.0       | 1
+  pale     | 4.5        | 2
+  oats     | 0.5        | 2
+  hops     | 40.0       | 0
+  sugar    | 50.0       | 1
+  abv      | 5.0        | 1
+  ibu      | 24.0       | 0
+}
+
+type Percent = Int where 0 <= it <= 300
+type Action = retype(Name, Percent) | blank(Name) | lock(Name) | save | save_and_reload
+
+const formulas = """
+  sugar = 200 * (pale + oats) / batch
+  abv * 10 = sugar
+  ibu = 24 * 2^(-sugar / 50) * hops / batch
+  """
+
+// Each figure's number, and whether it's locked.
+type Sheet { numbers: List<Text>, locks: List<Bool>, footer: Text = "" }
+
+fn Sheet.text(self) -> Text {
+  lines = Name.all.map(name => {
+    "{name.name}: {@numbers[Int(name)]}{if @locks[Int(name)] { " locked" } else { "" }}\n"
+  })
+
+  "{lines.join("")}{formulas}\n\n{@footer}"
+}
+
+fn Sheet.reloaded(self, text: Str) -> Sheet {
+  numbers = text.lines()[..7].map(line => Text(line.words().get(1) else panic("it has a number")))
+  Sheet { ..self, numbers, footer: text.cut_text("\n\n").1 else panic("it has a blank line") }
+}
+
+// The ends of the range that a figure's number could have been rounded from.
+fn Sheet.end(self, name: Name, side: F64) -> F64 {
+  text = @numbers[Int(name)]
+  value = text.to_float() else panic("a recipe that balances has no blanks")
+  max(value + side * 0.5001 / F64(10).powi((text.cut('.').1 else "").size), 0.0)
+}
+
+// With side 1, no formula's left side is too small, and with -1 none is too large.
+fn Sheet.expect_formulas_hold(self, side: F64) {
+  sugar = 200.0 * (@end(:pale, -side) + @end(:oats, -side))
+  ibu = 24.0 * F64(2).pow(-@end(:sugar, side) / 50.0) * @end(:hops, -side)
+  expect side * (@end(:sugar, side) * @end(:batch, side) - sugar) >= 0.0
+  expect side * (@end(:abv, side) * 10.0 - @end(:sugar, -side)) >= 0.0
+  expect side * (@end(:ibu, side) * @end(:batch, side) - ibu) >= 0.0
+}
+
+test "in any session, his figures stay, the formulas hold, and saving again changes nothing" (
+  actions: List<Action>,
+) {
+  set_time_limit(120s)
+  numbers = Name.all.map(name => name.usual.to_fixed(name.places))
+  var buffer = Sheet { numbers, locks: Name.all.map(_ => false) }, history = History.new()
+  var before = copy numbers
+  expect history.respond(buffer.text()).notes == []
+  for action in actions {
+    match action {
+      :retype(name, percent) =>
+        buffer.numbers[Int(name)] = (name.usual * F64(percent) / 100.0).to_fixed(name.places)
+      :blank(name) => buffer.numbers[Int(name)] = "?"
+      :lock(name) => buffer.locks[Int(name)] = not buffer.locks[Int(name)]
+      :save | :save_and_reload => {
+        response = history.respond(buffer.text())
+        file = buffer.reloaded(response.text)
+        expect file.text() == response.text
+        for at, number in buffer.numbers {
+          is_typed = number != before[at] and number != "?"
+          if is_typed or buffer.locks[at] or response.notes != [] {
+            expect file.numbers[at] == number
+          }
+        }
+
+        if response.notes == [] {
+          for side in [1.0, -1.0] { file.expect_formulas_hold(side) }
+        }
+
+        expect history.respond(response.text).text == response.text
+        expect history.respond(buffer.text()).text == response.text
+        if action is :save_and_reload { buffer = file }
+        before = buffer.numbers
+      }
+    }
+  }
+}
