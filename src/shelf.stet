@@ -1,0 +1,85 @@
+// A folder of recipes, with the history of each in .balance/.
+import io
+import json
+import printf
+import ./exchange
+import ./history { History, Response }
+
+pub type Shelf { folder: io.Folder, _lock: io.Lock }
+
+// Fails with `busy` if another copy of the program has the folder.
+pub fn Shelf.open(path: Path) -> Shelf {
+  folder = io.Folder.open_to_edit(path)
+  lock = folder.lock(0s)  // The system releases it however this process ends.
+  shelf = Shelf { folder, _lock: lock }
+  shelf.keep_leftover()
+  shelf
+}
+
+// Editors' backup and lock files have other endings, or begin with a dot.
+pub fn is_recipe(name: Str) -> Bool { name.ends_with(".recipe") and not name.starts_with(".") }
+
+pub fn Shelf.recipes(self) -> List<Text> { @folder.list_names().filter(name => is_recipe(name)) }
+
+pub data Outcome { response: Response, was_written: Bool }
+
+// Balances one recipe. Fails with `busy` if it's being saved, and can then be called again.
+pub fn Shelf.balance(self, name: Str) -> Outcome {
+  seen = exchange.read_finished(@folder, name)
+  text = seen.utf8() else fail @folder.error(name, :not_utf8)
+
+  // An empty file is likely half a save, and would make every figure of the next one look new.
+  if text.is_empty() {
+    return Outcome { response: Response { text, changes: [], notes: [] }, was_written: false }
+  }
+
+  before = @load_history(name)
+  var after = copy before
+  response = after.respond(text)
+  was_written = response.text != text
+  if after != before or was_written { @folder.make_folders(exchange.own_folder, mode: 0o700) }
+
+  // The history knows the old version and the new one, so it's right whichever of them a crash
+  // leaves. That's why it has to be saved first.
+  if after != before { @folder.save(history_file(name), json.encode(after)) }
+  if was_written {
+    @keep_leftover()
+    exchange.replace(@folder, name, seen, response.text)
+  }
+
+  Outcome { response, was_written }
+}
+
+fn history_file(name: Str) -> Text { "{exchange.own_folder}/{name}" }
+
+fn Shelf.load_history(self, name: Str) -> History {
+  saved = @folder.read(history_file(name)) catch io.Error { reason: :missing, .. } {
+    return History.new()
+  }
+
+  json.decode_saved<History>(saved) catch _ {
+    Log.line("balance: the history of {name} is damaged, so it counts as a new recipe")
+    History.new()
+  }
+}
+
+fn Shelf.keep_leftover(self) {
+  if exchange.keep_leftover(@folder) is some(kept) {
+    Log.line("balance: a write was interrupted. If your last save is missing, it's in {kept}")
+  }
+}
+
+pub fn Outcome.print(self, name: Str) {
+  changes = @response.changes.map(change => "{change.name} {change.from} -> {change.to}")
+  lines = if not @response.notes.is_empty() {
+    @response.notes
+  } else if changes.is_empty() {
+    ["balanced"]
+  } else {
+    [changes.join(", ")]
+  }
+
+  for line in lines {
+    Console.print(printf.replace_control_chars("{name}: {line}"))
+  }
+}
