@@ -23,12 +23,14 @@ pub fn parse(text: Str) -> Number? {
   Number { value, places: min(fraction.size, 15), has_sign }
 }
 
+// Of a specific gravity, only the digits after the point matter.
+fn may_be_gravity(value: F64) -> Bool { 0.9 <= value <= 1.2 }
+
 // How far the true value may be from the written one. That's half of the last place, but a short
-// number isn't taken to be vague: nobody who writes 4 kg means 4.4. A number near 1 may be a
-// specific gravity, where only the digits after the point matter.
+// number isn't taken to be vague: nobody who writes 4 kg means 4.4.
 pub fn Number.slack(self) -> F64 {
   half_place = 0.5 / F64(10).powi(@places)
-  most = if 0.9 <= @value <= 1.2 { 0.0005 } else { @value.abs() / 100.0 }
+  most = if may_be_gravity(@value) { 0.0005 } else { @value.abs() / 100.0 }
   least = 0.5 / F64(10).powi(most_added_places)
 
   // The extra billionth lets 5.25 be written as 5.2 or 5.3, though neither is exact in binary.
@@ -54,5 +56,6 @@ fn to_places(value: F64, places: Places, has_sign: Bool) -> Text {
 
 // The places that show three significant digits, for a figure that never had a number.
 pub fn usual_places(value: F64) -> Places {
+  if may_be_gravity(value) { return 3 }
   if value.abs() >= 100.0 { 0 } else if value.abs() >= 10.0 { 1 } else { 2 }
 }
