@@ -1,12 +1,18 @@
-// balance FOLDER
+// balance [--once] FOLDER
 //
-// Balances each NAME.recipe in FOLDER.
+// Watches FOLDER, and balances each NAME.recipe in it whenever that's saved.
 import cli
 import io
+import sockets
+import tasks
 import ./shelf { Shelf }
+import ./watcher
 
 // Keeps the figures of each .recipe file in a folder true to its formulas.
-data Options { folder: cli.File }
+data Options {
+  folder: cli.File,
+  once: Bool,  // balance each recipe now and exit, without watching
+}
 
 Options is cli.Cli { folder as "FOLDER" }
 
@@ -16,7 +22,8 @@ const failed: u8 = 2
 fn balance_once(recipes: Shelf) -> u8 {
   var exit_code: u8 = 0
   for name in recipes.recipes() {
-    outcome = recipes.balance(name) catch e {
+    if tasks.is_canceled() { break }
+    outcome = tasks.uncanceled(forever, () => recipes.balance(name)) catch e {
       exit_code = io.report(failed, "balance: {e}")
       continue
     }
@@ -33,10 +40,17 @@ fn run(options: Options) -> u8 {
     return io.report(failed, "balance: another copy is using {options.folder}")
   }
 
-  balance_once(recipes)
+  if options.once { return balance_once(recipes) }
+  watcher.run(recipes, options.folder.path())
+  0
 }
 
 fn main() -> u8 {
   options = cli.read<Options>("balance") catch e { return cli.report(e) }
-  run(options) catch e { io.report(failed, "balance: {e}") }
+  (exit_code, received) = sockets.until_signal([:int, :term, :hup], watcher.grace, () => {
+    run(options) catch e { io.report(failed, "balance: {e}") }
+  })
+
+  if received is some(signal) { Signals.exit_with_signal(signal) }
+  exit_code
 }

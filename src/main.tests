@@ -2,13 +2,13 @@
 import file_details
 import sim
 import server/scenarios {
-  CommandResult, check_all_or_nothing, check_concurrent, main_host, read_file, run_command,
-  write_file,
+  HostProcess, remove_file, start_command, wait, CommandResult, check_all_or_nothing,
+  check_concurrent, main_host, read_file, run_command, write_file,
 }
 
 const ale = "brews/ale.recipe"
 const start = "grain: 5.00 kg\nbatch: 20.0 L\nog: 1.050\nog = 1 + 0.2 * grain / batch\n"
-const once = "brews"
+const once = "--once brews"
 
 fn with_ale(scene: fn()) {
   scenarios.run(main, autostart: false, files: [(ale, start)], scene)
@@ -102,5 +102,59 @@ test "after a kill, a power cut or a disk fault, the next run ends with the same
     // The watcher's gravity wasn't taken for his, so it's still the first to give way.
     retype("25.0", "10.0")
     expect run_command(once).stdout == "ale.recipe: og 1.040 -> 1.100\n"
+  })
+}
+
+fn with_watcher(scene: fn(HostProcess)) {
+  with_ale(() => {
+    process = start_command("brews")
+    wait(1s)
+    scene(process)
+    process.signal(:term)
+    expect process.wait_for_exit(1s) == 143
+  })
+}
+
+test "the watcher balances each save, and then rests" with scenarios {
+  with_watcher(process => {
+    retype("20.0", "25.0")
+    wait(1s)
+    retype("1.040", "1.050")
+    wait(1s)
+    since = main_host().edit_disk(disk => disk.changes_tried)
+    wait(1h)
+    expect main_host().edit_disk(disk => disk.changes_tried) == since
+    expect process.stdout() == "ale.recipe: og 1.050 -> 1.040\nale.recipe: grain 5.00 -> 6.25\n"
+    expect run_command(once).stderr == "balance: another copy is using brews\n"
+  })
+}
+
+test "recipes can come and go, and a subfolder isn't watched" with scenarios {
+  with_watcher(process => {
+    remove_file(ale)
+    main_host().run_function(() => io.make_folders("brews/old"))
+    for name in ["old/ale", "new"] { write_file("brews/{name}.recipe", "a: ?\na = 20\n") }
+    wait(1s)
+    expect process.stdout() == "new.recipe: a ? -> 20.0\n" and process.stderr().lines().size == 1
+  })
+}
+
+test "a second save at any moment of the watcher's work is kept, and balanced" with scenarios {
+  with_watcher(_ => {
+    first = start.replace("20.0", "25.0")
+    second = first.replace("5.00", "7.50")
+    operation = each(1..=200)
+    write_file(ale, first)
+    (_, saved) =
+      sim.pause_at_file_operation(operation, 1m, () => wait(1s), _ => write_file(ale, second))
+    if operation == 200 { expect saved is none }  // So no operation was left out.
+    wait(1s)
+    expected = if saved is none {
+      first.replace("1.050", "1.040")
+    } else {
+      second.replace("1.050", "1.060")
+    }
+
+    expect ale_text().starts_with(expected)
   })
 }
