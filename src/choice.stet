@@ -15,6 +15,8 @@ fn Candidate.allowed(self) -> Range { @fixed_to else @possible }
 // figure in `keep_order` keeps its exact value unless that would move an earlier one, or leave no
 // solution.
 pub fn balance(formulas: [Formula], candidates: [Candidate], keep_order: [Size]) -> List<F64>? {
+  claim if result is some(values) { formulas.all(formula => formula.holds(values)) }
+
   start = candidates.map(candidate => candidate.value)
   var ranges = candidates.map(candidate => candidate.allowed())
   var solution = try solver.solve(formulas, ranges, start, start)
@@ -94,7 +96,10 @@ pub fn undetermined(
 // Offers each item in turn to `accept`, which takes all that it's offered or none. Offering them
 // in halves has the same outcome as one at a time, and takes fewer tries when most are accepted.
 fn take_greedily(items: [Size], accept: fn([Size]) -> Bool) {
-  if items.is_empty() or accept(items) or items.size == 1 { return }
-  take_greedily(items[..items.size / 2], accept)
-  take_greedily(items[items.size / 2..], accept)
+  var offers: List<(Size, Size)> = [(0, items.size)]
+  while offers.pop() is some((from, to)) {
+    if from == to or accept(items[from..to]) or to - from == 1 { continue }
+    middle = (from + to) / 2
+    offers.extend([(middle, to), (from, middle)])
+  }
 }

@@ -25,6 +25,8 @@ pub fn revise(recipe: Recipe, last: Memory) -> Revision {
     every at, figure in recipe.figures { result.numbers[at] == figure.written }
   }
 
+  claim if not recipe.mistakes.is_empty() { not result.notes.is_empty() }
+
   // Every number that's written is remembered.
   claim result.memory.figures.size == recipe.figures.size
   claim every at, figure in recipe.figures {
@@ -133,15 +135,20 @@ fn settle(figure: Figure, known: Known, solved: F64?) -> Settled? {
 // a revision gave it, none of them counts as typed. If it balanced, and he has changed nothing but
 // its prose or its locks, then no number changes.
 pub proof fn own_numbers_cause_no_drift(first: Recipe, last: Memory, again: Recipe) {
-  require again.figures.size == first.figures.size
-  require every at, figure in again.figures {
-    figure.key == first.figures[at].key and figure.written == revise(first, last).numbers[at]
+  claim if revise(first, last) returns revised and has_numbers(again, first, revised.numbers) {
+    every figure in again.figures { not revised.memory.is_typed(figure) }
   }
 
-  claim every figure in again.figures { not revise(first, last).memory.is_typed(figure) }
-  claim if revise(first, last).notes.is_empty() and again.formula_texts() == first.formula_texts() {
-    every at, figure in again.figures {
-      revise(again, revise(first, last).memory).numbers[at] == figure.written
+  claim if revise(first, last) returns revised and has_numbers(again, first, revised.numbers) {
+    if revised.notes.is_empty() and again.formula_texts() == first.formula_texts() {
+      if revise(again, revised.memory) returns next { has_numbers(again, again, next.numbers) }
     }
+  }
+}
+
+// Whether `recipe` has the figures of `model`, with these numbers.
+spec fn has_numbers(recipe: Recipe, model: Recipe, numbers: [Text]) -> Bool {
+  recipe.figures.size == model.figures.size == numbers.size and every at, figure in recipe.figures {
+    figure.key == model.figures[at].key and figure.written == numbers[at]
   }
 }

@@ -25,6 +25,14 @@ pub data Outcome { response: Response, was_written: Bool }
 
 // Balances one recipe. Fails with `busy` if it's being saved, and can then be called again.
 pub fn Shelf.balance(self, name: Str) -> Outcome {
+  // A recipe is only replaced if it still has what was read, and never after a failure to save its
+  // history.
+  claim before exchange.replace(_, replaced, expected, _) {
+    replaced == name
+      and (last exchange.read_finished(_, _) returned contents and contents == expected)
+      and io.Folder.save never failed
+  }
+
   seen = exchange.read_finished(@folder, name)
   text = seen.utf8() else fail @folder.error(name, :not_utf8)
 
