@@ -98,14 +98,15 @@ fn candidate(figure: Figure, known: Known) -> Candidate {
     return Candidate { value: guess, possible: Range { low: 0.0, high: largest_blank } }
   }
 
-  value = unchanged(figure, known)?.value else typed.value
+  exact = unchanged(figure, known)?.value
+  value = exact else typed.value
   high = max(value.abs(), 1.0) * most_growth
   possible = Range { low: if typed.has_sign { -high } else { 0.0 }, high }
-  rounding = Range {
-    low: min(value, max(typed.value - typed.slack(), possible.low)),
-    high: max(value, typed.value + typed.slack()),
-  }
 
+  // A new number may have been rounded by hand. But once a figure has an exact value, bending that
+  // would change a locked figure behind his back. And a zero is never a rounding of anything.
+  slack = if exact is none and value != 0.0 { typed.slack() } else { 0.0 }
+  rounding = Range { low: max(value - slack, possible.low), high: value + slack }
   Candidate { value, possible, fixed_to: if is_fixed(figure, known) { rounding } else { none } }
 }
 

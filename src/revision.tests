@@ -123,3 +123,15 @@ test "a gravity of 1.000 takes away the grain, and doesn't flood the brewery" {
   expect brewer.change("og: 1.050", "og: 1.000") == "grain 0.0"
   expect brewer.change("og: 1.000", "og: 1.040") == "grain 4.0"
 }
+
+test "a batch of zero is a conflict, and not a batch that's nearly zero" {
+  var brewer = Brewer(pale_ale)
+  expect brewer.change("Batch: 20.0", "Batch: 0") == ""
+  expect brewer.notes[0].contains("can't hold with Batch at 0 (just typed)")
+}
+
+test "a locked figure isn't bent within its rounding to make room for a typed one" {
+  var brewer =
+    Brewer("grain: 5.00\nog: 1.050 locked\nabv: 5.00\nog = 1 + grain / 100\nabv = (og - 1) * 100")
+  expect brewer.change("abv: 5.00", "abv: 5.04") == "" and brewer.notes[0].starts_with("Conflict")
+}
