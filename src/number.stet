@@ -57,5 +57,5 @@ fn to_places(value: F64, places: Places, has_sign: Bool) -> Text {
 // The places that show three significant digits, for a figure that never had a number.
 pub fn usual_places(value: F64) -> Places {
   if may_be_gravity(value) { return 3 }
-  if value.abs() >= 100.0 { 0 } else if value.abs() >= 10.0 { 1 } else { 2 }
+  if value.abs() >= 99.95 { 0 } else if value.abs() >= 9.995 { 1 } else { 2 }
 }

@@ -24,3 +24,8 @@ test "what's written stands for its value" (mantissa: i32, scale: Scale, places:
   expect written.places >= places and written.has_sign
   expect (written.value - value).abs() <= written.slack() + value.abs() * F64.epsilon()
 }
+
+test "a new figure gets three digits after it's rounded, and a gravity gets three places" {
+  expect [99.9999, 35.3, 9.9999, 5.3, 1.05].map(value => write(value, usual_places(value), false))
+    == ["100", "35.3", "10.0", "5.30", "1.050"]
+}
