@@ -17,3 +17,25 @@
 4. When there's no note, my formulas hold, to within the rounding of the figures.
 5. The figures that I touched least recently give way first, and none gives way without need.
 6. I never lose a save or a word of my text, even if I save while the watcher writes or the power fails.
+
+## Other rules that a user would notice
+- A new number keeps the decimal places that he typed. It gets more, up to six, if it would otherwise
+  be off by over 1%, or by over 0.0005 between 0.9 and 1.2, where it may be a gravity.
+- Numbers that he just typed may disagree by that same rounding without being a conflict. A zero is exact.
+- A `?` gets the places that the figure had before, or else three digits, and becomes the first to
+  give way. If the formulas don't settle it, the recipe gets a note.
+- Spelling a number differently, as 20.0 for 20, counts as typing it. Locking or unlocking doesn't.
+- The word `locked` counts anywhere after the number, even in a comment.
+- Only a plain decimal is a figure's number, and not 20,5 or 1 1/2 or 2e9.
+- A line that begins with a name and a colon is never a formula.
+- A formula that can't be read gets a note, and no number changes. Figures that were typed meanwhile
+  all stay fixed until it's mended.
+- If no one figure can give way without going below zero, several do.
+- A figure grows at most a millionfold in one save, and a `?` is at most 10^15.
+- A recipe's history goes by its file name and covers 50 versions. A renamed or copied recipe, or an
+  older version, counts as new. So does one whose history is damaged, with a message.
+- Subfolders and hidden files are ignored. A recipe that's a symbolic link, isn't UTF-8 or is
+  read-only is left alone, with a message. One that's open for writing waits until it's closed.
+- Writing a recipe keeps its permissions, but parts it from its other hard links.
+- An interrupted write can leave a copy of the recipe in `.balance/recovered-….txt`, with a message.
+- Only one copy of the program can use a folder. It exits with 2 if the folder is moved or removed.

@@ -1,0 +1,22 @@
+#!/bin/sh
+# Runs the built program, $PROGRAM, on a recipe with 100 hop additions: 202 figures, 101 formulas.
+set -eu
+
+mkdir brews
+recipe=brews/large.recipe
+{
+  echo 'batch: 20.0'
+  for i in $(seq 100); do printf 'hop %s: 10.0\nibu %s: ?\nibu %s = hop %s * 2 / batch\n' $i $i $i $i; done
+  echo 'total: ?'
+  echo "total = $(seq -s ' + ' -f 'ibu %g' 100)"
+} > $recipe
+
+"$PROGRAM" --once brews > /dev/null
+grep -qx 'total: 100' $recipe
+
+sed -i 's/^total: .*/total: 110/' $recipe
+test "$("$PROGRAM" --once brews)" = 'large.recipe: hop 100 10.0 -> 110.0, ibu 100 1.000 -> 11.000'
+
+sed -i 's/^total: .*/total: 50/; s/^\(hop .*\|batch.*\)/& locked/' $recipe
+if "$PROGRAM" --once brews > /dev/null; then echo "the conflict wasn't found"; exit 1; fi
+grep -q 'Conflict: .* total at 50 (just typed)' $recipe
