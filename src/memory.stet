@@ -29,6 +29,11 @@ pub fn Memory.has_seen(self, figure: Figure) -> Bool {
 }
 
 pub fn Memory.is_typed(self, figure: Figure) -> Bool {
+  // No edit is missed: a number counts as typed unless that figure is remembered with it.
+  claim if figure.number is not none and not result {
+    any known in @figures { known.key == figure.key and known.seen == figure.written }
+  }
+
   figure.number is not none and not @has_seen(figure)
 }
 
