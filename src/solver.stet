@@ -106,9 +106,28 @@ fn Search.descend_from(self, edit values: [F64]) -> Bool {
   for stride in Stride.all {
     for at, figure in @group.figures { values[figure] = guesses[at] }
     if @descend(edit values, stride) { return true }
+    if @recall_strays(edit values) and @descend(edit values, stride) { return true }
   }
 
   false
+}
+
+// While the batch is still far too large, a longer boil adds bitterness, and the search can run the
+// boil out to where its curve is flat and no step leads back. This returns each such figure to its
+// start, and says whether there was one.
+fn Search.recall_strays(self, edit values: [F64]) -> Bool {
+  readings = @measure(values) else return false
+  var has_strays = false
+  for at, column in @linearize(values, readings, :bold).columns {
+    figure = @group.figures[at]
+    is_flat = column.slopes.all(((_, slope)) => slope.abs() < 0.01)
+    if is_flat and column.value.abs() > 2.0 * @magnitude(figure) {
+      values[figure] = @ranges[figure].nearest(@start[figure])
+      has_strays = true
+    }
+  }
+
+  has_strays
 }
 
 // Takes steps until the formulas hold, or the steps stop helping.

@@ -59,26 +59,32 @@ fn random_beer(edit rng: random.Rng) -> List<F64> {
   [batch, pale, crystal, hops, minutes, fg, og, abv, use * hops * 55.0 / batch, srm]
 }
 
+// Whether the solver finds a solution in ranges that were drawn around one. Each figure is exact,
+// rounded or free.
+fn finds_planted(formulas: [Formula], seed: u64) -> Bool {
+  var rng = random.new(seed)
+  planted = random_beer(edit rng)
+  start = if seed % 4 == 0 { List.filled(names.size, 1.0) } else { random_beer(edit rng) }
+  var ranges = List<Range>()
+  for value in planted {
+    low = value * (1.0 - 0.002 * rng.float())
+    ranges.push(match rng.below(4) {
+      0 => Range.only(value)
+      1 => Range { low, high: low + value * 0.002 }
+      else => positive
+    })
+  }
+
+  solve(formulas, ranges, start, start) is not none
+}
+
 // A miss would be reported to the brewer as a conflict that isn't one.
 test "a planted solution isn't missed, whichever figures are exact, rounded or free" {
   formulas = brewing_formulas()
-  var misses = List<Int>()
-  for seed in 0..5000 {
-    var rng = random.new(u64(seed))
-    planted = random_beer(edit rng)
-    start = if seed % 4 == 0 { List.filled(names.size, 1.0) } else { random_beer(edit rng) }
-    var ranges = List<Range>()
-    for value in planted {
-      low = value * (1.0 - 0.002 * rng.float())
-      ranges.push(match rng.below(4) {
-        0 => Range.only(value)
-        1 => Range { low, high: low + value * 0.002 }
-        else => positive
-      })
-    }
+  expect List.filled_by(5000, seed => u64(seed)).filter(seed => not finds_planted(formulas, seed))
+    == []
+}
 
-    if solve(formulas, ranges, start, start) is none { misses.push(seed) }
-  }
-
-  expect misses == []
+test "a solution isn't missed when the batch shrinks tenfold and the boil is free" {
+  expect finds_planted(brewing_formulas(), each(14753, 29802, 36058, 110354, 131950, 170647))
 }
