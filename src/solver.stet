@@ -68,6 +68,7 @@ const restarts = [0.03, 0.1, 0.3, 0.5, 1.0, 1.0, 2.0, 3.0, 6.0]
 type Stride = bold | careful
 
 const max_steps = 200
+const max_leaps = 20
 const dampings = [1e-12, 1e-6, 1e-3, 0.03, 1.0, 10.0, 1e2, 1e4, 1e6]
 
 fn Search.run(self, edit values: [F64], fallback: [F64]) -> Bool {
@@ -75,7 +76,7 @@ fn Search.run(self, edit values: [F64], fallback: [F64]) -> Bool {
   if @descend_from(edit values) { return true }
 
   for figure in @group.figures { values[figure] = @ranges[figure].nearest(fallback[figure]) }
-  if @descend_from(edit values) { return true }
+  if @descend_from(edit values) or @leap(edit values) { return true }
 
   var rng = random.new(1)  // The seed is fixed, so that a recipe always gets the same answer.
   for reach in restarts {
@@ -128,6 +129,21 @@ fn Search.recall_strays(self, edit values: [F64]) -> Bool {
   }
 
   has_strays
+}
+
+// Where two formulas say nearly the same thing, the way to the solution is a narrow valley, and
+// only tiny steps along it reduce the error. So this takes whole steps, even if the error grows at
+// first.
+fn Search.leap(self, edit values: [F64]) -> Bool {
+  for _ in 0..max_leaps {
+    readings = @measure(values) else return false
+    if readings.all(reading => reading.holds) { return true }
+    for at, moved in @linearize(values, readings, :bold).step(dampings[0]) {
+      values[@group.figures[at]] = moved
+    }
+  }
+
+  false
 }
 
 // Takes steps until the formulas hold, or the steps stop helping.

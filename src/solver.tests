@@ -88,3 +88,7 @@ test "a planted solution isn't missed, whichever figures are exact, rounded or f
 test "a solution isn't missed when the batch shrinks tenfold and the boil is free" {
   expect finds_planted(brewing_formulas(), each(14753, 29802, 36058, 110354, 131950, 170647))
 }
+
+test "a solution isn't missed when only a trace of crystal malt settles the batch" {
+  expect finds_planted(brewing_formulas(), each(661350, 983107, 1614317, 1725775, 1912935))
+}
