@@ -200,7 +200,13 @@ pub data Reading {
   holds: Bool,        // whether the gap is no more than the arithmetic's own error
 }
 
-const relative_tolerance = 1e-10
+// The largest gap that's put down to arithmetic. `size` is the most that any part of the formula
+// moves the gap by when it doubles, and `largest` is the largest value of a part.
+fn tolerance(size: F64, largest: F64) -> F64 {
+  // Beside a division by zero `size` is enormous, and a search can make it so by growing the
+  // figures. So a gap that could show in six places passes only if an F64 can hardly do better.
+  min(1e-10 * size, max(1e-7, 1e-13 * largest))
+}
 
 // Measures the formula, given a value for each figure of the recipe. Returns none if some part of
 // it has no value, as after a division by zero.
@@ -225,7 +231,7 @@ pub fn Formula.measure(self, values: [F64]) -> Reading? {
   // The chain rule, from the whole formula down to its figures.
   var weights = List.filled(@nodes.size, 0.0), slopes = List.filled(@figures.size, 0.0)
   weights[@nodes.size - 1] = 1.0
-  var size = 0.0
+  var size = 0.0, largest = 0.0
   for at, node in reverse @nodes {
     // A root has no slope at zero, and a power of a negative number has none by its exponent.
     weight = if weights[at].is_finite() { weights[at] } else { 0.0 }
@@ -238,11 +244,12 @@ pub fn Formula.measure(self, values: [F64]) -> Reading? {
     }
 
     size = max(size, (weight * value).abs())
+    largest = max(largest, value.abs())
   }
 
   if not size.is_finite() { return none }
   gap = results[@nodes.size - 1].0
-  Reading { gap, slopes, holds: gap.abs() <= relative_tolerance * size }
+  Reading { gap, slopes, holds: gap.abs() <= tolerance(size, largest) }
 }
 
 pub fn Formula.holds(self, values: [F64]) -> Bool { @measure(values)?.holds else false }

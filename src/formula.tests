@@ -41,6 +41,12 @@ test "only the arithmetic's own error is forgiven" {
   expect not parsed("a / b = 0").holds([1.0, 1e30])
 }
 
+test "a gap isn't forgiven beside a division by zero, or because the figures are large" {
+  expect not parsed("7 = 1 / (a + b - 0.3)").holds([0.1, 0.2])
+  expect not parsed("a = b + 1").holds([2e11, 2e11])
+  expect parsed("a - b * 1.1 = 0").holds([2.2e11, 2e11])
+}
+
 test "each slope matches the effect of a small change" {
   formula = parsed(
     each(

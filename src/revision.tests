@@ -135,3 +135,19 @@ test "a locked figure isn't bent within its rounding to make room for a typed on
     Brewer("grain: 5.00\nog: 1.050 locked\nabv: 5.00\nog = 1 + grain / 100\nabv = (og - 1) * 100")
   expect brewer.change("abv: 5.00", "abv: 5.04") == "" and brewer.notes[0].starts_with("Conflict")
 }
+
+test "a division by zero isn't hidden by 0.1 + 0.2 being a little over 0.3" {
+  var brewer = Brewer("a: 0.1 locked\nb: 0.2 locked\nc: 10\nc = 1 / (a + b - 0.2)")
+  expect brewer.notes == [] and brewer.change("- 0.2", "- 0.3") == ""
+  expect brewer.notes[0].starts_with("Conflict")
+}
+
+test "a figure isn't blown up until a formula that can't hold looks near enough" {
+  var brewer = Brewer("a: 5000000\na = a")
+  expect brewer.change("a = a", "a = a + 1") == "" and brewer.notes[0].starts_with("Conflict")
+}
+
+test "a small change to a count of yeast cells is passed on" {
+  var brewer = Brewer("a: 200000000000\nb: 200000000001\nb = a + 1")
+  expect brewer.change("a: 200000000000", "a: 200000000010") == "b 200000000011"
+}
