@@ -36,8 +36,12 @@ const joiners = ascii_set(" \t,'/:*^+-")
 pub fn parse(text: Str) -> Recipe {
   var recipe = Recipe {}, versions = List<Str>(), formulas = List<(Int, Str)>(), line_number = 0
   var input = scan.new(text)
-  if input.eat(byte_order_mark) { recipe.tail.add(byte_order_mark) }
   while not input.is_at_end() {
+    // The mark may follow the watcher's lines, and will come first once those move to the end.
+    if line_number == 0 and recipe.tail.is_empty() and input.eat(byte_order_mark) {
+      recipe.tail.add(byte_order_mark)
+    }
+
     start = input.offset()
     _ = input.eat_until('\n')
     _ = input.eat("\n")
@@ -146,7 +150,13 @@ pub fn Recipe.text(self, numbers: [Text], notes: [Text], version: Str) -> Text {
   line_end = if text.contains("\r\n") or text.ends_with("\r") { "\r\n" } else { "\n" }
   if not text.ends_with("\n") { text.add(line_end) }
   if not text.ends_with("\n{line_end}") { text.add(line_end) }
-  for note in notes { text.add("{own_prefix} {note}{line_end}") }
+  for note in notes { text.add("{note_line(note)}{line_end}") }
   if not version.is_empty() { text.add("{version_prefix}{version}{line_end}") }
   text
+}
+
+// A note on a figure that's called "version" mustn't be read back as the version line.
+fn note_line(note: Str) -> Text {
+  line = "{own_prefix} {note}"
+  if line.strip_prefix(version_prefix) is some(rest) { "{own_prefix} Version {rest}" } else { line }
 }

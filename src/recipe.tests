@@ -83,3 +83,41 @@ test "any text is put back as it was, and new numbers read back" (pieces: List<P
     == recipe.figures.map(f => (f.key, f.is_locked))
   expect reread.text(numbers, reread.mistakes, "v") == rewritten
 }
+
+test "a note on a figure that's called version isn't taken for the version line" {
+  recipe = parse("version: 1\nversion: 2\nversion = 2\n")
+  rewritten = recipe.text(["1", "2"], recipe.mistakes, "")
+  expect rewritten.ends_with("\n[balance] Version is given more than once.\n")
+  expect parse(rewritten).version == ""
+}
+
+test "a byte-order mark below the watcher's line isn't part of a name" {
+  expect parse("[balance] Old note\n\u{feff}a: 1\na = 1\n").mistakes == []
+}
+
+table Line | text: Str                  | is_his: Bool {
+  figure   | "a: 1 kg"                  | true
+  blank    | "version : ? locked"       | true
+  formula  | "version = a"              | true
+  prose    | "Tasted good. [balance] 2" | true
+  marked   | "\u{feff}a: 2"             | true
+  empty    | ""                         | true
+  note     | " [balance] a: 3"          | false
+  version  | "[balance] version v"      | false
+}
+
+test "his lines are all kept, wherever the watcher's are among them" (
+  lines: List<Line>,
+  has_crlf: Bool,
+) {
+  line_end = if has_crlf { "\r\n" } else { "\n" }
+  recipe = parse(lines.map(line => "{line.text}{line_end}").join(""))
+  his = lines.filter(line => line.is_his).map(line => "{line.text}{line_end}").join("")
+  rewritten = recipe.text(numbers_in(recipe), recipe.mistakes, recipe.version)
+  footer = rewritten.strip_prefix(his) else panic("his text comes first")
+  expect footer.lines().all(line => line.is_empty() or line.starts_with("[balance] "))
+
+  reread = parse(rewritten)
+  expect reread.figures == recipe.figures and reread.formula_texts() == recipe.formula_texts()
+  expect reread.text(numbers_in(reread), reread.mistakes, reread.version) == rewritten
+}
