@@ -29,12 +29,30 @@ pub fn Memory.has_seen(self, figure: Figure) -> Bool {
 }
 
 pub fn Memory.is_typed(self, figure: Figure) -> Bool {
-  // No edit is missed: a number counts as typed unless that figure is remembered with it.
-  claim if figure.number is not none and not result {
-    any known in @figures { known.key == figure.key and known.seen == figure.written }
-  }
+  // No edit is missed or made up: a number counts as typed unless that figure is remembered with
+  // it.
+  claim result
+    == (figure.number is not none
+      and not any known in @figures { known.key == figure.key and known.seen == figure.written })
 
   figure.number is not none and not @has_seen(figure)
+}
+
+// Whether he typed the figure's number in an earlier save, and the recipe hasn't balanced since.
+pub spec fn Memory.holds(self, figure: Figure) -> Bool {
+  (any known in @figures { known.key == figure.key and known.seen == figure.written })
+    and every known in @figures {
+      if known.key == figure.key and known.seen == figure.written { known.is_held }
+    }
+}
+
+// Whether the figure counts as "just typed" in this save. Either it was typed now, or it's held,
+// and he has typed no other figure since the watcher could last read the formulas.
+pub spec fn Memory.is_just_typed(self, recipe: Recipe, figure: Figure) -> Bool {
+  figure.number is not none
+    and (@is_typed(figure)
+      or (@holds(figure)
+        and (@status is :unreadable or every other in recipe.figures { not @is_typed(other) })))
 }
 
 // Whether the recipe has the very numbers and formulas that were last found to balance.
@@ -53,8 +71,14 @@ pub fn Memory.after_save(self, recipe: Recipe) -> Memory {
   }
 
   claim every at, figure in recipe.figures {
-    if @is_typed(figure) { result.figures[at].is_held }
+    if @is_just_typed(recipe, figure) { result.figures[at].is_held }
   }
+
+  claim every figure in recipe.figures {
+    if @is_just_typed(recipe, figure) { result.holds(figure) }
+  }
+
+  claim result.status == if recipe.mistakes.is_empty() { :unsolved } else { :unreadable }
 
   // Typing a figure says that it matters more than those of an earlier conflict. But figures that
   // were typed beside a mistake haven't had their turn yet.

@@ -4,14 +4,15 @@ import ./formula { Formula }
 import ./number { Number }
 
 // A line such as "Pale malt: 4.50 kg".
-pub data Figure {
-  name: Text,
-  key: Text,
-  written: Text,    // the number as it's spelled, or "?"
-  number: Number?,  // none for "?", which asks the watcher to work it out
-  is_locked: Bool,
+pub type Figure {
+  pub readonly name: Text,
+  pub readonly key: Text,
+  pub readonly written: Text,    // the number as it's spelled, or "?"
+  pub readonly number: Number?,  // none for "?", which asks the watcher to work it out
+  pub readonly is_locked: Bool,
   lead: Text,  // all the text between the previous figure's number and this one
 }
+  claim identical(@number, number.parse(@written))
 
 // A line such as "abv = (og - fg) * 131.25".
 pub data Equation { line_number: Int, text: Text, formula: Formula }

@@ -17,7 +17,16 @@ pub fn revise(recipe: Recipe, last: Memory) -> Revision {
 
   // A figure that he just typed, or marked as locked, is never changed.
   claim every at, figure in recipe.figures {
-    if figure.is_locked or last.is_typed(figure) { result.numbers[at] == figure.written }
+    if figure.is_locked or last.is_just_typed(recipe, figure) {
+      result.numbers[at] == figure.written
+    }
+  }
+
+  // A note doesn't end that. The figure is held for the next save, however many notes there are.
+  claim if not result.notes.is_empty() {
+    every figure in recipe.figures {
+      if last.is_just_typed(recipe, figure) { result.memory.holds(figure) }
+    }
   }
 
   // A recipe that gets a note keeps all its numbers, and so does one that he hasn't edited.
@@ -25,7 +34,9 @@ pub fn revise(recipe: Recipe, last: Memory) -> Revision {
     every at, figure in recipe.figures { result.numbers[at] == figure.written }
   }
 
-  claim if not recipe.mistakes.is_empty() { not result.notes.is_empty() }
+  claim if not recipe.mistakes.is_empty() {
+    not result.notes.is_empty() and result.memory.status is :unreadable
+  }
 
   // Every number that's written is remembered.
   claim result.memory.figures.size == recipe.figures.size
