@@ -63,6 +63,13 @@ pub fn Memory.is_unedited(self, recipe: Recipe) -> Bool {
     and recipe.figures.all(figure => @has_seen(figure))
 }
 
+// Whether these are the recipe's figures, with the same numbers and in the same order.
+fn Memory.has_figures_of(self, recipe: Recipe) -> Bool {
+  @figures.size == recipe.figures.size and every at in 0..@figures.size {
+    @figures[at].key == recipe.figures[at].key and @figures[at].seen == recipe.figures[at].written
+  }
+}
+
 // Returns the memory of a save that hasn't been balanced yet. It has the recipe's figures in order.
 pub fn Memory.after_save(self, recipe: Recipe) -> Memory {
   claim result.figures.size == recipe.figures.size
@@ -103,6 +110,9 @@ fn Memory.find(self, figure: Figure) -> read Known? {
 
 // Typed figures become the newest, from the top of the file down, and blanks the oldest.
 fn Memory.ages_after(self, recipe: Recipe) -> List<Size> {
+  // Ranking them again would shuffle two lines that have the same name and number.
+  if @has_figures_of(recipe) { return @figures.map(known => known.age) }
+
   ranks = recipe.figures.map(figure => {
     if figure.number is none { return (2, 0) }
     if @is_typed(figure) { return (0, 0) }
@@ -124,4 +134,13 @@ pub fn Memory.after_balance(self, recipe: Recipe, settled: [Settled?]) -> Memory
   })
 
   Memory { figures, status: :balanced(recipe.formula_texts()) }
+}
+
+// Saving the same recipe twice is the same as saving it once.
+pub proof fn second_save_adds_nothing(last: Memory, first: Recipe, again: Recipe) {
+  require again.reads_as(first)
+
+  claim if last.after_save(first) returns once and once.after_save(again) returns twice {
+    identical(twice, once)
+  }
 }

@@ -35,3 +35,8 @@ test "figures are ordered by when they were typed" {
   expect after(["a: 1\nb: 1\nc: 2", "a: 1\nb: 2\nc: 2"]).newest_first() == "b c a"
   expect after(["a: ?\nb: 1\nc: 1"]).newest_first() == "b c a"
 }
+
+test "saving again leaves the order alone, even of two lines that are alike" {
+  twins = "x: 1\na: 2\nx: 1"
+  expect after([twins, twins]) == after([twins])
+}

@@ -28,6 +28,13 @@ pub data Recipe {
 
 pub fn Recipe.formula_texts(self) -> List<Text> { @equations.map(equation => equation.text) }
 
+// Whether the two differ in no more than their version lines and the text after the last number.
+pub spec fn Recipe.reads_as(self, other: Recipe) -> Bool {
+  identical(@figures, other.figures)
+    and identical(@equations, other.equations)
+    and @mistakes == other.mistakes
+}
+
 const own_prefix = "[balance]"
 const version_prefix = "[balance] version "
 const byte_order_mark = "\u{feff}"

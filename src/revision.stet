@@ -47,13 +47,24 @@ pub fn revise(recipe: Recipe, last: Memory) -> Revision {
 
   claim if result.notes.is_empty() { result.memory.status == :balanced(recipe.formula_texts()) }
 
-  saved = last.after_save(recipe)
-  written = recipe.figures.map(figure => figure.written)
-  if last.is_unedited(recipe) {
-    return Revision { numbers: written, notes: [], memory: Memory { ..saved, status: last.status } }
+  // The outcome of an edit depends on nothing but the recipe and the memory of that save.
+  claim if last.is_unedited(recipe) {
+    result.notes.is_empty()
+  } else {
+    identical(result, rebalance(recipe, last.after_save(recipe)))
   }
 
+  claim if not result.notes.is_empty() { identical(result.memory, last.after_save(recipe)) }
+
+  saved = last.after_save(recipe)
+  if not last.is_unedited(recipe) { return rebalance(recipe, saved) }
+  written = recipe.figures.map(figure => figure.written)
+  Revision { numbers: written, notes: [], memory: Memory { ..saved, status: last.status } }
+}
+
+fn rebalance(recipe: Recipe, saved: Memory) -> Revision {
   values = solve(recipe, saved.figures) catch Unsolved(unsolved) {
+    written = recipe.figures.map(figure => figure.written)
     return Revision { numbers: written, notes: unsolved.notes + [notes.closing], memory: saved }
   }
 
@@ -156,6 +167,18 @@ pub proof fn own_numbers_cause_no_drift(first: Recipe, last: Memory, again: Reci
       if revise(again, revised.memory) returns next { has_numbers(again, again, next.numbers) }
     }
   }
+}
+
+// If a recipe got a note and he saves it again as it is, it gets the same notes and keeps its
+// numbers. The memory is the same too, so that goes for every further save.
+pub proof fn noted_recipe_stays(first: Recipe, last: Memory, again: Recipe) {
+  require again.reads_as(first)
+
+  claim if revise(first, last) returns revised and not revised.notes.is_empty() {
+    if revise(again, revised.memory) returns next { identical(next, revised) }
+  }
+
+  memory.second_save_adds_nothing(last, first, again)
 }
 
 // Whether `recipe` has the figures of `model`, with these numbers.
