@@ -11,24 +11,44 @@ pub data Candidate {
 
 fn Candidate.allowed(self) -> Range { @fixed_to else @possible }
 
+// Whether the value is the one that the figure has, or one that it may move to.
+pub spec fn Candidate.may_be(self, value: F64) -> Bool { value == @value or @allowed().has(value) }
+
 // Returns values that satisfy the formulas, or none if the fixed figures leave no way to. Each
 // figure in `keep_order` keeps its exact value unless that would move an earlier one, or leave no
 // solution.
 pub fn balance(formulas: [Formula], candidates: [Candidate], keep_order: [Size]) -> List<F64>? {
   claim if result is some(values) { formulas.all(formula => formula.holds(values)) }
+  claim if result is some(values) {
+    values.size == candidates.size and every at, value in values { candidates[at].may_be(value) }
+  }
 
   start = candidates.map(candidate => candidate.value)
   var ranges = candidates.map(candidate => candidate.allowed())
   var solution = try solver.solve(formulas, ranges, start, start)
   take_greedily(keep_order, figures => {
+    invariant are_narrowed(ranges, candidates) and solver.is_solution(formulas, ranges, solution)
+
     var narrowed = copy ranges
-    for figure in figures { narrowed[figure] = Range.only(start[figure]) }
+    for figure in figures {
+      invariant are_narrowed(narrowed, candidates)
+
+      narrowed[figure] = Range.only(start[figure])
+    }
+
     solution = solver.solve(formulas, narrowed, start, solution) else return false
     ranges = narrowed
     true
   })
 
   solution
+}
+
+// Whether each figure has all the range that it's allowed, or else just the value that it has now.
+spec fn are_narrowed(ranges: [Range], candidates: [Candidate]) -> Bool {
+  ranges.size == candidates.size and every at, range in ranges {
+    identical(range, candidates[at].allowed()) or identical(range, Range.only(candidates[at].value))
+  }
 }
 
 // Formulas and fixed figures that can't all hold, though they could without any one of them. It has

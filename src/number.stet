@@ -37,19 +37,28 @@ pub fn Number.slack(self) -> F64 {
   min(half_place, max(most, least)) * (1.0 + 1e-9)
 }
 
-pub fn Number.stands_for(self, value: F64) -> Bool { (value - @value).abs() <= @slack() }
+pub fn Number.stands_for(self, value: F64) -> Bool {
+  value == @value or @value - @slack() <= value <= @value + @slack()
+}
+
+pub fn is_rounding(text: Str, value: F64) -> Bool {
+  parse(text) is some(number) and number.stands_for(value)
+}
 
 // Writes a value with this many decimal places, or more if those would stray too far from it.
 pub fn write(value: F64, places: Places, has_sign: Bool) -> Text {
-  for shown in places..most_added_places {
+  claim is_rounding(result, value)
+
+  // Six places are near enough, unless an F64 can barely hold the places that he typed.
+  for shown in places..=17 {
     text = to_places(value, shown, has_sign)
-    if parse(text) is some(number) and number.stands_for(value) { return text }
+    if is_rounding(text, value) { return text }
   }
 
-  to_places(value, max(places, most_added_places), has_sign)
+  panic("17 places stand for any finite value")
 }
 
-fn to_places(value: F64, places: Places, has_sign: Bool) -> Text {
+fn to_places(value: F64, places: Size, has_sign: Bool) -> Text {
   sign = if value < 0.0 { "-" } else if has_sign { "+" } else { "" }
   sign + value.abs().to_fixed(places)
 }

@@ -28,6 +28,15 @@ pub data Recipe {
 
 pub fn Recipe.formula_texts(self) -> List<Text> { @equations.map(equation => equation.text) }
 
+// The positions of the figures that some formula uses.
+pub fn Recipe.used_figures(self) -> Set<Size> {
+  claim every equation in @equations {
+    every at in equation.formula.figures { result.has(at) }
+  }
+
+  Set.of(@equations.flat_map(equation => equation.formula.figures))
+}
+
 // Whether the two differ in no more than their version lines and the text after the last number.
 pub spec fn Recipe.reads_as(self, other: Recipe) -> Bool {
   identical(@figures, other.figures)

@@ -38,6 +38,11 @@ pub fn revise(recipe: Recipe, last: Memory) -> Revision {
     not result.notes.is_empty() and result.memory.status is :unreadable
   }
 
+  // If an edit gets no note, the formulas hold, to within the rounding of the numbers.
+  claim if result.notes.is_empty() and not last.is_unedited(recipe) {
+    any values: List<F64> { is_rounded_solution(recipe, result.numbers, values) }
+  }
+
   // Every number that's written is remembered.
   claim result.memory.figures.size == recipe.figures.size
   claim every at, figure in recipe.figures {
@@ -62,14 +67,24 @@ pub fn revise(recipe: Recipe, last: Memory) -> Revision {
   Revision { numbers: written, notes: [], memory: Memory { ..saved, status: last.status } }
 }
 
+// Whether the values satisfy every formula, and are written as these numbers.
+pub spec fn is_rounded_solution(recipe: Recipe, numbers: [Text], values: [F64]) -> Bool {
+  values.size == numbers.size and every equation in recipe.equations {
+    equation.formula.holds(values) and every at in 0..numbers.size {
+      if equation.formula.figures.has(at) { number.is_rounding(numbers[at], values[at]) }
+    }
+  }
+}
+
 fn rebalance(recipe: Recipe, saved: Memory) -> Revision {
   values = solve(recipe, saved.figures) catch Unsolved(unsolved) {
     written = recipe.figures.map(figure => figure.written)
     return Revision { numbers: written, notes: unsolved.notes + [notes.closing], memory: saved }
   }
 
+  used = recipe.used_figures()
   settled = List.filled_by(recipe.figures.size, at => {
-    settle(recipe.figures[at], saved.figures[at], values[at])
+    settle(recipe.figures[at], saved.figures[at], if used.has(at) { values[at] } else { none })
   })
 
   balanced = saved.after_balance(recipe, settled)
@@ -78,13 +93,24 @@ fn rebalance(recipe: Recipe, saved: Memory) -> Revision {
 
 data Unsolved { notes: List<Text> }
 
-// Returns a value for each figure that a formula uses.
-fn solve(recipe: Recipe, known: [Known]) -> List<F64?> {
+// Returns a value for each figure, which only means something if a formula uses that figure.
+fn solve(recipe: Recipe, known: [Known]) -> List<F64> {
+  claim if not recipe.mistakes.is_empty() { fails }
+  claim if succeeds {
+    every equation in recipe.equations { equation.formula.holds(result) }
+  }
+
+  claim if succeeds {
+    result.size == known.size and every at, value in result {
+      at < recipe.figures.size and is_within_rounding_if_fixed(recipe.figures[at], known[at], value)
+    }
+  }
+
   if not recipe.mistakes.is_empty() { fail Unsolved { notes: recipe.mistakes } }
 
   formulas = recipe.equations.map(equation => equation.formula)
   candidates = List.filled_by(known.size, at => candidate(recipe.figures[at], known[at]))
-  used = Set.of(formulas.flat_map(formula => formula.figures))
+  used = recipe.used_figures()
   blanks = used.keys().filter(at => recipe.figures[at].number is none).sorted()
   keep_order = used.keys()
     .filter(at => recipe.figures[at].number is not none)
@@ -100,14 +126,25 @@ fn solve(recipe: Recipe, known: [Known]) -> List<F64?> {
     fail Unsolved { notes: [notes.on_undetermined(recipe, open)] }
   }
 
-  List.filled_by(values.size, at => if used.has(at) { some(values[at]) } else { none })
+  values
 }
 
 fn is_fixed(figure: Figure, known: Known) -> Bool { figure.is_locked or known.is_held }
 
-// The figure as it was last settled, if it still has that number or has been given it again.
+spec fn is_within_rounding_if_fixed(figure: Figure, known: Known, value: F64) -> Bool {
+  if is_fixed(figure, known) and figure.number is some(typed) {
+    typed.stands_for(value)
+  } else {
+    true
+  }
+}
+
+// The figure as it was last settled, if it still has that number or has been given it again. The
+// history comes from a file, so its value is only believed if that number is a rounding of it.
 fn unchanged(figure: Figure, known: Known) -> Settled? {
-  if known.settled?.written == figure.written { known.settled } else { none }
+  settled = try known.settled
+  is_same = settled.written == figure.written and (try figure.number).stands_for(settled.value)
+  if is_same { settled } else { none }
 }
 
 // Without a limit, a batch of trillions of litres would pass for a way to reach a gravity of 1.000.
@@ -115,6 +152,10 @@ const most_growth = 1e6
 const largest_blank = 1e15
 
 fn candidate(figure: Figure, known: Known) -> Candidate {
+  claim every value: F64 {
+    if result.may_be(value) { is_within_rounding_if_fixed(figure, known, value) }
+  }
+
   typed = figure.number else {
     guess = known.settled?.value else 1.0
     return Candidate { value: guess, possible: Range { low: 0.0, high: largest_blank } }
@@ -136,6 +177,9 @@ fn candidate(figure: Figure, known: Known) -> Candidate {
 // Returns none for a blank that stays blank.
 fn settle(figure: Figure, known: Known, solved: F64?) -> Settled? {
   claim if is_fixed(figure, known) and result is some(kept) { kept.written == figure.written }
+  claim if solved is some(value) and is_within_rounding_if_fixed(figure, known, value) {
+    result is some(kept) and number.is_rounding(kept.written, value)
+  }
 
   typed = figure.number else {
     value = solved else return none
@@ -147,9 +191,7 @@ fn settle(figure: Figure, known: Known, solved: F64?) -> Settled? {
   was = unchanged(figure, known)
     else Settled { written: figure.written, value: typed.value, places: typed.places }
   value = solved else was.value
-  if is_fixed(figure, known) or value == was.value or typed.stands_for(value) {
-    return Settled { ..was, value }
-  }
+  if is_fixed(figure, known) or typed.stands_for(value) { return Settled { ..was, value } }
 
   Settled { written: number.write(value, was.places, typed.has_sign), value, places: was.places }
 }

@@ -151,3 +151,9 @@ test "a small change to a count of yeast cells is passed on" {
   var brewer = Brewer("a: 200000000000\nb: 200000000001\nb = a + 1")
   expect brewer.change("a: 200000000000", "a: 200000000010") == "b 200000000011"
 }
+
+test "a remembered value that its number can't stand for isn't used" {
+  var brewer = Brewer("a: 1\nb: 2\nc: 3\nc = a + b")
+  brewer.memory.figures[1].settled = Settled { written: "2", value: each(7.0, -7.0), places: 0 }
+  expect brewer.change("a: 1", "a: 5") == "c 7"
+}
