@@ -10,8 +10,11 @@ pub type Formula {
   pub readonly figures: List<Size>,
 }
 
+// A minus sign is a node of its own. With no -0.0, formulas that are `==` are the very same.
+type Unsigned = F64 where it.bits() >> 63 == 0
+
 type Node =
-  | constant(F64)
+  | constant(Unsigned)
   | figure(slot: Size)  // a position in `Formula.figures`
   | unary(Unary, Size)
   | binary(Binary, Size, Size)

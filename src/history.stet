@@ -7,8 +7,8 @@
 import json { Json }
 import xxh
 import ./memory { Memory }
-import ./recipe
-import ./revision
+import ./recipe { Recipe }
+import ./revision { Revision }
 
 data Version { tag: Text, memory: Memory }
 
@@ -28,8 +28,64 @@ pub fn History.new() -> History { History {} }
 
 // Takes in a save, and returns what the file should have instead.
 pub fn History.respond(edit self, text: Str) -> Response {
+  spec before = recipe.parse(text)
+  spec after = recipe.parse(result.text)
+  spec known = (old self).recall(before.version)
+
+  // The new text has the same formulas, and the same figures but for their numbers.
+  claim after.is_rewrite_of(before, after.numbers())
+
+  // A figure that he just typed, or marked as locked, has the same number in the new text.
+  claim every at, figure in before.figures {
+    if figure.is_locked or known.is_just_typed(before, figure) {
+      after.figures[at].written == figure.written
+    }
+  }
+
+  // If there's a note, so has every figure, and those that he just typed are held for the next
+  // save.
+  claim if not result.notes.is_empty() {
+    every at, figure in before.figures {
+      after.figures[at].written == figure.written
+        and if known.is_just_typed(before, figure) { @recall(after.version).holds(figure) }
+    }
+  }
+
+  // No number of the new text will count as typed, and nor will one of the old text, which his
+  // editor may still be showing.
+  claim every figure in after.figures { not @recall(after.version).is_typed(figure) }
+  claim every figure in before.figures { not @recall(before.version).is_typed(figure) }
+
+  // If an edit gets no note, the new text's formulas hold, to within the rounding of its numbers.
+  claim if result.notes.is_empty() and not known.is_unedited(before) {
+    after.mistakes.is_empty() and any values: List<F64> {
+      revision.is_rounded_solution(before, after.numbers(), values)
+    }
+  }
+
   saved = recipe.parse(text)
-  last = @versions.first_where(version => version.tag == saved.version)?.memory else Memory {}
+  (revised, tag) = @take_in(saved)
+  written = saved.checked_text(revised.numbers, revised.notes, tag)
+  Response { text: written, changes: changes_to(saved, revised.numbers), notes: revised.notes }
+}
+
+// Revises a save and remembers it. Returns the revision, and the tag for its version line.
+fn History.take_in(edit self, saved: Recipe) -> (Revision, Text) {
+  spec known = (old self).recall(saved.version)
+
+  claim identical(result.0, revision.revise(saved, known))
+  claim identical(@recall(result.1), result.0.memory)
+  claim if result.0.numbers == saved.numbers() {
+    result.1 == saved.version
+  } else {
+    result.1 == next_tag(saved.version, result.0.memory)
+      and identical(@recall(saved.version), known.after_save(saved))
+  }
+
+  // Any other version may be forgotten, but what's remembered of it never changes.
+  claim @differs_only_at(old self, saved.version, result.1)
+
+  last = @recall(saved.version)
   revised = revision.revise(saved, last)
 
   // His editor has shown him a version line by now. If a later save has none, he has deleted it,
@@ -38,35 +94,78 @@ pub fn History.respond(edit self, text: Str) -> Response {
     @versions.retain(version => not version.tag.is_empty())
   }
 
-  var changes = List<Change>(), tag = copy saved.version
-  for at, figure in saved.figures {
-    to = revised.numbers[at]
-    if to != figure.written {
-      changes.push(Change { name: figure.name, from: figure.written, to })
-    }
-  }
-
-  if not changes.is_empty() {
+  prove @differs_only_at(old self, saved.version, saved.version)
+  var tag = copy saved.version
+  if revised.numbers != saved.numbers() {
     @remember(tag, last.after_save(saved))
     tag = next_tag(tag, revised.memory)
   }
 
+  prove @differs_only_at(old self, saved.version, saved.version)
   @remember(tag, revised.memory)
-  Response { text: saved.text(revised.numbers, revised.notes, tag), changes, notes: revised.notes }
+  (revised, tag)
+}
+
+fn changes_to(saved: Recipe, numbers: [Text]) -> List<Change> {
+  var changes = List<Change>()
+  for at, figure in saved.figures {
+    if numbers[at] != figure.written {
+      changes.push(Change { name: figure.name, from: figure.written, to: numbers[at] })
+    }
+  }
+
+  changes
+}
+
+// Returns the memory of the version with this tag, or else that of a new recipe.
+fn History.recall(self, tag: Str) -> Memory {
+  claim if any version in @versions { version.tag == tag } {
+    any version in @versions { version.tag == tag and identical(version.memory, result) }
+  } else {
+    result.figures.is_empty() and result.status is :unsolved
+  }
+
+  @versions.first_where(version => version.tag == tag)?.memory else Memory {}
 }
 
 fn History.remember(edit self, tag: Str, memory: Memory) {
+  claim @is_latest(tag, memory)
+
+  // The version before it isn't the one that makes room.
+  claim if (old @versions).last() is some(previous) and previous.tag != tag {
+    any version in @versions { identical(version, previous) }
+  }
+
+  claim @differs_only_at(old self, tag, tag)
+
   @versions.retain(version => version.tag != tag)
   @versions.push(Version { tag, memory })
   if @versions.size > versions_kept { _ = @versions.remove(0) }
 }
 
+spec fn History.is_latest(self, tag: Str, memory: Memory) -> Bool {
+  @versions.last()?.tag == tag and every version in @versions {
+    if version.tag == tag { identical(version.memory, memory) }
+  }
+}
+
+// Whether each version is as it was in `earlier`, unless it has one of these two tags.
+spec fn History.differs_only_at(self, earlier: History, one: Str, other: Str) -> Bool {
+  every version in @versions {
+    version.tag == one
+      or version.tag == other
+      or any was in earlier.versions { identical(was, version) }
+  }
+}
+
 // A hash, so that a tag from a lost history or another recipe can't be taken for one of these. It
 // has no digits, so that replacing a number throughout the file leaves it alone.
 fn next_tag(previous: Str, memory: Memory) -> Text {
+  claim result != previous
+
   letters = "bcdfghjkmnpqrstv"
   hash = xxh.xxh64("{previous} {json.encode(memory)}")
   var tag = ""
   for shift in 0..48 by 4 { tag.push_char(Char(letters[Int((hash >> shift) & 15)])) }
-  tag
+  if tag == previous { "{tag}b" } else { tag }
 }

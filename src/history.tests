@@ -143,3 +143,29 @@ test "in any session, his figures stay, the formulas hold, and saving again chan
     }
   }
 }
+
+table Piece | text: Str {
+  figure    | "\na: "
+  other     | "\nversion: "
+  formula   | "\na = 2 * version"
+  own       | "[balance] "
+  name      | "version "
+  digit     | "1"
+  point     | "."
+  blank     | "?"
+  sign      | "-"
+  exponent  | "e"
+  equals    | "="
+  locked    | " locked"
+  line_feed | "\n"
+  half_crlf | "\r"
+  mark      | "\u{feff}"
+}
+
+test "whatever he saves, the watcher rewrites it once at most" (saves: List<(List<Piece>, Text)>) {
+  var history = History.new()
+  for (pieces, end) in saves {
+    written = history.respond(pieces.map(piece => piece.text).join("") + end).text
+    expect history.respond(written).text == written
+  }
+}

@@ -26,6 +26,7 @@ pub data Recipe {
   tail: Text = "",            // all the text after the last figure's number
 }
 
+pub fn Recipe.numbers(self) -> List<Text> { @figures.map(figure => figure.written) }
 pub fn Recipe.formula_texts(self) -> List<Text> { @equations.map(equation => equation.text) }
 
 // The positions of the figures that some formula uses.
@@ -153,6 +154,40 @@ fn Recipe.add_equations(edit self, formulas: [(Int, Str)]) {
       @mistakes.push("{figure.name} is locked, so it needs a number.")
     }
   }
+}
+
+// Returns the same as `text`, once it's sure that this will be read back as it was meant. Anything
+// else could change a figure unseen, or have the watcher rewrite its own work without end.
+pub fn Recipe.checked_text(self, numbers: [Text], notes: [Text], version: Str) -> Text {
+  claim if parse(result) returns reread {
+    reread.is_rewrite_of(self, numbers)
+      and reread.version == version
+      and reread.text(numbers, notes, version) == result
+  }
+
+  text = @text(numbers, notes, version)
+  reread = parse(text)
+  is_sound = reread.is_rewrite_of(self, numbers)
+    and reread.version == version
+    and reread.text(numbers, notes, version) == text
+  if not is_sound { panic("a recipe reads back as it was written") }
+  text
+}
+
+// Whether this is `model` with these numbers, and the same words up to the last of them.
+pub fn Recipe.is_rewrite_of(self, model: Recipe, numbers: [Text]) -> Bool {
+  @equations == model.equations
+    and @mistakes == model.mistakes
+    and @figures.size == model.figures.size == numbers.size
+    and every at in 0..numbers.size { @figures[at].is_rewrite_of(model.figures[at], numbers[at]) }
+}
+
+fn Figure.is_rewrite_of(self, model: Figure, written: Str) -> Bool {
+  @written == written
+    and @name == model.name
+    and @key == model.key
+    and @is_locked == model.is_locked
+    and @lead == model.lead
 }
 
 // Returns the recipe's text with these numbers for its figures, and the watcher's lines at the end.

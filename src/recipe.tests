@@ -121,3 +121,18 @@ test "his lines are all kept, wherever the watcher's are among them" (
   expect reread.figures == recipe.figures and reread.formula_texts() == recipe.formula_texts()
   expect reread.text(numbers_in(reread), reread.mistakes, reread.version) == rewritten
 }
+
+test "the check on a rewritten text notices each kind of difference" {
+  model = parse("Ale\na: 1 kg\nb: 2\na = b")
+  expect parse("Ale\na: 3 kg\nb: 2\na = b\n").is_rewrite_of(model, ["3", "2"])
+  other = each(
+    "Ale\na: 1 kg\nb: 2\na = b",
+    "Ale\na: 3 kg\nb: 2 locked\na = b",
+    "Ale\nA: 3 kg\nb: 2\na = b",
+    "Ale\na: 3 g\nb: 2\na = b",
+    "Ale\na: 3 kg\nb: 2\na = 2 * b",
+    "Ale\na: 3 kg\nb: 2\na = b\na = (",
+    "Ale\na: 3 kg\nb: 2\na = b\nc: 1",
+  )
+  expect not parse(other).is_rewrite_of(model, ["3", "2"])
+}

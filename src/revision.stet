@@ -63,8 +63,7 @@ pub fn revise(recipe: Recipe, last: Memory) -> Revision {
 
   saved = last.after_save(recipe)
   if not last.is_unedited(recipe) { return rebalance(recipe, saved) }
-  written = recipe.figures.map(figure => figure.written)
-  Revision { numbers: written, notes: [], memory: Memory { ..saved, status: last.status } }
+  Revision { numbers: recipe.numbers(), notes: [], memory: Memory { ..saved, status: last.status } }
 }
 
 // Whether the values satisfy every formula, and are written as these numbers.
@@ -78,8 +77,11 @@ pub spec fn is_rounded_solution(recipe: Recipe, numbers: [Text], values: [F64]) 
 
 fn rebalance(recipe: Recipe, saved: Memory) -> Revision {
   values = solve(recipe, saved.figures) catch Unsolved(unsolved) {
-    written = recipe.figures.map(figure => figure.written)
-    return Revision { numbers: written, notes: unsolved.notes + [notes.closing], memory: saved }
+    return Revision {
+      numbers: recipe.numbers(),
+      notes: unsolved.notes + [notes.closing],
+      memory: saved,
+    }
   }
 
   used = recipe.used_figures()
