@@ -4,6 +4,8 @@
 // Such an editor saves the old numbers over the watcher's new ones, which looks just like typing
 // them. So each text in which the watcher changes a number gets a new version line, and a save is
 // compared with the last text that had the same version line.
+part proofs/history
+
 import json { Json }
 import xxh
 import ./memory { Memory }
@@ -63,9 +65,29 @@ pub fn History.respond(edit self, text: Str) -> Response {
     }
   }
 
+  // What the rules about a second save, in proofs/history.stet, build on.
+  spec outcome = revision.revise(before, known)
+  claim result.notes == outcome.notes and after.numbers() == outcome.numbers
+  claim identical(@recall(after.version), outcome.memory)
+  claim result.text == before.text(outcome.numbers, outcome.notes, after.version)
+  claim result.text == after.text(outcome.numbers, outcome.notes, after.version)
+  claim if outcome.numbers == before.numbers() {
+    after.version == before.version
+  } else {
+    after.version == next_tag(before.version, outcome.memory)
+      and identical(@recall(before.version), known.after_save(before))
+  }
+
   saved = recipe.parse(text)
   (revised, tag) = @take_in(saved)
   written = saved.checked_text(revised.numbers, revised.notes, tag)
+  spec reread = recipe.parse(written)
+  prove every at, figure in reread.figures {
+    revised.memory.figures[at].key == figure.key
+      and revised.memory.figures[at].seen == figure.written
+  }
+
+  prove every figure in reread.figures { not revised.memory.is_typed(figure) }
   Response { text: written, changes: changes_to(saved, revised.numbers), notes: revised.notes }
 }
 

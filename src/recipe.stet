@@ -159,6 +159,7 @@ fn Recipe.add_equations(edit self, formulas: [(Int, Str)]) {
 // Returns the same as `text`, once it's sure that this will be read back as it was meant. Anything
 // else could change a figure unseen, or have the watcher rewrite its own work without end.
 pub fn Recipe.checked_text(self, numbers: [Text], notes: [Text], version: Str) -> Text {
+  claim result == @text(numbers, notes, version)
   claim if parse(result) returns reread {
     reread.is_rewrite_of(self, numbers)
       and reread.version == version

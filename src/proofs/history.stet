@@ -1,0 +1,63 @@
+// Rules about two saves in a row. Nothing calls the two functions. Each is proved to return true.
+part of history
+
+// Saving the file as the watcher left it changes nothing, whether it balanced or got a note.
+pub fn second_save_changes_nothing(take history: History, text: Str) -> Bool {
+  claim result
+
+  spec before = recipe.parse(text)
+  spec known = history.recall(before.version)
+  first = history.respond(text)
+  proof own_text_is_revised_alike(before, known, recipe.parse(first.text))
+  history.respond(first.text).text == first.text
+}
+
+// An editor that hasn't reloaded can save the same text again, and the file ends up as before.
+pub fn repeated_save_ends_alike(take history: History, text: Str) -> Bool {
+  claim result
+
+  spec before = recipe.parse(text)
+  spec known = history.recall(before.version)
+  first = history.respond(text)
+  proof own_text_is_revised_alike(before, known, before)
+  proof old_text_is_revised_alike(before, known)
+  history.respond(text).text == first.text
+}
+
+proof fn own_text_is_revised_alike(before: Recipe, known: Memory, after: Recipe) {
+  claim if revision.revise(before, known) returns first and after.numbers() == first.numbers {
+    if after.is_rewrite_of(before, first.numbers) or identical(after, before) {
+      if revision.revise(after, first.memory) returns second {
+        second.numbers == first.numbers and second.notes == first.notes
+      }
+    }
+  }
+
+  if revision.revise(before, known) returns first and after.numbers() == first.numbers {
+    if after.is_rewrite_of(before, first.numbers) or identical(after, before) {
+      if first.notes.is_empty() {
+        prove after.formula_texts() == before.formula_texts()
+        prove every at, figure in after.figures {
+          first.memory.figures[at].key == figure.key
+            and first.memory.figures[at].seen == figure.written
+        }
+
+        prove every figure in after.figures { first.memory.has_seen(figure) }
+        prove first.memory.is_unedited(after)
+      } else {
+        prove after.reads_as(before)
+        revision.noted_recipe_stays(before, known, after)
+      }
+    }
+  }
+}
+
+proof fn old_text_is_revised_alike(before: Recipe, known: Memory) {
+  claim if revision.revise(before, known) returns first and first.numbers != before.numbers() {
+    if known.after_save(before) returns left and revision.revise(before, left) returns second {
+      identical(second, first)
+    }
+  }
+
+  memory.second_save_adds_nothing(known, before, before)
+}
