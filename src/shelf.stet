@@ -33,6 +33,28 @@ pub fn Shelf.balance(self, name: Str) -> Outcome {
       and io.Folder.save never failed
   }
 
+  // What replaces it is the response to that very text, so the claims on `respond` cover the file.
+  claim before exchange.replace(_, _, expected, contents) {
+    last History.respond(_, saved) returned answer
+      and saved.bytes == expected
+      and answer.text.bytes == contents
+  }
+
+  // The history isn't left until afterward, and a save in an old draft is rescued before the next.
+  claim after exchange.replace(_, _, _, _) returned _ { io.Folder.save never called }
+  claim before exchange.replace(_, _, _, _) { exchange.keep_leftover returned _ }
+
+  // There's no other way for it to write to a recipe.
+  claim before io.Folder.save(_, path, _) { path == history_file(name) }
+  claim never uses files except [
+    files.read,
+    io.Folder.make_folders,
+    io.Folder.save,
+    exchange.read_finished,
+    exchange.keep_leftover,
+    exchange.replace,
+  ]
+
   seen = exchange.read_finished(@folder, name)
   text = seen.utf8() else fail @folder.error(name, :not_utf8)
 
