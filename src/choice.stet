@@ -104,7 +104,9 @@ pub fn undetermined(
   var ranges = solution.map(value => Range.only(value))
   for blank in blanks { ranges[blank] = candidates[blank].possible }
   blanks.filter(blank => {
-    nudge = if solution[blank] == 0.0 { 0.001 } else { solution[blank] / 1000.0 }
+    // A blank that should be zero may have some of the arithmetic's error, and no formula would
+    // notice a thousandth of that.
+    nudge = if solution[blank] < 0.0001 { 0.001 } else { solution[blank] / 1000.0 }
     [solution[blank] + nudge, solution[blank] - nudge].any(other => {
       var nudged = copy ranges
       nudged[blank] = Range.only(other)

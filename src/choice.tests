@@ -62,6 +62,11 @@ test "a blank needs formulas that settle it" {
     == [1, 2]
 }
 
+test "a blank is settled even if it comes to a trace above zero" {
+  candidates = [free(1.0), free(1.0), free(1.0)]
+  expect undetermined(formulas_of(["a = b + c"]), candidates, [40.0, 39.999999996, 4e-9], [2]) == []
+}
+
 // The rank of some rows, counting only the columns that are marked, in exact arithmetic.
 fn rank(rows: [List<Int>], is_counted: [Bool]) -> Int {
   var left = copy rows, found = 0
