@@ -1,3 +1,7 @@
+import random
+import ./rounding
+import ./session { Outcome, Session, Shape }
+
 const start = "grain: 5.00\nbatch: 20.0\nog: 1.050\nog = 1 + 0.2 * grain / batch\n"
 
 fn History.numbers_after(edit self, text: Str) -> Text {
@@ -93,8 +97,7 @@ fn Sheet.reloaded(self, text: Str) -> Sheet {
 // The ends of the range that a figure's number could have been rounded from.
 fn Sheet.end(self, name: Name, side: F64) -> F64 {
   text = @numbers[Int(name)]
-  value = text.to_float() else panic("a recipe that balances has no blanks")
-  max(value + side * 0.5001 / F64(10).powi((text.cut('.').1 else "").size), 0.0)
+  max(rounding.value_of(text) + side * 1.0002 * rounding.leeway(text), 0.0)
 }
 
 // With side 1, no formula's left side is too small, and with -1 none is too large.
@@ -168,4 +171,35 @@ test "whatever he saves, the watcher rewrites it once at most" (saves: List<(Lis
     written = history.respond(pieces.map(piece => piece.text).join("") + end).text
     expect history.respond(written).text == written
   }
+}
+
+// Plays a session on a drawn recipe, and returns what came of each save.
+fn play(shape: Shape, seed: u64) -> List<Outcome> {
+  var rng = random.new(seed), history = History.new(), outcomes = List<Outcome>()
+  var brewer = Session.new(shape, edit rng)
+  for _ in 0..20 {
+    brewer.save()
+    response = history.respond(brewer.text())
+    known = history.recall(recipe.parse(response.text).version).figures
+    values = known.map(figure => figure.settled?.value)
+    outcomes.push(brewer.judge(response, values, rng.below(4) > 0))
+    for _ in 0..rng.below(4) { brewer.edit_once(edit rng) }
+  }
+
+  outcomes
+}
+
+test "on any recipe, the right figures give way, and a note is needed and true" (
+  shape: Shape,
+  seed: u64,
+) {
+  set_time_limit(120s)
+  expect play(shape, seed).size == 20
+}
+
+test "the drawn sessions come to each outcome often" {
+  set_time_limit(120s)
+  shape = each(Shape.all)
+  outcomes = List.filled_by(100, seed => u64(seed)).flat_map(seed => play(shape, seed))
+  for outcome in Outcome.all { expect outcomes.count(each => each == outcome) >= 40 }
 }
