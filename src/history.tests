@@ -203,3 +203,7 @@ test "the drawn sessions come to each outcome often" {
   outcomes = List.filled_by(100, seed => u64(seed)).flat_map(seed => play(shape, seed))
   for outcome in Outcome.all { expect outcomes.count(each => each == outcome) >= 40 }
 }
+
+test "blanks that two formulas say the same of are still unsettled after many saves" {
+  expect play(:products, each(2000589, 4003741)).size == 20
+}

@@ -22,6 +22,7 @@ pub fn solve(formulas: [Formula], ranges: [Range], start: [F64], fallback: [F64]
     if group.formulas.all(at => formulas[at].holds(values)) { continue }
     search = Search { formulas, ranges, start, group }
     if not search.run(edit values, fallback) { return none }
+    search.polish(edit values)
   }
 
   if is_solution(formulas, ranges, values) { values } else { none }
@@ -172,16 +173,31 @@ fn Search.descend(self, edit values: [F64], stride: Stride) -> Bool {
 // Takes the boldest step that reduces the error, and returns the readings after it.
 fn Search.step(self, edit values: [F64], model: Model, error: F64) -> List<Reading>? {
   for damping in dampings {
-    for at, moved in model.step(damping) {
-      figure = @group.figures[at]
-      is_noise = moved.abs() < 1e-10 * @magnitude(figure)
-      values[figure] = @ranges[figure].nearest(if is_noise { 0.0 } else { moved })
-    }
-
+    @move_to(edit values, model.step(damping))
     if @measure(values) is some(readings) and model.error(readings) < error { return readings }
   }
 
   none
+}
+
+fn Search.move_to(self, edit values: [F64], goals: [F64]) {
+  for at, figure in @group.figures {
+    is_noise = goals[at].abs() < 1e-10 * @magnitude(figure)
+    values[figure] = @ranges[figure].nearest(if is_noise { 0.0 } else { goals[at] })
+  }
+}
+
+// A search stops as soon as the formulas hold, which may be only just. Later saves build on these
+// values, so this takes one more step, and keeps it if it helps.
+fn Search.polish(self, edit values: [F64]) {
+  before = @measure(values) else panic("formulas that hold have values")
+  model = @linearize(values, before, :bold)
+  var polished = copy values
+  @move_to(edit polished, model.step(dampings[0]))
+  after = @measure(polished) else return
+  if after.all(reading => reading.holds) and model.error(after) < model.error(before) {
+    for figure in @group.figures { values[figure] = polished[figure] }
+  }
 }
 
 // The formulas as straight lines through the current values. Each row is scaled to length 1, so
