@@ -207,3 +207,7 @@ test "the drawn sessions come to each outcome often" {
 test "blanks that two formulas say the same of are still unsettled after many saves" {
   expect play(:products, each(2000589, 4003741)).size == 20
 }
+
+test "no false conflict is named when two blanks have to shrink a hundred-thousandfold" {
+  expect play(:products, 2005869).size == 20
+}

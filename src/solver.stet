@@ -90,7 +90,10 @@ fn Search.run(self, edit values: [F64], fallback: [F64]) -> Bool {
     if @descend_from(edit values) { return true }
   }
 
-  false
+  // After a wild edit, the start itself may be too far out for any of those guesses to come back.
+  if @group.figures.all(figure => 1e-3 < @magnitude(figure) < 1e3) { return false }
+  for figure in @group.figures { values[figure] = @ranges[figure].nearest(1.0) }
+  @descend_from(edit values)
 }
 
 fn Search.magnitude(self, figure: Size) -> F64 {
