@@ -208,6 +208,6 @@ test "blanks that two formulas say the same of are still unsettled after many sa
   expect play(:products, each(2000589, 4003741)).size == 20
 }
 
-test "no false conflict is named when two blanks have to shrink a hundred-thousandfold" {
-  expect play(:products, 2005869).size == 20
+test "no false conflict is named when figures have to shrink ten-thousandfold or more" {
+  expect play(:products, each(2005869, 6002890, 8002941)).size == 20
 }

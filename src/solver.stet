@@ -76,8 +76,12 @@ fn Search.run(self, edit values: [F64], fallback: [F64]) -> Bool {
   if @group.figures.is_empty() { return false }
   if @descend_from(edit values) { return true }
 
-  for figure in @group.figures { values[figure] = @ranges[figure].nearest(fallback[figure]) }
-  if @descend_from(edit values) or @leap(edit values) { return true }
+  if @group.figures.any(figure => fallback[figure] != @start[figure]) {
+    for figure in @group.figures { values[figure] = @ranges[figure].nearest(fallback[figure]) }
+    if @descend_from(edit values) { return true }
+  }
+
+  if @leap(edit values) { return true }
 
   var rng = random.new(1)  // The seed is fixed, so that a recipe always gets the same answer.
   for reach in restarts {
@@ -91,9 +95,12 @@ fn Search.run(self, edit values: [F64], fallback: [F64]) -> Bool {
   }
 
   // After a wild edit, the start itself may be too far out for any of those guesses to come back.
-  if @group.figures.all(figure => 1e-3 < @magnitude(figure) < 1e3) { return false }
+  // Its scale is no guide then either.
+  ones = List.filled(@start.size, 1.0)
   for figure in @group.figures { values[figure] = @ranges[figure].nearest(1.0) }
-  @descend_from(edit values)
+  Search { formulas: @formulas, ranges: @ranges, start: ones, group: @group }.descend_from(
+    edit values
+  )
 }
 
 fn Search.magnitude(self, figure: Size) -> F64 {
