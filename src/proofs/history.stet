@@ -41,11 +41,7 @@ proof fn own_text_is_revised_alike(before: Recipe, known: Memory, after: Recipe)
           first.memory.figures[at].key == figure.key
             and first.memory.figures[at].seen == figure.written
         }
-
-        prove every figure in after.figures { first.memory.has_seen(figure) }
-        prove first.memory.is_unedited(after)
       } else {
-        prove after.reads_as(before)
         revision.noted_recipe_stays(before, known, after)
       }
     }
