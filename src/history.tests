@@ -180,6 +180,7 @@ fn play(shape: Shape, seed: u64) -> List<Outcome> {
   for _ in 0..20 {
     brewer.save()
     response = history.respond(brewer.text())
+    expect json.decode_saved<History>(json.encode(history)) == history
     known = history.recall(recipe.parse(response.text).version).figures
     values = known.map(figure => figure.settled?.value)
     outcomes.push(brewer.judge(response, values, rng.below(4) > 0))

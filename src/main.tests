@@ -67,6 +67,16 @@ test "a damaged history changes no number" with scenarios {
   })
 }
 
+test "an empty file, which is half a save, doesn't make the next save look new" with scenarios {
+  with_edited_ale(() => {
+    edited = ale_text()
+    write_file(ale, "")
+    expect run_command(once).exit_code == 0 and ale_text() == ""
+    write_file(ale, edited)
+    expect run_command(once) == CommandResult { stdout: "ale.recipe: og 1.050 -> 1.040\n" }
+  })
+}
+
 test "other files are ignored, and a bad recipe doesn't stop the rest" with scenarios {
   with_ale(() => {
     for name in ["notes.txt", "ale.recipe~", ".#ale.recipe"] { write_file("brews/{name}", "a = (") }

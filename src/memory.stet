@@ -57,6 +57,15 @@ pub spec fn Memory.is_just_typed(self, recipe: Recipe, figure: Figure) -> Bool {
 
 // Whether the recipe has the very numbers and formulas that were last found to balance.
 pub fn Memory.is_unedited(self, recipe: Recipe) -> Bool {
+  // Such a save isn't solved again, so no edit to a formula or a number may pass for one.
+  claim result
+    == (@status is :balanced(formulas)
+      and formulas == recipe.equations.map(equation => equation.text)
+      and recipe.mistakes.is_empty()
+      and every figure in recipe.figures {
+        any known in @figures { known.key == figure.key and known.seen == figure.written }
+      })
+
   @status is :balanced(formulas)
     and formulas == recipe.formula_texts()
     and recipe.mistakes.is_empty()
