@@ -22,6 +22,8 @@
 - A new number keeps the decimal places that he typed. It gets more, up to six, if it would otherwise
   be off by over 1%, or by over 0.0005 between 0.9 and 1.2, where it may be a gravity.
 - Numbers that he just typed may disagree by that same rounding without being a conflict. A zero is exact.
+- A formula's sides may also differ by one part in 10^13 of its largest term, which only shows in
+  numbers that have more digits than that.
 - A `?` gets the places that the figure had before, or else three digits, and becomes the first to
   give way. If the formulas don't settle it, the recipe gets a note.
 - Spelling a number differently, as 20.0 for 20, counts as typing it. Locking or unlocking doesn't.
@@ -32,6 +34,7 @@
   all stay fixed until it's mended.
 - If no one figure can give way without going below zero, several do.
 - A figure grows at most a millionfold in one save, and a `?` is at most 10^15.
+- A note that would begin with "version" begins with "Version", so that it isn't the version line.
 - A recipe's history goes by its file name and covers 50 versions. A renamed or copied recipe, or an
   older version, counts as new. So does one whose history is damaged, with a message.
 - Subfolders and hidden files are ignored. A recipe that's a symbolic link, isn't UTF-8 or is
