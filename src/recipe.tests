@@ -81,7 +81,16 @@ test "any text is put back as it was, and new numbers read back" (pieces: List<P
   expect numbers_in(reread) == numbers and reread.version == "v"
   expect reread.figures.map(f => (f.key, f.is_locked))
     == recipe.figures.map(f => (f.key, f.is_locked))
-  expect reread.text(numbers, reread.mistakes, "v") == rewritten
+  expect reread.text(numbers, recipe.mistakes, "v") == rewritten
+
+  // A locked blank has been given a number here, which mends that mistake.
+  expect reread.mistakes == recipe.mistakes.filter(note => not note.ends_with("it needs a number."))
+}
+
+test "a locked blank that's given a number is no longer a mistake" {
+  recipe = parse("1 = a\na:?locked")
+  expect recipe.mistakes == ["a is locked, so it needs a number."]
+  expect parse(recipe.text(["0.5"], recipe.mistakes, "v")).mistakes == []
 }
 
 test "a note on a figure that's called version isn't taken for the version line" {
