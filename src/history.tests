@@ -58,6 +58,24 @@ test "if the version is deleted, unknown or forgotten, no number changes" {
   expect response.changes == [] and response.notes[0].starts_with("Conflict")
 }
 
+test "deleting the first version line doesn't make the watcher's numbers count as typed" {
+  var history = watching()
+  written = history.respond(start.replace("20.0", "23.0")).text
+  bare = written.cut_text("[balance]").0
+  expect bare.contains("og: 1.043") and history.respond(bare).text == bare
+
+  // The gravity is still the first to give way.
+  expect history.numbers_after(bare.replace("5.00", "6.90")) == "6.90 23.0 1.060"
+}
+
+test "an old number that he types back in as he deletes the version line is kept" {
+  var history = History.new()
+  text = start + "abv: 5.00\nabv = (og - 1) * 100\n"
+  _ = history.respond(text)
+  bare = history.respond(text.replace("20.0", "25.0")).text.cut_text("[balance]").0
+  expect history.numbers_after(bare.replace("1.040", "1.050")) == "5.00 25.0 1.050 4.00"
+}
+
 // The rest plays random sessions, and judges each save by the text alone.
 table Name | usual: F64 | places: Int {
   batch    | 20.0       | 1
