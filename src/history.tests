@@ -99,6 +99,15 @@ const formulas = """
 // Each figure's number, and whether it's locked.
 type Sheet { numbers: List<Text>, locks: List<Bool>, footer: Text = "" }
 
+fn Sheet.usual() -> Sheet {
+  numbers = Name.all.map(name => name.usual.to_fixed(name.places))
+  Sheet { numbers, locks: Name.all.map(_ => false) }
+}
+
+fn Sheet.retype(edit self, name: Name, percent: Percent) {
+  @numbers[Int(name)] = (name.usual * F64(percent) / 100.0).to_fixed(name.places)
+}
+
 fn Sheet.text(self) -> Text {
   lines = Name.all.map(name => {
     "{name.name}: {@numbers[Int(name)]}{if @locks[Int(name)] { " locked" } else { "" }}\n"
@@ -131,14 +140,12 @@ test "in any session, his figures stay, the formulas hold, and saving again chan
   actions: List<Action>,
 ) {
   set_time_limit(120s)
-  numbers = Name.all.map(name => name.usual.to_fixed(name.places))
-  var buffer = Sheet { numbers, locks: Name.all.map(_ => false) }, history = History.new()
-  var before = copy numbers
+  var buffer = Sheet.usual(), history = History.new()
+  var before = copy buffer.numbers
   expect history.respond(buffer.text()).notes == []
   for action in actions {
     match action {
-      :retype(name, percent) =>
-        buffer.numbers[Int(name)] = (name.usual * F64(percent) / 100.0).to_fixed(name.places)
+      :retype(name, percent) => buffer.retype(name, percent)
       :blank(name) => buffer.numbers[Int(name)] = "?"
       :lock(name) => buffer.locks[Int(name)] = not buffer.locks[Int(name)]
       :save | :save_and_reload => {
@@ -161,6 +168,38 @@ test "in any session, his figures stay, the formulas hold, and saving again chan
         if action is :save_and_reload { buffer = file }
         before = buffer.numbers
       }
+    }
+  }
+}
+
+type Retyping = (Name, Percent)
+
+test "a save without its version line gets the numbers that it would with it, or keeps its own" (
+  saves: List<Retyping>,
+  edits: List<Retyping>,
+  put_back: Name,
+) {
+  set_time_limit(120s)
+  var buffer = Sheet.usual(), history = History.new()
+  _ = history.respond(buffer.text())
+  for (name, percent) in saves.first_items(3) {
+    buffer.retype(name, percent)
+    typed = buffer.numbers
+    buffer = buffer.reloaded(history.respond(buffer.text()).text)
+
+    var edited = copy buffer, undone = copy buffer
+    for (other, amount) in edits.first_items(2) { edited.retype(other, amount) }
+    undone.numbers[Int(put_back)] = copy typed[Int(put_back)]
+    for sheet in [buffer, edited, undone] {
+      // If he has replaced every number that the watcher wrote, he may just not have reloaded.
+      rewritten = Name.all.map(each => Int(each)).filter(at => typed[at] != buffer.numbers[at])
+      if rewritten != [] and rewritten.all(at => sheet.numbers[at] != buffer.numbers[at]) {
+        continue
+      }
+
+      var with_line = copy history, without = copy history
+      bare = without.respond(Sheet { ..sheet, footer: "" }.text())
+      expect bare.changes == with_line.respond(sheet.text()).changes or bare.changes == []
     }
   }
 }

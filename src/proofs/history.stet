@@ -1,4 +1,4 @@
-// Rules about two saves in a row. Nothing calls the two functions. Each is proved to return true.
+// Rules about two saves in a row. Nothing calls the three functions. Each is proved to return true.
 part of history
 
 // Saving the file as the watcher left it changes nothing, whether it balanced or got a note.
@@ -22,6 +22,20 @@ pub fn repeated_save_ends_alike(take history: History, text: Str) -> Bool {
   proof own_text_is_revised_alike(before, known, before)
   proof old_text_is_revised_alike(before, known)
   history.respond(text).text == first.text
+}
+
+// If he deletes the version line, and edits no figure or formula, no number changes.
+pub fn deleted_version_changes_nothing(take history: History, text: Str, bare: Str) -> Bool {
+  claim result
+
+  before = recipe.parse(text)
+  spec known = history.recall(before.version)
+  first = recipe.parse(history.respond(text).text).numbers()
+  again = recipe.parse(bare)
+  if not again.version.is_empty() or not again.is_rewrite_of(before, first) { return true }
+
+  proof own_text_is_revised_alike(before, known, again)
+  recipe.parse(history.respond(bare).text).numbers() == first
 }
 
 proof fn own_text_is_revised_alike(before: Recipe, known: Memory, after: Recipe) {
