@@ -35,6 +35,9 @@
 - If no one figure can give way without going below zero, several do.
 - A figure grows at most a millionfold in one save, and a `?` is at most 10^15.
 - A note that would begin with "version" begins with "Version", so that it isn't the version line.
+- A save with no version line is the text that the watcher left if it has all the same numbers, and
+  a new recipe if it has just some that the watcher wrote. With none of those, it's from an editor
+  that hasn't reloaded since before the first version, or else a new recipe.
 - A recipe's history goes by its file name and covers 50 versions. A renamed or copied recipe, or an
   older version, counts as new. So does one whose history is damaged, with a message.
 - Subfolders and hidden files are ignored. A recipe that's a symbolic link, isn't UTF-8 or is

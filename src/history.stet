@@ -32,7 +32,7 @@ pub fn History.new() -> History { History {} }
 pub fn History.respond(edit self, text: Str) -> Response {
   spec before = recipe.parse(text)
   spec after = recipe.parse(result.text)
-  spec known = (old self).recall(before.version)
+  spec known = (old self).origin_of(before)
 
   // The new text has the same formulas, and the same figures but for their numbers.
   claim after.is_rewrite_of(before, after.numbers())
@@ -68,7 +68,7 @@ pub fn History.respond(edit self, text: Str) -> Response {
   // What the rules about a second save, in proofs/history.stet, build on.
   spec outcome = revision.revise(before, known)
   claim result.notes == outcome.notes and after.numbers() == outcome.numbers
-  claim identical(@recall(after.version), outcome.memory)
+  claim identical(@recall(after.version), outcome.memory) and identical(@latest(), outcome.memory)
   claim result.text == before.text(outcome.numbers, outcome.notes, after.version)
   claim result.text == after.text(outcome.numbers, outcome.notes, after.version)
   claim if outcome.numbers == before.numbers() {
@@ -93,10 +93,10 @@ pub fn History.respond(edit self, text: Str) -> Response {
 
 // Revises a save and remembers it. Returns the revision, and the tag for its version line.
 fn History.take_in(edit self, saved: Recipe) -> (Revision, Text) {
-  spec known = (old self).recall(saved.version)
+  spec known = (old self).origin_of(saved)
 
   claim identical(result.0, revision.revise(saved, known))
-  claim identical(@recall(result.1), result.0.memory)
+  claim identical(@recall(result.1), result.0.memory) and identical(@latest(), result.0.memory)
   claim if result.0.numbers == saved.numbers() {
     result.1 == saved.version
   } else {
@@ -107,12 +107,12 @@ fn History.take_in(edit self, saved: Recipe) -> (Revision, Text) {
   // Any other version may be forgotten, but what's remembered of it never changes.
   claim @differs_only_at(old self, saved.version, result.1)
 
-  last = @recall(saved.version)
+  last = @origin_of(saved)
   revised = revision.revise(saved, last)
 
   // His editor has shown him a version line by now. If a later save has none, he has deleted it,
   // and the text from before the first version is the wrong thing to compare with.
-  if not saved.version.is_empty() and saved.figures.any(figure => last.is_typed(figure)) {
+  if not saved.version.is_empty() and not last.is_unedited(saved) {
     @versions.retain(version => not version.tag.is_empty())
   }
 
@@ -138,6 +138,30 @@ fn changes_to(saved: Recipe, numbers: [Text]) -> List<Change> {
 
   changes
 }
+
+// Returns the memory of the text that he edited to make this save.
+fn History.origin_of(self, saved: Recipe) -> Memory {
+  // A number that differs from its version's is only let off if the whole recipe has the very
+  // numbers that the watcher left in the file.
+  claim if not (saved.version.is_empty() and @latest().has_figures_of(saved)) {
+    every figure in saved.figures {
+      if @recall(saved.version).is_typed(figure) { result.is_typed(figure) }
+    }
+  }
+
+  tagged = @recall(saved.version)
+  if not saved.version.is_empty() { return tagged }
+
+  // Either his editor has never shown a version line, or he has deleted it. In that case the text
+  // has some of the watcher's numbers, and unless it's unchanged there's no telling which are his.
+  latest = @latest()
+  if latest.has_figures_of(saved) { return latest }
+  was_reloaded = saved.figures.any(figure => tagged.is_typed(figure) and latest.has_seen(figure))
+  if was_reloaded { Memory {} } else { tagged }
+}
+
+// Returns the memory of the text that the watcher last left in the file.
+fn History.latest(self) -> Memory { @versions.last()?.memory else Memory {} }
 
 // Returns the memory of the version with this tag, or else that of a new recipe.
 fn History.recall(self, tag: Str) -> Memory {

@@ -73,7 +73,7 @@ pub fn Memory.is_unedited(self, recipe: Recipe) -> Bool {
 }
 
 // Whether these are the recipe's figures, with the same numbers and in the same order.
-fn Memory.has_figures_of(self, recipe: Recipe) -> Bool {
+pub fn Memory.has_figures_of(self, recipe: Recipe) -> Bool {
   @figures.size == recipe.figures.size and every at in 0..@figures.size {
     @figures[at].key == recipe.figures[at].key and @figures[at].seen == recipe.figures[at].written
   }

@@ -21,6 +21,7 @@ data Figure {
 }
 
 fn Figure.is_blank(self) -> Bool { @text == "?" }
+fn Figure.is_typed(self) -> Bool { @text != @saved and not @is_blank() }
 fn Figure.is_fixed(self) -> Bool { @is_locked or @is_held }
 
 fn Figure.exact(self) -> F64? {
@@ -40,6 +41,7 @@ pub type Session {
   footer: Text = "",
   newest_first: List<Size> = figures,
   had_mistake: Bool = false,
+  in_file: List<Figure> = [],  // as the watcher left them, whether or not he has reloaded
 }
 
 // Draws a recipe that balances, to within the rounding of its formulas' totals.
@@ -98,8 +100,8 @@ pub fn Session.text(self) -> Text {
 
 // Records what he has typed, as he saves.
 pub fn Session.save(edit self) {
-  typed =
-    figures.filter(at => @figures[at].text != @figures[at].saved and not @figures[at].is_blank())
+  if not @footer.contains("[balance] version") { @allow_for_deleted_version() }
+  typed = figures.filter(at => @figures[at].is_typed())
   blanks = figures.filter(at => @figures[at].is_blank())
   @newest_first =
     typed + @newest_first.filter(at => not typed.has(at) and not blanks.has(at)) + blanks
@@ -110,6 +112,18 @@ pub fn Session.save(edit self) {
   }
 
   @had_mistake = @has_typo
+}
+
+// If he types the watcher's own numbers before he has ever reloaded, his text is the same as if he
+// had reloaded and deleted the version line.
+fn Session.allow_for_deleted_version(edit self) {
+  if @in_file.is_empty() { return }
+  matching = figures.filter(at => @figures[at].text == @in_file[at].text)
+  if matching == figures {
+    @figures = figures.map(at => Figure { ..@in_file[at], is_locked: @figures[at].is_locked })
+  } else if matching.any(at => @figures[at].is_typed()) {
+    @figures = @figures.map(figure => Figure { text: figure.text, is_locked: figure.is_locked })
+  }
 }
 
 pub type Outcome = mistake | conflict | unsettled | unchanged | changed
@@ -127,6 +141,7 @@ pub fn Session.judge(edit self, response: Response, values: [F64?], reloads: Boo
   if response.notes != [] {
     expect file.footer.starts_with(response.notes.map(note => "[balance] {note}\n").join(""))
     if reloads { self = file }
+    @in_file = copy @figures
     return @judge_notes(response.notes)
   }
 
@@ -140,7 +155,9 @@ pub fn Session.judge(edit self, response: Response, values: [F64?], reloads: Boo
   }
 
   is_changed = figures.any(at => file.figures[at].text != @figures[at].text)
+  in_file = copy file.figures
   if reloads or not is_changed { self = file }
+  @in_file = in_file
   if is_changed { :changed } else { :unchanged }
 }
 

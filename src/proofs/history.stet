@@ -6,7 +6,7 @@ pub fn second_save_changes_nothing(take history: History, text: Str) -> Bool {
   claim result
 
   spec before = recipe.parse(text)
-  spec known = history.recall(before.version)
+  spec known = history.origin_of(before)
   first = history.respond(text)
   proof own_text_is_revised_alike(before, known, recipe.parse(first.text))
   history.respond(first.text).text == first.text
@@ -17,10 +17,13 @@ pub fn repeated_save_ends_alike(take history: History, text: Str) -> Bool {
   claim result
 
   spec before = recipe.parse(text)
-  spec known = history.recall(before.version)
+  spec known = history.origin_of(before)
   first = history.respond(text)
   proof own_text_is_revised_alike(before, known, before)
   proof old_text_is_revised_alike(before, known)
+  spec outcome = revision.revise(before, known)
+  prove if outcome.numbers != before.numbers() { not history.latest().has_figures_of(before) }
+  prove identical(history.origin_of(before), history.recall(before.version))
   history.respond(text).text == first.text
 }
 
@@ -29,11 +32,15 @@ pub fn deleted_version_changes_nothing(take history: History, text: Str, bare: S
   claim result
 
   before = recipe.parse(text)
-  spec known = history.recall(before.version)
+  spec known = history.origin_of(before)
   first = recipe.parse(history.respond(text).text).numbers()
   again = recipe.parse(bare)
   if not again.version.is_empty() or not again.is_rewrite_of(before, first) { return true }
 
+  spec outcome = revision.revise(before, known)
+  prove first == outcome.numbers and again.numbers() == first
+  prove history.latest().has_figures_of(again)
+  prove identical(history.origin_of(again), outcome.memory)
   proof own_text_is_revised_alike(before, known, again)
   recipe.parse(history.respond(bare).text).numbers() == first
 }
