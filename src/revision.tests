@@ -136,6 +136,14 @@ test "a locked figure isn't bent within its rounding to make room for a typed on
   expect brewer.change("abv: 5.00", "abv: 5.04") == "" and brewer.notes[0].starts_with("Conflict")
 }
 
+test "a locked figure agrees with what he works out from the number that he can see" {
+  var brewer = Brewer(pale_ale)
+  expect brewer.change("Batch: 20.0", "Batch: 25.0") == "OG 1.043, ABV 4.25, IBU 21"
+  _ = brewer.change("OG: 1.043", "OG: 1.043 locked")
+  _ = brewer.change("ABV: 4.25", "ABV: 4.23")  // This is 0.043 * 0.75 * 131.25.
+  expect brewer.notes == []
+}
+
 test "a division by zero isn't hidden by 0.1 + 0.2 being a little over 0.3" {
   var brewer = Brewer("a: 0.1 locked\nb: 0.2 locked\nc: 10\nc = 1 / (a + b - 0.2)")
   expect brewer.notes == [] and brewer.change("- 0.2", "- 0.3") == ""
