@@ -158,6 +158,11 @@ fn candidate(figure: Figure, known: Known) -> Candidate {
     if result.may_be(value) { is_within_rounding_if_fixed(figure, known, value) }
   }
 
+  // Whatever is remembered of a fixed figure, it may be just what it says.
+  claim if result.fixed_to is some(range) and figure.number is some(shown) {
+    range.has(shown.value)
+  }
+
   typed = figure.number else {
     guess = known.settled?.value else 1.0
     return Candidate { value: guess, possible: Range { low: 0.0, high: largest_blank } }

@@ -299,6 +299,13 @@ fn Session.judge_conflict(self, note: Str) -> List<Size> {
 
   expect named.size == rest.count(" at ") and formulas.all(at => @formulas[at].is_in_use)
   expect not @can_surely_hold(formulas, @limits(named))
+
+  // He can only check a note by the numbers that it quotes.
+  quoted = figures.map(at => {
+    if named.has(at) { some(around(rounding.value_of(@figures[at].text), 0.0)) } else { none }
+  })
+
+  expect not @can_surely_hold(formulas, quoted)
   for spared in named {
     expect @may_hold(formulas, @limits(named.filter(at => at != spared)))
   }
