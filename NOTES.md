@@ -22,6 +22,8 @@
 - A new number keeps the decimal places that he typed. It gets more, up to six, if it would otherwise
   be off by over 1%, or by over 0.0005 between 0.9 and 1.2, where it may be a gravity.
 - Numbers that he just typed may disagree by that same rounding without being a conflict. A zero is exact.
+- A figure that's fixed keeps the unrounded value behind its number. If that leaves no solution, it
+  may be anything from there to the number itself, so that a note is true of the numbers it quotes.
 - A formula's sides may also differ by one part in 10^13 of its largest term, which only shows in
   numbers that have more digits than that.
 - A `?` gets the places that the figure had before, or else three digits, and becomes the first to

@@ -173,10 +173,15 @@ fn candidate(figure: Figure, known: Known) -> Candidate {
   high = max(value.abs(), 1.0) * most_growth
   possible = Range { low: if typed.has_sign { -high } else { 0.0 }, high }
 
-  // A new number may have been rounded by hand. But once a figure has an exact value, bending that
-  // would change a locked figure behind his back. And a zero is never a rounding of anything.
+  // A new number may have been rounded by hand. But once a figure has an exact value, it only bends
+  // toward the number that he sees, or a locked figure would change behind his back. And a zero is
+  // never a rounding of anything.
   slack = if exact is none and value != 0.0 { typed.slack() } else { 0.0 }
-  rounding = Range { low: max(value - slack, possible.low), high: value + slack }
+  rounding = Range {
+    low: min(max(value - slack, possible.low), typed.value),
+    high: max(value + slack, typed.value),
+  }
+
   Candidate { value, possible, fixed_to: if is_fixed(figure, known) { rounding } else { none } }
 }
 

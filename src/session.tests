@@ -176,14 +176,18 @@ fn around(value: F64, leeway: F64) -> Bounds {
   Bounds { low: max(value - leeway, 0.0), high: value + leeway }
 }
 
-// A fixed figure has its exact value, unless it's a new number that he may have rounded.
+// A fixed figure lies between its exact value and its number. He may have rounded a new number.
+fn Figure.limit(self) -> Bounds {
+  shown = rounding.value_of(@text)
+  if @exact() is some(exact) {
+    return Bounds { low: min(exact, shown), high: max(exact, shown) }
+  }
+
+  around(shown, if shown == 0.0 { 0.0 } else { rounding.leeway(@text) })
+}
+
 fn Session.limits(self, fixed: [Size]) -> Limits {
-  figures.map(at => {
-    if not fixed.has(at) { return none }
-    figure = @figures[at]
-    is_exact = figure.exact() is not none or figure.value() == 0.0
-    some(around(figure.value(), if is_exact { 0.0 } else { rounding.leeway(figure.text) }))
-  })
+  figures.map(at => if fixed.has(at) { some(@figures[at].limit()) } else { none })
 }
 
 fn Session.fixed(self) -> List<Size> { figures.filter(at => @figures[at].is_fixed()) }
@@ -242,7 +246,9 @@ fn Session.expect_right_figures_moved(self, file: Session, values: [F64?]) {
       limits = kept
     } else {
       expect not @can_surely_hold(@in_use(), kept)
-      expect not figure.is_fixed() or figure.exact() is none
+      if figure.is_fixed() and figure.exact() is not none {
+        expect values[at] is some(value) and figure.limit().low <= value <= figure.limit().high
+      }
     }
   }
 }
