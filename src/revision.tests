@@ -155,6 +155,17 @@ test "a figure isn't blown up until a formula that can't hold looks near enough"
   expect brewer.change("a = a", "a = a + 1") == "" and brewer.notes[0].starts_with("Conflict")
 }
 
+test "nor are counts of yeast cells, though an F64 can barely see their contradiction" {
+  var brewer = Brewer("a: 200000000001\nb: 200000000000\na = b + 1\n# a = b + 2")
+  expect brewer.change("# ", "") == "" and brewer.notes[0].starts_with("Conflict")
+}
+
+test "the malt isn't piled up until the bitterness is too small for an F64" {
+  var brewer = Brewer(pale_ale.replace("40 g", "40 g locked"))
+  expect brewer.change("IBU: 24", "IBU: 0") == ""
+  expect brewer.notes[0].contains("can't hold with Hops at 40 (locked) and IBU at 0 (just typed)")
+}
+
 test "a small change to a count of yeast cells is passed on" {
   var brewer = Brewer("a: 200000000000\nb: 200000000001\nb = a + 1")
   expect brewer.change("a: 200000000000", "a: 200000000010") == "b 200000000011"
