@@ -166,6 +166,33 @@ test "the malt isn't piled up until the bitterness is too small for an F64" {
   expect brewer.notes[0].contains("can't hold with Hops at 40 (locked) and IBU at 0 (just typed)")
 }
 
+type Digit = Int where 2 <= it <= 4
+type Zeros = Int where 0 <= it <= 15
+
+// No amounts satisfy any of these. UNIT is about the size of the figures, and GAP is any size.
+table Impossible | formulas: Str {
+  shifted        | "a = a + GAP"
+  parallel       | "a = b + GAP\na = b"
+  scaled         | "1000000000 * a = 1000000000 * b + GAP\n1000000000 * a = 1000000000 * b"
+  inverse        | "GAP * UNIT / a = 0"
+  decay          | "GAP * exp(-a / UNIT) = 0"
+  power          | "GAP * 0.000125^((a + b) / UNIT) = 0"
+}
+
+test "a recipe that has no solution keeps its numbers, however large they are" (
+  impossible: Impossible,
+  digit: Digit,
+  zeros: Zeros,
+  gap_zeros: Zeros,
+) {
+  unit = "1{"0".repeat(zeros)}"
+  amount = "{digit}{unit[1..]}"
+  gap = F64.from_decimal(1, gap_zeros - 6).to_fixed(6)
+  var brewer = Brewer("a: {amount}\nb: {amount}\nFORMULAS")
+  expect brewer.change("FORMULAS", impossible.formulas.replace("UNIT", unit).replace("GAP", gap))
+    == ""
+}
+
 test "a small change to a count of yeast cells is passed on" {
   var brewer = Brewer("a: 200000000000\nb: 200000000001\nb = a + 1")
   expect brewer.change("a: 200000000000", "a: 200000000010") == "b 200000000011"
