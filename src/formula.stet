@@ -197,18 +197,42 @@ fn Binary.apply(self, a: F64, b: F64) -> (F64, F64, F64) {
   }
 }
 
-pub data Reading {
-  gap: F64,           // the left side minus the right side
-  slopes: List<F64>,  // how fast the gap grows with each of `Formula.figures`
-  holds: Bool,        // whether the gap is no more than the arithmetic's own error
+// Whether exact arithmetic couldn't give zero, given which of the operands are zero.
+fn Node.is_never_zero(self, is_zero: fn(Size) -> Bool) -> Bool {
+  match self {
+    :unary(:exp, _) => true
+    :binary(:power | :divide, a, _) => not is_zero(a)
+    :binary(:multiply, a, b) => not is_zero(a) and not is_zero(b)
+    else => false
+  }
 }
+
+pub data Reading {
+  gap: F64,             // the left side minus the right side
+  slopes: List<F64>,    // how fast the gap grows with each of `Formula.figures`
+  tolerance: F64,       // the largest gap that's put down to the arithmetic's own error
+  blur: F64,            // how much of a gap the largest part could swallow
+  has_underflow: Bool,  // whether some part was too near zero for an F64
+}
+
+pub fn Reading.holds(self) -> Bool { @gap.abs() <= @tolerance }
+
+// Whether the formula would hold by the standard of an earlier reading too, and so doesn't owe it
+// to figures that have since gone where the arithmetic can't see the gap.
+pub fn Reading.is_as_exact_as(self, earlier: Reading?) -> Bool {
+  @gap.abs() + @blur <= max(earlier?.tolerance else 0.0, invisible)
+    and (not @has_underflow or (earlier?.has_underflow else false))
+}
+
+// A gap that can't show in six places.
+const invisible = 1e-7
 
 // The largest gap that's put down to arithmetic. `size` is the most that any part of the formula
 // moves the gap by when it doubles, and `largest` is the largest value of a part.
 fn tolerance(size: F64, largest: F64) -> F64 {
   // Beside a division by zero `size` is enormous, and a search can make it so by growing the
   // figures. So a gap that could show in six places passes only if an F64 can hardly do better.
-  min(1e-10 * size, max(1e-7, 1e-13 * largest))
+  min(1e-10 * size, max(invisible, 1e-13 * largest))
 }
 
 // Measures the formula, given a value for each figure of the recipe. Returns none if some part of
@@ -234,7 +258,7 @@ pub fn Formula.measure(self, values: [F64]) -> Reading? {
   // The chain rule, from the whole formula down to its figures.
   var weights = List.filled(@nodes.size, 0.0), slopes = List.filled(@figures.size, 0.0)
   weights[@nodes.size - 1] = 1.0
-  var size = 0.0, largest = 0.0
+  var size = 0.0, largest = 0.0, has_underflow = false
   for at, node in reverse @nodes {
     // A root has no slope at zero, and a power of a negative number has none by its exponent.
     weight = if weights[at].is_finite() { weights[at] } else { 0.0 }
@@ -246,13 +270,25 @@ pub fn Formula.measure(self, values: [F64]) -> Reading? {
       :binary(_, a, b) => (weights[a], weights[b]) = (weight * by_first, weight * by_second)
     }
 
+    if value == 0.0 and node.is_never_zero(operand => results[operand].0 == 0.0) {
+      has_underflow = true
+    }
+
     size = max(size, (weight * value).abs())
     largest = max(largest, value.abs())
   }
 
   if not size.is_finite() { return none }
   gap = results[@nodes.size - 1].0
-  Reading { gap, slopes, holds: gap.abs() <= tolerance(size, largest) }
+  Reading {
+    gap,
+    slopes,
+    tolerance: tolerance(size, largest),
+    blur: F64.epsilon() * largest,
+    has_underflow,
+  }
 }
 
-pub fn Formula.holds(self, values: [F64]) -> Bool { @measure(values)?.holds else false }
+pub fn Formula.holds(self, values: [F64]) -> Bool {
+  @measure(values) is some(reading) and reading.holds()
+}

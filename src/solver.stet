@@ -91,7 +91,7 @@ fn Search.run(self, edit values: [F64], fallback: [F64]) -> Bool {
       values[figure] = @ranges[figure].nearest(guess)
     }
 
-    if @descend_from(edit values) { return true }
+    if @descend_from_guess(edit values) { return true }
   }
 
   // After a wild edit, the start itself may be too far out for any of those guesses to come back.
@@ -124,6 +124,17 @@ fn Search.descend_from(self, edit values: [F64]) -> Bool {
   false
 }
 
+// A wild guess can make an impossible formula seem to hold, as a = a + 1 does once a is large
+// enough, and exp(-a) = 0. So what it leads to has to meet the standard of the start.
+fn Search.descend_from_guess(self, edit values: [F64]) -> Bool {
+  if not @descend_from(edit values) { return false }
+  @polish(edit values)
+  @group.formulas.all(at => {
+    reading = @formulas[at].measure(values) else panic("formulas that hold have values")
+    reading.is_as_exact_as(@formulas[at].measure(@start))
+  })
+}
+
 // While the batch is still far too large, a longer boil adds bitterness, and the search can run the
 // boil out to where its curve is flat and no step leads back. This returns each such figure to its
 // start, and says whether there was one.
@@ -148,7 +159,7 @@ fn Search.recall_strays(self, edit values: [F64]) -> Bool {
 fn Search.leap(self, edit values: [F64]) -> Bool {
   for _ in 0..max_leaps {
     readings = @measure(values) else return false
-    if readings.all(reading => reading.holds) { return true }
+    if readings.all(reading => reading.holds()) { return true }
     for at, moved in @linearize(values, readings, :bold).step(dampings[0]) {
       values[@group.figures[at]] = moved
     }
@@ -162,7 +173,7 @@ fn Search.descend(self, edit values: [F64], stride: Stride) -> Bool {
   var readings = @measure(values) else return false
   var slow_steps = 0
   for _ in 0..max_steps {
-    if readings.all(reading => reading.holds) { return true }
+    if readings.all(reading => reading.holds()) { return true }
     model = @linearize(values, readings, stride)
     before = model.error(readings)
     readings = @step(edit values, model, before) else return false
@@ -205,7 +216,7 @@ fn Search.polish(self, edit values: [F64]) {
   var polished = copy values
   @move_to(edit polished, model.step(dampings[0]))
   after = @measure(polished) else return
-  if after.all(reading => reading.holds) and model.error(after) < model.error(before) {
+  if after.all(reading => reading.holds()) and model.error(after) < model.error(before) {
     for figure in @group.figures { values[figure] = polished[figure] }
   }
 }
