@@ -118,6 +118,15 @@ test "only a figure that's written with a sign can cross zero" {
   expect plain.change("a: 5", "a: 2") == "" and plain.notes[0].contains("a at 2 (just typed)")
 }
 
+test "a figure is found on the other side of a max, or of zero if it has a sign" {
+  var water = Brewer("batch: 0\nkettle: 20 locked\ntop up: 0\ntop up = max(0, batch / kettle - 5)")
+  expect water.change("top up: 0", "top up: 40") == "batch 900"
+  var cellar = Brewer("cold: +5.0\nheat: 10.0\nheat = 10 - min(cold, 0)")
+  expect cellar.change("heat: 10.0", "heat: 15.0") == "cold -5.0"
+  var inverse = Brewer("a: +5.0\nb: +0.20\nb = 1 / a")
+  expect inverse.change("+0.20", "-0.50") == "a -2.0"
+}
+
 test "a gravity of 1.000 takes away the grain, and doesn't flood the brewery" {
   var brewer = Brewer("grain: 5.0\nbatch: 20\nog: 1.050\nog = 1 + 0.2 * grain / batch")
   expect brewer.change("og: 1.050", "og: 1.000") == "grain 0.0"
