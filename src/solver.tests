@@ -92,3 +92,42 @@ test "a solution isn't missed when the batch shrinks tenfold and the boil is fre
 test "a solution isn't missed when only a trace of crystal malt settles the batch" {
   expect finds_planted(brewing_formulas(), each(661350, 983107, 1614317, 1725775, 1912935))
 }
+
+// Each of these is flat or broken somewhere between its start and its solution. The first two
+// figures are drawn, and may be below zero if `is_signed`.
+table Kinked | text: Str                                      | is_signed: Bool {
+  floor      | "max(0, batch / pale - 5)"                     | false
+  ceiling    | "min(batch * pale, 30)"                        | false
+  band       | "min(max(batch - pale, 10), 12)"               | false
+  two_floors | "max(0, batch - 300) + 2 * max(0, pale - 500)" | false
+  frost      | "10 - min(batch, 0) * pale"                    | true
+  inverse    | "pale / batch"                                 | true
+  root       | "sqrt(max(batch, 0)) - min(pale, 0)"           | true
+}
+
+fn Kinked.draw(self, edit rng: random.Rng) -> F64 {
+  sign = if @is_signed and rng.below(2) == 0 { -1.0 } else { 1.0 }
+  sign * F64(10).pow(4.0 * rng.float() - 1.0)
+}
+
+fn finds_planted_past_kink(kinked: Kinked, seed: u64) -> Bool {
+  var rng = random.new(seed)
+  formulas = formulas_of(["{kinked.text} = crystal"])
+  planted = [kinked.draw(edit rng), kinked.draw(edit rng), 0.0]
+  goal = formulas[0].measure(planted)?.gap else panic("it has a value")
+  start = [kinked.draw(edit rng), kinked.draw(edit rng), goal]
+  free = if kinked.is_signed { Range { low: -1e9, high: 1e9 } } else { positive }
+  var ranges = [free, free, Range.only(goal)]
+  if rng.below(3) is 0 | 1 {
+    exact = rng.below(2)
+    ranges[exact] = Range.only(planted[exact])
+  }
+
+  solve(formulas, ranges, start, start) is not none
+}
+
+test "a planted solution isn't missed beyond a min, a max or a change of sign" {
+  kinked = each(Kinked.all)
+  seeds = List.filled_by(1000, seed => u64(seed))
+  expect seeds.count(seed => not finds_planted_past_kink(kinked, seed)) == 0
+}
