@@ -1,5 +1,6 @@
 // A brewer's formula, such as `abv = (og - fg) * 131.25`: reading it, and measuring how far it is
 // from holding. A formula has no direction, so either side can be any expression.
+import random
 import scan
 
 // The parts of a formula, each after its operands, which it names by position. The last one is the
@@ -19,7 +20,7 @@ type Node =
   | unary(Unary, Size)
   | binary(Binary, Size, Size)
 
-type Unary = negate | sqrt | exp | ln | log10
+type Unary = same | negate | sqrt | exp | ln | log10
 type Binary = add | subtract | multiply | divide | power | min | max
 
 pub data Unreadable { reason: Text }
@@ -173,9 +174,24 @@ fn Parser.next_argument(edit self) -> Size {
   @sum()
 }
 
+pub fn Formula.has_kinks(self) -> Bool { @nodes.any(node => node is :binary(:min | :max, _, _)) }
+
+// Returns the formula with each min and max replaced by one of its two sides, at random.
+pub fn Formula.without_kinks(self, edit rng: random.Rng) -> Formula {
+  var smooth = copy self
+  for edit node in smooth.nodes {
+    if node is :binary(:min | :max, a, b) {
+      node = :unary(:same, if rng.below(2) == 0 { a } else { b })
+    }
+  }
+
+  smooth
+}
+
 // Returns the result, and its derivative.
 fn Unary.apply(self, x: F64) -> (F64, F64) {
   match self {
+    :same => (x, 1.0)
     :negate => (-x, -1.0)
     :sqrt => (x.sqrt(), 0.5 / x.sqrt())
     :exp => (x.exp(), x.exp())

@@ -70,6 +70,7 @@ type Stride = bold | careful
 
 const max_steps = 200
 const max_leaps = 20
+const crossings_per_reach = 3
 const dampings = [1e-12, 1e-6, 1e-3, 0.03, 1.0, 10.0, 1e2, 1e4, 1e6]
 
 fn Search.run(self, edit values: [F64], fallback: [F64]) -> Bool {
@@ -86,9 +87,7 @@ fn Search.run(self, edit values: [F64], fallback: [F64]) -> Bool {
   var rng = random.new(1)  // The seed is fixed, so that a recipe always gets the same answer.
   for reach in restarts {
     for figure in @group.figures {
-      factor = F64(10).pow(reach * (2.0 * rng.float() - 1.0))
-      guess = @magnitude(figure).copysign(@start[figure]) * factor
-      values[figure] = @ranges[figure].nearest(guess)
+      values[figure] = @ranges[figure].nearest(@guess(figure, reach, edit rng))
     }
 
     if @descend_from_guess(edit values) { return true }
@@ -98,9 +97,33 @@ fn Search.run(self, edit values: [F64], fallback: [F64]) -> Bool {
   // Its scale is no guide then either.
   ones = List.filled(@start.size, 1.0)
   for figure in @group.figures { values[figure] = @ranges[figure].nearest(1.0) }
-  Search { formulas: @formulas, ranges: @ranges, start: ones, group: @group }.descend_from(
-    edit values
-  )
+  Search { ..self, start: ones }.descend_from(edit values) or @cross_over(edit values, edit rng)
+}
+
+fn Search.guess(self, figure: Size, reach: F64, edit rng: random.Rng) -> F64 {
+  @magnitude(figure).copysign(@start[figure]) * F64(10).pow(reach * (2.0 * rng.float() - 1.0))
+}
+
+// No slope leads off the flat side of a min or a max, or through a division by zero. So this draws
+// a side for each min and max, and a sign for each figure that has one, and heads for those first.
+fn Search.cross_over(self, edit values: [F64], edit rng: random.Rng) -> Bool {
+  has_sides = @group.formulas.any(at => @formulas[at].has_kinks())
+    or @group.figures.any(figure => @ranges[figure].low < 0.0 < @ranges[figure].high)
+  if not has_sides { return false }
+
+  for attempt in 0..crossings_per_reach * restarts.size {
+    reach = restarts[attempt % restarts.size]
+    for figure in @group.figures {
+      sign = if @ranges[figure].low < 0.0 and rng.below(2) == 0 { -1.0 } else { 1.0 }
+      values[figure] = @ranges[figure].nearest(sign * @guess(figure, reach, edit rng))
+    }
+
+    smooth = @formulas.map(formula => formula.without_kinks(edit rng))
+    _ = Search { ..self, formulas: smooth }.descend_from(edit values)
+    if @descend_from_guess(edit values) { return true }
+  }
+
+  false
 }
 
 fn Search.magnitude(self, figure: Size) -> F64 {
