@@ -118,6 +118,11 @@ test "only a figure that's written with a sign can cross zero" {
   expect plain.change("a: 5", "a: 2") == "" and plain.notes[0].contains("a at 2 (just typed)")
 }
 
+test "a figure below zero is still below zero after he asks for it to be worked out" {
+  var brewer = Brewer("a: 2\nb: -2\nb = a - 4")
+  expect brewer.change("b: -2", "b: ?") == "b -2"
+}
+
 test "a figure is found on the other side of a max, or of zero if it has a sign" {
   var water = Brewer("batch: 0\nkettle: 20 locked\ntop up: 0\ntop up = max(0, batch / kettle - 5)")
   expect water.change("top up: 0", "top up: 40") == "batch 900"
