@@ -123,6 +123,22 @@ test "a figure below zero is still below zero after he asks for it to be worked 
   expect brewer.change("b: -2", "b: ?") == "b -2"
 }
 
+test "a ? in a recipe that balances gets its old number back, and nothing else changes" (
+  a: i16,
+  b: i16,
+  has_plus: Bool,
+) {
+  lines = [("a", Int(a)), ("b", Int(b)), ("c", Int(a) + b)].map(((name, amount)) => {
+    "{name}: {if has_plus and amount >= 0 { "+" } else { "" }}{amount}\n"
+  })
+
+  text = "{lines.join("")}c = a + b"
+  line = lines[each(0..3)]
+  var brewer = Brewer(text)
+  _ = brewer.change(line, "{line[..3]}?\n")
+  expect brewer.text == text and brewer.notes == []
+}
+
 test "a figure is found on the other side of a max, or of zero if it has a sign" {
   var water = Brewer("batch: 0\nkettle: 20 locked\ntop up: 0\ntop up = max(0, batch / kettle - 5)")
   expect water.change("top up: 0", "top up: 40") == "batch 900"
