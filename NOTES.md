@@ -26,8 +26,9 @@
   may be anything from there to the number itself, so that a note is true of the numbers it quotes.
 - A formula's sides may also differ by one part in 10^13 of its largest term, which only shows in
   numbers that have more digits than that.
-- A `?` gets the places that the figure had before, or else three digits, and becomes the first to
-  give way. If the formulas don't settle it, the recipe gets a note.
+- A `?` gets the places that the figure had when the recipe last balanced, or else three digits, and
+  becomes the first to give way. It may go below zero if the figure had a sign then. If the formulas
+  don't settle it, the recipe gets a note.
 - Spelling a number differently, as 20.0 for 20, counts as typing it. Locking or unlocking doesn't.
 - The word `locked` counts anywhere after the number, even in a comment.
 - Only a plain decimal is a figure's number, and not 20,5 or 1 1/2 or 2e9.

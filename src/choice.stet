@@ -106,7 +106,8 @@ pub fn undetermined(
   blanks.filter(blank => {
     // A blank that should be zero may have some of the arithmetic's error, and no formula would
     // notice a thousandth of that.
-    nudge = if solution[blank] < 0.0001 { 0.001 } else { solution[blank] / 1000.0 }
+    size = solution[blank].abs()
+    nudge = if size < 0.0001 { 0.001 } else { size / 1000.0 }
     [solution[blank] + nudge, solution[blank] - nudge].any(other => {
       var nudged = copy ranges
       nudged[blank] = Range.only(other)

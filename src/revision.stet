@@ -149,6 +149,11 @@ fn unchanged(figure: Figure, known: Known) -> Settled? {
   if is_same { settled } else { none }
 }
 
+// A blank has no sign of its own, so it goes by the number that it replaced.
+fn had_sign(known: Known) -> Bool {
+  known.settled is some(settled) and number.parse(settled.written) is some(was) and was.has_sign
+}
+
 // Without a limit, a batch of trillions of litres would pass for a way to reach a gravity of 1.000.
 const most_growth = 1e6
 const largest_blank = 1e15
@@ -165,7 +170,8 @@ fn candidate(figure: Figure, known: Known) -> Candidate {
 
   typed = figure.number else {
     guess = known.settled?.value else 1.0
-    return Candidate { value: guess, possible: Range { low: 0.0, high: largest_blank } }
+    low = if had_sign(known) { -largest_blank } else { 0.0 }
+    return Candidate { value: guess, possible: Range { low, high: largest_blank } }
   }
 
   exact = unchanged(figure, known)?.value
@@ -197,7 +203,7 @@ fn settle(figure: Figure, known: Known, solved: F64?) -> Settled? {
     value = solved else return none
     if is_fixed(figure, known) { panic("a locked blank is a mistake, and no blank is held") }
     places = known.settled?.places else number.usual_places(value)
-    return Settled { written: number.write(value, places, false), value, places }
+    return Settled { written: number.write(value, places, had_sign(known)), value, places }
   }
 
   was = unchanged(figure, known)
