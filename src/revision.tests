@@ -98,6 +98,11 @@ test "a new recipe's blanks are worked out, and its numbers are never changed" {
     == "The formulas don't settle b and c. Type a number for one."
 }
 
+test "small blanks that the formulas leave open get a note, and no numbers" {
+  expect Brewer("a: ?\nb: ?\na + b = 0.0001").notes.first()
+    == "The formulas don't settle a and b. Type a number for one."
+}
+
 test "contradictory formulas and mistakes leave every number as it is" {
   var brewer = Brewer("a: 1\nb: 2\nc: 1\nd: 1\nb = a + 1\nc = d")
   expect brewer.change("d: 1", "d: 5\nb = a") == ""
