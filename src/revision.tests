@@ -103,6 +103,13 @@ test "small blanks that the formulas leave open get a note, and no numbers" {
     == "The formulas don't settle a and b. Type a number for one."
 }
 
+test "at any size that can be written, blanks get numbers just if the formulas settle them" {
+  total = F64.from_decimal(each(1, 3, 7), each(-5..=12)).to_fixed(5)
+  open = "a: ?\nb: ?\na + {each(1, 4)} * b = {total}"
+  expect Brewer(open).text == open
+  expect Brewer("{open}\na = b").notes == []
+}
+
 test "contradictory formulas and mistakes leave every number as it is" {
   var brewer = Brewer("a: 1\nb: 2\nc: 1\nd: 1\nb = a + 1\nc = d")
   expect brewer.change("d: 1", "d: 5\nb = a") == ""
