@@ -104,16 +104,22 @@ pub fn undetermined(
   var ranges = solution.map(value => Range.only(value))
   for blank in blanks { ranges[blank] = candidates[blank].possible }
   blanks.filter(blank => {
-    // A blank that should be zero may have some of the arithmetic's error, and no formula would
-    // notice a thousandth of that.
-    size = solution[blank].abs()
-    nudge = if size < 0.0001 { 0.001 } else { size / 1000.0 }
-    [solution[blank] + nudge, solution[blank] - nudge].any(other => {
+    nudges(solution[blank].abs()).flat_map(nudge => [nudge, -nudge]).any(nudge => {
+      other = solution[blank] + nudge
       var nudged = copy ranges
       nudged[blank] = Range.only(other)
       ranges[blank].has(other) and solver.solve(formulas, nudged, solution, solution) is not none
     })
   })
+}
+
+// How far from a blank of this size to look for another solution.
+fn nudges(size: F64) -> List<F64> {
+  if size >= 0.0001 { return [size / 1000.0] }
+
+  // A blank that should be zero may have some of the arithmetic's error, and no formula would
+  // notice a thousandth of that. But one that's large enough to show may have little room to move.
+  if size >= 0.000001 { [0.001, size / 2.0] } else { [0.001] }
 }
 
 // Offers each item in turn to `accept`, which takes all that it's offered or none. Offering them
