@@ -26,6 +26,8 @@ test "the start of a longer number is never taken for a figure" {
     == ["Line 2 needs a figure with a plain number, such as \"a: 1.5\"."]
 }
 
+test "1½ oz isn't a figure of 1" { expect parse("Hops: 1½ oz").figures == [] }
+
 test "a figure that a formula uses has to be clear, and others needn't be" {
   expect parse("a: 1\nA: 2\na = 1").mistakes == ["A is given more than once."]
   expect parse("a: ? locked\na = 1").mistakes == ["a is locked, so it needs a number."]
