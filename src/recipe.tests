@@ -28,6 +28,13 @@ test "the start of a longer number is never taken for a figure" {
 
 test "1½ oz isn't a figure of 1" { expect parse("Hops: 1½ oz").figures == [] }
 
+test "a longer number isn't a figure in any typography, and a unit doesn't make it longer" {
+  joiner =
+    each("", " ", "\u{a0}", "\u{2009}", "\u{202f}", "’", "\u{2044}", "–", " — ", "−", "×", "·", "_")
+  expect parse("a: 1{joiner}{each("½", "⅓", "²", "５", "٥", "0,5")} L").figures == []
+  expect parse("a: 1{joiner}{each("m²", "°C", "µg", "€", "(60 min)", "Stück")}").numbers() == ["1"]
+}
+
 test "a figure that a formula uses has to be clear, and others needn't be" {
   expect parse("a: 1\nA: 2\na = 1").mistakes == ["A is given more than once."]
   expect parse("a: ? locked\na = 1").mistakes == ["a is locked, so it needs a number."]
