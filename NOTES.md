@@ -31,7 +31,7 @@
   don't settle it, the recipe gets a note.
 - Spelling a number differently, as 20.0 for 20, counts as typing it. Locking or unlocking doesn't.
 - The word `locked` counts anywhere after the number, even in a comment.
-- Only a plain decimal is a figure's number, and not 20,5 or 1 1/2 or 2e9.
+- Only a plain decimal is a figure's number, and not 20,5 or 1 1/2 or 1½ or 4–5 or 2e9.
 - A line that begins with a name and a colon is never a formula.
 - A formula that can't be read gets a note, and no number changes. Figures that were typed meanwhile
   all stay fixed until it's mended.

@@ -1,5 +1,6 @@
 // The text of a recipe: finding its figures and formulas, and putting new numbers back in.
 import scan
+import unicode
 import ./formula { Formula }
 import ./number { Number }
 
@@ -49,7 +50,7 @@ const own_prefix = "[balance]"
 const version_prefix = "[balance] version "
 const byte_order_mark = "\u{feff}"
 const number_bytes = ascii_set("0123456789.+-?")
-const joiners = ascii_set(" \t,'/:*^+-")
+const joiners = "\t,'’/\u{2044}:*×·^+−_"  // and any kind of space or dash
 
 pub fn parse(text: Str) -> Recipe {
   var recipe = Recipe {}, versions = List<Str>(), formulas = List<(Int, Str)>(), line_number = 0
@@ -114,10 +115,18 @@ fn Recipe.add_line(edit self, line: Str) -> Str? {
   none
 }
 
-// Whether the digits before this are only the start of something like 20,5 or 1 1/2 or 2e9.
+// Whether the digits before this are only the start of something like 20,5 or 1 1/2 or 1½ or 2e9.
 fn continues_number(rest: Str) -> Bool {
   more = if rest.starts_with("e") or rest.starts_with("E") { rest[1..] } else { rest }
-  more.get(more.skip(0, joiners)) is some(next) and next.is_digit()
+  for c in more.chars {
+    match unicode.category(c) {
+      :decimal_number | :other_number => return true
+      :space_separator | :dash_punctuation => {}
+      else => if not joiners.chars.has(c) { return false }
+    }
+  }
+
+  false
 }
 
 const non_letters = ascii_set_where(c => c is not 'a'..='z')
