@@ -35,6 +35,12 @@ test "a longer number isn't a figure in any typography, and a unit doesn't make 
   expect parse("a: 1{joiner}{each("m²", "°C", "µg", "€", "(60 min)", "Stück")}").numbers() == ["1"]
 }
 
+test "a name can be in any case outside ASCII too, and its accents typed either way" {
+  (name, spelling) = each(("Äpfel", "äpfel"), ("Солод", "СОЛОД"), ("Früh", "Fru\u{308}h"))
+  expect parse("{name}: 2\n{spelling} = 2").mistakes == []
+  expect parse("{name}: 2\n{spelling}: 3\n{name} = 2").mistakes.size == 1
+}
+
 test "a figure that a formula uses has to be clear, and others needn't be" {
   expect parse("a: 1\nA: 2\na = 1").mistakes == ["A is given more than once."]
   expect parse("a: ? locked\na = 1").mistakes == ["a is locked, so it needs a number."]
