@@ -2,6 +2,7 @@
 // from holding. A formula has no direction, so either side can be any expression.
 import random
 import scan
+import unicode
 
 // The parts of a formula, each after its operands, which it names by position. The last one is the
 // left side minus the right side.
@@ -39,10 +40,7 @@ pub fn read_name(edit input: scan.Scanner) -> Text {
   input.eat_chars_while(is_in_name).words().list().join(" ")
 }
 
-// Names that differ only in ASCII case are the same name.
-pub fn name_key(name: Str) -> Text { name.lower_ascii() }
-
-// `positions` has each figure's position in the recipe, by its `name_key`.
+// `positions` has each figure's position in the recipe, by its `unicode.name_key`.
 pub fn parse(text: Str, positions: Map<Text, Size>) -> Formula {
   var parser = Parser { input: scan.new(text), positions }
   parser.equation() catch TooDeep(_) { fail Unreadable { reason: "it's nested too deeply" } }
@@ -147,7 +145,7 @@ fn Parser.operand(edit self) -> Size {
   if name.is_empty() { fail @expected("a number or a name") }
   if @input.eat_token("(") { return @call(name) }
 
-  position = @positions.get(name_key(name)) else fail UnknownFigure { name }
+  position = @positions.get(unicode.name_key(name)) else fail UnknownFigure { name }
   slot = @figures.find(position) else @figures.size
   if slot == @figures.size { @figures.push(position) }
   @add(:figure(slot))
@@ -155,7 +153,7 @@ fn Parser.operand(edit self) -> Size {
 
 fn Parser.call(edit self, name: Str) -> Size {
   first = @sum()
-  node: Node = match name_key(name) {
+  node: Node = match name.lower_ascii() {
     "sqrt" => :unary(:sqrt, first)
     "exp" => :unary(:exp, first)
     "ln" => :unary(:ln, first)

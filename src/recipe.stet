@@ -7,7 +7,7 @@ import ./number { Number }
 // A line such as "Pale malt: 4.50 kg".
 pub type Figure {
   pub readonly name: Text,
-  pub readonly key: Text,
+  pub readonly key: Text,        // what saved histories know it by, so its form mustn't change
   pub readonly written: Text,    // the number as it's spelled, or "?"
   pub readonly number: Number?,  // none for "?", which asks the watcher to work it out
   pub readonly is_locked: Bool,
@@ -103,14 +103,7 @@ fn Recipe.add_line(edit self, line: Str) -> Str? {
 
   lead = replace(edit @tail, copy input.rest)
   is_locked = says_locked(input.rest)
-  @figures.push(Figure {
-    name,
-    key: formula.name_key(name),
-    written,
-    number: value,
-    is_locked,
-    lead,
-  })
+  @figures.push(Figure { name, key: name.lower_ascii(), written, number: value, is_locked, lead })
 
   none
 }
@@ -134,10 +127,11 @@ const non_letters = ascii_set_where(c => c is not 'a'..='z')
 fn says_locked(rest: Str) -> Bool { rest.lower_ascii().split_in(non_letters).has("locked") }
 
 fn Recipe.add_equations(edit self, formulas: [(Int, Str)]) {
-  var positions = Map<Text, Size>(), repeated = Set<Text>(), used = Set<Size>()
+  var positions = Map<Text, Size>(), repeated = Set<Size>(), used = Set<Size>()
   for position, figure in @figures {
-    if positions.has(figure.key) { repeated.add(figure.key) }
-    positions[figure.key] = position
+    name = unicode.name_key(figure.name)
+    if positions.has(name) { repeated.add(position) }
+    positions[name] = position
   }
 
   for (line_number, text) in formulas {
@@ -158,7 +152,7 @@ fn Recipe.add_equations(edit self, formulas: [(Int, Str)]) {
 
   for position in used {
     figure = @figures[position]
-    if repeated.has(figure.key) { @mistakes.push("{figure.name} is given more than once.") }
+    if repeated.has(position) { @mistakes.push("{figure.name} is given more than once.") }
     if figure.is_locked and figure.number is none {
       @mistakes.push("{figure.name} is locked, so it needs a number.")
     }
