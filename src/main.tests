@@ -88,6 +88,13 @@ test "other files are ignored, and a bad recipe doesn't stop the rest" with scen
   })
 }
 
+test "a subfolder is ignored even if it's named like a recipe" with scenarios {
+  with_ale(() => {
+    main_host().run_function(() => io.make_folders("brews/old.recipe"))
+    expect run_command(once) == CommandResult { stdout: "ale.recipe: balanced\n" }
+  })
+}
+
 test "a missing folder is reported" with scenarios {
   with_ale(() => {
     expect run_command("nowhere")
