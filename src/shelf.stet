@@ -19,7 +19,10 @@ pub fn Shelf.open(path: Path) -> Shelf {
 // Editors' backup and lock files have other endings, or begin with a dot.
 pub fn is_recipe(name: Str) -> Bool { name.ends_with(".recipe") and not name.starts_with(".") }
 
-pub fn Shelf.recipes(self) -> List<Text> { @folder.list_names().filter(name => is_recipe(name)) }
+pub fn Shelf.recipes(self) -> List<Text> {
+  files = @folder.list().filter(entry => entry.stat.kind is not :folder)
+  files.map(entry => entry.name).filter(name => is_recipe(name))
+}
 
 pub data Outcome { response: Response, was_written: Bool }
 
