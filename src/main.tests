@@ -156,6 +156,17 @@ test "recipes can come and go, and a subfolder isn't watched" with scenarios {
   })
 }
 
+test "a new recipe isn't taken for an edit of a deleted one that had its name" with scenarios {
+  with_watcher(_ => {
+    remove_file(ale)
+    wait(1h)
+    stout = start.replace("5.00", "9.00")
+    write_file(ale, stout)
+    wait(1s)
+    expect ale_text().starts_with("{stout}\n[balance] Conflict")
+  })
+}
+
 test "a second save at any moment of the watcher's work is kept, and balanced" with scenarios {
   with_watcher(_ => {
     first = start.replace("20.0", "25.0")
