@@ -167,6 +167,48 @@ test "a new recipe isn't taken for an edit of a deleted one that had its name" w
   })
 }
 
+// Whether a removal is seen by a watcher that's running, by one that starts later, or by --once.
+type Witness = running | started | one_run
+
+test "whatever a deleted recipe had been through, the next of that name is new" with scenarios {
+  with_ale(() => {
+    stout = start.replace("5.00", "9.00")
+    write_file("brews/fresh.recipe", stout)
+    for text in [start, each(start, start.replace("20.0", "25.0"), start + "a = (")] {
+      write_file(ale, text)
+      _ = run_command(once)
+    }
+
+    witness = each(Witness.all)
+    if witness is not :running { remove_file(ale) }
+    process = start_command(if witness is :one_run { once } else { "brews" })
+    wait(1s)
+    if witness is :running { remove_file(ale) }
+    wait(1m)
+    if witness is not :one_run { process.signal(:term) }
+    _ = process.wait_for_exit(1s)
+
+    write_file(ale, stout)
+    _ = run_command(once)
+    expect ale_text() == read_file("brews/fresh.recipe")
+  })
+}
+
+test "a recipe keeps its history through a slow save, or a long absence with its version line"
+    with scenarios {
+  with_watcher(process => {
+    is_slow_save = each(true, false)
+    if not is_slow_save { retype("20.0", "25.0") }
+    wait(1s)
+    text = ale_text()
+    remove_file(ale)
+    wait(if is_slow_save { 1s } else { 1h })
+    write_file(ale, text.replace("5.00", "10.00"))
+    wait(1s)
+    expect process.stdout().ends_with(if is_slow_save { "-> 1.100\n" } else { "-> 1.080\n" })
+  })
+}
+
 test "a second save at any moment of the watcher's work is kept, and balanced" with scenarios {
   with_watcher(_ => {
     first = start.replace("20.0", "25.0")
