@@ -43,6 +43,9 @@
   that hasn't reloaded since before the first version, or else a new recipe.
 - A recipe's history goes by its file name and covers 50 versions. A renamed or copied recipe, or an
   older version, counts as new. So does one whose history is damaged, with a message.
+- Once a recipe has been missing for 2 s, or at `--once`, the next file of its name counts as new,
+  unless it has one of the old one's version lines. One that's replaced sooner, or while the program
+  isn't running, is taken to be edited.
 - Subfolders and hidden files are ignored. A recipe that's a symbolic link, isn't UTF-8 or is
   read-only is left alone, with a message. One that's open for writing waits until it's closed.
 - Writing a recipe keeps its permissions, but parts it from its other hard links.

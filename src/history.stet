@@ -112,9 +112,7 @@ fn History.take_in(edit self, saved: Recipe) -> (Revision, Text) {
 
   // His editor has shown him a version line by now. If a later save has none, he has deleted it,
   // and the text from before the first version is the wrong thing to compare with.
-  if not saved.version.is_empty() and not last.is_unedited(saved) {
-    @versions.retain(version => not version.tag.is_empty())
-  }
+  if not saved.version.is_empty() and not last.is_unedited(saved) { @forget_untagged() }
 
   prove @differs_only_at(old self, saved.version, saved.version)
   var tag = copy saved.version
@@ -126,6 +124,15 @@ fn History.take_in(edit self, saved: Recipe) -> (Revision, Text) {
   prove @differs_only_at(old self, saved.version, saved.version)
   @remember(tag, revised.memory)
   (revised, tag)
+}
+
+// Forgets the text that had no version line, which any other recipe could be taken for an edit of.
+pub fn History.forget_untagged(edit self) {
+  claim every version in @versions {
+    not version.tag.is_empty() and any was in old @versions { identical(was, version) }
+  }
+
+  @versions.retain(version => not version.tag.is_empty())
 }
 
 fn changes_to(saved: Recipe, numbers: [Text]) -> List<Change> {

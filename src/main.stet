@@ -21,6 +21,10 @@ const failed: u8 = 2
 
 fn balance_once(recipes: Shelf) -> u8 {
   var exit_code: u8 = 0
+  for name in recipes.removed() {
+    recipes.forget_if_removed(name) catch e { exit_code = io.report(failed, "balance: {e}") }
+  }
+
   for name in recipes.recipes() {
     if tasks.is_canceled() { break }
     outcome = tasks.uncanceled(forever, () => recipes.balance(name)) catch e {

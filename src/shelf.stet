@@ -24,6 +24,22 @@ pub fn Shelf.recipes(self) -> List<Text> {
   files.map(entry => entry.name).filter(name => is_recipe(name))
 }
 
+// The recipes that have a history, but are no longer in the folder.
+pub fn Shelf.removed(self) -> List<Text> {
+  known = @folder.list_names(exchange.own_folder) catch io.Error { reason: :missing, .. } { [] }
+  present = Set.of(@recipes())
+  known.filter(name => is_recipe(name) and not present.has(name))
+}
+
+// Lets the next recipe of this name count as new, unless it has one of this one's version lines.
+pub fn Shelf.forget_if_removed(self, name: Str) {
+  if @folder.exists(name) { return }
+  before = @load_history(name)
+  var after = copy before
+  after.forget_untagged()
+  if after != before { @folder.save(history_file(name), json.encode(after)) }
+}
+
 pub data Outcome { response: Response, was_written: Bool }
 
 // Balances one recipe. Fails with `busy` if it's being saved, and can then be called again.
