@@ -65,6 +65,9 @@ pub fn History.respond(edit self, text: Str) -> Response {
     }
   }
 
+  // Any other version may be forgotten, but what's remembered of it never changes.
+  claim @differs_only_at(old self, before.version, after.version)
+
   // What the rules about a second save, in proofs/history.stet, build on.
   spec outcome = revision.revise(before, known)
   claim result.notes == outcome.notes and after.numbers() == outcome.numbers
@@ -104,7 +107,6 @@ fn History.take_in(edit self, saved: Recipe) -> (Revision, Text) {
       and identical(@recall(saved.version), known.after_save(saved))
   }
 
-  // Any other version may be forgotten, but what's remembered of it never changes.
   claim @differs_only_at(old self, saved.version, result.1)
 
   last = @origin_of(saved)

@@ -8,6 +8,9 @@ import tasks
 import ./shelf { Shelf }
 import ./watcher
 
+// Nothing writes to the folder but these, whose own claims say what they may do.
+claim never uses files except [files.read, Shelf.open, Shelf.balance, Shelf.forget_if_removed]
+
 // Keeps the figures of each .recipe file in a folder true to its formulas.
 data Options {
   folder: cli.File,

@@ -9,6 +9,13 @@ pub type Shelf { folder: io.Folder, _lock: io.Lock }
 
 // Fails with `busy` if another copy of the program has the folder.
 pub fn Shelf.open(path: Path) -> Shelf {
+  claim never uses files except [
+    files.read,
+    io.Folder.open_to_edit,
+    io.Folder.lock,
+    exchange.keep_leftover,
+  ]
+
   folder = io.Folder.open_to_edit(path)
   lock = folder.lock(0s)  // The system releases it however this process ends.
   shelf = Shelf { folder, _lock: lock }
@@ -33,6 +40,9 @@ pub fn Shelf.removed(self) -> List<Text> {
 
 // Lets the next recipe of this name count as new, unless it has one of this one's version lines.
 pub fn Shelf.forget_if_removed(self, name: Str) {
+  claim before io.Folder.save(_, path, _) { path == history_file(name) }
+  claim never uses files except [files.read, io.Folder.save]
+
   if @folder.exists(name) { return }
   before = @load_history(name)
   var after = copy before
