@@ -70,7 +70,7 @@ type Stride = bold | careful
 
 const max_steps = 200
 const max_leaps = 20
-const crossings_per_reach = 3
+const max_crossings = 27
 const dampings = [1e-12, 1e-6, 1e-3, 0.03, 1.0, 10.0, 1e2, 1e4, 1e6]
 
 fn Search.run(self, edit values: [F64], fallback: [F64]) -> Bool {
@@ -111,7 +111,8 @@ fn Search.cross_over(self, edit values: [F64], edit rng: random.Rng) -> Bool {
     or @group.figures.any(figure => @ranges[figure].low < 0.0 < @ranges[figure].high)
   if not has_sides { return false }
 
-  for attempt in 0..crossings_per_reach * restarts.size {
+  // Each figure that can't keep its value costs all these attempts, so a large group gets fewer.
+  for attempt in 0..(200 / @group.formulas.size).clamp(2, max_crossings) {
     reach = restarts[attempt % restarts.size]
     for figure in @group.figures {
       sign = if @ranges[figure].low < 0.0 and rng.below(2) == 0 { -1.0 } else { 1.0 }
