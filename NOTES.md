@@ -3,7 +3,21 @@
 ## Open questions
 - **How long is a figure "just typed"?** Here, until the recipe balances or he types another figure.
   So saving a conflict again changes nothing, and retyping one of its figures says which one wins.
-  But typing an unrelated figure also lets the earlier ones give way, after all the others.
+  But typing an unrelated figure also lets the earlier ones give way, after all the others, even if
+  no formula uses it. The alternative is to hold them until he changes a figure in the conflict.
+- **Has he typed a figure that he renamed, or cut in one save and pasted in the next?** Here, yes. So
+  renaming an OG that the watcher rounded fixes it at that number, and the malt can go from 4.50 to
+  4.48. The alternative is to know it by its place and number, and risk changing one that he did type.
+- **Should a locked figure be exact?** Here it may bend within its rounding if nothing else can, and
+  later saves build on that. So `72 % locked` can stand for 72.4 for good, and give 144.8 where his
+  calculator gives 144. The alternative is a conflict whenever his own rounding is that far out.
+- **Is a line his, if it begins with `[balance]`?** Here it never is, so a tasting note that begins so
+  is deleted, in spite of rule 6. The alternative is to remove only the watcher's own wordings.
+- **Should `Tinseth: IBU = …` get a note?** Here it's prose, so the formula is ignored in silence. A
+  note would also stop every recipe that has a line like `Source: http://example.com/?id=3`.
+- **How far may a figure give way?** Here, a millionfold, so an OG of 1.000 with the malt locked is met
+  by a batch of 2159 L. But a zero can only grow to a million, and a note wrongly says that a count of
+  yeast cells can't be reached from there. The alternative is a range for each figure, from him.
 - **What did he edit in a recipe that the watcher has never seen?** It can't know, so every number
   counts as just typed. He can write `?` for the ones that he wants worked out.
 - **May the watcher add a line that isn't a note?** It adds a version line. Without one, a save from
@@ -24,8 +38,8 @@
 - Numbers that he just typed may disagree by that same rounding without being a conflict. A zero is exact.
 - A figure that's fixed keeps the unrounded value behind its number. If that leaves no solution, it
   may be anything from there to the number itself, so that a note is true of the numbers it quotes.
-- A formula's sides may also differ by one part in 10^13 of its largest term, which only shows in
-  numbers that have more digits than that.
+- A formula's sides may also differ by the arithmetic's own error, which README.md bounds. That only
+  shows in numbers of over nine digits.
 - A `?` gets the places that the figure had when the recipe last balanced, or else three digits, and
   becomes the first to give way. It may go below zero if the figure had a sign then. If the formulas
   don't settle it, the recipe gets a note.
@@ -36,7 +50,8 @@
 - A formula that can't be read gets a note, and no number changes. Figures that were typed meanwhile
   all stay fixed until it's mended.
 - If no one figure can give way without going below zero, several do.
-- A figure grows at most a millionfold in one save, and a `?` is at most 10^15.
+- A figure grows at most a millionfold in one save, or to a million if that's more. A `?` is at most
+  10^15.
 - A note that would begin with "version" begins with "Version", so that it isn't the version line.
 - A save with no version line is the text that the watcher left if it has all the same numbers, and
   a new recipe if it has just some that the watcher wrote. With none of those, it's from an editor
@@ -50,4 +65,5 @@
   read-only is left alone, with a message. One that's open for writing waits until it's closed.
 - Writing a recipe keeps its permissions, but parts it from its other hard links.
 - An interrupted write can leave a copy of the recipe in `.balance/recovered-….txt`, with a message.
-- Only one copy of the program can use a folder. It exits with 2 if the folder is moved or removed.
+- Only one copy of the program can use a folder. It exits with 2 if the folder is moved or removed,
+  but doesn't notice the removal of one that's already empty, and then has to be started again.
