@@ -1,0 +1,99 @@
+// The owner's own cases, on the example recipe.
+import json
+import ./history { History }
+import ./recipe
+
+const example_bytes: [u8] = embed "../examples/pale-ale.recipe"
+const example: Text = example_bytes.utf8_lossy()
+
+// The history goes through its saved form each time, as if the program had been restarted.
+type Brewer {
+  buffer: Text,  // what his editor shows
+  reloads: Bool = true,
+  file: Text = "",
+  notes: List<Text> = [],
+  history: Text = "\{}",
+}
+
+fn Brewer.new(text: Str) -> Brewer {
+  var brewer = Brewer { buffer: text }
+  expect brewer.save() == "" and brewer.notes == []
+  brewer
+}
+
+// Returns the figures that the watcher changed.
+fn Brewer.save(edit self) -> Text {
+  var history = json.decode_saved<History>(@history)
+  response = history.respond(@buffer)
+  (@file, @notes, @history) = (copy response.text, copy response.notes, json.encode(history))
+  if @reloads { @buffer = copy @file }
+  response.changes.map(change => "{change.name} {change.to}").join(", ")
+}
+
+fn Brewer.replace(edit self, from: Str, to: Str) {
+  expect @buffer.contains(from)
+  @buffer = @buffer.replace(from, to)
+}
+
+fn Brewer.change(edit self, from: Str, to: Str) -> Text {
+  @replace(from, to)
+  @save()
+}
+
+fn Brewer.numbers(self) -> Text { recipe.parse(@file).numbers().join(" ") }
+
+fn conflict(formulas: Str, figures: Str) -> List<Text> {
+  [
+    "Conflict: the {formulas} can't hold with {figures}. Change one, or write ? for its number.",
+    "No number was changed.",
+  ]
+}
+
+fn abv_conflict(og_and_abv: Str) -> List<Text> {
+  conflict("formulas on lines 22 and 23", "Attenuation at 76 (locked), {og_and_abv}")
+}
+
+const too_strong = abv_conflict("OG at 1.054 (locked) and ABV at 7.0 (just typed)")
+const too_weak = abv_conflict("OG at 1.060 (just typed) and ABV at 4.0 (just typed)")
+
+fn Brewer.ask_too_much(edit self) {
+  expect @change("1.054", "1.054 locked") == ""
+  expect @change("5.4 %", "7.0 %") == "" and @notes == too_strong
+}
+
+fn Brewer.ask_too_little(edit self) {
+  @replace("1.054", "1.060")
+  expect @change("5.4 %", "4.0 %") == "" and @notes == too_weak
+}
+
+test "a conflict stands while he types another figure, and unlocking ends it" {
+  var brewer = Brewer { ..Brewer(example), reloads: each(true, false) }
+  brewer.ask_too_much()
+  expect brewer.change(" 25\n", " 30\n") == "" and brewer.notes == too_strong
+  _ = brewer.change("1.054 locked", "1.054")
+  expect brewer.notes == []
+    and brewer.numbers() == "20.0 72 76 0.40 5.96 57 5.5 60 1.070 1.017 7.0 30"
+}
+
+test "a conflict stands while he types a figure that no formula uses" {
+  var brewer = Brewer(example)
+  brewer.ask_too_much()
+  expect brewer.change("C.\n\n", "C.\nRating: 4\n") == "" and brewer.notes == too_strong
+}
+
+test "typing a figure that a conflict names says which one wins" {
+  var brewer = Brewer(example)
+  brewer.ask_too_little()
+  expect brewer.change("40 g", "50 g") == "" and brewer.notes == too_weak
+  expect brewer.change("4.0 %", "4.5 %") == "Pale malt 3.70, OG 1.045, FG 1.011, IBU 33"
+}
+
+test "each of two conflicts waits for its own answer" {
+  var brewer = Brewer("a: 1\nb: 2\nc: 1\nd: 2\nb = 2 * a\nd = 2 * c\n")
+  expect brewer.change("a: 1\nb: 2\nc: 1\nd: 2", "a: 2\nb: 5\nc: 2\nd: 5") == ""
+  expect brewer.notes.size == 3 and brewer.change("b: 5", "b: 6") == ""
+  expect brewer.notes
+    == conflict("formula on line 6", "c at 2 (just typed) and d at 5 (just typed)")
+  _ = brewer.change("d: 5", "d: 8")
+  expect brewer.notes == [] and brewer.numbers() == "3 6 4 8"
+}
