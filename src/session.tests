@@ -33,6 +33,9 @@ fn Figure.value(self) -> F64 { @exact() else rounding.value_of(@text) }
 
 data Formula { factors: List<Int>, total: Text, is_in_use: Bool = true }
 
+// What a note named, and the formulas that were in use then.
+data Conflict { formulas: List<Size>, figures: List<Size>, among: List<Size> }
+
 pub type Session {
   shape: Shape,
   figures: List<Figure>,
@@ -41,6 +44,7 @@ pub type Session {
   footer: Text = "",
   newest_first: List<Size> = figures,
   had_mistake: Bool = false,
+  unanswered: List<Conflict> = [],
   in_file: List<Figure> = [],  // as the watcher left them, whether or not he has reloaded
 }
 
@@ -106,8 +110,12 @@ pub fn Session.save(edit self) {
   @newest_first =
     typed + @newest_first.filter(at => not typed.has(at) and not blanks.has(at)) + blanks
   keeps_holds = typed.is_empty() or @had_mistake
+  named = @unanswered.flat_map(conflict => conflict.figures)
+  @unanswered.retain(conflict => not conflict.figures.any(at => typed.has(at)))
+  still_named = @unanswered.flat_map(conflict => conflict.figures)
   for at, edit figure in @figures {
-    figure.is_held = typed.has(at) or (figure.is_held and keeps_holds and not figure.is_blank())
+    stays = if named.has(at) { still_named.has(at) } else { keeps_holds }
+    figure.is_held = typed.has(at) or (figure.is_held and stays and not figure.is_blank())
     figure.saved = copy figure.text
   }
 
@@ -123,6 +131,7 @@ fn Session.allow_for_deleted_version(edit self) {
     @figures = figures.map(at => Figure { ..@in_file[at], is_locked: @figures[at].is_locked })
   } else if matching.any(at => @figures[at].is_typed()) {
     @figures = @figures.map(figure => Figure { text: figure.text, is_locked: figure.is_locked })
+    @unanswered = []
   }
 }
 
@@ -157,7 +166,7 @@ pub fn Session.judge(edit self, response: Response, values: [F64?], reloads: Boo
   is_changed = figures.any(at => file.figures[at].text != @figures[at].text)
   in_file = copy file.figures
   if reloads or not is_changed { self = file }
-  @in_file = in_file
+  (@in_file, @unanswered) = (in_file, [])
   if is_changed { :changed } else { :unchanged }
 }
 
@@ -275,7 +284,7 @@ fn Session.expect_blanks_settled(self, values: [F64?]) {
 }
 
 // Rule 3. A note comes only if there's no solution, and says truly why.
-fn Session.judge_notes(self, notes: [Text]) -> Outcome {
+fn Session.judge_notes(edit self, notes: [Text]) -> Outcome {
   expect notes.size >= 2 and notes.last() == "No number was changed."
   expect notes[0].starts_with("Can't read the formula") == @has_typo
   if @has_typo { return :mistake }
@@ -284,17 +293,29 @@ fn Session.judge_notes(self, notes: [Text]) -> Outcome {
     named = figures.filter(at => notes[0].contains(names[at]))
     expect named != [] and named.all(at => @blanks().has(at) and @is_loose(at))
     expect @may_hold(@in_use(), @limits(@fixed()))
+    @unanswered = []
     return :unsettled
   }
 
   // There's no conflict among the formulas that no note names.
-  named = notes[..notes.size - 1].flat_map(note => @judge_conflict(note))
+  conflicts = notes[..notes.size - 1].map(note => @judge_conflict(note))
+  named = conflicts.flat_map(conflict => conflict.formulas)
   expect @may_hold(@in_use().filter(at => not named.has(at)), @limits(@fixed()))
+
+  // An unanswered conflict keeps its note for as long as that's true, whatever else conflicts too.
+  for earlier in @unanswered {
+    limits = @limits(@fixed().filter(at => earlier.figures.has(at)))
+    if earlier.among == @in_use() and not @may_hold(earlier.formulas, limits) {
+      expect conflicts.has(earlier)
+    }
+  }
+
+  @unanswered = conflicts
   :conflict
 }
 
-// What the note names can't hold together, but could without any one part. Returns its formulas.
-fn Session.judge_conflict(self, note: Str) -> List<Size> {
+// What the note names can't hold together, but could without any one part.
+fn Session.judge_conflict(self, note: Str) -> Conflict {
   (opening, some(rest)) = note.cut_text(" can't hold") else panic("it's a conflict")
   lines = opening.replace(",", "").words().filter_map(word => word.to_int())
   formulas = lines.map(line => Size.of(line - 1 - names.size) else panic("it's a formula's line"))
@@ -320,5 +341,5 @@ fn Session.judge_conflict(self, note: Str) -> List<Size> {
     expect @may_hold(formulas.filter(at => at != spared), @limits(named))
   }
 
-  formulas
+  Conflict { formulas, figures: figures.filter(at => rest.contains(names[at])), among: @in_use() }
 }
