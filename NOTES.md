@@ -1,10 +1,6 @@
 # Notes
 
 ## Open questions
-- **How long is a figure "just typed"?** Here, until the recipe balances or he types another figure.
-  So saving a conflict again changes nothing, and retyping one of its figures says which one wins.
-  But typing an unrelated figure also lets the earlier ones give way, after all the others, even if
-  no formula uses it. The alternative is to hold them until he changes a figure in the conflict.
 - **Has he typed a figure that he renamed, or cut in one save and pasted in the next?** Here, yes. So
   renaming an OG that the watcher rounded fixes it at that number, and the malt can go from 4.50 to
   4.48. The alternative is to know it by its place and number, and risk changing one that he did type.
@@ -31,8 +27,14 @@
 4. When there's no note, my formulas hold, to within the rounding of the figures.
 5. The figures that I touched least recently give way first, and none gives way without need.
 6. I never lose a save or a word of my text, even if I save while the watcher writes or the power fails.
+7. A number that a conflict names isn't changed just because I typed some figure that it doesn't name.
 
 ## Other rules that a user would notice
+- A figure stays just typed until the recipe balances or he types another. But one that a conflict
+  names stays so until he types a figure of that conflict, locked or not, and of every other that
+  names it. Unlocking, a `?` or a mended formula can also end a conflict, which then holds nothing.
+- A conflict keeps its note while it stands. If what he types meanwhile conflicts with the same
+  formulas, that gets no note of its own. "For any amounts of a and b" names a and b too.
 - A new number keeps the decimal places that he typed. It gets more, up to six, if it would otherwise
   be off by over 1%, or by over 0.0005 between 0.9 and 1.2, where it may be a gravity.
 - Numbers that he just typed may disagree by that same rounding without being a conflict. A zero is exact.
@@ -48,7 +50,7 @@
 - Only a plain decimal is a figure's number, and not 20,5 or 1 1/2 or 1½ or 4–5 or 2e9.
 - A line that begins with a name and a colon is never a formula.
 - A formula that can't be read gets a note, and no number changes. Figures that were typed meanwhile
-  all stay fixed until it's mended.
+  all stay fixed until it's mended. An earlier conflict stands too, unless he answers it meanwhile.
 - If no one figure can give way without going below zero, several do.
 - A figure grows at most a millionfold in one save, or to a million if that's more. A `?` is at most
   10^15.

@@ -55,19 +55,48 @@ spec fn are_narrowed(ranges: [Range], candidates: [Candidate]) -> Bool {
 // no figures if the formulas can't hold whatever the figures are.
 pub data Conflict { formulas: List<Size>, figures: List<Size> }
 
-// Returns conflicts that share no formula, until the formulas that are left can be solved.
-pub fn conflicts(formulas: [Formula], candidates: [Candidate]) -> List<Conflict> {
+// Returns those of the `earlier` conflicts that still stand, and then conflicts among the other
+// formulas, until the ones that are left can be solved.
+pub fn conflicts(
+  formulas: [Formula],
+  candidates: [Candidate],
+  earlier: [Conflict] = [],
+) -> List<Conflict> {
   fixed = positions(candidates.size).filter(at => candidates[at].fixed_to is not none)
-  var found = List<Conflict>(), rest = positions(formulas.size)
-  while not can_hold(formulas, rest, candidates, fixed) {
-    involved = essential(rest, chosen => not can_hold(formulas, chosen, candidates, fixed))
-    figures = essential(fixed, chosen => not can_hold(formulas, involved, candidates, chosen))
-    rest.retain(at => not involved.has(at))
-    found.push(Conflict { formulas: involved, figures })
-    if involved.is_empty() { panic("with no formulas, there's nothing to conflict") }
+  var found = List<Conflict>()
+  for was in earlier {
+    // The formulas may have been edited or moved, so its own are only preferred to the others.
+    suspects = positions(formulas.size).sorted_by(at => was.formulas.has(at))
+    figures = fixed.filter(at => was.figures.has(at))
+    if find_conflict(formulas, suspects, candidates, figures) is some(conflict) {
+      _ = found.push_unique(conflict)
+    }
+  }
+
+  loop {
+    involved = Set.of(found.flat_map(conflict => conflict.formulas))
+    rest = positions(formulas.size).filter(at => not involved.has(at))
+    found.push(find_conflict(formulas, rest, candidates, fixed) else break)
   }
 
   found.sorted_by(conflict => conflict.formulas[0])
+}
+
+// Returns a conflict among the `suspects` and the `fixed` figures, preferring the later of each.
+fn find_conflict(
+  formulas: [Formula],
+  suspects: [Size],
+  candidates: [Candidate],
+  fixed: [Size],
+) -> Conflict? {
+  if can_hold(formulas, suspects.sorted(), candidates, fixed) { return none }
+  involved = essential(
+    suspects,
+    chosen => not can_hold(formulas, chosen.sorted(), candidates, fixed),
+  ).sorted()
+  if involved.is_empty() { panic("with no formulas, there's nothing to conflict") }
+  figures = essential(fixed, chosen => not can_hold(formulas, involved, candidates, chosen))
+  Conflict { formulas: involved, figures }
 }
 
 fn positions(count: Size) -> List<Size> { List.filled_by(count, at => at) }

@@ -78,7 +78,7 @@ pub fn History.respond(edit self, text: Str) -> Response {
     after.version == before.version
   } else {
     after.version == next_tag(before.version, outcome.memory)
-      and identical(@recall(before.version), known.after_save(before))
+      and identical(@recall(before.version), left_behind(before, known))
   }
 
   saved = recipe.parse(text)
@@ -104,7 +104,7 @@ fn History.take_in(edit self, saved: Recipe) -> (Revision, Text) {
     result.1 == saved.version
   } else {
     result.1 == next_tag(saved.version, result.0.memory)
-      and identical(@recall(saved.version), known.after_save(saved))
+      and identical(@recall(saved.version), left_behind(saved, known))
   }
 
   claim @differs_only_at(old self, saved.version, result.1)
@@ -119,13 +119,19 @@ fn History.take_in(edit self, saved: Recipe) -> (Revision, Text) {
   prove @differs_only_at(old self, saved.version, saved.version)
   var tag = copy saved.version
   if revised.numbers != saved.numbers() {
-    @remember(tag, last.after_save(saved))
+    @remember(tag, left_behind(saved, last))
     tag = next_tag(tag, revised.memory)
   }
 
   prove @differs_only_at(old self, saved.version, saved.version)
   @remember(tag, revised.memory)
   (revised, tag)
+}
+
+// Returns the memory of a save whose numbers the watcher has replaced, which his editor may still
+// be showing. The recipe has balanced, so its conflicts are over there too.
+fn left_behind(saved: Recipe, last: Memory) -> Memory {
+  Memory { ..last.after_save(saved), disputes: [] }
 }
 
 // Forgets the text that had no version line, which any other recipe could be taken for an edit of.

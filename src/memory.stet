@@ -20,8 +20,21 @@ pub data Known {
 
 pub type Status = unreadable | unsolved | balanced(formulas: List<Text>)
 
+// A conflict that he got a note on: its formulas' positions, and the figures that the note named.
+pub data Dispute { formulas: List<Size>, keys: List<Text> }
+
+// A save's formulas and locks, and the disputes that stood before it. Saving it again begins from
+// the same disputes, and not from those that it led to, so it's sure to get the same notes.
+pub data Basis { formulas: List<Text>, locks: List<Bool>, disputes: List<Dispute> }
+
 // An empty Memory is that of a new recipe, in which every number is just typed.
-pub data Memory { figures: List<Known> = [], status: Status = :unsolved }
+pub data Memory {
+  figures: List<Known> = [],
+  status: Status = :unsolved,
+  disputes: List<Dispute> = [],  // the unanswered ones
+  basis: Basis? = none,          // none once the recipe balances
+}
+
 pub Memory is Json { is_saved = true }
 
 pub fn Memory.has_seen(self, figure: Figure) -> Bool {
@@ -46,13 +59,24 @@ pub spec fn Memory.holds(self, figure: Figure) -> Bool {
     }
 }
 
-// Whether the figure counts as "just typed" in this save. Either it was typed now, or it's held,
-// and he has typed no other figure since the watcher could last read the formulas.
+// Whether the figure counts as "just typed" in this save. Either it was typed now, or it's held and
+// this save doesn't free it.
 pub spec fn Memory.is_just_typed(self, recipe: Recipe, figure: Figure) -> Bool {
   figure.number is not none
-    and (@is_typed(figure)
-      or (@holds(figure)
-        and (@status is :unreadable or every other in recipe.figures { not @is_typed(other) })))
+    and (@is_typed(figure) or (@holds(figure) and @keeps_hold(recipe, figure)))
+}
+
+// A figure that conflicts name is held until he has typed a figure of each. Any other is held until
+// he types any figure, unless the watcher couldn't read the formulas.
+spec fn Memory.keeps_hold(self, recipe: Recipe, figure: Figure) -> Bool {
+  if any dispute in @disputes { dispute.keys.has(figure.key) } {
+    any dispute in @disputes {
+      dispute.keys.has(figure.key)
+        and every other in recipe.figures { not (@is_typed(other) and dispute.keys.has(other.key)) }
+    }
+  } else {
+    @status is :unreadable or every other in recipe.figures { not @is_typed(other) }
+  }
 }
 
 // Whether the recipe has the very numbers and formulas that were last found to balance.
@@ -96,19 +120,34 @@ pub fn Memory.after_save(self, recipe: Recipe) -> Memory {
 
   claim result.status == if recipe.mistakes.is_empty() { :unsolved } else { :unreadable }
 
-  // Typing a figure says that it matters more than those of an earlier conflict. But figures that
-  // were typed beside a mistake haven't had their turn yet.
-  keeps_holds = @status is :unreadable or not recipe.figures.any(figure => @is_typed(figure))
+  // Typing a figure says that it matters more than the others in its conflict, and than any that's
+  // in no conflict. But figures that were typed beside a mistake haven't had their turn yet.
+  typed = recipe.figures.filter(figure => @is_typed(figure))
+  disputes = @disputes.filter(dispute => not typed.any(figure => dispute.keys.has(figure.key)))
   ages = @ages_after(recipe)
   figures = List.filled_by(recipe.figures.size, at => {
     figure = recipe.figures[at]
     was = @find(figure)
-    is_still_held = keeps_holds and figure.number is not none and (was?.is_held else false)
+    keeps_hold = typed.is_empty()
+      or names(disputes, figure.key)
+      or (@status is :unreadable and not names(@disputes, figure.key))
+    is_still_held = keeps_hold and figure.number is not none and (was?.is_held else false)
     is_held = @is_typed(figure) or is_still_held
     Known { key: figure.key, seen: figure.written, age: ages[at], is_held, settled: was?.settled }
   })
 
-  Memory { figures, status: if recipe.mistakes.is_empty() { :unsolved } else { :unreadable } }
+  status: Status = if recipe.mistakes.is_empty() { :unsolved } else { :unreadable }
+  basis = Basis { formulas: recipe.formula_texts(), locks: recipe.locks(), disputes }
+  Memory { figures, status, disputes, basis: if @is_repeated_by(recipe) { @basis } else { basis } }
+}
+
+fn names(disputes: [Dispute], key: Str) -> Bool { disputes.any(dispute => dispute.keys.has(key)) }
+
+fn Memory.is_repeated_by(self, recipe: Recipe) -> Bool {
+  @basis is some(basis)
+    and basis.formulas == recipe.formula_texts()
+    and basis.locks == recipe.locks()
+    and @has_figures_of(recipe)
 }
 
 // A name can be there twice for a while, as when he types a new line before he deletes the old one.
@@ -145,11 +184,28 @@ pub fn Memory.after_balance(self, recipe: Recipe, settled: [Settled?]) -> Memory
   Memory { figures, status: :balanced(recipe.formula_texts()) }
 }
 
-// Saving the same recipe twice is the same as saving it once.
-pub proof fn second_save_adds_nothing(last: Memory, first: Recipe, again: Recipe) {
+// Saving the same recipe twice is the same as saving it once, whatever disputes came of that.
+pub proof fn second_save_adds_nothing(last: Memory, first: Recipe, left: Memory, again: Recipe) {
   require again.reads_as(first)
 
-  claim if last.after_save(first) returns once and once.after_save(again) returns twice {
-    identical(twice, once)
+  claim if last.after_save(first) returns once and left.is_but_for_disputes(once) {
+    if left.after_save(again) returns twice { identical(twice, left) }
   }
+
+  if last.after_save(first) returns once and left.is_but_for_disputes(once) {
+    prove left.has_figures_of(again)
+    prove every one in once.figures {
+      every other in once.figures {
+        if one.key == other.key and one.seen == other.seen {
+          one.is_held == other.is_held and identical(one.settled, other.settled)
+        }
+      }
+    }
+
+    prove every figure in again.figures { not left.is_typed(figure) }
+  }
+}
+
+pub spec fn Memory.is_but_for_disputes(self, other: Memory) -> Bool {
+  identical(@figures, other.figures) and @status == other.status and identical(@basis, other.basis)
 }

@@ -16,7 +16,7 @@ test "a figure is typed if its number is new or spelled differently" {
   expect after(["c: 1 locked\nMore prose\nB:   1 kg\na: 1"]).held() == ""
 }
 
-test "a typed figure is held until another is typed" {
+test "a typed figure that no conflict names is held until another is typed" {
   expect after(["a: 2\nb: 2\nc: 1", "a: 2\nb: 2\nc: 1 locked"]).held() == "a b"
   expect after(["a: 2\nb: 2\nc: 1", "a: 2\nb: ?\nc: 1"]).held() == "a"
   expect after(["a: 2\nb: 2\nc: 1", "a: 2\nb: 3\nc: 1"]).held() == "b"

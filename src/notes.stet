@@ -10,13 +10,19 @@ pub fn on_conflict(recipe: Recipe, conflict: Conflict) -> Text {
   formulas = if equations.size == 1 { "the formula on line" } else { "the formulas on lines" }
   opening = "Conflict: {formulas} {lines} can't hold"
   if conflict.figures.is_empty() {
-    used = Set.of(equations.flat_map(equation => equation.formula.figures)).keys().sorted()
+    used = named_figures(recipe, conflict)
     if used.is_empty() { return "{opening}." }
     return "{opening} for any amounts of {names(recipe, used)}."
   }
 
   figures = listed(conflict.figures.map(at => described(recipe.figures[at])))
   "{opening} with {figures}. Change one, or write ? for its number."
+}
+
+// The figures that the note on this conflict names.
+pub fn named_figures(recipe: Recipe, conflict: Conflict) -> List<Size> {
+  if not conflict.figures.is_empty() { return conflict.figures }
+  Set.of(conflict.formulas.flat_map(at => recipe.equations[at].formula.figures)).keys().sorted()
 }
 
 pub fn on_undetermined(recipe: Recipe, blanks: [Size]) -> Text {

@@ -72,7 +72,7 @@ test "a conflict stands while he types another figure, and unlocking ends it" {
   expect brewer.change(" 25\n", " 30\n") == "" and brewer.notes == too_strong
   _ = brewer.change("1.054 locked", "1.054")
   expect brewer.notes == []
-    and brewer.numbers() == "20.0 72 76 0.40 5.96 57 5.5 60 1.070 1.017 7.0 30"
+    and brewer.numbers() == "20.0 72 76 0.40 5.94 57 5.5 60 1.070 1.017 7.0 30"
 }
 
 test "a conflict stands while he types a figure that no formula uses" {
@@ -85,7 +85,7 @@ test "typing a figure that a conflict names says which one wins" {
   var brewer = Brewer(example)
   brewer.ask_too_little()
   expect brewer.change("40 g", "50 g") == "" and brewer.notes == too_weak
-  expect brewer.change("4.0 %", "4.5 %") == "Pale malt 3.70, OG 1.045, FG 1.011, IBU 33"
+  expect brewer.change("4.0 %", "4.5 %") == "Pale malt 3.69, OG 1.045, FG 1.011, IBU 33"
 }
 
 test "each of two conflicts waits for its own answer" {
@@ -96,4 +96,55 @@ test "each of two conflicts waits for its own answer" {
     == conflict("formula on line 6", "c at 2 (just typed) and d at 5 (just typed)")
   _ = brewer.change("d: 5", "d: 8")
   expect brewer.notes == [] and brewer.numbers() == "3 6 4 8"
+}
+
+test "a conflict keeps its note when what he types conflicts with the same formulas" {
+  var brewer = Brewer(example)
+  brewer.ask_too_much()
+  expect brewer.change("1.013", "1.030") == "" and brewer.notes == too_strong
+  expect brewer.change("1.030", "1.013") == "" and brewer.notes == too_strong
+}
+
+test "a conflict keeps its note when he locks a figure, or adds a formula above its own" {
+  var brewer = Brewer("a: 3\nb: 4\nc: 16\nx: 9\n#\na + b + x = c\n")
+  expect brewer.change("a: 3\nb: 4\nc: 16", "a: 4\nb: 5\nc: 6") == ""
+  notes = brewer.notes
+  (from, to) = each(("x: 9", "x: 9 locked"), ("x: 9\n#", "x: 8\nx = x"))
+  expect brewer.change(from, to) == "" and brewer.notes == notes
+}
+
+test "typing a locked figure answers a conflict too" {
+  var brewer = Brewer(example)
+  brewer.ask_too_much()
+  expect brewer.change("1.054", "1.060").contains("ABV 6.0") and brewer.notes == []
+}
+
+test "a conflict outlasts a formula that can't be read, and can be answered meanwhile" {
+  var brewer = Brewer(example)
+  brewer.ask_too_little()
+  expect brewer.change("131.25", "131.25 *") == "" and brewer.change("40 g", "50 g") == ""
+  if each(true, false) {
+    expect brewer.change("131.25 *", "131.25") == "" and brewer.notes == too_weak
+  } else {
+    expect brewer.change("4.0 %", "4.5 %") == ""
+    expect brewer.change("131.25 *", "131.25").contains("OG 1.045")
+  }
+}
+
+test "formulas that contradict each other hold the typed figures that their note names" {
+  var brewer = Brewer("a: 1\nb: 2\nrating: 1\nb = 2 * a\n# b = 2 * a + 1\n")
+  brewer.replace("a: 1", "a: 5")
+  expect brewer.change("# ", "") == "" and brewer.notes[0].ends_with("any amounts of a and b.")
+  expect brewer.change("rating: 1", "rating: 2") == ""
+  brewer.replace("b: 2", "b: 2 locked")
+  expect brewer.change("b = 2 * a + 1\n", "") == "" and brewer.notes[0].contains("a at 5 (just")
+}
+
+test "a conflict is over once the recipe has balanced, even if he hasn't reloaded" {
+  var brewer = Brewer { ..Brewer(example), reloads: each(true, false) }
+  brewer.ask_too_much()
+  _ = brewer.change("1.054 locked", "1.054")
+  brewer.replace("0.40 kg", "0.40 kg locked")
+  brewer.replace(if brewer.reloads { "5.94" } else { "4.50" }, "4.00")
+  expect brewer.change("20.0", "25.0").contains("ABV 3.9") and brewer.notes == []
 }

@@ -28,6 +28,7 @@ pub data Recipe {
 }
 
 pub fn Recipe.numbers(self) -> List<Text> { @figures.map(figure => figure.written) }
+pub fn Recipe.locks(self) -> List<Bool> { @figures.map(figure => figure.is_locked) }
 pub fn Recipe.formula_texts(self) -> List<Text> { @equations.map(equation => equation.text) }
 
 // The positions of the figures that some formula uses.

@@ -1,6 +1,6 @@
 // Decides what becomes of one save: which numbers change, or which notes it gets instead.
-import ./choice { Candidate }
-import ./memory { Known, Memory, Settled }
+import ./choice { Candidate, Conflict }
+import ./memory { Dispute, Known, Memory, Settled }
 import ./notes
 import ./number
 import ./recipe { Figure, Recipe }
@@ -59,11 +59,17 @@ pub fn revise(recipe: Recipe, last: Memory) -> Revision {
     identical(result, rebalance(recipe, last.after_save(recipe)))
   }
 
-  claim if not result.notes.is_empty() { identical(result.memory, last.after_save(recipe)) }
+  claim if not result.notes.is_empty() {
+    result.memory.is_but_for_disputes(last.after_save(recipe))
+  }
 
   saved = last.after_save(recipe)
   if not last.is_unedited(recipe) { return rebalance(recipe, saved) }
-  Revision { numbers: recipe.numbers(), notes: [], memory: Memory { ..saved, status: last.status } }
+  Revision {
+    numbers: recipe.numbers(),
+    notes: [],
+    memory: Memory { ..last, figures: saved.figures },
+  }
 }
 
 // Whether the values satisfy every formula, and are written as these numbers.
@@ -76,11 +82,12 @@ pub spec fn is_rounded_solution(recipe: Recipe, numbers: [Text], values: [F64]) 
 }
 
 fn rebalance(recipe: Recipe, saved: Memory) -> Revision {
-  values = solve(recipe, saved.figures) catch Unsolved(unsolved) {
+  earlier = saved.basis?.disputes else []
+  values = solve(recipe, saved.figures, earlier) catch Unsolved(unsolved) {
     return Revision {
       numbers: recipe.numbers(),
       notes: unsolved.notes + [notes.closing],
-      memory: saved,
+      memory: Memory { ..saved, disputes: unsolved.disputes else saved.disputes },
     }
   }
 
@@ -93,10 +100,11 @@ fn rebalance(recipe: Recipe, saved: Memory) -> Revision {
   Revision { numbers: balanced.figures.map(known => known.seen), notes: [], memory: balanced }
 }
 
-data Unsolved { notes: List<Text> }
+// `disputes` is none if the formulas can't be read, which ends no conflict.
+data Unsolved { notes: List<Text>, disputes: List<Dispute>? }
 
 // Returns a value for each figure, which only means something if a formula uses that figure.
-fn solve(recipe: Recipe, known: [Known]) -> List<F64> {
+fn solve(recipe: Recipe, known: [Known], earlier: [Dispute]) -> List<F64> {
   claim if not recipe.mistakes.is_empty() { fails }
   claim if succeeds {
     every equation in recipe.equations { equation.formula.holds(result) }
@@ -108,7 +116,7 @@ fn solve(recipe: Recipe, known: [Known]) -> List<F64> {
     }
   }
 
-  if not recipe.mistakes.is_empty() { fail Unsolved { notes: recipe.mistakes } }
+  if not recipe.mistakes.is_empty() { fail Unsolved { notes: recipe.mistakes, disputes: none } }
 
   formulas = recipe.equations.map(equation => equation.formula)
   candidates = List.filled_by(known.size, at => candidate(recipe.figures[at], known[at]))
@@ -119,16 +127,31 @@ fn solve(recipe: Recipe, known: [Known]) -> List<F64> {
     .sorted_by(at => (not recipe.figures[at].is_locked, not known[at].is_held, known[at].age))
 
   values = choice.balance(formulas, candidates, keep_order) else {
-    conflicts = choice.conflicts(formulas, candidates)
-    fail Unsolved { notes: conflicts.map(conflict => notes.on_conflict(recipe, conflict)) }
+    standing = earlier.map(dispute => conflict_of(recipe, dispute))
+    conflicts = choice.conflicts(formulas, candidates, standing)
+    fail Unsolved {
+      notes: conflicts.map(conflict => notes.on_conflict(recipe, conflict)),
+      disputes: conflicts.map(conflict => dispute_of(recipe, conflict)),
+    }
   }
 
   open = choice.undetermined(formulas, candidates, values, blanks)
   if not open.is_empty() {
-    fail Unsolved { notes: [notes.on_undetermined(recipe, open)] }
+    fail Unsolved { notes: [notes.on_undetermined(recipe, open)], disputes: some([]) }
   }
 
   values
+}
+
+fn dispute_of(recipe: Recipe, conflict: Conflict) -> Dispute {
+  keys = notes.named_figures(recipe, conflict).map(at => recipe.figures[at].key)
+  Dispute { formulas: conflict.formulas, keys }
+}
+
+fn conflict_of(recipe: Recipe, dispute: Dispute) -> Conflict {
+  figures: List<Size> =
+    dispute.keys.filter_map(key => recipe.figures.find_where(figure => figure.key == key))
+  Conflict { formulas: dispute.formulas, figures }
 }
 
 fn is_fixed(figure: Figure, known: Known) -> Bool { figure.is_locked or known.is_held }
@@ -238,7 +261,9 @@ pub proof fn noted_recipe_stays(first: Recipe, last: Memory, again: Recipe) {
     if revise(again, revised.memory) returns next { identical(next, revised) }
   }
 
-  memory.second_save_adds_nothing(last, first, again)
+  if revise(first, last) returns revised {
+    memory.second_save_adds_nothing(last, first, revised.memory, again)
+  }
 }
 
 // Whether `recipe` has the figures of `model`, with these numbers.

@@ -71,10 +71,12 @@ proof fn own_text_is_revised_alike(before: Recipe, known: Memory, after: Recipe)
 
 proof fn old_text_is_revised_alike(before: Recipe, known: Memory) {
   claim if revision.revise(before, known) returns first and first.numbers != before.numbers() {
-    if known.after_save(before) returns left and revision.revise(before, left) returns second {
+    if left_behind(before, known) returns left and revision.revise(before, left) returns second {
       identical(second, first)
     }
   }
 
-  memory.second_save_adds_nothing(known, before, before)
+  if left_behind(before, known) returns left {
+    memory.second_save_adds_nothing(known, before, left, before)
+  }
 }
