@@ -164,6 +164,10 @@ fn History.origin_of(self, saved: Recipe) -> Memory {
     }
   }
 
+  revision.with_disputes(saved, @edited_version(saved))
+}
+
+fn History.edited_version(self, saved: Recipe) -> Memory {
   tagged = @recall(saved.version)
   if not saved.version.is_empty() { return tagged }
 

@@ -151,7 +151,7 @@ fn Memory.is_repeated_by(self, recipe: Recipe) -> Bool {
 }
 
 // A name can be there twice for a while, as when he types a new line before he deletes the old one.
-fn Memory.find(self, figure: Figure) -> read Known? {
+pub fn Memory.find(self, figure: Figure) -> read Known? {
   @figures.first_where(known => known.key == figure.key and known.seen == figure.written)
     else @figures.first_where(known => known.key == figure.key)
 }

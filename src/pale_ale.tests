@@ -148,3 +148,21 @@ test "a conflict is over once the recipe has balanced, even if he hasn't reloade
   brewer.replace(if brewer.reloads { "5.94" } else { "4.50" }, "4.00")
   expect brewer.change("20.0", "25.0").contains("ABV 3.9") and brewer.notes == []
 }
+
+// The last release wrote this, on two conflicts: of a and b, and of c and the locked d.
+const old_history = `{"versions":[{"tag":"","memory":{"figures":[`
+  + `{"key":"a","seen":"2","age":0,"is_held":true,"settled":{"written":"1","value":1,"places":0}},`
+  + `{"key":"b","seen":"5","age":1,"is_held":true,"settled":{"written":"2","value":2,"places":0}},`
+  + `{"key":"c","seen":"2","age":2,"is_held":true,"settled":{"written":"1","value":1,"places":0}},`
+  + `{"key":"d","seen":"2","age":3,"is_held":false,"settled":{"written":"2","value":2,"places":0}}`
+  + `],"status":"unsolved"}}]}`
+
+test "conflicts stand, and can be answered, in a history that doesn't list them" {
+  buffer = "a: 2\nb: 5\nc: 2\nd: 2 locked\nb = 2 * a\nd = 2 * c\n"
+  var brewer = Brewer { buffer, history: old_history }
+  match each(0, 1, 2) {
+    0 => expect brewer.change("a: 2", "rating: 4\na: 2") == "" and brewer.notes.size == 3
+    1 => expect brewer.change("b: 5", "b: 6") == "" and brewer.notes.size == 2
+    else => expect brewer.change("5\nc: 2\nd: 2", "6\nc: 2\nd: 8") == "a 3, c 4"
+  }
+}

@@ -3,7 +3,7 @@ import ./choice { Candidate, Conflict }
 import ./memory { Dispute, Known, Memory, Settled }
 import ./notes
 import ./number
-import ./recipe { Figure, Recipe }
+import ./recipe { Figure, Recipe, parse }
 import ./solver { Range }
 
 pub data Revision {
@@ -141,6 +141,28 @@ fn solve(recipe: Recipe, known: [Known], earlier: [Dispute]) -> List<F64> {
   }
 
   values
+}
+
+// A history from before disputes were kept has no basis, and only says which figures are held. This
+// finds its conflicts again, by putting the numbers that it remembers back into the recipe.
+pub fn with_disputes(recipe: Recipe, last: Memory) -> Memory {
+  claim result.is_but_for_disputes(last)
+  claim if last.basis is not none or last.status is not :unsolved { identical(result, last) }
+
+  is_old = last.basis is none and last.status is :unsolved and not last.figures.is_empty()
+  if not is_old { return last }
+
+  numbers = recipe.figures.map(figure => last.find(figure)?.seen else figure.written)
+  earlier = parse(recipe.text(numbers, [], ""))
+  known = earlier.figures.map(figure => {
+    last.find(figure) else Known { key: figure.key, seen: figure.written, age: 0, is_held: false }
+  })
+
+  _ = solve(earlier, known, []) catch Unsolved(unsolved) {
+    return Memory { ..last, disputes: unsolved.disputes else [] }
+  }
+
+  last
 }
 
 fn dispute_of(recipe: Recipe, conflict: Conflict) -> Dispute {
