@@ -166,3 +166,26 @@ test "conflicts stand, and can be answered, in a history that doesn't list them"
     else => expect brewer.change("5\nc: 2\nd: 2", "6\nc: 2\nd: 8") == "a 3, c 4"
   }
 }
+
+test "renaming a figure changes no number, even if he mends the formulas in another save" {
+  var brewer = Brewer(example)
+  _ = brewer.change("20.0", "25.0")
+  expect brewer.change("FG", "Final gravity") == "" and brewer.notes == []
+  expect brewer.change("OG:", "Gravity:") == "" and brewer.notes != []
+  expect brewer.change("OG", "Gravity") == "" and brewer.notes == []
+  expect brewer.change("25.0", "20.0") == "Gravity 1.054, Final gravity 1.013, ABV 5.4, IBU 25"
+}
+
+test "a figure that gets a new name and a new number is typed" {
+  var brewer = Brewer(example)
+  _ = brewer.change("20.0", "25.0")
+  brewer.replace("OG", "Gravity")
+  _ = brewer.change("1.043", "1.054")
+  expect brewer.numbers().starts_with("25.0 72 76 0.40 5.72 40 5.5 60 1.054 ")
+}
+
+test "a figure is renamed from the text that he edited, though he hasn't reloaded" {
+  var brewer = Brewer { ..Brewer(example), reloads: false }
+  _ = brewer.change("20.0", "25.0")
+  expect brewer.change("OG", "Gravity") == "Gravity 1.043, FG 1.010, ABV 4.3, IBU 22"
+}
