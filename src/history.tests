@@ -1,6 +1,6 @@
 import random
 import ./rounding
-import ./session { Outcome, Session, Shape }
+import ./session { Aliases, Outcome, Session, Shape }
 
 const start = "grain: 5.00\nbatch: 20.0\nog: 1.050\nog = 1 + 0.2 * grain / batch\n"
 
@@ -231,12 +231,14 @@ test "whatever he saves, the watcher rewrites it once at most" (saves: List<(Lis
 }
 
 // Plays a session on a drawn recipe, and returns what came of each save.
-fn play(shape: Shape, seed: u64) -> List<Outcome> {
+fn play(shape: Shape, seed: u64, renames: Bool = false) -> List<Outcome> {
   var rng = random.new(seed), history = History.new(), outcomes = List<Outcome>()
   var brewer = Session.new(shape, edit rng)
+  var aliases = Aliases.new()
   for _ in 0..20 {
+    if renames { aliases.rename_some(brewer, edit rng) }
     brewer.save()
-    response = history.respond(brewer.text())
+    response = aliases.take_out(history.respond(aliases.put_in(brewer.text())))
     expect json.decode_saved<History>(json.encode(history)) == history
     known = history.recall(recipe.parse(response.text).version).figures
     values = known.map(figure => figure.settled?.value)
@@ -253,6 +255,11 @@ test "on any recipe, the right figures give way, and a note is needed and true" 
 ) {
   set_time_limit(120s)
   expect play(shape, seed).size == 20
+}
+
+test "renaming any figures, in any save, makes no difference" (shape: Shape, seed: u64) {
+  set_time_limit(120s)
+  expect play(shape, seed, renames: true).size == 20
 }
 
 test "the drawn sessions come to each outcome often" {

@@ -102,6 +102,34 @@ pub fn Session.text(self) -> Text {
   "{text}{if @has_typo { "malt = (" } else { "Cheers" }}\n\n{@footer}"
 }
 
+// Other names that he gives his figures. They make no difference, so a Session never sees them.
+pub type Aliases { serials: List<Int> }
+
+pub fn Aliases.new() -> Aliases { Aliases { serials: List.filled(names.size, 0) } }
+
+// Gives new names to some of the figures whose numbers he has left alone since the last save.
+pub fn Aliases.rename_some(edit self, session: Session, edit rng: random.Rng) {
+  for at, figure in session.figures {
+    if figure.text == figure.saved and rng.below(3) == 0 { @serials[at] += 1 }
+  }
+}
+
+fn Aliases.of(self, figure: Size) -> Text { "{names[figure]} no {@serials[figure]}" }
+
+pub fn Aliases.put_in(self, take text: Text) -> Text {
+  for at, name in names { text = text.replace(name, @of(at)) }
+  text
+}
+
+pub fn Aliases.take_out(self, take response: Response) -> Response {
+  for at, name in names {
+    response.text = response.text.replace(@of(at), name)
+    response.notes = response.notes.map(note => note.replace(@of(at), name))
+  }
+
+  response
+}
+
 // Records what he has typed, as he saves.
 pub fn Session.save(edit self) {
   if not @footer.contains("[balance] version") { @allow_for_deleted_version() }
