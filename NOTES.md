@@ -1,9 +1,6 @@
 # Notes
 
 ## Open questions
-- **Has he typed a figure that he renamed, or cut in one save and pasted in the next?** Here, yes. So
-  renaming an OG that the watcher rounded fixes it at that number, and the malt can go from 4.50 to
-  4.48. The alternative is to know it by its place and number, and risk changing one that he did type.
 - **Should a locked figure be exact?** Here it may bend within its rounding if nothing else can, and
   later saves build on that. So `72 % locked` can stand for 72.4 for good, and give 144.8 where his
   calculator gives 144. The alternative is a conflict whenever his own rounding is that far out.
@@ -28,6 +25,7 @@
 5. The figures that I touched least recently give way first, and none gives way without need.
 6. I never lose a save or a word of my text, even if I save while the watcher writes or the power fails.
 7. A number that a conflict names isn't changed just because I typed some figure that it doesn't name.
+8. Renaming figures in a balanced recipe, with no other edit, changes no number.
 
 ## Other rules that a user would notice
 - A figure stays just typed until the recipe balances or he types another. But one that a conflict
@@ -46,6 +44,8 @@
   becomes the first to give way. It may go below zero if the figure had a sign then. If the formulas
   don't settle it, the recipe gets a note.
 - Spelling a number differently, as 20.0 for 20, counts as typing it. Locking or unlocking doesn't.
+- A renamed figure keeps its unrounded value, its places, its turn and its part in a conflict. A `?`
+  can be renamed too.
 - The word `locked` counts anywhere after the number, even in a comment.
 - Only a plain decimal is a figure's number, and not 20,5 or 1 1/2 or 1½ or 4–5 or 2e9.
 - A line that begins with a name and a colon is never a formula.

@@ -8,7 +8,7 @@ part proofs/history
 
 import json { Json }
 import xxh
-import ./memory { Memory }
+import ./memory { Known, Memory }
 import ./recipe { Recipe }
 import ./revision { Revision }
 
@@ -156,24 +156,44 @@ fn changes_to(saved: Recipe, numbers: [Text]) -> List<Change> {
 
 // Returns the memory of the text that he edited to make this save.
 fn History.origin_of(self, saved: Recipe) -> Memory {
-  // A number that differs from its version's is only let off if the whole recipe has the very
-  // numbers that the watcher left in the file.
-  claim if not (saved.version.is_empty() and @latest().has_figures_of(saved)) {
+  spec tagged = @recall(saved.version)
+
+  // A number that differs from its version's is only let off if its figure was renamed, or the
+  // whole recipe has the very numbers that the watcher left in the file.
+  claim if not (saved.version.is_empty() and @latest().after_renames(saved).has_figures_of(saved)) {
     every figure in saved.figures {
-      if @recall(saved.version).is_typed(figure) { result.is_typed(figure) }
+      if tagged.is_typed(figure) and not result.is_typed(figure) {
+        any at, renamed in saved.figures {
+          tagged.is_renamed(saved, at)
+            and renamed.key == figure.key
+            and renamed.written == figure.written
+        }
+      }
     }
   }
+
+  // Under a version line, a renamed figure is never typed, and has all that was known of it.
+  claim every at, figure in saved.figures {
+    if not saved.version.is_empty() and tagged.is_renamed(saved, at) {
+      not result.is_typed(figure)
+        and identical(result.figures[at], Known { ..tagged.figures[at], key: figure.key })
+    }
+  }
+
+  // What the rules about a second save build on.
+  spec own = if saved.version.is_empty() { @latest() } else { tagged }
+  claim if own.has_figures_of(saved) and own.has_disputes_listed() { identical(result, own) }
 
   revision.with_disputes(saved, @edited_version(saved))
 }
 
 fn History.edited_version(self, saved: Recipe) -> Memory {
-  tagged = @recall(saved.version)
+  tagged = @recall(saved.version).after_renames(saved)
   if not saved.version.is_empty() { return tagged }
 
   // Either his editor has never shown a version line, or he has deleted it. In that case the text
   // has some of the watcher's numbers, and unless it's unchanged there's no telling which are his.
-  latest = @latest()
+  latest = @latest().after_renames(saved)
   if latest.has_figures_of(saved) { return latest }
   was_reloaded = saved.figures.any(figure => tagged.is_typed(figure) and latest.has_seen(figure))
   if was_reloaded { Memory {} } else { tagged }

@@ -96,11 +96,55 @@ pub fn Memory.is_unedited(self, recipe: Recipe) -> Bool {
     and recipe.figures.all(figure => @has_seen(figure))
 }
 
+// A history from before disputes were kept only says which figures are held.
+pub fn Memory.has_disputes_listed(self) -> Bool {
+  @basis is not none or @status is not :unsolved or @figures.is_empty()
+}
+
 // Whether these are the recipe's figures, with the same numbers and in the same order.
 pub fn Memory.has_figures_of(self, recipe: Recipe) -> Bool {
   @figures.size == recipe.figures.size and every at in 0..@figures.size {
     @figures[at].key == recipe.figures[at].key and @figures[at].seen == recipe.figures[at].written
   }
+}
+
+// Whether the figure at this position has a new name, and the number of one whose name is gone.
+pub fn Memory.is_renamed(self, recipe: Recipe, at: Size) -> Bool {
+  was = @figures.get(at) else return false
+  figure = recipe.figures.get(at) else return false
+  was.seen == figure.written
+    and not @figures.any(known => known.key == figure.key)
+    and not recipe.figures.any(other => other.key == was.key)
+}
+
+// Returns the memory as if each figure that he has renamed had always had its new name.
+pub fn Memory.after_renames(self, recipe: Recipe) -> Memory {
+  claim result.figures.size == @figures.size
+  claim every at, known in @figures {
+    if @is_renamed(recipe, at) {
+      identical(result.figures[at], Known { ..known, key: recipe.figures[at].key })
+    } else {
+      identical(result.figures[at], known)
+    }
+  }
+
+  claim if @has_figures_of(recipe) { identical(result, self) }
+
+  if @has_figures_of(recipe) { return self }
+  figures = List.filled_by(@figures.size, at => {
+    key = if @is_renamed(recipe, at) { recipe.figures[at].key } else { @figures[at].key }
+    Known { ..@figures[at], key }
+  })
+
+  disputes = @disputes.map(dispute => {
+    keys = dispute.keys.map(key => {
+      if @figures.find_where(known => known.key == key) is some(at) { figures[at].key } else { key }
+    })
+
+    Dispute { ..dispute, keys }
+  })
+
+  Memory { ..self, figures, disputes }
 }
 
 // Returns the memory of a save that hasn't been balanced yet. It has the recipe's figures in order.

@@ -40,3 +40,15 @@ test "saving again leaves the order alone, even of two lines that are alike" {
   twins = "x: 1\na: 2\nx: 1"
   expect after([twins, twins]) == after([twins])
 }
+
+test "a new name is only a rename in the position of a name that's gone, with the same number" {
+  (text, typed) = each(
+    ("x: 1\ny: 1 kg locked\nc: 1\nd: 1", "d"),
+    ("x: 1.0\nb: 1\nc: 1", "x"),
+    ("x: 1\nb: 1\nc: 1\na: 1", "x"),
+    ("b: 1\nc: 1\nx: 1", "x"),
+    ("d: 5\nx: 1\nb: 1\nc: 1", "d x"),
+  )
+  saved = recipe.parse(text)
+  expect after([]).after_renames(saved).after_save(saved).held() == typed
+}

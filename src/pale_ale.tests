@@ -173,7 +173,7 @@ test "renaming a figure changes no number, even if he mends the formulas in anot
   expect brewer.change("FG", "Final gravity") == "" and brewer.notes == []
   expect brewer.change("OG:", "Gravity:") == "" and brewer.notes != []
   expect brewer.change("OG", "Gravity") == "" and brewer.notes == []
-  expect brewer.change("25.0", "20.0") == "Gravity 1.054, Final gravity 1.013, ABV 5.4, IBU 25"
+  expect brewer.change("25.0", "20.0") == "Gravity 1.054, Final gravity 1.013, ABV 5.4, IBU 24.7"
 }
 
 test "a figure that gets a new name and a new number is typed" {
@@ -188,4 +188,23 @@ test "a figure is renamed from the text that he edited, though he hasn't reloade
   var brewer = Brewer { ..Brewer(example), reloads: false }
   _ = brewer.change("20.0", "25.0")
   expect brewer.change("OG", "Gravity") == "Gravity 1.043, FG 1.010, ABV 4.3, IBU 22"
+}
+
+test "a renamed figure keeps its part in a conflict" {
+  var brewer = Brewer(example)
+  brewer.ask_too_little()
+  expect brewer.change("ABV:", "Strength:") == "" and brewer.change("ABV", "Strength") == ""
+  brewer.replace("OG", "Gravity")
+  expect brewer.change("40 g", "50 g") == ""
+  expect brewer.notes
+    == abv_conflict("Gravity at 1.060 (just typed) and Strength at 4.0 (just typed)")
+  expect brewer.change("4.0 %", "4.5 %").contains("Gravity 1.045")
+}
+
+test "renaming a figure as he deletes the version line changes no number" {
+  var brewer = Brewer(example)
+  _ = brewer.change("20.0", "25.0")
+  brewer.buffer = brewer.file.cut_text("[balance]").0
+  expect brewer.change("FG", "Final gravity") == "" and brewer.notes == []
+  expect brewer.change("25.0", "20.0") == "OG 1.054, Final gravity 1.013, ABV 5.4, IBU 24.7"
 }

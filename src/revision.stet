@@ -50,6 +50,7 @@ pub fn revise(recipe: Recipe, last: Memory) -> Revision {
       and result.memory.figures[at].seen == result.numbers[at]
   }
 
+  claim result.memory.has_disputes_listed()
   claim if result.notes.is_empty() { result.memory.status == :balanced(recipe.formula_texts()) }
 
   // The outcome of an edit depends on nothing but the recipe and the memory of that save.
@@ -143,14 +144,12 @@ fn solve(recipe: Recipe, known: [Known], earlier: [Dispute]) -> List<F64> {
   values
 }
 
-// A history from before disputes were kept has no basis, and only says which figures are held. This
-// finds its conflicts again, by putting the numbers that it remembers back into the recipe.
+// Finds an old history's conflicts again, by putting the numbers that it remembers into the recipe.
 pub fn with_disputes(recipe: Recipe, last: Memory) -> Memory {
   claim result.is_but_for_disputes(last)
-  claim if last.basis is not none or last.status is not :unsolved { identical(result, last) }
+  claim if last.has_disputes_listed() { identical(result, last) }
 
-  is_old = last.basis is none and last.status is :unsolved and not last.figures.is_empty()
-  if not is_old { return last }
+  if last.has_disputes_listed() { return last }
 
   numbers = recipe.figures.map(figure => last.find(figure)?.seen else figure.written)
   earlier = parse(recipe.text(numbers, [], ""))

@@ -8,7 +8,11 @@ pub fn second_save_changes_nothing(take history: History, text: Str) -> Bool {
   spec before = recipe.parse(text)
   spec known = history.origin_of(before)
   first = history.respond(text)
-  proof own_text_is_revised_alike(before, known, recipe.parse(first.text))
+  spec after = recipe.parse(first.text)
+  spec outcome = revision.revise(before, known)
+  prove outcome.memory.has_figures_of(after)
+  prove identical(history.origin_of(after), outcome.memory)
+  proof own_text_is_revised_alike(before, known, after)
   history.respond(first.text).text == first.text
 }
 
@@ -22,7 +26,10 @@ pub fn repeated_save_ends_alike(take history: History, text: Str) -> Bool {
   proof own_text_is_revised_alike(before, known, before)
   proof old_text_is_revised_alike(before, known)
   spec outcome = revision.revise(before, known)
-  prove if outcome.numbers != before.numbers() { not history.latest().has_figures_of(before) }
+  prove if outcome.numbers != before.numbers() {
+    not history.latest().after_renames(before).has_figures_of(before)
+  }
+
   prove identical(history.origin_of(before), history.recall(before.version))
   history.respond(text).text == first.text
 }
