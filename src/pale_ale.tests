@@ -208,3 +208,21 @@ test "renaming a figure as he deletes the version line changes no number" {
   expect brewer.change("FG", "Final gravity") == "" and brewer.notes == []
   expect brewer.change("25.0", "20.0") == "OG 1.054, Final gravity 1.013, ABV 5.4, IBU 24.7"
 }
+
+test "a formula with a label gets a note, and what he types meanwhile waits for it" {
+  var brewer = Brewer(example)
+  notes: List<Text> = [
+    "Line 25 has a label before its formula. Remove the label, or begin the line with #.",
+    "No number was changed.",
+  ]
+
+  expect brewer.change("# Tinseth\n", "Tinseth: ") == "" and brewer.notes == notes
+  expect brewer.change("40 g", "80 g") == "" and brewer.notes == notes
+  expect brewer.change("Tinseth: ", "") == "IBU 49" and brewer.notes == []
+}
+
+test "other lines with a colon and an equals sign are prose" {
+  var brewer = Brewer(example)
+  brewer.replace("Mash", "Source: http://example.com/?id=3\nNotes: pH = 5.4\n# Old: IBU = 30\nMash")
+  expect brewer.change("40 g", "80 g") == "IBU 49" and brewer.notes == []
+}
