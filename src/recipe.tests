@@ -49,6 +49,39 @@ test "a figure that a formula uses has to be clear, and others needn't be" {
     == ["Can't read the formula on line 2: expected \")\" at the end."]
 }
 
+// What may stand beside an equals sign, in a recipe with the figures IBU and Früh hops.
+table Side  | text: Str       | is_figure: Bool {
+  figure    | "IBU"           | true
+  respelled | "FRÜH \t hops"  | true
+  unknown   | "pH"            | false
+  sum       | "IBU + 1"       | false
+  product   | "1.5 * 2 * IBU" | false
+  sentence  | "aim for IBU"   | false
+  address   | "http://x/?IBU" | false
+  nothing   | ""              | false
+}
+
+test "a line with a label gets a note just if a figure stands alone beside an equals sign" (
+  first: Side,
+  others: List<Side>,
+  is_spaced: Bool,
+  is_above_figures: Bool,
+) {
+  sides = [first] + others.first_items(2)
+  code = sides.map(side => side.text).join(if is_spaced { " = " } else { "=" })
+  line = "{each("Tinseth: ", " By Märzen 2 :", "IBU:")}{code}{each("\n", "\r\n", " # IBU = IBU\n")}"
+  figures = "IBU: 25\nFrüh hops: 40\n"
+  recipe = parse(if is_above_figures { line + figures } else { figures + line })
+  expect recipe.numbers() == ["25", "40"] and recipe.equations == []
+  if sides.size > 1 and sides.any(side => side.is_figure) {
+    at = if is_above_figures { 1 } else { 3 }
+    expect recipe.mistakes
+      == ["Line {at} has a label before its formula. Remove the label, or begin the line with #."]
+  } else {
+    expect recipe.mistakes == []
+  }
+}
+
 test "the watcher's lines are replaced, and move to the end" {
   recipe = parse("a: 1 kg\n[balance] Old note\n[balance] version abc\na = 2")
   expect recipe.version == "abc" and recipe.equations[0].line_number == 2
