@@ -6,8 +6,6 @@
   calculator gives 144. The alternative is a conflict whenever his own rounding is that far out.
 - **Is a line his, if it begins with `[balance]`?** Here it never is, so a tasting note that begins so
   is deleted, in spite of rule 6. The alternative is to remove only the watcher's own wordings.
-- **Should `Tinseth: IBU = …` get a note?** Here it's prose, so the formula is ignored in silence. A
-  note would also stop every recipe that has a line like `Source: http://example.com/?id=3`.
 - **How far may a figure give way?** Here, a millionfold, so an OG of 1.000 with the malt locked is met
   by a batch of 2159 L. But a zero can only grow to a million, and a note wrongly says that a count of
   yeast cells can't be reached from there. The alternative is a range for each figure, from him.
@@ -48,7 +46,7 @@
   can be renamed too.
 - The word `locked` counts anywhere after the number, even in a comment.
 - Only a plain decimal is a figure's number, and not 20,5 or 1 1/2 or 1½ or 4–5 or 2e9.
-- A line that begins with a name and a colon is never a formula.
+- A formula with a label counts as one that can't be read.
 - A formula that can't be read gets a note, and no number changes. Figures that were typed meanwhile
   all stay fixed until it's mended. An earlier conflict stands too, unless he answers it meanwhile.
 - If no one figure can give way without going below zero, several do.

@@ -53,8 +53,11 @@ const byte_order_mark = "\u{feff}"
 const number_bytes = ascii_set("0123456789.+-?")
 const joiners = "\t,'’/\u{2044}:*×·^+−_"  // and any kind of space or dash
 
+// What may be a formula: a line with an equals sign, without its label and its comment.
+data Source { text: Str, has_label: Bool }
+
 pub fn parse(text: Str) -> Recipe {
-  var recipe = Recipe {}, versions = List<Str>(), formulas = List<(Int, Str)>(), line_number = 0
+  var recipe = Recipe {}, versions = List<Str>(), formulas = List<(Int, Source)>(), line_number = 0
   var input = scan.new(text)
   while not input.is_at_end() {
     // The mark may follow the watcher's lines, and will come first once those move to the end.
@@ -81,25 +84,29 @@ pub fn parse(text: Str) -> Recipe {
   recipe
 }
 
-// Adds the line's text, and its figure if it has one. Returns its formula if it has one of those.
-fn Recipe.add_line(edit self, line: Str) -> Str? {
+// Adds the line's text, and its figure if it has one. Returns what may be its formula.
+fn Recipe.add_line(edit self, line: Str) -> Source? {
   var input = scan.new(line)
   name = formula.read_name(edit input)
   if name.is_empty() or not input.eat(":") {
     @tail.add(line)
-    code = line.cut('#').0.trim()
 
     // A row of equals signs is an underline.
-    return if code.has('=') and not code.starts_with("==") { code } else { none }
+    return if line.trim_start().starts_with("==") {
+      none
+    } else {
+      source_in(line, has_label: false)
+    }
   }
 
   _ = input.skip_to_token()
   @tail.add(input.text_since(0))
+  after_label = input.rest
   written = input.eat_while(number_bytes)
   value = number.parse(written)
   if (value is none and written != "?") or continues_number(input.rest) {
-    @tail.add("{written}{input.rest}")
-    return none
+    @tail.add(after_label)
+    return source_in(after_label, has_label: true)
   }
 
   lead = replace(edit @tail, copy input.rest)
@@ -107,6 +114,11 @@ fn Recipe.add_line(edit self, line: Str) -> Str? {
   @figures.push(Figure { name, key: name.lower_ascii(), written, number: value, is_locked, lead })
 
   none
+}
+
+fn source_in(line: Str, has_label: Bool) -> Source? {
+  text = line.cut('#').0.trim()
+  if text.has('=') { Source { text, has_label } } else { none }
 }
 
 // Whether the digits before this are only the start of something like 20,5 or 1 1/2 or 1½ or 2e9.
@@ -127,7 +139,7 @@ const non_letters = ascii_set_where(c => c is not 'a'..='z')
 
 fn says_locked(rest: Str) -> Bool { rest.lower_ascii().split_in(non_letters).has("locked") }
 
-fn Recipe.add_equations(edit self, formulas: [(Int, Str)]) {
+fn Recipe.add_equations(edit self, formulas: [(Int, Source)]) {
   var positions = Map<Text, Size>(), repeated = Set<Size>(), used = Set<Size>()
   for position, figure in @figures {
     name = unicode.name_key(figure.name)
@@ -135,7 +147,18 @@ fn Recipe.add_equations(edit self, formulas: [(Int, Str)]) {
     positions[name] = position
   }
 
-  for (line_number, text) in formulas {
+  for (line_number, Source { text, has_label }) in formulas {
+    if has_label {
+      sides = text.split('=').map(side => side.words().list().join(" "))
+      if sides.any(side => positions.has(unicode.name_key(side))) {
+        @mistakes.push(
+          "Line {line_number} has a label before its formula. Remove the label, or begin the line with #."
+        )
+      }
+
+      continue
+    }
+
     parsed = formula.parse(text, positions) catch e {
       @mistakes.push(match e {
         formula.Unreadable(problem) =>
