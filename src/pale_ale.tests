@@ -226,3 +226,13 @@ test "other lines with a colon and an equals sign are prose" {
   brewer.replace("Mash", "Source: http://example.com/?id=3\nNotes: pH = 5.4\n# Old: IBU = 30\nMash")
   expect brewer.change("40 g", "80 g") == "IBU 49" and brewer.notes == []
 }
+
+test "his own lines stay where he put them, even if they begin like the watcher's" {
+  var brewer = Brewer(example)
+  _ = brewer.change("20.0", "25.0")
+  his = "\n[balance] malty, leans sweet\n[balance] version two was sweeter\nMash at"
+  expect brewer.change("\nMash at", his) == "" and brewer.notes == [] and brewer.file.contains(his)
+  expect brewer.change("25.0", "20.0") == "OG 1.054, FG 1.013, ABV 5.4, IBU 24.7"
+  expect brewer.file.contains(his) and brewer.file.count("[balance]") == 3
+  expect brewer.file.ends_with("\n[balance] version {recipe.parse(brewer.file).version}\n")
+}
