@@ -4,8 +4,6 @@
 - **Should a locked figure be exact?** Here it may bend within its rounding if nothing else can, and
   later saves build on that. So `72 % locked` can stand for 72.4 for good, and give 144.8 where his
   calculator gives 144. The alternative is a conflict whenever his own rounding is that far out.
-- **Is a line his, if it begins with `[balance]`?** Here it never is, so a tasting note that begins so
-  is deleted, in spite of rule 6. The alternative is to remove only the watcher's own wordings.
 - **How far may a figure give way?** Here, a millionfold, so an OG of 1.000 with the malt locked is met
   by a batch of 2159 L. But a zero can only grow to a million, and a note wrongly says that a count of
   yeast cells can't be reached from there. The alternative is a range for each figure, from him.
@@ -24,6 +22,7 @@
 6. I never lose a save or a word of my text, even if I save while the watcher writes or the power fails.
 7. A number that a conflict names isn't changed just because I typed some figure that it doesn't name.
 8. Renaming figures in a balanced recipe, with no other edit, changes no number.
+9. The watcher deletes no line but its own.
 
 ## Other rules that a user would notice
 - A figure stays just typed until the recipe balances or he types another. But one that a conflict
@@ -52,7 +51,9 @@
 - If no one figure can give way without going below zero, several do.
 - A figure grows at most a millionfold in one save, or to a million if that's more. A `?` is at most
   10^15.
-- A note that would begin with "version" begins with "Version", so that it isn't the version line.
+- A line with the exact wording of a note or a version line is the watcher's, whoever typed it and
+  whatever spaces are at its ends. A version line that he has written on is his, and gives no version.
+- A note that would begin with "version" begins with "Version", so as not to look like that line.
 - A save with no version line is the text that the watcher left if it has all the same numbers, and
   a new recipe if it has just some that the watcher wrote. With none of those, it's from an editor
   that hasn't reloaded since before the first version, or else a new recipe.

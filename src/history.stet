@@ -9,6 +9,7 @@ part proofs/history
 import json { Json }
 import xxh
 import ./memory { Known, Memory }
+import ./own_lines
 import ./recipe { Recipe }
 import ./revision { Revision }
 
@@ -248,9 +249,11 @@ spec fn History.differs_only_at(self, earlier: History, one: Str, other: Str) ->
 fn next_tag(previous: Str, memory: Memory) -> Text {
   claim result != previous
 
-  letters = "bcdfghjkmnpqrstv"
   hash = xxh.xxh64("{previous} {json.encode(memory)}")
   var tag = ""
-  for shift in 0..48 by 4 { tag.push_char(Char(letters[Int((hash >> shift) & 15)])) }
+  for shift in 0..48 by 4 {
+    tag.push_char(Char(own_lines.tag_letters[Int((hash >> shift) & 15)]))
+  }
+
   if tag == previous { "{tag}b" } else { tag }
 }

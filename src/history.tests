@@ -53,7 +53,7 @@ test "if the version is deleted, unknown or forgotten, no number changes" {
   }
 
   expect history.versions.size == versions_kept
-  stale = each(start, start + "[balance] version other\n", early)
+  stale = each(start, start + "[balance] version bcdfghjkmnpq\n", early)
   response = history.respond(stale.replace("5.00", "9.00"))
   expect response.changes == [] and response.notes[0].starts_with("Conflict")
 }
@@ -210,6 +210,8 @@ table Piece | text: Str {
   formula   | "\na = 2 * version"
   own       | "[balance] "
   name      | "version "
+  tag       | "bcdfghjkmnpq"
+  note      | "No number was changed."
   digit     | "1"
   point     | "."
   blank     | "?"

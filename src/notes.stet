@@ -1,4 +1,4 @@
-// The words of the notes on a recipe that can't be solved.
+// The words of the notes on a recipe that can't be solved. own_lines.stet has to know each wording.
 import ./choice { Conflict }
 import ./recipe { Figure, Recipe }
 

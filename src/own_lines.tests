@@ -85,3 +85,9 @@ test "a line of his is kept, whatever follows [balance]" (words: Text) {
     each("", " ", " version ", " Conflict: ", " Line 3 ", " Can't read the formula on line 3: ")
   expect is_kept("[balance]{opening}{words.replace("\n", " ")}!", "\n")
 }
+
+test "a note is known again, whatever it quotes from his text" (name: Text, code: Text) {
+  text = each(Trouble.all).recipe.replace("= 1", "= {code}").replace("X", name)
+  written = response_to(text)
+  expect response_to(written) == written
+}

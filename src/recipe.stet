@@ -3,6 +3,7 @@ import scan
 import unicode
 import ./formula { Formula }
 import ./number { Number }
+import ./own_lines { version_prefix }
 
 // A line such as "Pale malt: 4.50 kg".
 pub type Figure {
@@ -47,8 +48,6 @@ pub spec fn Recipe.reads_as(self, other: Recipe) -> Bool {
     and @mistakes == other.mistakes
 }
 
-const own_prefix = "[balance]"
-const version_prefix = "[balance] version "
 const byte_order_mark = "\u{feff}"
 const number_bytes = ascii_set("0123456789.+-?")
 const joiners = "\t,'’/\u{2044}:*×·^+−_"  // and any kind of space or dash
@@ -69,8 +68,9 @@ pub fn parse(text: Str) -> Recipe {
     _ = input.eat_until('\n')
     _ = input.eat("\n")
     line = input.text_since(start)
-    if line.trim_start().starts_with(own_prefix) {
-      if line.trim().strip_prefix(version_prefix) is some(version) { versions.push(version) }
+    if own_lines.is_note(line) { continue }
+    if own_lines.version_in(line) is some(version) {
+      versions.push(version)
       continue
     }
 
@@ -235,8 +235,12 @@ pub fn Recipe.text(self, numbers: [Text], notes: [Text], version: Str) -> Text {
   text
 }
 
-// A note on a figure that's called "version" mustn't be read back as the version line.
+// A note on a figure that's called "version" shouldn't look like the version line.
 fn note_line(note: Str) -> Text {
-  line = "{own_prefix} {note}"
-  if line.strip_prefix(version_prefix) is some(rest) { "{own_prefix} Version {rest}" } else { line }
+  line = "{own_lines.prefix}{note}"
+  if line.strip_prefix(version_prefix) is some(rest) {
+    "{own_lines.prefix}Version {rest}"
+  } else {
+    line
+  }
 }

@@ -1,3 +1,6 @@
+const tag = "bcdfghjkmnpq"
+const old_note = "No number was changed."
+
 fn numbers_in(recipe: Recipe) -> List<Text> { recipe.figures.map(figure => figure.written) }
 
 test "figures and formulas are found among the prose" {
@@ -83,11 +86,22 @@ test "a line with a label gets a note just if a figure stands alone beside an eq
 }
 
 test "the watcher's lines are replaced, and move to the end" {
-  recipe = parse("a: 1 kg\n[balance] Old note\n[balance] version abc\na = 2")
-  expect recipe.version == "abc" and recipe.equations[0].line_number == 2
+  recipe = parse("a: 1 kg\n[balance] {old_note}\n[balance] version {tag}\na = 2")
+  expect recipe.version == tag and recipe.equations[0].line_number == 2
   expect recipe.text(["2"], [], "") == "a: 2 kg\na = 2"
   expect recipe.text(["1"], ["New"], "xyz")
     == "a: 1 kg\na = 2\n\n[balance] New\n[balance] version xyz\n"
+}
+
+test "the version lines of a text that was pasted together become one" {
+  recipe = parse("a: 1\n[balance] version {tag}\n[balance] version {tag}b\n")
+  rewritten = recipe.checked_text(["1"], [], recipe.version)
+  expect rewritten == "a: 1\n\n[balance] version {tag} {tag}b\n"
+}
+
+test "a line of his that begins with [balance] is counted, and can be a mistake" {
+  expect parse("[balance] malty\n[balance] malt = hops").mistakes[0]
+    .starts_with("Can't read the formula on line 2")
 }
 
 test "a byte-order mark and CR LF are kept" {
@@ -97,8 +111,8 @@ test "a byte-order mark and CR LF are kept" {
 }
 
 test "a last line that ends in half a CR LF is only rewritten once" {
-  rewritten = parse("\r").text([], [], "v")
-  expect parse(rewritten).text([], [], "v") == rewritten
+  rewritten = parse("\r").text([], [], tag)
+  expect parse(rewritten).text([], [], tag) == rewritten
 }
 
 table Piece | text: Str {
@@ -124,12 +138,12 @@ test "any text is put back as it was, and new numbers read back" (pieces: List<P
   expect recipe.text(numbers_in(recipe), [], "") == text
 
   numbers = List<Text>.filled_by(recipe.figures.size, position => "{position}.5")
-  rewritten = recipe.text(numbers, recipe.mistakes, "v")
+  rewritten = recipe.text(numbers, recipe.mistakes, tag)
   reread = parse(rewritten)
-  expect numbers_in(reread) == numbers and reread.version == "v"
+  expect numbers_in(reread) == numbers and reread.version == tag
   expect reread.figures.map(f => (f.key, f.is_locked))
     == recipe.figures.map(f => (f.key, f.is_locked))
-  expect reread.text(numbers, recipe.mistakes, "v") == rewritten
+  expect reread.text(numbers, recipe.mistakes, tag) == rewritten
 
   // A locked blank has been given a number here, which mends that mistake.
   expect reread.mistakes == recipe.mistakes.filter(note => not note.ends_with("it needs a number."))
@@ -138,7 +152,7 @@ test "any text is put back as it was, and new numbers read back" (pieces: List<P
 test "a locked blank that's given a number is no longer a mistake" {
   recipe = parse("1 = a\na:?locked")
   expect recipe.mistakes == ["a is locked, so it needs a number."]
-  expect parse(recipe.text(["0.5"], recipe.mistakes, "v")).mistakes == []
+  expect parse(recipe.text(["0.5"], recipe.mistakes, tag)).mistakes == []
 }
 
 test "a note on a figure that's called version isn't taken for the version line" {
@@ -149,18 +163,20 @@ test "a note on a figure that's called version isn't taken for the version line"
 }
 
 test "a byte-order mark below the watcher's line isn't part of a name" {
-  expect parse("[balance] Old note\n\u{feff}a: 1\na = 1\n").mistakes == []
+  expect parse("[balance] {old_note}\n\u{feff}a: 1\na = 1\n").mistakes == []
 }
 
-table Line | text: Str                  | is_his: Bool {
-  figure   | "a: 1 kg"                  | true
-  blank    | "version : ? locked"       | true
-  formula  | "version = a"              | true
-  prose    | "Tasted good. [balance] 2" | true
-  marked   | "\u{feff}a: 2"             | true
-  empty    | ""                         | true
-  note     | " [balance] a: 3"          | false
-  version  | "[balance] version v"      | false
+table Line | text: Str                                | is_his: Bool {
+  figure   | "a: 1 kg"                                | true
+  blank    | "version : ? locked"                     | true
+  formula  | "version = a"                            | true
+  prose    | "Tasted good. [balance] 2"               | true
+  marked   | "\u{feff}a: 2"                           | true
+  empty    | ""                                       | true
+  tasting  | " [balance] a: 3"                        | true
+  sequel   | "[balance] version v"                    | true
+  note     | " [balance] a is given more than once. " | false
+  version  | "[balance] version bcdfghjkmnpq"         | false
 }
 
 test "his lines are all kept, wherever the watcher's are among them" (
