@@ -71,6 +71,7 @@ pub fn History.respond(edit self, text: Str) -> Response {
 
   // What the rules about a second save, in proofs/history.stet, build on.
   spec outcome = revision.revise(before, known)
+  claim revision.revise(before, known) returns _
   claim result.notes == outcome.notes and after.numbers() == outcome.numbers
   claim identical(@recall(after.version), outcome.memory) and identical(@latest(), outcome.memory)
   claim result.text == before.text(outcome.numbers, outcome.notes, after.version)

@@ -31,7 +31,10 @@ pub fn repeated_save_ends_alike(take history: History, text: Str) -> Bool {
   }
 
   prove identical(history.origin_of(before), history.recall(before.version))
-  history.respond(text).text == first.text
+  spec origin = history.origin_of(before)
+  second = history.respond(text)
+  prove if outcome.numbers != before.numbers() { identical(revision.revise(before, origin), outcome) }
+  second.text == first.text
 }
 
 // If he deletes the version line, and edits no figure or formula, no number changes.
@@ -46,10 +49,12 @@ pub fn deleted_version_changes_nothing(take history: History, text: Str, bare: S
 
   spec outcome = revision.revise(before, known)
   prove first == outcome.numbers and again.numbers() == first
-  prove history.latest().has_figures_of(again)
+  prove outcome.memory.has_figures_of(again)
   prove identical(history.origin_of(again), outcome.memory)
+  second = history.respond(bare)
+  prove revision.revise(again, outcome.memory) returns _
   proof own_text_is_revised_alike(before, known, again)
-  recipe.parse(history.respond(bare).text).numbers() == first
+  recipe.parse(second.text).numbers() == first
 }
 
 proof fn own_text_is_revised_alike(before: Recipe, known: Memory, after: Recipe) {
