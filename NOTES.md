@@ -1,17 +1,10 @@
 # Notes
 
 ## Open questions
-- **Should a locked figure be exact?** Here it may bend within its rounding if nothing else can, and
-  later saves build on that. So `72 % locked` can stand for 72.4 for good, and give 144.8 where his
-  calculator gives 144. The alternative is a conflict whenever his own rounding is that far out.
-- **How far may a figure give way?** Here, a millionfold, so an OG of 1.000 with the malt locked is met
-  by a batch of 2159 L. But a zero can only grow to a million, and a note wrongly says that a count of
-  yeast cells can't be reached from there. The alternative is a range for each figure, from him.
-- **What did he edit in a recipe that the watcher has never seen?** It can't know, so every number
-  counts as just typed. He can write `?` for the ones that he wants worked out.
-- **May the watcher add a line that isn't a note?** It adds a version line. Without one, a save from
-  an editor that hasn't reloaded looks just like typing the old numbers back in.
-- **May a figure go below zero?** Only if it's written with a sign, since no recipe can use -2 kg.
+- **Should `Check: 2 * OG = FG` get the note on a label?** Here it's a figure called Check, since a
+  plain number follows the colon, so the formula is ignored. A note would also stop `Hops: 40 g = IBU`.
+- **Does moving a line over two saves answer its conflict?** Here it does, since the pasted figure
+  counts as typed, so the conflict's other figures may give way. The alternative is to hold them.
 
 ## Rules that must always hold
 1. A figure that I just typed, or marked as locked, is never changed.
@@ -30,6 +23,10 @@
   names it. Unlocking, a `?` or a mended formula can also end a conflict, which then holds nothing.
 - A conflict keeps its note while it stands. If what he types meanwhile conflicts with the same
   formulas, that gets no note of its own. "For any amounts of a and b" names a and b too.
+- In a recipe that the watcher has never seen, every number counts as just typed.
+- The watcher adds a version line when it changes a number.
+- Only a figure that's written with a sign may go below zero.
+- A locked figure may bend within its rounding if nothing else can, and later saves build on that.
 - A new number keeps the decimal places that he typed. It gets more, up to six, if it would otherwise
   be off by over 1%, or by over 0.0005 between 0.9 and 1.2, where it may be a gravity.
 - Numbers that he just typed may disagree by that same rounding without being a conflict. A zero is exact.
