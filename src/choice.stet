@@ -63,37 +63,35 @@ pub fn conflicts(
   earlier: [Conflict] = [],
 ) -> List<Conflict> {
   fixed = positions(candidates.size).filter(at => candidates[at].fixed_to is not none)
+  all = positions(formulas.size)
   var found = List<Conflict>()
   for was in earlier {
-    // The formulas may have been edited or moved, so its own are only preferred to the others.
-    suspects = positions(formulas.size).sorted_by(at => was.formulas.has(at))
+    // Its formulas may have moved, so if those in their place hold, it's looked for among them all.
+    own = all.filter(at => was.formulas.has(at))
     figures = fixed.filter(at => was.figures.has(at))
-    if find_conflict(formulas, suspects, candidates, figures) is some(conflict) {
-      _ = found.push_unique(conflict)
-    }
+    standing = find_conflict(formulas, own, candidates, figures)
+      else find_conflict(formulas, all, candidates, figures)
+    if standing is some(conflict) { _ = found.push_unique(conflict) }
   }
 
   loop {
     involved = Set.of(found.flat_map(conflict => conflict.formulas))
-    rest = positions(formulas.size).filter(at => not involved.has(at))
+    rest = all.filter(at => not involved.has(at))
     found.push(find_conflict(formulas, rest, candidates, fixed) else break)
   }
 
   found.sorted_by(conflict => conflict.formulas[0])
 }
 
-// Returns a conflict among the `suspects` and the `fixed` figures, preferring the later of each.
+// Returns a conflict among the `suspects`, if only the figures in `fixed` are fixed.
 fn find_conflict(
   formulas: [Formula],
   suspects: [Size],
   candidates: [Candidate],
   fixed: [Size],
 ) -> Conflict? {
-  if can_hold(formulas, suspects.sorted(), candidates, fixed) { return none }
-  involved = essential(
-    suspects,
-    chosen => not can_hold(formulas, chosen.sorted(), candidates, fixed),
-  ).sorted()
+  if can_hold(formulas, suspects, candidates, fixed) { return none }
+  involved = essential(suspects, chosen => not can_hold(formulas, chosen, candidates, fixed))
   if involved.is_empty() { panic("with no formulas, there's nothing to conflict") }
   figures = essential(fixed, chosen => not can_hold(formulas, involved, candidates, chosen))
   Conflict { formulas: involved, figures }

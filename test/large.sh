@@ -20,3 +20,11 @@ test "$("$PROGRAM" --once brews)" = 'large.recipe: hop 100 10.0 -> 110.0, ibu 10
 sed -i 's/^total: .*/total: 50/; s/^\(hop .*\|batch.*\)/& locked/' $recipe
 if "$PROGRAM" --once brews > /dev/null; then echo "the conflict wasn't found"; exit 1; fi
 grep -q 'Conflict: .* total at 50 (just typed)' $recipe
+
+# A hundred conflicts all stand while he types a figure that none of them names.
+sed -i 's/^\(ibu [0-9]*\): .*/\1: 7/; s/^total: .*/total: 700/' $recipe
+"$PROGRAM" --once brews > before || test $? = 1
+echo 'rating: 4' >> $recipe
+"$PROGRAM" --once brews > after || test $? = 1
+test "$(grep -c Conflict after)" = 100
+cmp before after

@@ -33,7 +33,10 @@ pub fn repeated_save_ends_alike(take history: History, text: Str) -> Bool {
   prove identical(history.origin_of(before), history.recall(before.version))
   spec origin = history.origin_of(before)
   second = history.respond(text)
-  prove if outcome.numbers != before.numbers() { identical(revision.revise(before, origin), outcome) }
+  prove if outcome.numbers != before.numbers() {
+    identical(revision.revise(before, origin), outcome)
+  }
+
   second.text == first.text
 }
 
