@@ -1,10 +1,11 @@
 # Notes
 
 ## Open questions
-- **Should `Check: 2 * OG = FG` get the note on a label?** Here it's a figure called Check, since a
-  plain number follows the colon, so the formula is ignored. A note would also stop `Hops: 40 g = IBU`.
-- **Does moving a line over two saves answer its conflict?** Here it does, since the pasted figure
-  counts as typed, so the conflict's other figures may give way. The alternative is to hold them.
+- **Does a member that no formula uses count toward its group's turn?** Here it does, so hops with an
+  old dry hop among them give way early. The alternative is to go by the other free members alone.
+- **Which proportions count if he hasn't reloaded?** Here it's those that the watcher last left, and
+  not those of the old numbers that his editor still shows. They only differ after a member stayed
+  while the others gave way.
 
 ## Rules that must always hold
 1. A figure that I just typed, or marked as locked, is never changed.
@@ -16,6 +17,9 @@
 7. A number that a conflict names isn't changed just because I typed some figure that it doesn't name.
 8. Renaming figures in a balanced recipe, with no other edit, changes no number.
 9. The watcher deletes no line but its own.
+10. The watcher never changes the proportions among a group's free members, however many times I scale
+    it up and down.
+11. Being in a group never changes a figure that I locked or just typed.
 
 ## Other rules that a user would notice
 - A figure stays just typed until the recipe balances or he types another. But one that a conflict
@@ -23,6 +27,7 @@
   names it. Unlocking, a `?` or a mended formula can also end a conflict, which then holds nothing.
 - A conflict keeps its note while it stands. If what he types meanwhile conflicts with the same
   formulas, that gets no note of its own. "For any amounts of a and b" names a and b too.
+- Pasting a figure that he cut in an earlier save counts as typing it, and so answers its conflict.
 - In a recipe that the watcher has never seen, every number counts as just typed.
 - The watcher adds a version line when it changes a number.
 - Only a figure that's written with a sign may go below zero.
@@ -42,7 +47,7 @@
   can be renamed too.
 - The word `locked` counts anywhere after the number, even in a comment.
 - Only a plain decimal is a figure's number, and not 20,5 or 1 1/2 or 1½ or 4–5 or 2e9.
-- A formula with a label counts as one that can't be read.
+- A formula with a label counts as one that can't be read. But `Check: 2 * OG = FG` is a figure.
 - A formula that can't be read gets a note, and no number changes. Figures that were typed meanwhile
   all stay fixed until it's mended. An earlier conflict stands too, unless he answers it meanwhile.
 - If no one figure can give way without going below zero, several do.
@@ -65,3 +70,20 @@
 - An interrupted write can leave a copy of the recipe in `.balance/recovered-….txt`, with a message.
 - Only one copy of the program can use a folder. It exits with 2 if the folder is moved or removed,
   but doesn't notice the removal of one that's already empty, and then has to be started again.
+
+### Groups
+- A line that begins with `Together:`, in any case, and isn't a figure, makes a group. It may be spaced
+  like a figure's line. Adding, editing or removing one in a balanced recipe changes no number.
+- A member is free unless it's locked, just typed or a `?`. The free members all keep their unrounded
+  values, or are all multiplied by one factor, which is never negative. So even a lone free member
+  can't cross zero. None may grow by more than a figure may.
+- They give way as one figure, with the turn of the free member that was touched least recently.
+- Typing a member, or working out its `?`, gives the group new proportions. A `?` that no formula uses
+  stays a `?`.
+- A member at zero stays there, unless all the free members are. Then those that the watcher took to
+  zero grow back, in proportion to the values that they had before, even if they weren't in a group
+  then. One that he typed as zero stays zero, and so does one that an earlier release took there.
+- A group is never broken up. A conflict's note has its line if the conflict needs it, and "for any
+  amounts of" then names all its members. Editing the line is mending a formula.
+- A Together line with a mistake counts as a formula that can't be read. One that isn't a list of two
+  or more names gets the note on that, whether or not any figure has those names.
