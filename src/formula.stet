@@ -40,6 +40,11 @@ pub fn read_name(edit input: scan.Scanner) -> Text {
   input.eat_chars_while(is_in_name).words().list().join(" ")
 }
 
+pub fn is_name(text: Str) -> Bool {
+  var input = scan.new(text)
+  not text.is_empty() and read_name(edit input) == text
+}
+
 // `positions` has each figure's position in the recipe, by its `unicode.name_key`.
 pub fn parse(text: Str, positions: Map<Text, Size>) -> Formula {
   var parser = Parser { input: scan.new(text), positions }

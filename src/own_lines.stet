@@ -2,8 +2,7 @@
 //
 // A note that's worded in any other way would be taken for his. And a wording has to stay here
 // after the watcher stops using it, since some recipe may still have it.
-import scan
-import ./formula
+import ./formula { is_name }
 import ./number
 
 pub const prefix = "[balance] "
@@ -28,6 +27,7 @@ pub fn is_note(line: Str) -> Bool {
     or matches(note, "Conflict: the ", is_conflict, ".")
     or matches(note, "The formulas don't settle ", are_names, ". Type a number for one.")
     or matches(note, "", is_name, " is given more than once.")
+    or matches(note, "", is_name, " is listed together more than once.")
     or matches(note, "", is_name, " is locked, so it needs a number.")
     or matches(note, "Line ", is_line_problem, ".")
     or matches(note, "Can't read the formula on line ", is_reason, ".")
@@ -63,6 +63,7 @@ fn is_line_problem(text: Str) -> Bool {
   (line, some(problem)) = text.cut(' ') else return false
   is_line_number(line)
     and (problem == "has a label before its formula. Remove the label, or begin the line with #"
+      or problem == "needs two or more names with commas between"
       or matches(problem, "needs a figure with a plain number, such as \"", is_name, ": 1.5\""))
 }
 
@@ -90,11 +91,6 @@ fn is_line_number(text: Str) -> Bool { is_run_of(text, "0123456789") }
 fn are_line_numbers(text: Str) -> Bool {
   (others, some(last)) = text.cut_text(" and ") else return false
   others.split_text(", ").all(line => is_line_number(line)) and is_line_number(last)
-}
-
-fn is_name(text: Str) -> Bool {
-  var input = scan.new(text)
-  not text.is_empty() and formula.read_name(edit input) == text
 }
 
 // "Malt and hops" is a name too, so the last two needn't be told apart.

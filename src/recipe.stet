@@ -1,4 +1,4 @@
-// The text of a recipe: finding its figures and formulas, and putting new numbers back in.
+// The text of a recipe: finding its figures, formulas and groups, and putting new numbers back in.
 import scan
 import unicode
 import ./formula { Formula }
@@ -19,10 +19,14 @@ pub type Figure {
 // A line such as "abv = (og - fg) * 131.25".
 pub data Equation { line_number: Int, text: Text, formula: Formula }
 
+// A line such as "Together: Pale, Munich". The members are positions of figures.
+pub data Group { line_number: Int, members: List<Size> }
+
 // A recipe without the watcher's own lines, which line numbers don't count either.
 pub data Recipe {
   figures: List<Figure> = [],
   equations: List<Equation> = [],
+  groups: List<Group> = [],
   mistakes: List<Text> = [],  // a note on each line that can't be used
   version: Text = "",         // from the version line, and empty if there's none
   tail: Text = "",            // all the text after the last figure's number
@@ -45,6 +49,7 @@ pub fn Recipe.used_figures(self) -> Set<Size> {
 pub spec fn Recipe.reads_as(self, other: Recipe) -> Bool {
   identical(@figures, other.figures)
     and identical(@equations, other.equations)
+    and identical(@groups, other.groups)
     and @mistakes == other.mistakes
 }
 
@@ -52,11 +57,12 @@ const byte_order_mark = "\u{feff}"
 const number_bytes = ascii_set("0123456789.+-?")
 const joiners = "\t,'’/\u{2044}:*×·^+−_"  // and any kind of space or dash
 
-// What may be a formula: a line with an equals sign, without its label and its comment.
-data Source { text: Str, has_label: Bool }
+// What may be a formula or a group: a line without its label and its comment.
+data Source { text: Str, kind: Kind }
+type Kind = formula | labeled_formula | group
 
 pub fn parse(text: Str) -> Recipe {
-  var recipe = Recipe {}, versions = List<Str>(), formulas = List<(Int, Source)>(), line_number = 0
+  var recipe = Recipe {}, versions = List<Str>(), sources = List<(Int, Source)>(), line_number = 0
   var input = scan.new(text)
   while not input.is_at_end() {
     // The mark may follow the watcher's lines, and will come first once those move to the end.
@@ -75,16 +81,16 @@ pub fn parse(text: Str) -> Recipe {
     }
 
     line_number += 1
-    if recipe.add_line(line) is some(source) { formulas.push((line_number, source)) }
+    if recipe.add_line(line) is some(source) { sources.push((line_number, source)) }
   }
 
   // Text that was pasted together from several versions is none of them.
   recipe.version = versions.join(" ")
-  recipe.add_equations(formulas)
+  recipe.add_sources(sources)
   recipe
 }
 
-// Adds the line's text, and its figure if it has one. Returns what may be its formula.
+// Adds the line's text, and its figure if it has one. Returns what may be its formula or group.
 fn Recipe.add_line(edit self, line: Str) -> Source? {
   var input = scan.new(line)
   name = formula.read_name(edit input)
@@ -92,11 +98,7 @@ fn Recipe.add_line(edit self, line: Str) -> Source? {
     @tail.add(line)
 
     // A row of equals signs is an underline.
-    return if line.trim_start().starts_with("==") {
-      none
-    } else {
-      source_in(line, has_label: false)
-    }
+    return if line.trim_start().starts_with("==") { none } else { formula_in(line, :formula) }
   }
 
   _ = input.skip_to_token()
@@ -106,7 +108,8 @@ fn Recipe.add_line(edit self, line: Str) -> Source? {
   value = number.parse(written)
   if (value is none and written != "?") or continues_number(input.rest) {
     @tail.add(after_label)
-    return source_in(after_label, has_label: true)
+    if name.lower_ascii() != "together" { return formula_in(after_label, :labeled_formula) }
+    return Source { text: without_comment(after_label), kind: :group }
   }
 
   lead = replace(edit @tail, copy input.rest)
@@ -116,9 +119,11 @@ fn Recipe.add_line(edit self, line: Str) -> Source? {
   none
 }
 
-fn source_in(line: Str, has_label: Bool) -> Source? {
-  text = line.cut('#').0.trim()
-  if text.has('=') { Source { text, has_label } } else { none }
+fn without_comment(line: Str) -> Str { line.cut('#').0.trim() }
+
+fn formula_in(line: Str, kind: Kind) -> Source? {
+  text = without_comment(line)
+  if text.has('=') { Source { text, kind } } else { none }
 }
 
 // Whether the digits before this are only the start of something like 20,5 or 1 1/2 or 1½ or 2e9.
@@ -139,7 +144,7 @@ const non_letters = ascii_set_where(c => c is not 'a'..='z')
 
 fn says_locked(rest: Str) -> Bool { rest.lower_ascii().split_in(non_letters).has("locked") }
 
-fn Recipe.add_equations(edit self, formulas: [(Int, Source)]) {
+fn Recipe.add_sources(edit self, sources: [(Int, Source)]) {
   var positions = Map<Text, Size>(), repeated = Set<Size>(), used = Set<Size>()
   for position, figure in @figures {
     name = unicode.name_key(figure.name)
@@ -147,8 +152,13 @@ fn Recipe.add_equations(edit self, formulas: [(Int, Source)]) {
     positions[name] = position
   }
 
-  for (line_number, Source { text, has_label }) in formulas {
-    if has_label {
+  for (line_number, Source { text, kind }) in sources {
+    if kind is :group {
+      @add_group(line_number, text, positions)
+      continue
+    }
+
+    if kind is :labeled_formula {
       sides = text.split('=').map(side => side.words().list().join(" "))
       if sides.any(side => positions.has(unicode.name_key(side))) {
         @mistakes.push(
@@ -163,8 +173,7 @@ fn Recipe.add_equations(edit self, formulas: [(Int, Source)]) {
       @mistakes.push(match e {
         formula.Unreadable(problem) =>
           "Can't read the formula on line {line_number}: {problem.reason}."
-        formula.UnknownFigure(figure) =>
-          "Line {line_number} needs a figure with a plain number, such as \"{figure.name}: 1.5\"."
+        formula.UnknownFigure(figure) => note_on_unknown(line_number, figure.name)
       })
 
       continue
@@ -174,13 +183,42 @@ fn Recipe.add_equations(edit self, formulas: [(Int, Source)]) {
     @equations.push(Equation { line_number, text, formula: parsed })
   }
 
-  for position in used {
+  members = @groups.flat_map(group => group.members)
+  for position in used.union(Set.of(members)) {
     figure = @figures[position]
     if repeated.has(position) { @mistakes.push("{figure.name} is given more than once.") }
-    if figure.is_locked and figure.number is none {
+    if used.has(position) and figure.is_locked and figure.number is none {
       @mistakes.push("{figure.name} is locked, so it needs a number.")
     }
+
+    if members.count(member => member == position) > 1 {
+      @mistakes.push("{figure.name} is listed together more than once.")
+    }
   }
+}
+
+fn Recipe.add_group(edit self, line_number: Int, list: Str, positions: Map<Text, Size>) {
+  names = list.split(',').map(item => item.words().list().join(" "))
+  if names.size < 2 or not names.all(name => formula.is_name(name)) {
+    @mistakes.push("Line {line_number} needs two or more names with commas between.")
+    return
+  }
+
+  var members = List<Size>()
+  for name in names {
+    member = positions.get(unicode.name_key(name)) else {
+      @mistakes.push(note_on_unknown(line_number, name))
+      return
+    }
+
+    members.push(member)
+  }
+
+  @groups.push(Group { line_number, members })
+}
+
+fn note_on_unknown(line_number: Int, name: Str) -> Text {
+  "Line {line_number} needs a figure with a plain number, such as \"{name}: 1.5\"."
 }
 
 // Returns the same as `text`, once it's sure that this will be read back as it was meant. Anything
@@ -205,6 +243,7 @@ pub fn Recipe.checked_text(self, numbers: [Text], notes: [Text], version: Str) -
 // Whether this is `model` with these numbers, and the same words up to the last of them.
 pub fn Recipe.is_rewrite_of(self, model: Recipe, numbers: [Text]) -> Bool {
   @equations == model.equations
+    and @groups == model.groups
     and @mistakes == model.mistakes
     and @figures.size == model.figures.size == numbers.size
     and every at in 0..numbers.size { @figures[at].is_rewrite_of(model.figures[at], numbers[at]) }

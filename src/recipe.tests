@@ -85,6 +85,63 @@ test "a line with a label gets a note just if a figure stands alone beside an eq
   }
 }
 
+const grains = "Pale malt: 5\nMünich: 1\nOats: ?\nRye: 0 locked\n"
+
+test "a group is read in any case and spacing, wherever it stands" {
+  line = each(
+    "Together: Pale malt, Oats, Münich\n",
+    "together:PALE \t MALT ,oats,MÜNICH\r\n",
+    "  TOGETHER : Pale malt, Oats, Münich  # Rye, or Oats = 2\n",
+  )
+  is_above = each(true, false)
+  text = if is_above { line + grains } else { grains + line }
+  recipe = parse(text)
+  expect recipe.groups == [Group { line_number: if is_above { 1 } else { 5 }, members: [0, 2, 1] }]
+  expect recipe.mistakes == [] and recipe.equations == []
+  expect recipe.text(recipe.numbers(), [], "") == text
+}
+
+test "a figure that's called Together is no group, and nor is prose" {
+  line = each(
+    "Together: 5 kg, Oats",
+    "Together: ?",
+    "# Together: Oats, Rye",
+    "Together Oats, Rye",
+    "Mashed together: Oats, Rye",
+  )
+  recipe = parse(grains + line)
+  expect recipe.groups == [] and recipe.mistakes == []
+}
+
+test "a Together line that isn't a list of two or more names gets a note" {
+  list = each(
+    "",
+    "Oats",
+    "Oats # , Rye",
+    "Oats Rye",
+    "Oats; Rye",
+    "Oats, Rye,",
+    "Oats,, Rye",
+    "Oats, 2 row",
+    "Oats, Rye.",
+    "Oats = Rye",
+    "20,5",
+  )
+  expect parse("{grains}Together: {list}").mistakes
+    == ["Line 5 needs two or more names with commas between."]
+}
+
+test "a member has to be one figure, and be listed once" {
+  (lines, note) = each(
+    ("Oats, Spelt", "Line 5 needs a figure with a plain number, such as \"Spelt: 1.5\"."),
+    ("Oats, Rye\nRYE: 2", "RYE is given more than once."),
+    ("Oats, Rye\nRYE: 2\nRye = 1", "RYE is given more than once."),
+    ("Oats, oats, OATS", "Oats is listed together more than once."),
+    ("Oats, Rye\nTogether: rye, Münich", "Rye is listed together more than once."),
+  )
+  expect parse("{grains}Together: {lines}").mistakes == [Text(note)]
+}
+
 test "the watcher's lines are replaced, and move to the end" {
   recipe = parse("a: 1 kg\n[balance] {old_note}\n[balance] version {tag}\na = 2")
   expect recipe.version == tag and recipe.equations[0].line_number == 2
@@ -118,6 +175,7 @@ test "a last line that ends in half a CR LF is only rewritten once" {
 table Piece | text: Str {
   name      | "a"
   label     | "\nbé: "
+  group     | "\nTogether: bé,"
   colon     | ":"
   digit     | "1"
   point     | "."
@@ -206,6 +264,7 @@ test "the check on a rewritten text notices each kind of difference" {
     "Ale\na: 3 kg\nb: 2\na = 2 * b",
     "Ale\na: 3 kg\nb: 2\na = b\na = (",
     "Ale\na: 3 kg\nb: 2\na = b\nc: 1",
+    "Ale\na: 3 kg\nb: 2\na = b\nTogether: a, b",
   )
   expect not parse(other).is_rewrite_of(model, ["3", "2"])
 }
