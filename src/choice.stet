@@ -1,5 +1,5 @@
 // Chooses which figures give way, and finds out why when none can.
-import ./formula { Formula }
+import ./formula { Formula, Share }
 import ./solver { Range }
 
 pub data Candidate {
@@ -7,6 +7,8 @@ pub data Candidate {
   possible: Range,  // all that it could sensibly be
   // For a figure that's fixed, the values that round to what's written.
   fixed_to: Range? = none,
+  // For a free member of a group, its multiple of the group's factor, which is a candidate too.
+  share: Share? = none,
 }
 
 fn Candidate.allowed(self) -> Range { @fixed_to else @possible }
@@ -14,10 +16,41 @@ fn Candidate.allowed(self) -> Range { @fixed_to else @possible }
 // Whether the value is the one that the figure has, or one that it may move to.
 pub spec fn Candidate.may_be(self, value: F64) -> Bool { value == @value or @allowed().has(value) }
 
-// Returns values that satisfy the formulas, or none if the fixed figures leave no way to. Each
-// figure in `keep_order` keeps its exact value unless that would move an earlier one, or leave no
-// solution.
+// Returns values that satisfy the formulas, or none if the fixed figures and the groups leave no
+// way to. Each figure or factor in `keep_order` keeps its exact value unless that would move an
+// earlier one, or leave no solution.
 pub fn balance(formulas: [Formula], candidates: [Candidate], keep_order: [Size]) -> List<F64>? {
+  claim if result is some(values) { formulas.all(formula => formula.holds(values)) }
+  claim if result is some(values) {
+    values.size == candidates.size and every at, value in values {
+      if candidates[at].share is some(share) {
+        if candidates[share.factor].share is none {
+          identical(value, share.size * values[share.factor])
+        } else {
+          true
+        }
+      } else {
+        candidates[at].may_be(value)
+      }
+    }
+  }
+
+  shares = candidates.map(candidate => candidate.share)
+  solution =
+    try give_way(formulas.map(formula => formula.with_shares(shares)), candidates, keep_order)
+  values = List.filled_by(solution.size, at => {
+    if shares[at] is some(share) { share.size * solution[share.factor] } else { solution[at] }
+  })
+
+  if not formulas.all(formula => formula.holds(values)) {
+    panic("a formula holds if it does with its shares")
+  }
+
+  values
+}
+
+// Balances formulas that have their shares in them already.
+fn give_way(formulas: [Formula], candidates: [Candidate], keep_order: [Size]) -> List<F64>? {
   claim if result is some(values) { formulas.all(formula => formula.holds(values)) }
   claim if result is some(values) {
     values.size == candidates.size and every at, value in values { candidates[at].may_be(value) }
@@ -51,9 +84,10 @@ spec fn are_narrowed(ranges: [Range], candidates: [Candidate]) -> Bool {
   }
 }
 
-// Formulas and fixed figures that can't all hold, though they could without any one of them. It has
-// no figures if the formulas can't hold whatever the figures are.
-pub data Conflict { formulas: List<Size>, figures: List<Size> }
+// Formulas, fixed figures and groups that can't all hold, though they could without any one of
+// them. It has no figures if the rest can't hold whatever the figures are. A group goes by its
+// factor.
+pub data Conflict { formulas: List<Size>, figures: List<Size>, factors: List<Size> = [] }
 
 // Returns those of the `earlier` conflicts that still stand, and then conflicts among the other
 // formulas, until the ones that are left can be solved.
@@ -90,21 +124,38 @@ fn find_conflict(
   candidates: [Candidate],
   fixed: [Size],
 ) -> Conflict? {
-  if can_hold(formulas, suspects, candidates, fixed) { return none }
-  involved = essential(suspects, chosen => not can_hold(formulas, chosen, candidates, fixed))
+  all = Set.of(candidates.filter_map(candidate => candidate.share?.factor)).keys().sorted()
+  if can_hold(formulas, suspects, candidates, fixed, all) { return none }
+
+  // The groups are let off first, so that none is blamed if there's a conflict without it.
+  factors = essential(all, chosen => not can_hold(formulas, suspects, candidates, fixed, chosen))
+  involved =
+    essential(suspects, chosen => not can_hold(formulas, chosen, candidates, fixed, factors))
   if involved.is_empty() { panic("with no formulas, there's nothing to conflict") }
-  figures = essential(fixed, chosen => not can_hold(formulas, involved, candidates, chosen))
-  Conflict { formulas: involved, figures }
+  figures =
+    essential(fixed, chosen => not can_hold(formulas, involved, candidates, chosen, factors))
+  Conflict { formulas: involved, figures, factors }
 }
 
 fn positions(count: Size) -> List<Size> { List.filled_by(count, at => at) }
 
-// Whether the chosen formulas have a solution, if only the figures in `fixed` are fixed.
-fn can_hold(formulas: [Formula], chosen: [Size], candidates: [Candidate], fixed: [Size]) -> Bool {
+// Whether the chosen formulas have a solution, if only the figures in `fixed` are fixed, and only
+// the groups with these `factors` are kept together.
+fn can_hold(
+  formulas: [Formula],
+  chosen: [Size],
+  candidates: [Candidate],
+  fixed: [Size],
+  factors: [Size],
+) -> Bool {
   start = candidates.map(candidate => candidate.value)
   var ranges = candidates.map(candidate => candidate.possible)
   for figure in fixed { ranges[figure] = candidates[figure].allowed() }
-  solver.solve(chosen.map(at => formulas[at]), ranges, start, start) is not none
+  shares = candidates.map(candidate => {
+    if candidate.share is some(share) and factors.has(share.factor) { some(share) } else { none }
+  })
+
+  solver.solve(chosen.map(at => formulas[at].with_shares(shares)), ranges, start, start) is not none
 }
 
 // Leaves out every item that the rest still conflict without.

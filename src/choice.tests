@@ -55,6 +55,35 @@ test "no figure is blamed for formulas that contradict each other" {
     == [Conflict { formulas: [0, 1], figures: [] }]
 }
 
+// A member of the group whose factor is f.
+fn member(value: F64) -> Candidate {
+  Candidate { ..free(value), share: Share { factor: 5, size: value } }
+}
+
+test "a group gives way as one, in its factor's turn" {
+  candidates = [fixed(12.0), member(1.0), member(3.0), free(4.0), member(7.0), free(1.0)]
+  expect balanced("a = b + c + d", candidates, [0, 3, 5]) == "12.00 2.00 6.00 4.00 14.00 2.00"
+  expect balanced("a = b + c + d", candidates, [0, 5, 3]) == "12.00 1.00 3.00 8.00 7.00 1.00"
+}
+
+test "a group isn't broken up, and is only blamed for a conflict that needs it" {
+  candidates = [fixed(12.0), member(1.0), member(3.0), fixed(4.0), free(7.0), free(1.0)]
+  formulas = formulas_of(["a = b + c", "d = b", "e = c"])
+  expect balance(formulas, candidates, [0, 3, 4, 5]) is none
+  expect conflicts(formulas, candidates)
+    == [Conflict { formulas: [0, 1], figures: [0, 3], factors: [5] }]
+  expect conflicts(formulas_of(["a = b + 9", "a = b + c", "d = b"]), candidates)
+    == [Conflict { formulas: [0, 2], figures: [0, 3] }]
+}
+
+test "one group can take part in two conflicts" {
+  candidates = [fixed(2.0), member(1.0), member(3.0), fixed(4.0), member(7.0), free(1.0)]
+  expect conflicts(formulas_of(["a = c / b", "d = e / b"]), candidates) == [
+    Conflict { formulas: [0], figures: [0], factors: [5] },
+    Conflict { formulas: [1], figures: [3], factors: [5] },
+  ]
+}
+
 test "a blank needs formulas that settle it" {
   candidates = names.map(_ => free(1.0))
   formulas = formulas_of(["a = b + c", "d = 2 * a", "e + f = 0"])

@@ -14,10 +14,12 @@ pub type Formula {
 
 // A minus sign is a node of its own. With no -0.0, formulas that are `==` are the very same.
 type Unsigned = F64 where it.bits() >> 63 == 0
+type Nonzero = F64 where it != 0.0
 
 type Node =
   | constant(Unsigned)
   | figure(slot: Size)  // a position in `Formula.figures`
+  | multiple(slot: Size, times: Nonzero)
   | unary(Unary, Size)
   | binary(Binary, Size, Size)
 
@@ -151,9 +153,14 @@ fn Parser.operand(edit self) -> Size {
   if @input.eat_token("(") { return @call(name) }
 
   position = @positions.get(unicode.name_key(name)) else fail UnknownFigure { name }
-  slot = @figures.find(position) else @figures.size
-  if slot == @figures.size { @figures.push(position) }
+  slot = slot_of(edit @figures, position)
   @add(:figure(slot))
+}
+
+fn slot_of(edit figures: List<Size>, position: Size) -> Size {
+  slot = figures.find(position) else figures.size
+  if slot == figures.size { figures.push(position) }
+  slot
 }
 
 fn Parser.call(edit self, name: Str) -> Size {
@@ -189,6 +196,26 @@ pub fn Formula.without_kinks(self, edit rng: random.Rng) -> Formula {
   }
 
   smooth
+}
+
+// Says that a figure is always `size` times the one at the position `factor`.
+pub data Share { factor: Size, size: F64 }
+
+// Returns the formula with each figure that has a share replaced by that multiple of its factor. It
+// holds just if this one does, with those multiples for the figures.
+pub fn Formula.with_shares(self, shares: [Share?]) -> Formula {
+  if @figures.all(figure => shares[figure] is none) { return self }
+  var nodes = copy @nodes, figures = List<Size>()
+  for edit node in nodes {
+    :figure(slot) = node else continue
+    node = match shares[@figures[slot]] {
+      none => :figure(slot_of(edit figures, @figures[slot]))
+      some(share) if share.size == 0.0 => :constant(0.0)
+      some(share) => :multiple(slot_of(edit figures, share.factor), share.size)
+    }
+  }
+
+  Formula { nodes, figures }
 }
 
 // Returns the result, and its derivative.
@@ -263,6 +290,7 @@ pub fn Formula.measure(self, values: [F64]) -> Reading? {
     outcome = match node {
       :constant(value) => (value, 0.0, 0.0)
       :figure(slot) => (values[@figures[slot]], 0.0, 0.0)
+      :multiple(slot, times) => (times * values[@figures[slot]], times, 0.0)
       :unary(operator, a) => {
         (value, slope) = operator.apply(results[a].0)
         (value, slope, 0.0)
@@ -285,6 +313,7 @@ pub fn Formula.measure(self, values: [F64]) -> Reading? {
     match node {
       :constant(_) => {}
       :figure(slot) => slopes[slot] += weight
+      :multiple(slot, _) => slopes[slot] = sum_or_zero(slopes[slot], weight * by_first)
       :unary(_, a) => weights[a] = weight * by_first
       :binary(_, a, b) => (weights[a], weights[b]) = (weight * by_first, weight * by_second)
     }
@@ -306,6 +335,12 @@ pub fn Formula.measure(self, values: [F64]) -> Reading? {
     blur: F64.epsilon() * largest,
     has_underflow,
   }
+}
+
+// A factor cancels out of a ratio between its multiples, such as a malt's percentage of the grist.
+// The search would take what the arithmetic leaves of that slope for a way to change the ratio.
+fn sum_or_zero(a: F64, b: F64) -> F64 {
+  if (a + b).abs() < 1e-9 * a.abs() { 0.0 } else { a + b }
 }
 
 pub fn Formula.holds(self, values: [F64]) -> Bool {

@@ -63,3 +63,23 @@ test "each slope matches the effect of a small change" {
   after = formula.measure(moved) else panic("it has a value")
   expect before.slopes[slot].is_near((after.gap - before.gap) / 1e-7, 1e-4)
 }
+
+test "a formula with shares is off by as much as it would be with their multiples" {
+  formula = parsed("a * crystal 60 + b^2 = 7 / (1 + a)")
+  size = each(1.5, 0.0, -2.0)
+  shared = formula.with_shares([Share { factor: 3, size }, Share { factor: 3, size: 0.25 }, none])
+  expect shared.figures.sorted() == [2, 3]
+  reading = shared.measure([9.0, 9.0, 0.5, 3.0]) else panic("it has a value")
+  plain = formula.measure([size * 3.0, 0.75, 0.5]) else panic("it has a value")
+  expect reading.gap == plain.gap and reading.tolerance == plain.tolerance
+
+  after = shared.measure([9.0, 9.0, 0.5, 3.0 + 1e-7]) else panic("it has a value")
+  slot = shared.figures.find(3) else panic("it uses the factor")
+  expect reading.slopes[slot].is_near((after.gap - reading.gap) / 1e-7, 1e-4)
+}
+
+test "a ratio between multiples of one factor has no slope" (a: u16, b: u16, c: u16) {
+  shares = [a, b, c].map(n => some(Share { factor: 3, size: (F64(n) + 1.0) / 100.0 }))
+  ratio = parsed(each("a / (a + b + crystal 60) * 100 = 5", "(a + b) / crystal 60 = 2"))
+  expect ratio.with_shares(shares).measure([0.0, 0.0, 0.0, 1.3])?.slopes == [0.0]
+}
