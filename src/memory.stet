@@ -23,9 +23,15 @@ pub type Status = unreadable | unsolved | balanced(formulas: List<Text>)
 // A conflict that he got a note on: its formulas' positions, and the figures that the note named.
 pub data Dispute { formulas: List<Size>, keys: List<Text> }
 
-// A save's formulas and locks, and the disputes that stood before it. Saving it again begins from
-// the same disputes, and not from those that it led to, so it's sure to get the same notes.
-pub data Basis { formulas: List<Text>, locks: List<Bool>, disputes: List<Dispute> }
+// A save's formulas, locks and groups, and the disputes that stood before it. Saving it again
+// begins from the same disputes, and not from those that it led to, so it's sure to get the same
+// notes.
+pub data Basis {
+  formulas: List<Text>,
+  locks: List<Bool>,
+  groups: List<List<Size>> = [],
+  disputes: List<Dispute>,
+}
 
 // An empty Memory is that of a new recipe, in which every number is just typed.
 pub data Memory {
@@ -181,7 +187,13 @@ pub fn Memory.after_save(self, recipe: Recipe) -> Memory {
   })
 
   status: Status = if recipe.mistakes.is_empty() { :unsolved } else { :unreadable }
-  basis = Basis { formulas: recipe.formula_texts(), locks: recipe.locks(), disputes }
+  basis = Basis {
+    formulas: recipe.formula_texts(),
+    locks: recipe.locks(),
+    groups: recipe.members(),
+    disputes,
+  }
+
   Memory { figures, status, disputes, basis: if @is_repeated_by(recipe) { @basis } else { basis } }
 }
 
@@ -191,6 +203,7 @@ fn Memory.is_repeated_by(self, recipe: Recipe) -> Bool {
   @basis is some(basis)
     and basis.formulas == recipe.formula_texts()
     and basis.locks == recipe.locks()
+    and basis.groups == recipe.members()
     and @has_figures_of(recipe)
 }
 

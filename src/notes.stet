@@ -1,13 +1,14 @@
 // The words of the notes on a recipe that can't be solved. own_lines.stet has to know each wording.
 import ./choice { Conflict }
-import ./recipe { Figure, Recipe }
+import ./recipe { Figure, Group, Recipe }
 
 pub const closing = "No number was changed."
 
 pub fn on_conflict(recipe: Recipe, conflict: Conflict) -> Text {
-  equations = conflict.formulas.map(at => recipe.equations[at])
-  lines = listed(equations.map(equation => "{equation.line_number}"))
-  formulas = if equations.size == 1 { "the formula on line" } else { "the formulas on lines" }
+  numbers = conflict.formulas.map(at => recipe.equations[at].line_number)
+    + groups_in(recipe, conflict).map(group => group.line_number)
+  lines = listed(numbers.sorted().map(number => "{number}"))
+  formulas = if numbers.size == 1 { "the formula on line" } else { "the formulas on lines" }
   opening = "Conflict: {formulas} {lines} can't hold"
   if conflict.figures.is_empty() {
     used = named_figures(recipe, conflict)
@@ -22,7 +23,13 @@ pub fn on_conflict(recipe: Recipe, conflict: Conflict) -> Text {
 // The figures that the note on this conflict names.
 pub fn named_figures(recipe: Recipe, conflict: Conflict) -> List<Size> {
   if not conflict.figures.is_empty() { return conflict.figures }
-  Set.of(conflict.formulas.flat_map(at => recipe.equations[at].formula.figures)).keys().sorted()
+  used = conflict.formulas.flat_map(at => recipe.equations[at].formula.figures)
+  Set.of(used + groups_in(recipe, conflict).flat_map(group => group.members)).keys().sorted()
+}
+
+// The groups' factors come after the figures.
+fn groups_in(recipe: Recipe, conflict: Conflict) -> List<Group> {
+  conflict.factors.map(factor => recipe.groups[factor - recipe.figures.size])
 }
 
 pub fn on_undetermined(recipe: Recipe, blanks: [Size]) -> Text {

@@ -7,7 +7,7 @@ const example_bytes: [u8] = embed "../examples/pale-ale.recipe"
 const example: Text = example_bytes.utf8_lossy()
 
 // The history goes through its saved form each time, as if the program had been restarted.
-type Brewer {
+pub data Brewer {
   buffer: Text,  // what his editor shows
   reloads: Bool = true,
   file: Text = "",
@@ -22,7 +22,7 @@ fn Brewer.new(text: Str) -> Brewer {
 }
 
 // Returns the figures that the watcher changed.
-fn Brewer.save(edit self) -> Text {
+pub fn Brewer.save(edit self) -> Text {
   var history = json.decode_saved<History>(@history)
   response = history.respond(@buffer)
   (@file, @notes, @history) = (copy response.text, copy response.notes, json.encode(history))
@@ -30,19 +30,19 @@ fn Brewer.save(edit self) -> Text {
   response.changes.map(change => "{change.name} {change.to}").join(", ")
 }
 
-fn Brewer.replace(edit self, from: Str, to: Str) {
+pub fn Brewer.replace(edit self, from: Str, to: Str) {
   expect @buffer.contains(from)
   @buffer = @buffer.replace(from, to)
 }
 
-fn Brewer.change(edit self, from: Str, to: Str) -> Text {
+pub fn Brewer.change(edit self, from: Str, to: Str) -> Text {
   @replace(from, to)
   @save()
 }
 
-fn Brewer.numbers(self) -> Text { recipe.parse(@file).numbers().join(" ") }
+pub fn Brewer.numbers(self) -> Text { recipe.parse(@file).numbers().join(" ") }
 
-fn conflict(formulas: Str, figures: Str) -> List<Text> {
+pub fn conflict(formulas: Str, figures: Str) -> List<Text> {
   [
     "Conflict: the {formulas} can't hold with {figures}. Change one, or write ? for its number.",
     "No number was changed.",

@@ -34,6 +34,7 @@ pub data Recipe {
 
 pub fn Recipe.numbers(self) -> List<Text> { @figures.map(figure => figure.written) }
 pub fn Recipe.locks(self) -> List<Bool> { @figures.map(figure => figure.is_locked) }
+pub fn Recipe.members(self) -> List<List<Size>> { @groups.map(group => group.members) }
 pub fn Recipe.formula_texts(self) -> List<Text> { @equations.map(equation => equation.text) }
 
 // The positions of the figures that some formula uses.
@@ -43,6 +44,12 @@ pub fn Recipe.used_figures(self) -> Set<Size> {
   }
 
   Set.of(@equations.flat_map(equation => equation.formula.figures))
+}
+
+// Those and the groups' members, but for a "?" that no formula could work out.
+pub fn Recipe.related_figures(self) -> Set<Size> {
+  members = @groups.flat_map(group => group.members)
+  @used_figures().union(Set.of(members.filter(at => @figures[at].number is not none)))
 }
 
 // Whether the two differ in no more than their version lines and the text after the last number.

@@ -5,6 +5,7 @@ import ./notes
 import ./number
 import ./recipe { Figure, Recipe, parse }
 import ./solver { Range }
+import ./together
 
 pub data Revision {
   numbers: List<Text>,  // for each figure of the recipe
@@ -92,9 +93,9 @@ fn rebalance(recipe: Recipe, saved: Memory) -> Revision {
     }
   }
 
-  used = recipe.used_figures()
+  related = recipe.related_figures()
   settled = List.filled_by(recipe.figures.size, at => {
-    settle(recipe.figures[at], saved.figures[at], if used.has(at) { values[at] } else { none })
+    settle(recipe.figures[at], saved.figures[at], if related.has(at) { values[at] } else { none })
   })
 
   balanced = saved.after_balance(recipe, settled)
@@ -104,7 +105,7 @@ fn rebalance(recipe: Recipe, saved: Memory) -> Revision {
 // `disputes` is none if the formulas can't be read, which ends no conflict.
 data Unsolved { notes: List<Text>, disputes: List<Dispute>? }
 
-// Returns a value for each figure, which only means something if a formula uses that figure.
+// Returns a value for each figure, which only means something if it's among the related ones.
 fn solve(recipe: Recipe, known: [Known], earlier: [Dispute]) -> List<F64> {
   claim if not recipe.mistakes.is_empty() { fails }
   claim if succeeds {
@@ -120,14 +121,15 @@ fn solve(recipe: Recipe, known: [Known], earlier: [Dispute]) -> List<F64> {
   if not recipe.mistakes.is_empty() { fail Unsolved { notes: recipe.mistakes, disputes: none } }
 
   formulas = recipe.equations.map(equation => equation.formula)
-  candidates = List.filled_by(known.size, at => candidate(recipe.figures[at], known[at]))
-  used = recipe.used_figures()
-  blanks = used.keys().filter(at => recipe.figures[at].number is none).sorted()
-  keep_order = used.keys()
+  alone = List.filled_by(known.size, at => candidate(recipe.figures[at], known[at]))
+  candidates = together.tie(free_members(recipe, known), alone)
+  related = recipe.related_figures()
+  blanks = related.keys().filter(at => recipe.figures[at].number is none).sorted()
+  keep_order = related.keys()
     .filter(at => recipe.figures[at].number is not none)
     .sorted_by(at => (not recipe.figures[at].is_locked, not known[at].is_held, known[at].age))
 
-  values = choice.balance(formulas, candidates, keep_order) else {
+  values = choice.balance(formulas, candidates, together.turns(keep_order, candidates)) else {
     standing = earlier.map(dispute => conflict_of(recipe, dispute))
     conflicts = choice.conflicts(formulas, candidates, standing)
     fail Unsolved {
@@ -141,7 +143,11 @@ fn solve(recipe: Recipe, known: [Known], earlier: [Dispute]) -> List<F64> {
     fail Unsolved { notes: [notes.on_undetermined(recipe, open)], disputes: some([]) }
   }
 
-  values
+  values[..known.size]
+}
+
+fn free_members(recipe: Recipe, known: [Known]) -> List<List<Size>> {
+  recipe.groups.map(group => group.members.filter(at => is_free(recipe.figures[at], known[at])))
 }
 
 // Finds an old history's conflicts again, by putting the numbers that it remembers into the recipe.
@@ -176,6 +182,10 @@ fn conflict_of(recipe: Recipe, dispute: Dispute) -> Conflict {
 }
 
 fn is_fixed(figure: Figure, known: Known) -> Bool { figure.is_locked or known.is_held }
+
+fn is_free(figure: Figure, known: Known) -> Bool {
+  figure.number is not none and not is_fixed(figure, known)
+}
 
 spec fn is_within_rounding_if_fixed(figure: Figure, known: Known, value: F64) -> Bool {
   if is_fixed(figure, known) and figure.number is some(typed) {
@@ -235,7 +245,7 @@ fn candidate(figure: Figure, known: Known) -> Candidate {
   Candidate { value, possible, fixed_to: if is_fixed(figure, known) { rounding } else { none } }
 }
 
-// Decides how a figure is written, given the value that the formulas found for it, if any uses it.
+// Decides how a figure is written, given the value that was found for it, if it's a related one.
 // Returns none for a blank that stays blank.
 fn settle(figure: Figure, known: Known, solved: F64?) -> Settled? {
   claim if is_fixed(figure, known) and result is some(kept) { kept.written == figure.written }

@@ -1,0 +1,203 @@
+// The owner's cases on groups, and the corners of their rules.
+import ./pale_ale { Brewer, conflict }
+
+const grouped = """
+  Efficiency: 72 % locked
+  Batch: 20.0 L
+  Pale: 5.20 kg
+  Munich: 0.60 kg
+  Crystal: 0.20 kg
+  Magnum: 25 g
+  Citra: 50 g
+  Dry hop: 100 g
+  OG: ?
+  IBU: ?
+  SRM: ?
+  OG = 1 + (Pale * 308 + Munich * 290 + Crystal * 284) * Efficiency / 100 / Batch / 1000
+  IBU = 1.65 * 0.000125^(OG - 1) / 4.15 * (Magnum * 118 + Citra * 40) / Batch
+  SRM = 1.4922 * ((Pale * 3 + Munich * 9 + Crystal * 60) * 8.345 / Batch)^0.6859
+  Together: Pale, Munich, Crystal
+  Together: Magnum, Citra, Dry hop
+  """
+
+const at_first = "72 20.0 5.20 0.60 0.20 25 50 100 1.066 54.4 9.02"
+const stronger = "Pale 5.91, Munich 0.68, Crystal 0.227, IBU 50.2, SRM 9.85"
+
+fn seen(text: Str) -> Brewer {
+  var brewer = Brewer { buffer: text }
+  _ = brewer.save()
+  expect brewer.notes == []
+  brewer
+}
+
+// Edits the line of a figure, whose number and the text after it are given to `reword`.
+fn edit_figure(edit brewer: Brewer, name: Str, reword: fn(Str, Str) -> Text) {
+  line = brewer.buffer.lines().first_where(each => each.starts_with("{name}: "))
+    else panic("it has that figure")
+  (number, rest) = line[name.size + 2..].cut(' ')
+  (from, to) = ("{line}\n", "{name}: {reword(number, rest else "")}\n")
+  brewer.replace(from, to)
+}
+
+fn lock(edit brewer: Brewer, name: Str) {
+  edit_figure(edit brewer, name, (number, rest) => "{number} {rest} locked")
+}
+
+// Types a number and saves. Returns the figures that the watcher changed.
+fn enter(edit brewer: Brewer, name: Str, number: Str) -> Text {
+  edit_figure(edit brewer, name, (_, rest) => "{number} {rest}")
+  brewer.save()
+}
+
+fn with_locks(text: Str, names: [Str]) -> Brewer {
+  var brewer = seen(text)
+  for name in names { lock(edit brewer, name) }
+  expect brewer.save() == "" and brewer.notes == []
+  brewer
+}
+
+test "a recipe scales up and down, and comes back as it was" {
+  var brewer = Brewer { ..with_locks(grouped, ["OG", "IBU"]), reloads: each(true, false) }
+  expect brewer.numbers() == at_first
+  expect enter(edit brewer, "Batch", "40.0")
+    == "Pale 10.40, Munich 1.20, Crystal 0.40, Magnum 50, Citra 100, Dry hop 200"
+  expect enter(edit brewer, "Batch", "3.0")
+    == "Pale 0.78, Munich 0.09, Crystal 0.03, Magnum 3.75, Citra 7.5, Dry hop 15"
+  for batch in ["57.0", "7.3", "20.0"] { _ = enter(edit brewer, "Batch", batch) }
+  expect brewer.numbers() == at_first and brewer.notes == []
+}
+
+test "the proportions never creep, however often he scales" (batches: List<u16>) {
+  set_time_limit(120s)
+  var brewer = with_locks(grouped, ["OG", "IBU"])
+  for batch in batches.first_items(12) {
+    _ = enter(edit brewer, "Batch", ((F64(batch) + 1.0) / 100.0).to_fixed(2))
+    expect brewer.notes == []
+  }
+
+  _ = enter(edit brewer, "Batch", "20.0")
+  expect brewer.numbers() == at_first
+}
+
+test "a member that's too small to show comes back with the rest" {
+  var brewer = with_locks(grouped, ["OG", "IBU"])
+  expect enter(edit brewer, "Batch", "0.00002").contains("Crystal 0.00,")
+  _ = enter(edit brewer, "Batch", "20.0")
+  expect brewer.numbers() == at_first
+}
+
+test "the grist gives way to a gravity, and the hops to a bitterness" {
+  var brewer = seen(grouped)
+  expect enter(edit brewer, "OG", "1.075") == stronger
+  expect enter(edit brewer, "IBU", "30") == "Magnum 15, Citra 30, Dry hop 60"
+
+  var stale = Brewer { buffer: grouped, reloads: false }
+  _ = stale.save()
+  if each(true, false) { stale.buffer = copy stale.file }
+  _ = enter(edit stale, "OG", "1.075")
+  _ = enter(edit stale, "IBU", "30")
+  expect stale.numbers() == brewer.numbers()
+}
+
+test "typing a member drags no other along, and the group has its oldest member's turn" {
+  var brewer = seen(grouped)
+  expect enter(edit brewer, "Crystal", "0.40") == "OG 1.068, IBU 53.4, SRM 11.15"
+  expect enter(edit brewer, "OG", "1.060")
+    == "Pale 4.59, Munich 0.53, Crystal 0.35, IBU 57.4, SRM 10.23"
+}
+
+test "a member that no formula uses counts toward the turn" {
+  var brewer = seen(grouped)
+  brewer.replace("25 g", "30 g")
+  expect enter(edit brewer, "Citra", "60") == "IBU 65.3"
+  expect enter(edit brewer, "IBU", "32.6") == "Magnum 15, Citra 30, Dry hop 50"
+}
+
+test "the free members give way around one that's typed or locked" {
+  var brewer = with_locks(grouped, ["OG"])
+  expect enter(edit brewer, "Crystal", "0.60") == "Pale 4.87, Munich 0.56, SRM 12.90"
+  lock(edit brewer, "Crystal")
+  expect enter(edit brewer, "Batch", "30.0") == "Pale 7.55, Munich 0.87, IBU 36.3, SRM 11.04"
+}
+
+const too_dark = conflict(
+  "formulas on lines 12, 14 and 15",
+  "Efficiency at 72 (locked), OG at 1.066 (locked) and SRM at 15 (just typed)",
+)
+
+fn asking_for_color() -> Brewer {
+  var brewer = with_locks(grouped, ["OG"])
+  expect enter(edit brewer, "SRM", "15") == "" and brewer.notes == too_dark
+  brewer
+}
+
+test "a group isn't broken up for a color, but a ? is worked out by itself" {
+  var brewer = Brewer { ..asking_for_color(), reloads: each(true, false) }
+  expect enter(edit brewer, "Crystal", "?") == "Pale 4.67, Munich 0.54, Crystal 0.84"
+
+  brewer.buffer = copy brewer.file
+  expect enter(edit brewer, "Batch", "40.0")
+    .starts_with("Pale 9.33, Munich 1.077, Crystal 1.68, IBU")
+}
+
+test "a group's conflict holds its figures until he answers it or mends the line" {
+  var brewer = Brewer { ..asking_for_color(), reloads: each(true, false) }
+  expect enter(edit brewer, "Magnum", "30") == "" and brewer.notes == too_dark
+  expect brewer.change("Pale, Munich, Crystal", "Crystal, Munich, Pale") == ""
+  expect brewer.notes == too_dark
+  expect brewer.change("Crystal, Munich", "Munich")
+    .starts_with("Pale 4.67, Munich 0.54, Crystal 0.84")
+}
+
+test "a conflict has its lines in order, and names a group's members if it names no number" {
+  var brewer = seen("Together: a, b, c\na: 1\nb: 2\nc: 3\n# a = b + 1\n")
+  expect brewer.change("# ", "") == ""
+  expect brewer.notes[0]
+    == "Conflict: the formulas on lines 1 and 5 can't hold for any amounts of a, b and c."
+}
+
+test "a factor is never negative, even for members that have signs" {
+  var brewer = seen("a: +1\nb: -3\nc: -2\nc = a + b\nTogether: a, b\n")
+  expect enter(edit brewer, "c", "-4") == "a +2, b -6"
+  expect enter(edit brewer, "c", "+4") == ""
+  expect brewer.notes == conflict("formulas on lines 4 and 5", "c at +4 (just typed)")
+}
+
+test "no member grows by more than a figure may" {
+  var brewer = seen("a: 0.001\nb: 1\nc: 0.001\nc = a\nTogether: a, b\n")
+  expect enter(edit brewer, "c", "2000") == "" and brewer.notes != []
+  expect enter(edit brewer, "c", "500") == "a 500.000, b 500000"
+}
+
+test "a ? that no formula uses stays as it is" {
+  var brewer = seen(grouped)
+  expect enter(edit brewer, "Dry hop", each("?", "? locked")) == "" and brewer.notes == []
+  expect enter(edit brewer, "IBU", "30") == "Magnum 13.8, Citra 27.6"
+}
+
+test "a malt's percentage of the grist doesn't stop the grist from scaling" {
+  text = "{grouped}\nShare: ?\nShare = Crystal / (Pale + Munich + Crystal) * 100\n"
+  var brewer = with_locks(text, ["Share"])
+  expect enter(edit brewer, "OG", "1.075") == stronger
+}
+
+test "a mistake in a Together line gets a note, and what he types meanwhile waits for it" {
+  var brewer = Brewer { ..seen(grouped), reloads: each(true, false) }
+  expect brewer.change("Dry hop:", "Late hop:") == ""
+  expect brewer.notes[0] == `Line 16 needs a figure with a plain number, such as "Dry hop: 1.5".`
+  expect brewer.change("Dry hop\n", "Late hop\n") == "" and brewer.notes == []
+  expect brewer.change("Munich, Crystal", "Munich, Citra") == ""
+  expect brewer.notes == ["Citra is listed together more than once.", "No number was changed."]
+  brewer.replace("Pale, Munich, Citra", "Pale")
+  expect enter(edit brewer, "OG", "1.075") == ""
+  expect brewer.notes[0] == "Line 15 needs two or more names with commas between."
+  expect brewer.change("Together: Pale", "together: pale, MUNICH, Crystal  # grist") == stronger
+}
+
+test "removing, adding or editing a Together line changes no number" {
+  var brewer = seen(grouped)
+  expect brewer.change("Together: Pale", "#Together: Pale") == "" and brewer.notes == []
+  expect enter(edit brewer, "OG", "1.075") == "Crystal 1.084, IBU 50.2, SRM 17.39"
+  expect brewer.change("#Together", "Together") == "" and brewer.notes == []
+  expect brewer.change("Munich, Crystal", "Batch") == "" and brewer.notes == []
+}
