@@ -59,8 +59,16 @@ fn give_way(formulas: [Formula], candidates: [Candidate], keep_order: [Size]) ->
   start = candidates.map(candidate => candidate.value)
   var ranges = candidates.map(candidate => candidate.allowed())
   var solution = try solver.solve(formulas, ranges, start, start)
+  wide = factors_of(candidates).filter(factor => is_wide(formulas, factor))
+  var has_narrowed = true
   take_greedily(keep_order, figures => {
     invariant are_narrowed(ranges, candidates) and solver.is_solution(formulas, ranges, solution)
+
+    // A fixed figure has little room to bend, which mustn't be taken for none before its turn.
+    if has_narrowed and candidates[figures[0]].fixed_to is none {
+      ranges = pin_forced(formulas, ranges, solution, wide)
+      has_narrowed = false
+    }
 
     var narrowed = copy ranges
     for figure in figures {
@@ -70,18 +78,63 @@ fn give_way(formulas: [Formula], candidates: [Candidate], keep_order: [Size]) ->
     }
 
     solution = solver.solve(formulas, narrowed, start, solution) else return false
-    ranges = narrowed
+    (ranges, has_narrowed) = (narrowed, true)
     true
   })
 
   solution
 }
 
-// Whether each figure has all the range that it's allowed, or else just the value that it has now.
+// Whether each figure has all the range that it's allowed, or else just one value that it may have.
 spec fn are_narrowed(ranges: [Range], candidates: [Candidate]) -> Bool {
   ranges.size == candidates.size and every at, range in ranges {
-    identical(range, candidates[at].allowed()) or identical(range, Range.only(candidates[at].value))
+    identical(range, candidates[at].allowed())
+      or (identical(range.low, range.high) and candidates[at].may_be(range.low))
   }
+}
+
+fn factors_of(candidates: [Candidate]) -> List<Size> {
+  Set.of(candidates.filter_map(candidate => candidate.share?.factor)).keys().sorted()
+}
+
+// While a factor can move, all its formulas are solved together. If they're many, it takes seconds
+// to find that one of their figures can't be kept.
+fn is_wide(formulas: [Formula], factor: Size) -> Bool {
+  formulas.count(formula => formula.figures.has(factor)) > 7
+}
+
+// Narrows each of these factors to its value in the solution, if it has no room to move from there.
+// That only loses solutions that are far off, as on the other side of a peak.
+fn pin_forced(
+  formulas: [Formula],
+  ranges: [Range],
+  solution: [F64],
+  factors: [Size],
+) -> List<Range> {
+  var pinned = copy ranges
+  for factor in factors {
+    nudge = 1e-6 * if solution[factor] == 0.0 { 1.0 } else { solution[factor] }
+    if not has_room(formulas, pinned, solution, factor, nudge) {
+      pinned[factor] = Range.only(solution[factor])
+    }
+  }
+
+  pinned
+}
+
+// Whether there's another solution, in which the figure is this much higher or lower.
+fn has_room(
+  formulas: [Formula],
+  ranges: [Range],
+  solution: [F64],
+  figure: Size,
+  nudge: F64,
+) -> Bool {
+  [solution[figure] + nudge, solution[figure] - nudge].any(other => {
+    var nudged = copy ranges
+    nudged[figure] = Range.only(other)
+    ranges[figure].has(other) and solver.solve(formulas, nudged, solution, solution) is not none
+  })
 }
 
 // Formulas, fixed figures and groups that can't all hold, though they could without any one of
@@ -124,7 +177,7 @@ fn find_conflict(
   candidates: [Candidate],
   fixed: [Size],
 ) -> Conflict? {
-  all = Set.of(candidates.filter_map(candidate => candidate.share?.factor)).keys().sorted()
+  all = factors_of(candidates)
   if can_hold(formulas, suspects, candidates, fixed, all) { return none }
 
   // The groups are let off first, so that none is blamed if there's a conflict without it.
@@ -182,12 +235,7 @@ pub fn undetermined(
   var ranges = solution.map(value => Range.only(value))
   for blank in blanks { ranges[blank] = candidates[blank].possible }
   blanks.filter(blank => {
-    nudges(solution[blank].abs()).flat_map(nudge => [nudge, -nudge]).any(nudge => {
-      other = solution[blank] + nudge
-      var nudged = copy ranges
-      nudged[blank] = Range.only(other)
-      ranges[blank].has(other) and solver.solve(formulas, nudged, solution, solution) is not none
-    })
+    nudges(solution[blank].abs()).any(nudge => has_room(formulas, ranges, solution, blank, nudge))
   })
 }
 

@@ -10,6 +10,8 @@ recipe=brews/large.recipe
   echo 'total: ?'
   echo "total = $(seq -s ' + ' -f 'ibu %g' 100)"
 } > $recipe
+cp $recipe grouped.recipe
+echo "Together: $(seq -s ', ' -f 'hop %g' 100)" >> grouped.recipe
 
 "$PROGRAM" --once brews > /dev/null
 grep -qx 'total: 100' $recipe
@@ -28,3 +30,14 @@ echo 'rating: 4' >> $recipe
 "$PROGRAM" --once brews > after || test $? = 1
 test "$(grep -c Conflict after)" = 100
 cmp before after
+
+# With all the hops in a group, they share a change within 10 seconds.
+mkdir scaled
+recipe=scaled/grouped.recipe
+mv grouped.recipe $recipe
+"$PROGRAM" --once scaled > /dev/null
+sed -i 's/^total: .*/total: 110/' $recipe
+timeout 10 "$PROGRAM" --once scaled > /dev/null
+test "$(grep -cx 'hop [0-9]*: 11.0' $recipe)" = 100
+test "$(grep -cx 'ibu [0-9]*: 1.100' $recipe)" = 100
+grep -qx 'batch: 20.0' $recipe
