@@ -6,8 +6,20 @@ import ./recipe { Figure, Recipe }
 // A figure as it was when the recipe last balanced.
 pub data Settled {
   written: Text,
-  value: F64,      // before rounding, so that rounding never feeds into a later change
-  places: Places,  // as the brewer typed it, whatever places the watcher had to add
+  value: F64,                // before rounding, so that rounding never feeds into a later change
+  places: Places,            // as the brewer typed it, whatever places the watcher had to add
+  before_zero: F64? = none,  // if the watcher took it to zero, the value that it had until then
+}
+
+pub fn Settled.amount(self) -> Amount { Amount { value: @value, before_zero: @before_zero } }
+
+// What a figure's part in a group's proportions goes by.
+pub data Amount { value: F64, before_zero: F64? = none }
+
+// Returns the amount once the watcher has given it this value.
+pub fn Amount.changed_to(self, value: F64) -> Amount {
+  if value != 0.0 { return Amount { value } }
+  Amount { value, before_zero: if @value != 0.0 { some(@value) } else { @before_zero } }
 }
 
 pub data Known {
@@ -183,7 +195,15 @@ pub fn Memory.after_save(self, recipe: Recipe) -> Memory {
       or (@status is :unreadable and not names(@disputes, figure.key))
     is_still_held = keeps_hold and figure.number is not none and (was?.is_held else false)
     is_held = @is_typed(figure) or is_still_held
-    Known { key: figure.key, seen: figure.written, age: ages[at], is_held, settled: was?.settled }
+
+    // A zero that he types never grows back, even if it's the one that the watcher last wrote.
+    settled = if @is_typed(figure) {
+      was?.settled.map(last => Settled { ..last, before_zero: none })
+    } else {
+      was?.settled
+    }
+
+    Known { key: figure.key, seen: figure.written, age: ages[at], is_held, settled }
   })
 
   status: Status = if recipe.mistakes.is_empty() { :unsolved } else { :unreadable }

@@ -1,6 +1,6 @@
 // Decides what becomes of one save: which numbers change, or which notes it gets instead.
 import ./choice { Candidate, Conflict }
-import ./memory { Dispute, Known, Memory, Settled }
+import ./memory { Amount, Dispute, Known, Memory, Settled }
 import ./notes
 import ./number
 import ./recipe { Figure, Recipe, parse }
@@ -85,7 +85,8 @@ pub spec fn is_rounded_solution(recipe: Recipe, numbers: [Text], values: [F64]) 
 
 fn rebalance(recipe: Recipe, saved: Memory) -> Revision {
   earlier = saved.basis?.disputes else []
-  values = solve(recipe, saved.figures, earlier) catch Unsolved(unsolved) {
+  amounts = amounts_of(recipe, saved.figures)
+  values = solve(recipe, saved.figures, amounts, earlier) catch Unsolved(unsolved) {
     return Revision {
       numbers: recipe.numbers(),
       notes: unsolved.notes + [notes.closing],
@@ -95,7 +96,10 @@ fn rebalance(recipe: Recipe, saved: Memory) -> Revision {
 
   related = recipe.related_figures()
   settled = List.filled_by(recipe.figures.size, at => {
-    settle(recipe.figures[at], saved.figures[at], if related.has(at) { values[at] } else { none })
+    solved: F64? = if related.has(at) { values[at] } else { none }
+    settle(recipe.figures[at], saved.figures[at], solved).map(kept => {
+      Settled { ..kept, before_zero: amounts[at].changed_to(kept.value).before_zero }
+    })
   })
 
   balanced = saved.after_balance(recipe, settled)
@@ -106,7 +110,7 @@ fn rebalance(recipe: Recipe, saved: Memory) -> Revision {
 data Unsolved { notes: List<Text>, disputes: List<Dispute>? }
 
 // Returns a value for each figure, which only means something if it's among the related ones.
-fn solve(recipe: Recipe, known: [Known], earlier: [Dispute]) -> List<F64> {
+fn solve(recipe: Recipe, known: [Known], amounts: [Amount], earlier: [Dispute]) -> List<F64> {
   claim if not recipe.mistakes.is_empty() { fails }
   claim if succeeds {
     every equation in recipe.equations { equation.formula.holds(result) }
@@ -122,7 +126,7 @@ fn solve(recipe: Recipe, known: [Known], earlier: [Dispute]) -> List<F64> {
 
   formulas = recipe.equations.map(equation => equation.formula)
   alone = List.filled_by(known.size, at => candidate(recipe.figures[at], known[at]))
-  candidates = together.tie(free_members(recipe, known), alone)
+  candidates = together.tie(free_members(recipe, known), alone, amounts)
   related = recipe.related_figures()
   blanks = related.keys().filter(at => recipe.figures[at].number is none).sorted()
   keep_order = related.keys()
@@ -146,6 +150,15 @@ fn solve(recipe: Recipe, known: [Known], earlier: [Dispute]) -> List<F64> {
   values[..known.size]
 }
 
+// A blank goes by the number that it replaced.
+fn amounts_of(recipe: Recipe, known: [Known]) -> List<Amount> {
+  List.filled_by(known.size, at => {
+    figure = recipe.figures[at]
+    typed = figure.number else return known[at].settled?.amount() else Amount { value: 0.0 }
+    unchanged(figure, known[at])?.amount() else Amount { value: typed.value }
+  })
+}
+
 fn free_members(recipe: Recipe, known: [Known]) -> List<List<Size>> {
   recipe.groups.map(group => group.members.filter(at => is_free(recipe.figures[at], known[at])))
 }
@@ -163,7 +176,7 @@ pub fn with_disputes(recipe: Recipe, last: Memory) -> Memory {
     last.find(figure) else Known { key: figure.key, seen: figure.written, age: 0, is_held: false }
   })
 
-  _ = solve(earlier, known, []) catch Unsolved(unsolved) {
+  _ = solve(earlier, known, amounts_of(earlier, known), []) catch Unsolved(unsolved) {
     return Memory { ..last, disputes: unsolved.disputes else [] }
   }
 
@@ -265,7 +278,7 @@ fn settle(figure: Figure, known: Known, solved: F64?) -> Settled? {
   value = solved else was.value
   if is_fixed(figure, known) or typed.stands_for(value) { return Settled { ..was, value } }
 
-  Settled { written: number.write(value, was.places, typed.has_sign), value, places: was.places }
+  Settled { ..was, written: number.write(value, was.places, typed.has_sign), value }
 }
 
 // The watcher's own numbers are never taken for an edit. If he saves a recipe with the numbers that

@@ -201,3 +201,70 @@ test "removing, adding or editing a Together line changes no number" {
   expect brewer.change("#Together", "Together") == "" and brewer.notes == []
   expect brewer.change("Munich, Crystal", "Batch") == "" and brewer.notes == []
 }
+
+fn without_hops(text: Str) -> Brewer {
+  var brewer = seen(text)
+  expect enter(edit brewer, "IBU", "0").starts_with("Magnum 0, Citra 0")
+  brewer
+}
+
+test "members that the watcher took to zero grow back, and one that he typed as zero doesn't" {
+  var brewer = Brewer { ..without_hops(grouped), reloads: each(true, false) }
+  expect brewer.numbers().contains(" 0 0 0 ")
+  expect enter(edit brewer, "IBU", "40") == "Magnum 18.4, Citra 37, Dry hop 74"
+  brewer.buffer = copy brewer.file
+  expect enter(edit brewer, "Citra", "0") == "Magnum 31, Dry hop 123"
+  expect enter(edit brewer, "IBU", "50") == "Magnum 38.6, Dry hop 154"
+  brewer.buffer = copy brewer.file
+  expect enter(edit brewer, "IBU", "0") == "Magnum 0, Dry hop 0"
+  brewer.buffer = copy brewer.file
+  expect enter(edit brewer, "IBU", "50") == "Magnum 38.6, Dry hop 154"
+}
+
+test "members at zero are remembered through other saves, a rename and a lock" {
+  var brewer = without_hops(grouped)
+  expect enter(edit brewer, "Batch", "25.0") == "OG 1.053, SRM 7.74"
+  expect brewer.change("Dry hop", "Late hop") == ""
+  lock(edit brewer, "Citra")
+  expect enter(edit brewer, "Batch", "20.0") == "OG 1.066, SRM 9.02"
+  expect brewer.change("0 g locked", "0 g") == ""
+  expect enter(edit brewer, "IBU", "40") == "Magnum 18.4, Citra 37, Late hop 74"
+}
+
+test "a grist comes back from a gravity of 1.000, or from no color" {
+  var brewer = seen(grouped)
+  (name, nothing, usual) = each(("OG", "1.000", "1.066"), ("SRM", "0", "9.02"))
+  expect enter(edit brewer, name, nothing).starts_with("Pale 0.00, Munich 0.00, Crystal 0.00")
+  expect enter(edit brewer, name, usual).contains("Munich 0.60, Crystal 0.20")
+}
+
+test "a member at zero stays there while another isn't" {
+  var brewer = without_hops(grouped)
+  expect enter(edit brewer, "Magnum", "10") == "IBU 13"
+  expect enter(edit brewer, "IBU", "26") == "Magnum 20"
+}
+
+test "figures that went to zero before they were a group grow back too" {
+  var brewer = without_hops(grouped.replace("Together: Magnum", "# Magnum"))
+  expect brewer.change("# Magnum, Citra, Dry hop", "Together: Magnum, Citra") == ""
+  expect enter(edit brewer, "IBU", "40") == "Magnum 18.4, Citra 37"
+}
+
+test "a zero that he types over the watcher's stays zero" {
+  var brewer = without_hops(grouped)
+  if each(true, false) {
+    expect enter(edit brewer, "Dry hop", "0.0") == ""
+  } else {
+    brewer.replace("0.6859", "0.6859 *")
+    expect enter(edit brewer, "Dry hop", "5") == "" and enter(edit brewer, "Dry hop", "0") == ""
+    expect brewer.change("0.6859 *", "0.6859") == ""
+  }
+
+  expect enter(edit brewer, "IBU", "40") == "Magnum 18.4, Citra 37"
+}
+
+test "a group that he typed as all zeros is a conflict" {
+  var brewer = seen("a: 0\nb: 0\nc: 0\nc = a + b\nTogether: a, b\n")
+  expect enter(edit brewer, "c", "4") == ""
+  expect brewer.notes == conflict("formulas on lines 4 and 5", "c at 4 (just typed)")
+}

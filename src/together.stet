@@ -2,23 +2,41 @@
 // by.
 import ./choice { Candidate }
 import ./formula { Share }
+import ./memory { Amount }
 import ./solver { Range }
 
 // Returns the figures' candidates with a share for each free member, and then each group's factor.
 // `groups` has the positions of the free members.
-pub fn tie(groups: [List<Size>], alone: [Candidate]) -> List<Candidate> {
+pub fn tie(groups: [List<Size>], alone: [Candidate], amounts: [Amount]) -> List<Candidate> {
   figures = List.filled_by(alone.size, at => {
     group = groups.find_where(members => members.has(at)) else return alone[at]
-    Candidate { ..alone[at], share: Share { factor: alone.size + group, size: alone[at].value } }
+    size = size_of(at, groups[group], amounts)
+    Candidate { ..alone[at], share: Share { factor: alone.size + group, size } }
   })
 
-  figures + groups.map(members => factor(members, alone))
+  figures + groups.map(members => factor(members, alone, amounts))
 }
 
-fn factor(members: [Size], alone: [Candidate]) -> Candidate {
+fn are_zero(members: [Size], amounts: [Amount]) -> Bool {
+  members.all(at => amounts[at].value == 0.0)
+}
+
+// What the factor is multiplied by to give this member.
+fn size_of(member: Size, members: [Size], amounts: [Amount]) -> F64 {
+  if are_zero(members, amounts) {
+    amounts[member].before_zero else 0.0
+  } else {
+    amounts[member].value
+  }
+}
+
+fn factor(members: [Size], alone: [Candidate], amounts: [Amount]) -> Candidate {
   // No member may grow by more than it could alone.
-  limits = members.map(at => alone[at].possible.high / alone[at].value.abs())
-  Candidate { value: 1.0, possible: Range { low: 0.0, high: limits.min_by(each => each) else 1.0 } }
+  limits = members.map(at => alone[at].possible.high / size_of(at, members, amounts).abs())
+  Candidate {
+    value: if are_zero(members, amounts) { 0.0 } else { 1.0 },
+    possible: Range { low: 0.0, high: limits.min_by(each => each) else 1.0 },
+  }
 }
 
 // Replaces each group's free members by its factor, in the place of the one that's kept last.
