@@ -80,7 +80,7 @@ pub fn History.respond(edit self, text: Str) -> Response {
     after.version == before.version
   } else {
     after.version == next_tag(before.version, outcome.memory)
-      and identical(@recall(before.version), left_behind(before, known))
+      and identical(@recall(before.version), left_behind(before, known, outcome.memory))
   }
 
   saved = recipe.parse(text)
@@ -106,7 +106,7 @@ fn History.take_in(edit self, saved: Recipe) -> (Revision, Text) {
     result.1 == saved.version
   } else {
     result.1 == next_tag(saved.version, result.0.memory)
-      and identical(@recall(saved.version), left_behind(saved, known))
+      and identical(@recall(saved.version), left_behind(saved, known, result.0.memory))
   }
 
   claim @differs_only_at(old self, saved.version, result.1)
@@ -121,7 +121,7 @@ fn History.take_in(edit self, saved: Recipe) -> (Revision, Text) {
   prove @differs_only_at(old self, saved.version, saved.version)
   var tag = copy saved.version
   if revised.numbers != saved.numbers() {
-    @remember(tag, left_behind(saved, last))
+    @remember(tag, left_behind(saved, last, revised.memory))
     tag = next_tag(tag, revised.memory)
   }
 
@@ -131,9 +131,10 @@ fn History.take_in(edit self, saved: Recipe) -> (Revision, Text) {
 }
 
 // Returns the memory of a save whose numbers the watcher has replaced, which his editor may still
-// be showing. The recipe has balanced, so its conflicts are over there too.
-fn left_behind(saved: Recipe, last: Memory) -> Memory {
-  Memory { ..last.after_save(saved), disputes: [] }
+// be showing. The recipe has balanced, so its conflicts are over there too, and its groups have the
+// proportions that they have in the `outcome`.
+fn left_behind(saved: Recipe, last: Memory, outcome: Memory) -> Memory {
+  Memory { ..last.after_save(saved), disputes: [], replacements: outcome.member_amounts(saved) }
 }
 
 // Forgets the text that had no version line, which any other recipe could be taken for an edit of.

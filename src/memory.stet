@@ -37,12 +37,13 @@ pub data Dispute { formulas: List<Size>, keys: List<Text> }
 
 // A save's formulas, locks and groups, and the disputes that stood before it. Saving it again
 // begins from the same disputes, and not from those that it led to, so it's sure to get the same
-// notes.
+// notes. The same goes for the replacements.
 pub data Basis {
   formulas: List<Text>,
   locks: List<Bool>,
   groups: List<List<Size>> = [],
   disputes: List<Dispute>,
+  replacements: List<Amount?> = [],
 }
 
 // An empty Memory is that of a new recipe, in which every number is just typed.
@@ -51,6 +52,8 @@ pub data Memory {
   status: Status = :unsolved,
   disputes: List<Dispute> = [],  // the unanswered ones
   basis: Basis? = none,          // none once the recipe balances
+  // If the watcher has replaced this text's numbers, what it gave each figure that's in a group.
+  replacements: List<Amount?> = [],
 }
 
 pub Memory is Json { is_saved = true }
@@ -207,14 +210,31 @@ pub fn Memory.after_save(self, recipe: Recipe) -> Memory {
   })
 
   status: Status = if recipe.mistakes.is_empty() { :unsolved } else { :unreadable }
+  replacements = @replacements_after(recipe)
   basis = Basis {
     formulas: recipe.formula_texts(),
     locks: recipe.locks(),
     groups: recipe.members(),
     disputes,
+    replacements,
   }
 
-  Memory { figures, status, disputes, basis: if @is_repeated_by(recipe) { @basis } else { basis } }
+  Memory {
+    figures,
+    status,
+    disputes,
+    basis: if @is_repeated_by(recipe) { @basis } else { basis },
+    replacements,
+  }
+}
+
+// Returns the replacements in the order of the recipe's figures, without those that he has typed.
+fn Memory.replacements_after(self, recipe: Recipe) -> List<Amount?> {
+  if @replacements.is_empty() or @has_figures_of(recipe) { return @replacements }
+  recipe.figures.map(figure => {
+    at = try @figures.find_where(known => known.key == figure.key and known.seen == figure.written)
+    try @replacements.get(at)
+  })
 }
 
 fn names(disputes: [Dispute], key: Str) -> Bool { disputes.any(dispute => dispute.keys.has(key)) }
@@ -261,6 +281,18 @@ pub fn Memory.after_balance(self, recipe: Recipe, settled: [Settled?]) -> Memory
   Memory { figures, status: :balanced(recipe.formula_texts()) }
 }
 
+// Returns the amount of each figure that's in a group, given the memory of this recipe balanced.
+pub fn Memory.member_amounts(self, recipe: Recipe) -> List<Amount?> {
+  if recipe.groups.is_empty() { return [] }
+  List.filled_by(@figures.size, at => {
+    if recipe.groups.any(group => group.members.has(at)) {
+      @figures[at].settled?.amount()
+    } else {
+      none
+    }
+  })
+}
+
 // Saving the same recipe twice is the same as saving it once, whatever disputes came of that.
 pub proof fn second_save_adds_nothing(last: Memory, first: Recipe, left: Memory, again: Recipe) {
   require again.reads_as(first)
@@ -283,6 +315,7 @@ pub proof fn second_save_adds_nothing(last: Memory, first: Recipe, left: Memory,
   }
 }
 
+// The replacements may differ too, since a save that's repeated takes both from its basis.
 pub spec fn Memory.is_but_for_disputes(self, other: Memory) -> Bool {
   identical(@figures, other.figures) and @status == other.status and identical(@basis, other.basis)
 }

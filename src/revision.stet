@@ -85,7 +85,11 @@ pub spec fn is_rounded_solution(recipe: Recipe, numbers: [Text], values: [F64]) 
 
 fn rebalance(recipe: Recipe, saved: Memory) -> Revision {
   earlier = saved.basis?.disputes else []
-  amounts = amounts_of(recipe, saved.figures)
+  amounts = together.with_latest_proportions(
+    free_members(recipe, saved.figures),
+    amounts_of(recipe, saved.figures),
+    saved.basis?.replacements else [],
+  )
   values = solve(recipe, saved.figures, amounts, earlier) catch Unsolved(unsolved) {
     return Revision {
       numbers: recipe.numbers(),

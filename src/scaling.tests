@@ -202,6 +202,45 @@ test "removing, adding or editing a Together line changes no number" {
   expect brewer.change("Munich, Crystal", "Batch") == "" and brewer.notes == []
 }
 
+test "the proportions that result are the group's, whether or not he reloads" {
+  var brewer = Brewer { ..with_locks(grouped, ["OG"]), reloads: each(true, false) }
+  _ = enter(edit brewer, "Crystal", "0.60")
+  match each(0, 1, 2, 3) {
+    0 => {}
+    1 => brewer.replace("Efficiency:", "Rating: 4\nEfficiency:")
+    2 => brewer.replace("Crystal", "Caramel")
+    else => {
+      expect brewer.change("0.6859", "0.6859 *") == ""
+      brewer.replace("0.6859 *", "0.6859")
+      _ = brewer.save()
+    }
+  }
+
+  _ = enter(edit brewer, "Magnum", "30")
+  expect brewer.numbers().contains(" 20.0 4.87 0.56 0.60 ")
+  _ = enter(edit brewer, "Batch", "40.0")
+  expect brewer.numbers().contains(" 40.0 9.73 1.123 1.20 ")
+    and brewer.numbers().ends_with(" 12.90")
+
+  file = copy brewer.file
+  _ = brewer.save()
+  expect brewer.file == file
+}
+
+test "undoing an edit without reloading brings back the old numbers" {
+  var brewer = Brewer { ..with_locks(grouped, ["OG"]), reloads: false }
+  _ = enter(edit brewer, "Crystal", "0.60")
+  _ = enter(edit brewer, "Batch", "40.0")
+  _ = enter(edit brewer, "Batch", "20.0")
+  expect enter(edit brewer, "Crystal", "0.20") == "" and brewer.numbers() == at_first
+}
+
+test "a figure that he adds to a group without reloading joins it as he sees it" {
+  var brewer = Brewer { ..seen(grouped.replace("Munich, Crystal", "Munich")), reloads: false }
+  expect enter(edit brewer, "OG", "1.075").starts_with("Crystal 1.084")
+  expect brewer.change("Pale, Munich", "Pale, Munich, Crystal") == stronger
+}
+
 fn without_hops(text: Str) -> Brewer {
   var brewer = seen(text)
   expect enter(edit brewer, "IBU", "0").starts_with("Magnum 0, Citra 0")
@@ -242,6 +281,14 @@ test "a member at zero stays there while another isn't" {
   var brewer = without_hops(grouped)
   expect enter(edit brewer, "Magnum", "10") == "IBU 13"
   expect enter(edit brewer, "IBU", "26") == "Magnum 20"
+}
+
+test "members that have grown back go on growing, though his editor still shows their zeros" {
+  var brewer = Brewer { ..without_hops(grouped), reloads: each(true, false) }
+  _ = enter(edit brewer, "IBU", "40")
+  _ = enter(edit brewer, "Magnum", "10")
+  _ = enter(edit brewer, "IBU", "80")
+  expect brewer.numbers().contains(" 20 123 246 ")
 }
 
 test "figures that went to zero before they were a group grow back too" {

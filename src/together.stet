@@ -43,3 +43,35 @@ fn factor(members: [Size], alone: [Candidate], amounts: [Amount]) -> Candidate {
 pub fn turns(keep_order: [Size], candidates: [Candidate]) -> List<Size> {
   Set.of(keep_order.reversed().map(at => candidates[at].share?.factor else at)).keys().reversed()
 }
+
+// An editor that hasn't reloaded still shows the members' old numbers. Those will do unless the
+// group has had new proportions since, and then its free members go on from their replacements.
+pub fn with_latest_proportions(
+  groups: [List<Size>],
+  shown: [Amount],
+  replacements: [Amount?],
+) -> List<Amount> {
+  latest = List.filled_by(shown.size, at => (replacements.get(at) else none) else shown[at])
+  outdated = groups.filter(members => {
+    members.all(at => replacements.get(at) is some(some(_)))
+      and not are_in_proportion(members, shown, latest)
+  })
+
+  List.filled_by(shown.size, at => if outdated.any(members => members.has(at)) {
+    latest[at]
+  } else {
+    shown[at]
+  })
+}
+
+// Whether one set of amounts is the other scaled, but for the arithmetic's own error.
+fn are_in_proportion(members: [Size], one: [Amount], other: [Amount]) -> Bool {
+  (these, those) = (proportions(members, one), proportions(members, other))
+  every at in 0..members.size { (these[at] - those[at]).abs() <= 1e-12 * these[at].abs() }
+}
+
+fn proportions(members: [Size], amounts: [Amount]) -> List<F64> {
+  sizes = members.map(at => size_of(at, members, amounts))
+  total = sizes.sum(size => size.abs())
+  sizes.map(size => if size == 0.0 { 0.0 } else { size / total })
+}

@@ -86,12 +86,14 @@ proof fn own_text_is_revised_alike(before: Recipe, known: Memory, after: Recipe)
 
 proof fn old_text_is_revised_alike(before: Recipe, known: Memory) {
   claim if revision.revise(before, known) returns first and first.numbers != before.numbers() {
-    if left_behind(before, known) returns left and revision.revise(before, left) returns second {
+    if left_behind(before, known, first.memory) returns left
+        and revision.revise(before, left) returns second {
       identical(second, first)
     }
   }
 
-  if left_behind(before, known) returns left {
+  if revision.revise(before, known) returns first
+      and left_behind(before, known, first.memory) returns left {
     memory.second_save_adds_nothing(known, before, left, before)
   }
 }
