@@ -233,9 +233,10 @@ test "whatever he saves, the watcher rewrites it once at most" (saves: List<(Lis
 }
 
 // Plays a session on a drawn recipe, and returns what came of each save.
-fn play(shape: Shape, seed: u64, renames: Bool = false) -> List<Outcome> {
+fn play(shape: Shape, seed: u64, renames: Bool = false, has_groups: Bool = false) -> List<Outcome> {
   var rng = random.new(seed), history = History.new(), outcomes = List<Outcome>()
   var brewer = Session.new(shape, edit rng)
+  if has_groups { brewer.add_groups(edit rng) }
   var aliases = Aliases.new()
   for _ in 0..20 {
     if renames { aliases.rename_some(brewer, edit rng) }
@@ -264,10 +265,21 @@ test "renaming any figures, in any save, makes no difference" (shape: Shape, see
   expect play(shape, seed, renames: true).size == 20
 }
 
+test "on any recipe, groups give way as one and in their turn, or are named in a note" (
+  shape: Shape,
+  seed: u64,
+  renames: Bool,
+) {
+  set_time_limit(120s)
+  expect play(shape, seed, renames, has_groups: true).size == 20
+}
+
 test "the drawn sessions come to each outcome often" {
   set_time_limit(120s)
-  shape = each(Shape.all)
-  outcomes = List.filled_by(100, seed => u64(seed)).flat_map(seed => play(shape, seed))
+  (shape, has_groups) = (each(Shape.all), each(false, true))
+  outcomes = List
+    .filled_by(100, seed => u64(seed))
+    .flat_map(seed => play(shape, seed, has_groups: has_groups))
   for outcome in Outcome.all { expect outcomes.count(each => each == outcome) >= 40 }
 }
 

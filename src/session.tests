@@ -18,7 +18,11 @@ data Figure {
   saved: Text = "",  // its text at the last save
   is_held: Bool = false,
   settled: (Text, F64)? = none,  // its text and unrounded value when the recipe last balanced
+  before_zero: F64 = 0.0,  // its value before the watcher took it to zero, if that's what happened
+  unseen: Amount? = none,  // what the watcher has made of a member, if he hasn't reloaded since
 }
+
+data Amount { value: F64, before_zero: F64 }
 
 fn Figure.is_blank(self) -> Bool { @text == "?" }
 fn Figure.is_typed(self) -> Bool { @text != @saved and not @is_blank() }
@@ -31,15 +35,21 @@ fn Figure.exact(self) -> F64? {
 
 fn Figure.value(self) -> F64 { @exact() else rounding.value_of(@text) }
 
-data Formula { factors: List<Int>, total: Text, is_in_use: Bool = true }
+// A Together line counts as a formula that has members, and whose factors are all zero.
+data Formula { factors: List<Int>, total: Text, is_in_use: Bool = true, members: List<Size> = [] }
 
-// What a note named, and the formulas that were in use then.
-data Conflict { formulas: List<Size>, figures: List<Size>, among: List<Size> }
+fn Formula.row(self, total: F64) -> Row {
+  Row { factors: @factors.map(factor => F64(factor)), total }
+}
+
+// What a note named, and the formulas that were in use then, each with its free members.
+data Conflict { formulas: List<Size>, figures: List<Size>, among: List<(Size, List<Size>)> }
 
 pub type Session {
   shape: Shape,
   figures: List<Figure>,
   formulas: List<Formula>,
+  is_padded: Bool = false,  // with formulas that always hold, as many as a large recipe has
   has_typo: Bool = false,
   footer: Text = "",
   newest_first: List<Size> = figures,
@@ -61,6 +71,19 @@ pub fn Session.new(shape: Shape, edit rng: random.Rng) -> Session {
   })
 
   Session { shape, figures: values.map(value => Figure { text: value.to_fixed(1) }), formulas }
+}
+
+// Puts some of the figures into one group or two, on lines anywhere among the formulas.
+pub fn Session.add_groups(edit self, edit rng: random.Rng) {
+  var left = copy figures
+  rng.shuffle(edit left)
+  for _ in 0..=rng.below(2) {
+    members = left.split_off(left.size - 2 - rng.below(2))
+    line = Formula { factors: figures.map(_ => 0), total: "", members }
+    @formulas.insert(rng.below(@formulas.size + 1), line)
+  }
+
+  @is_padded = rng.below(4) == 0
 }
 
 fn Shape.straighten(self, value: F64) -> F64 {
@@ -96,8 +119,12 @@ pub fn Session.text(self) -> Text {
       :products => used.map(at => "{names[at]}^{formula.factors[at]} * ").join("") + "1"
     }
 
-    text.add("{if formula.is_in_use { "" } else { "# " }}{left} = {formula.total}\n")
+    list = formula.members.map(at => names[at]).join(", ")
+    line = if list.is_empty() { "{left} = {formula.total}" } else { "Together: {list}" }
+    text.add("{if formula.is_in_use { "" } else { "# " }}{line}\n")
   }
+
+  if @is_padded { text.add("0 * ({names.join(" + ")}) = 0\n".repeat(8)) }
 
   "{text}{if @has_typo { "malt = (" } else { "Cheers" }}\n\n{@footer}"
 }
@@ -144,6 +171,7 @@ pub fn Session.save(edit self) {
   for at, edit figure in @figures {
     stays = if named.has(at) { still_named.has(at) } else { keeps_holds }
     figure.is_held = typed.has(at) or (figure.is_held and stays and not figure.is_blank())
+    if typed.has(at) { (figure.before_zero, figure.unseen) = (0.0, none) }
     figure.saved = copy figure.text
   }
 
@@ -184,11 +212,21 @@ pub fn Session.judge(edit self, response: Response, values: [F64?], reloads: Boo
 
   expect not @has_typo
   file.expect_formulas_hold(values)
+  @expect_proportions_kept(values)
   @expect_right_figures_moved(file, values)
   @expect_blanks_settled(values)
   for at, edit figure in file.figures {
     (figure.saved, figure.is_held) = (copy figure.text, false)
     figure.settled = values[at].map(value => (copy figure.text, value))
+    was = @amount(at)
+    before_zero = if was.value == 0.0 { was.before_zero } else { was.value }
+    (figure.before_zero, figure.unseen) = (if values[at] == 0.0 { before_zero } else { 0.0 }, none)
+  }
+
+  for at, figure in file.figures {
+    is_member = @in_use().any(line => @formulas[line].members.has(at))
+    amount = values[at].map(value => Amount { value, before_zero: figure.before_zero })
+    @figures[at].unseen = if is_member { amount } else { none }
   }
 
   is_changed = figures.any(at => file.figures[at].text != @figures[at].text)
@@ -203,7 +241,78 @@ fn Session.in_use(self) -> List<Size> {
 }
 
 fn Session.is_used(self, figure: Size) -> Bool {
-  @in_use().any(at => @formulas[at].factors[figure] != 0)
+  @is_padded or @in_use().any(at => @formulas[at].factors[figure] != 0)
+}
+
+fn Session.free_members(self, line: Size) -> List<Size> {
+  @formulas[line].members.filter(at => not @figures[at].is_fixed() and not @figures[at].is_blank())
+}
+
+fn Session.lines_in_use(self) -> List<(Size, List<Size>)> {
+  @in_use().map(line => (line, @free_members(line)))
+}
+
+// The figures that this one gives way with, and itself.
+fn Session.companions(self, figure: Size) -> List<Size> {
+  @in_use().map(line => @free_members(line)).first_where(members => members.has(figure))
+    else [figure]
+}
+
+fn Figure.shown(self) -> Amount {
+  value = if @is_blank() { @settled?.1 else 0.0 } else { @value() }
+  Amount { value, before_zero: @before_zero }
+}
+
+// The proportions that result from a save are the group's from then on, whatever his editor shows.
+fn Session.amount(self, figure: Size) -> Amount {
+  members = @companions(figure)
+  shown = proportions(members.map(at => @figures[at].shown()))
+  unseen = proportions(members.filter_map(at => @figures[at].unseen))
+  is_tied = @in_use().any(line => @free_members(line).has(figure))
+  are_outdated = is_tied
+    and unseen.size == members.size
+    and any at in 0..members.size { (shown[at] - unseen[at]).abs() > 1e-12 * shown[at] }
+  if are_outdated and @figures[figure].unseen is some(amount) {
+    amount
+  } else {
+    @figures[figure].shown()
+  }
+}
+
+// Each member's size beside the largest. They're all zero if none of them can grow.
+fn proportions(amounts: [Amount]) -> List<F64> {
+  are_zero = amounts.all(amount => amount.value == 0.0)
+  sizes = amounts.map(amount => if are_zero { amount.before_zero } else { amount.value })
+  largest = sizes.max_by(size => size) else 0.0
+  sizes.map(size => if largest == 0.0 { 0.0 } else { size / largest })
+}
+
+// The free members of a Together line, as rows that each tie one of them to the largest.
+fn Session.ties(self, line: Size) -> List<Row> {
+  members = @free_members(line)
+  parts = proportions(members.map(at => @amount(at)))
+  largest = parts.find(1.0)
+  List.filled_by(members.size, at => {
+    var row = Row { factors: figures.map(_ => 0.0), total: 0.0 }
+    row.factors[members[at]] = 1.0
+    if largest is some(other) {
+      row.factors[members[other]] -= if @shape is :sums { parts[at] } else { 1.0 }
+      if @shape is :products { row.total = parts[at].ln() }
+    }
+
+    row
+  })
+}
+
+// Rule 10.
+fn Session.expect_proportions_kept(self, values: [F64?]) {
+  for (_, members) in @lines_in_use() {
+    now = members.map(at => values[at] else panic("a free member has a value"))
+    largest = now.max_by(value => value) else continue
+    for at, part in proportions(members.map(member => @amount(member))) {
+      expect (now[at] - part * largest).abs() <= 1e-14 * now[at]
+    }
+  }
 }
 
 // What each figure is limited to, or none if it's free.
@@ -230,9 +339,9 @@ fn Session.limits(self, fixed: [Size]) -> Limits {
 fn Session.fixed(self) -> List<Size> { figures.filter(at => @figures[at].is_fixed()) }
 
 fn Session.least_error(self, formulas: [Size], limits: Limits, free: Bounds) -> F64 {
-  rows = formulas.map(at => {
-    total = @shape.straighten(rounding.value_of(@formulas[at].total))
-    Row { factors: @formulas[at].factors, total }
+  rows = formulas.flat_map(at => {
+    if not @formulas[at].members.is_empty() { return @ties(at) }
+    [@formulas[at].row(@shape.straighten(rounding.value_of(@formulas[at].total)))]
   })
 
   simplex.least_error(rows, limits.map(limit => {
@@ -260,8 +369,9 @@ fn Session.expect_formulas_hold(self, values: [F64?]) {
     some(around(rounding.value_of(figure.text), rounding.leeway(figure.text)))
   })
 
-  expect @may_hold(@in_use(), written)
-  expect @may_hold(@in_use(), values.map(value => value.map(exact => around(exact, 0.0))))
+  formulas = @in_use().filter(at => @formulas[at].members.is_empty())
+  expect @may_hold(formulas, written)
+  expect @may_hold(formulas, values.map(value => value.map(exact => around(exact, 0.0))))
   for at, figure in @figures {
     if figure.is_blank() and not @is_used(at) { continue }
     expect values[at] is some(value)
@@ -270,16 +380,22 @@ fn Session.expect_formulas_hold(self, values: [F64?]) {
   }
 }
 
-// Rule 5. A figure moves only if there's no solution with it and the newer ones that stayed.
+// Rule 5. A figure moves only if there's no solution with it and the newer ones that stayed. A
+// group has its turn with the last of its free members.
 fn Session.expect_right_figures_moved(self, file: Session, values: [F64?]) {
-  var limits = @limits(@fixed())
+  var limits = @limits(@fixed()), reached = List<Size>()
   for at in @newest_first.sorted_by(at => (not @figures[at].is_locked, not @figures[at].is_held)) {
     figure = @figures[at]
-    if figure.is_blank() { continue }
+    members = @companions(at)
+    reached.push(at)
+    if figure.is_blank() or not members.all(member => reached.has(member)) { continue }
     var kept = copy limits
-    kept[at] = around(figure.value(), 0.0)
-    if values[at] == figure.value() {
-      expect file.figures[at].text == figure.text
+    for member in members { kept[member] = around(@amount(member).value, 0.0) }
+    if members.all(member => values[member] == @amount(member).value) {
+      for member in members.filter(each => values[each] == @figures[each].value()) {
+        expect file.figures[member].text == @figures[member].text
+      }
+
       limits = kept
     } else {
       expect not @can_surely_hold(@in_use(), kept)
@@ -301,7 +417,7 @@ fn Session.is_loose(self, blank: Size) -> Bool {
     if at == blank { Bounds { low: 1.0, high: 1.0 } } else { Bounds { low: -reach, high: reach } }
   })
 
-  rows = @in_use().map(at => Row { factors: @formulas[at].factors, total: 0.0 })
+  rows = @in_use().map(at => @formulas[at].row(0.0))
   simplex.least_error(rows, moves) < 1e-7
 }
 
@@ -325,15 +441,16 @@ fn Session.judge_notes(edit self, notes: [Text]) -> Outcome {
     return :unsettled
   }
 
-  // There's no conflict among the formulas that no note names.
+  // There's no conflict among the groups and the formulas that no note names.
   conflicts = notes[..notes.size - 1].map(note => @judge_conflict(note))
-  named = conflicts.flat_map(conflict => conflict.formulas)
+  named =
+    conflicts.flat_map(conflict => conflict.formulas).filter(at => @formulas[at].members.is_empty())
   expect @may_hold(@in_use().filter(at => not named.has(at)), @limits(@fixed()))
 
   // An unanswered conflict keeps its note for as long as that's true, whatever else conflicts too.
   for earlier in @unanswered {
     limits = @limits(@fixed().filter(at => earlier.figures.has(at)))
-    if earlier.among == @in_use() and not @may_hold(earlier.formulas, limits) {
+    if earlier.among == @lines_in_use() and not @may_hold(earlier.formulas, limits) {
       expect conflicts.has(earlier)
     }
   }
@@ -369,5 +486,9 @@ fn Session.judge_conflict(self, note: Str) -> Conflict {
     expect @may_hold(formulas.filter(at => at != spared), @limits(named))
   }
 
-  Conflict { formulas, figures: figures.filter(at => rest.contains(names[at])), among: @in_use() }
+  Conflict {
+    formulas,
+    figures: figures.filter(at => rest.contains(names[at])),
+    among: @lines_in_use(),
+  }
 }

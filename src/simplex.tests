@@ -2,7 +2,7 @@
 // shares nothing with the solver, and can't miss a solution, so tests can judge the solver by it.
 
 // The figures, each times its factor, add up to the total.
-pub data Row { factors: List<Int>, total: F64 }
+pub data Row { factors: List<F64>, total: F64 }
 
 pub data Bounds { low: F64, high: F64 }
 
@@ -25,8 +25,8 @@ pub fn least_error(rows: [Row], bounds: [Bounds]) -> F64 {
     under = first_error + 2 * at
     (line[under], line[under + 1], line[last]) = (1.0, -1.0, row.total)
     for figure, factor in row.factors {
-      line[figure] = F64(factor)
-      line[last] -= F64(factor) * bounds[figure].low
+      line[figure] = factor
+      line[last] -= factor * bounds[figure].low
     }
 
     is_over = line[last] < 0.0
@@ -58,11 +58,11 @@ fn add_multiple(edit line: [F64], other: [F64], factor: F64) {
 }
 
 test "the least error is found" {
-  sum = Row { factors: [1, 1], total: 10.0 }
+  sum = Row { factors: [1.0, 1.0], total: 10.0 }
   wide = Bounds { low: 0.0, high: 100.0 }
   expect least_error([], [wide]) == 0.0
-  expect least_error([sum, Row { factors: [1, -1], total: 4.0 }], [wide, wide]) == 0.0
-  expect least_error([sum, Row { factors: [1, -1], total: 14.0 }], [wide, wide]) == 4.0
+  expect least_error([sum, Row { factors: [1.0, -1.0], total: 4.0 }], [wide, wide]) == 0.0
+  expect least_error([sum, Row { factors: [1.0, -1.0], total: 14.0 }], [wide, wide]) == 4.0
   expect least_error([sum, Row { ..sum, total: 11.0 }], [wide, wide]) == 1.0
   expect least_error([sum], [Bounds { low: 1.0, high: 2.0 }, Bounds { low: 3.0, high: 5.0 }]) == 3.0
   expect least_error([sum], [Bounds { low: 12.0, high: 12.0 }, wide]) == 2.0
