@@ -283,6 +283,10 @@ test "the drawn sessions come to each outcome often" {
   for outcome in Outcome.all { expect outcomes.count(each => each == outcome) >= 40 }
 }
 
+test "a group's conflict for any amounts isn't traded for one between locked figures" {
+  expect play(:sums, 2321, has_groups: true).size == 20
+}
+
 test "blanks that two formulas say the same of are still unsettled after many saves" {
   expect play(:products, each(2000589, 4003741)).size == 20
 }

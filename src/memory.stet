@@ -33,7 +33,11 @@ pub data Known {
 pub type Status = unreadable | unsolved | balanced(formulas: List<Text>)
 
 // A conflict that he got a note on: its formulas' positions, and the figures that the note named.
-pub data Dispute { formulas: List<Size>, keys: List<Text> }
+pub data Dispute {
+  formulas: List<Size>,
+  keys: List<Text>,
+  is_structural: Bool = false,  // a group can't hold with the formulas, whichever figures are fixed
+}
 
 // A save's formulas, locks and groups, and the disputes that stood before it. Saving it again
 // begins from the same disputes, and not from those that it led to, so it's sure to get the same

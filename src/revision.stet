@@ -189,10 +189,12 @@ pub fn with_disputes(recipe: Recipe, last: Memory) -> Memory {
 
 fn dispute_of(recipe: Recipe, conflict: Conflict) -> Dispute {
   keys = notes.named_figures(recipe, conflict).map(at => recipe.figures[at].key)
-  Dispute { formulas: conflict.formulas, keys }
+  is_structural = conflict.figures.is_empty() and not conflict.factors.is_empty()
+  Dispute { formulas: conflict.formulas, keys, is_structural }
 }
 
 fn conflict_of(recipe: Recipe, dispute: Dispute) -> Conflict {
+  if dispute.is_structural { return Conflict { formulas: dispute.formulas, figures: [] } }
   figures: List<Size> =
     dispute.keys.filter_map(key => recipe.figures.find_where(figure => figure.key == key))
   Conflict { formulas: dispute.formulas, figures }

@@ -152,8 +152,17 @@ test "a group's conflict holds its figures until he answers it or mends the line
 test "a conflict has its lines in order, and names a group's members if it names no number" {
   var brewer = seen("Together: a, b, c\na: 1\nb: 2\nc: 3\n# a = b + 1\n")
   expect brewer.change("# ", "") == ""
-  expect brewer.notes[0]
-    == "Conflict: the formulas on lines 1 and 5 can't hold for any amounts of a, b and c."
+  note = "Conflict: the formulas on lines 1 and 5 can't hold for any amounts of a, b and c."
+  expect brewer.notes[0] == note
+}
+
+test "a group's conflict keeps its note when he locks a figure that it names" {
+  var brewer = seen("a: 1\nb: 2\nc: 3\n#\nTogether: a, b\n")
+  expect brewer.change("#", "c = a - b\nc = 1") == ""
+  expect brewer.notes[0].ends_with("lines 4, 5 and 6 can't hold for any amounts of a, b and c.")
+  notes = brewer.notes
+  lock(edit brewer, "c")
+  expect brewer.save() == "" and brewer.notes == notes
 }
 
 test "a factor is never negative, even for members that have signs" {
