@@ -287,6 +287,10 @@ test "a group's conflict for any amounts isn't traded for one between locked fig
   expect play(:sums, 2321, has_groups: true).size == 20
 }
 
+test "no false conflict is named when a group has to shrink ten-millionfold" {
+  expect play(:products, 5015, has_groups: true).size == 20
+}
+
 test "blanks that two formulas say the same of are still unsettled after many saves" {
   expect play(:products, each(2000589, 4003741)).size == 20
 }

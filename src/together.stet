@@ -10,7 +10,7 @@ import ./solver { Range }
 pub fn tie(groups: [List<Size>], alone: [Candidate], amounts: [Amount]) -> List<Candidate> {
   figures = List.filled_by(alone.size, at => {
     group = groups.find_where(members => members.has(at)) else return alone[at]
-    size = size_of(at, groups[group], amounts)
+    size = size_of(at, groups[group], amounts) / unit_of(groups[group], amounts)
     Candidate { ..alone[at], share: Share { factor: alone.size + group, size } }
   })
 
@@ -21,7 +21,7 @@ fn are_zero(members: [Size], amounts: [Amount]) -> Bool {
   members.all(at => amounts[at].value == 0.0)
 }
 
-// What the factor is multiplied by to give this member.
+// The member's part in the proportions of these members.
 fn size_of(member: Size, members: [Size], amounts: [Amount]) -> F64 {
   if are_zero(members, amounts) {
     amounts[member].before_zero else 0.0
@@ -30,11 +30,21 @@ fn size_of(member: Size, members: [Size], amounts: [Amount]) -> F64 {
   }
 }
 
+// The search takes a figure's value for its scale, and 1 for a sensible one. So a factor is about
+// as large as its largest member. It's a power of two, so that dividing by it loses nothing.
+fn unit_of(members: [Size], amounts: [Amount]) -> F64 {
+  largest = members.map(at => size_of(at, members, amounts).abs()).max_by(size => size) else 0.0
+  power = F64.from_bits((largest.bits() >> 52) << 52)
+  if power > 0.0 { power } else { 1.0 }
+}
+
 fn factor(members: [Size], alone: [Candidate], amounts: [Amount]) -> Candidate {
+  unit = unit_of(members, amounts)
+
   // No member may grow by more than it could alone.
-  limits = members.map(at => alone[at].possible.high / size_of(at, members, amounts).abs())
+  limits = members.map(at => alone[at].possible.high / (size_of(at, members, amounts) / unit).abs())
   Candidate {
-    value: if are_zero(members, amounts) { 0.0 } else { 1.0 },
+    value: if are_zero(members, amounts) { 0.0 } else { unit },
     possible: Range { low: 0.0, high: limits.min_by(each => each) else 1.0 },
   }
 }
