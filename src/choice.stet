@@ -16,41 +16,10 @@ fn Candidate.allowed(self) -> Range { @fixed_to else @possible }
 // Whether the value is the one that the figure has, or one that it may move to.
 pub spec fn Candidate.may_be(self, value: F64) -> Bool { value == @value or @allowed().has(value) }
 
-// Returns values that satisfy the formulas, or none if the fixed figures and the groups leave no
-// way to. Each figure or factor in `keep_order` keeps its exact value unless that would move an
-// earlier one, or leave no solution.
+// Returns values that satisfy the formulas, or none if the fixed figures leave no way to. Each
+// figure in `keep_order` keeps its exact value unless that would move an earlier one, or leave no
+// solution. The formulas have to have their shares in them already.
 pub fn balance(formulas: [Formula], candidates: [Candidate], keep_order: [Size]) -> List<F64>? {
-  claim if result is some(values) { formulas.all(formula => formula.holds(values)) }
-  claim if result is some(values) {
-    values.size == candidates.size and every at, value in values {
-      if candidates[at].share is some(share) {
-        if candidates[share.factor].share is none {
-          identical(value, share.size * values[share.factor])
-        } else {
-          true
-        }
-      } else {
-        candidates[at].may_be(value)
-      }
-    }
-  }
-
-  shares = candidates.map(candidate => candidate.share)
-  solution =
-    try give_way(formulas.map(formula => formula.with_shares(shares)), candidates, keep_order)
-  values = List.filled_by(solution.size, at => {
-    if shares[at] is some(share) { share.size * solution[share.factor] } else { solution[at] }
-  })
-
-  if not formulas.all(formula => formula.holds(values)) {
-    panic("a formula holds if it does with its shares")
-  }
-
-  values
-}
-
-// Balances formulas that have their shares in them already.
-fn give_way(formulas: [Formula], candidates: [Candidate], keep_order: [Size]) -> List<F64>? {
   claim if result is some(values) { formulas.all(formula => formula.holds(values)) }
   claim if result is some(values) {
     values.size == candidates.size and every at, value in values { candidates[at].may_be(value) }
@@ -66,7 +35,7 @@ fn give_way(formulas: [Formula], candidates: [Candidate], keep_order: [Size]) ->
 
     // A fixed figure has little room to bend, which mustn't be taken for none before its turn.
     if has_narrowed and candidates[figures[0]].fixed_to is none {
-      ranges = pin_forced(formulas, ranges, solution, wide)
+      pin_forced(formulas, edit ranges, solution, wide)
       has_narrowed = false
     }
 
@@ -85,10 +54,12 @@ fn give_way(formulas: [Formula], candidates: [Candidate], keep_order: [Size]) ->
   solution
 }
 
-// Whether each figure has all the range that it's allowed, or else just one value that it may have.
+// Whether each figure has all the range that it's allowed, or else just the value that it has now,
+// or just another that it may have.
 spec fn are_narrowed(ranges: [Range], candidates: [Candidate]) -> Bool {
   ranges.size == candidates.size and every at, range in ranges {
     identical(range, candidates[at].allowed())
+      or identical(range, Range.only(candidates[at].value))
       or (identical(range.low, range.high) and candidates[at].may_be(range.low))
   }
 }
@@ -105,21 +76,23 @@ fn is_wide(formulas: [Formula], factor: Size) -> Bool {
 
 // Narrows each of these factors to its value in the solution, if it has no room to move from there.
 // That only loses solutions that are far off, as on the other side of a peak.
-fn pin_forced(
-  formulas: [Formula],
-  ranges: [Range],
-  solution: [F64],
-  factors: [Size],
-) -> List<Range> {
-  var pinned = copy ranges
-  for factor in factors {
-    nudge = 1e-6 * if solution[factor] == 0.0 { 1.0 } else { solution[factor] }
-    if not has_room(formulas, pinned, solution, factor, nudge) {
-      pinned[factor] = Range.only(solution[factor])
-    }
+fn pin_forced(formulas: [Formula], edit ranges: [Range], solution: [F64], factors: [Size]) {
+  require solution.size == ranges.size
+
+  claim every at, range in ranges {
+    identical(range, (old ranges)[at]) or identical(range, Range.only(solution[at]))
   }
 
-  pinned
+  for factor in factors {
+    invariant every at, range in ranges {
+      identical(range, (old ranges)[at]) or identical(range, Range.only(solution[at]))
+    }
+
+    nudge = 1e-6 * if solution[factor] == 0.0 { 1.0 } else { solution[factor] }
+    if not has_room(formulas, ranges, solution, factor, nudge) {
+      ranges[factor] = Range.only(solution[factor])
+    }
+  }
 }
 
 // Whether there's another solution, in which the figure is this much higher or lower.

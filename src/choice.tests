@@ -60,28 +60,9 @@ fn member(value: F64) -> Candidate {
   Candidate { ..free(value), share: Share { factor: 5, size: value } }
 }
 
-test "a group gives way as one, in its factor's turn" {
-  candidates = [fixed(12.0), member(1.0), member(3.0), free(4.0), member(7.0), free(1.0)]
-  expect balanced("a = b + c + d", candidates, [0, 3, 5]) == "12.00 2.00 6.00 4.00 14.00 2.00"
-  expect balanced("a = b + c + d", candidates, [0, 5, 3]) == "12.00 1.00 3.00 8.00 7.00 1.00"
-}
-
-test "a factor with many formulas still makes room for an older figure" {
-  candidates = [fixed(12.0), member(1.0), free(3.0), free(2.0), free(4.0), free(1.0)]
-  formulas = formulas_of(List<Text>.filled(8, "a = b + c") + ["c = 3 * b + d - 2", "e = 4 * b"])
-  values = balance(formulas, candidates, [0, 5, 4, 3, 2]) else panic("it has a solution")
-  expect values.map(value => value.to_fixed(2)).join(" ") == "12.00 1.00 11.00 10.00 4.00 1.00"
-
-  // The factor can't be kept, and is then free to be whatever keeps d.
-  limited = formulas + formulas_of(["min(c, 10) = c"])
-  moved = balance(limited, candidates, [0, 5, 4, 3, 2]) else panic("it has a solution")
-  expect moved.map(value => value.to_fixed(2)).join(" ") == "12.00 3.00 9.00 2.00 12.00 3.00"
-}
-
-test "a group isn't broken up, and is only blamed for a conflict that needs it" {
+test "a group is only blamed for a conflict that needs it" {
   candidates = [fixed(12.0), member(1.0), member(3.0), fixed(4.0), free(7.0), free(1.0)]
   formulas = formulas_of(["a = b + c", "d = b", "e = c"])
-  expect balance(formulas, candidates, [0, 3, 4, 5]) is none
   expect conflicts(formulas, candidates)
     == [Conflict { formulas: [0, 1], figures: [0, 3], factors: [5] }]
   expect conflicts(formulas_of(["a = b + 9", "a = b + c", "d = b"]), candidates)

@@ -66,6 +66,13 @@ pub fn History.respond(edit self, text: Str) -> Response {
     }
   }
 
+  // And each group's free members have all been multiplied by one factor, before they were rounded.
+  claim if result.notes.is_empty() and not known.is_unedited(before) {
+    any values: List<F64> {
+      revision.keeps_proportions(before, known.after_save(before), @recall(after.version), values)
+    }
+  }
+
   // Any other version may be forgotten, but what's remembered of it never changes.
   claim @differs_only_at(old self, before.version, after.version)
 

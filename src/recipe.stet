@@ -48,6 +48,14 @@ pub fn Recipe.used_figures(self) -> Set<Size> {
 
 // Those and the groups' members, but for a "?" that no formula could work out.
 pub fn Recipe.related_figures(self) -> Set<Size> {
+  claim every equation in @equations {
+    every at in equation.formula.figures { result.has(at) }
+  }
+
+  claim every group in @groups {
+    every at in group.members { result.has(at) or @figures[at].number is none }
+  }
+
   members = @groups.flat_map(group => group.members)
   @used_figures().union(Set.of(members.filter(at => @figures[at].number is not none)))
 }

@@ -44,6 +44,13 @@ pub fn revise(recipe: Recipe, last: Memory) -> Revision {
     any values: List<F64> { is_rounded_solution(recipe, result.numbers, values) }
   }
 
+  // And each group's free members are all multiplied by one factor.
+  claim if result.notes.is_empty() and not last.is_unedited(recipe) {
+    any values: List<F64> {
+      keeps_proportions(recipe, last.after_save(recipe), result.memory, values)
+    }
+  }
+
   // Every number that's written is remembered.
   claim result.memory.figures.size == recipe.figures.size
   claim every at, figure in recipe.figures {
@@ -83,13 +90,29 @@ pub spec fn is_rounded_solution(recipe: Recipe, numbers: [Text], values: [F64]) 
   }
 }
 
+// Whether the values scale each group, and are what its free members are remembered with and
+// rounded from.
+pub spec fn keeps_proportions(
+  recipe: Recipe,
+  saved: Memory,
+  outcome: Memory,
+  values: [F64],
+) -> Bool {
+  groups = free_members(recipe, saved.figures)
+  values.size == outcome.figures.size
+    and together.are_scaled(groups, starting_amounts(recipe, saved), values)
+    and every at, known in outcome.figures {
+      if any members in groups { members.has(at) } {
+        known.settled is some(kept)
+          and identical(kept.value, values[at])
+          and number.is_rounding(known.seen, values[at])
+      }
+    }
+}
+
 fn rebalance(recipe: Recipe, saved: Memory) -> Revision {
   earlier = saved.basis?.disputes else []
-  amounts = together.with_latest_proportions(
-    free_members(recipe, saved.figures),
-    amounts_of(recipe, saved.figures),
-    saved.basis?.replacements else [],
-  )
+  amounts = starting_amounts(recipe, saved)
   values = solve(recipe, saved.figures, amounts, earlier) catch Unsolved(unsolved) {
     return Revision {
       numbers: recipe.numbers(),
@@ -107,6 +130,12 @@ fn rebalance(recipe: Recipe, saved: Memory) -> Revision {
   })
 
   balanced = saved.after_balance(recipe, settled)
+  spec groups = free_members(recipe, saved.figures)
+  prove every members in groups {
+    every at in members { related.has(at) }
+  }
+
+  prove keeps_proportions(recipe, saved, balanced, values)
   Revision { numbers: balanced.figures.map(known => known.seen), notes: [], memory: balanced }
 }
 
@@ -126,32 +155,44 @@ fn solve(recipe: Recipe, known: [Known], amounts: [Amount], earlier: [Dispute]) 
     }
   }
 
+  claim if succeeds {
+    together.are_scaled(free_members(recipe, known), amounts, result)
+  }
+
   if not recipe.mistakes.is_empty() { fail Unsolved { notes: recipe.mistakes, disputes: none } }
 
   formulas = recipe.equations.map(equation => equation.formula)
   alone = List.filled_by(known.size, at => candidate(recipe.figures[at], known[at]))
-  candidates = together.tie(free_members(recipe, known), alone, amounts)
+  groups = free_members(recipe, known)
   related = recipe.related_figures()
   blanks = related.keys().filter(at => recipe.figures[at].number is none).sorted()
   keep_order = related.keys()
     .filter(at => recipe.figures[at].number is not none)
     .sorted_by(at => (not recipe.figures[at].is_locked, not known[at].is_held, known[at].age))
 
-  values = choice.balance(formulas, candidates, together.turns(keep_order, candidates)) else {
+  values = together.balance(formulas, groups, alone, amounts, keep_order) else {
     standing = earlier.map(dispute => conflict_of(recipe, dispute))
-    conflicts = choice.conflicts(formulas, candidates, standing)
+    conflicts = choice.conflicts(formulas, together.tie(groups, alone, amounts), standing)
     fail Unsolved {
       notes: conflicts.map(conflict => notes.on_conflict(recipe, conflict)),
       disputes: conflicts.map(conflict => dispute_of(recipe, conflict)),
     }
   }
 
-  open = choice.undetermined(formulas, candidates, values, blanks)
+  open = choice.undetermined(formulas, alone, values, blanks)
   if not open.is_empty() {
     fail Unsolved { notes: [notes.on_undetermined(recipe, open)], disputes: some([]) }
   }
 
-  values[..known.size]
+  values
+}
+
+fn starting_amounts(recipe: Recipe, saved: Memory) -> List<Amount> {
+  together.with_latest_proportions(
+    free_members(recipe, saved.figures),
+    amounts_of(recipe, saved.figures),
+    saved.basis?.replacements else [],
+  )
 }
 
 // A blank goes by the number that it replaced.
@@ -268,6 +309,7 @@ fn candidate(figure: Figure, known: Known) -> Candidate {
 // Returns none for a blank that stays blank.
 fn settle(figure: Figure, known: Known, solved: F64?) -> Settled? {
   claim if is_fixed(figure, known) and result is some(kept) { kept.written == figure.written }
+  claim if solved is some(value) { result is some(kept) and identical(kept.value, value) }
   claim if solved is some(value) and is_within_rounding_if_fixed(figure, known, value) {
     result is some(kept) and number.is_rounding(kept.written, value)
   }

@@ -1,15 +1,62 @@
 // Makes the free members of each group give way as one figure: the factor that they're multiplied
 // by.
 import ./choice { Candidate }
-import ./formula { Share }
+import ./formula { Formula, Share }
 import ./memory { Amount }
 import ./solver { Range }
 
+// Does what `choice.balance` does, but keeps the members of each group in proportion. Here and
+// below, `groups` has the positions of the free members, and `alone` has a candidate for each
+// figure.
+pub fn balance(
+  formulas: [Formula],
+  groups: [List<Size>],
+  alone: [Candidate],
+  amounts: [Amount],
+  keep_order: [Size],
+) -> List<F64>? {
+  claim if result is some(values) { formulas.all(formula => formula.holds(values)) }
+  claim if result is some(values) {
+    values.size == alone.size and every at, value in values {
+      alone[at].may_be(value) or any members in groups { members.has(at) }
+    }
+  }
+
+  claim if result is some(values) { are_scaled(groups, amounts, values) }
+
+  candidates = tie(groups, alone, amounts)
+  shares = candidates.map(candidate => candidate.share)
+  tied = formulas.map(formula => formula.with_shares(shares))
+  solution = try choice.balance(tied, candidates, turns(keep_order, candidates))
+  values = List.filled_by(alone.size, at => {
+    if shares[at] is some(share) { share.size * solution[share.factor] } else { solution[at] }
+  })
+
+  if not formulas.all(formula => formula.holds(values)) {
+    panic("a formula holds if it does with its shares")
+  }
+
+  values
+}
+
+// Whether each group's members have been multiplied by one factor, which isn't negative.
+pub spec fn are_scaled(groups: [List<Size>], amounts: [Amount], values: [F64]) -> Bool {
+  every group, members in groups {
+    any factor: F64 {
+      factor >= 0.0 and every at, value in values {
+        if groups.find_where(each => each.has(at)) == group {
+          identical(value, size_of(at, members, amounts) / unit_of(members, amounts) * factor)
+        }
+      }
+    }
+  }
+}
+
 // Returns the figures' candidates with a share for each free member, and then each group's factor.
-// `groups` has the positions of the free members.
 pub fn tie(groups: [List<Size>], alone: [Candidate], amounts: [Amount]) -> List<Candidate> {
   figures = List.filled_by(alone.size, at => {
-    group = groups.find_where(members => members.has(at)) else return alone[at]
+    group = groups.find_where(members => members.has(at))
+      else return Candidate { ..alone[at], share: none }
     size = size_of(at, groups[group], amounts) / unit_of(groups[group], amounts)
     Candidate { ..alone[at], share: Share { factor: alone.size + group, size } }
   })
@@ -50,7 +97,7 @@ fn factor(members: [Size], alone: [Candidate], amounts: [Amount]) -> Candidate {
 }
 
 // Replaces each group's free members by its factor, in the place of the one that's kept last.
-pub fn turns(keep_order: [Size], candidates: [Candidate]) -> List<Size> {
+fn turns(keep_order: [Size], candidates: [Candidate]) -> List<Size> {
   Set.of(keep_order.reversed().map(at => candidates[at].share?.factor else at)).keys().reversed()
 }
 
