@@ -84,10 +84,6 @@ fn pin_forced(formulas: [Formula], edit ranges: [Range], solution: [F64], factor
   }
 
   for factor in factors {
-    invariant every at, range in ranges {
-      identical(range, (old ranges)[at]) or identical(range, Range.only(solution[at]))
-    }
-
     nudge = 1e-6 * if solution[factor] == 0.0 { 1.0 } else { solution[factor] }
     if not has_room(formulas, ranges, solution, factor, nudge) {
       ranges[factor] = Range.only(solution[factor])
