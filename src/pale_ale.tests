@@ -88,6 +88,14 @@ test "typing a figure that a conflict names says which one wins" {
   expect brewer.change("4.0 %", "4.5 %") == "Pale malt 3.69, OG 1.045, FG 1.011, IBU 33"
 }
 
+test "pasting a figure that he cut in an earlier save answers its conflict" {
+  var brewer = Brewer(example)
+  brewer.ask_too_little()
+  line = "ABV:          4.0 %\n"
+  expect brewer.change(line, "") == "" and brewer.notes[0].contains("ABV: 1.5")
+  expect brewer.change("OG: ", "{line}OG: ").contains("OG 1.040") and brewer.notes == []
+}
+
 test "each of two conflicts waits for its own answer" {
   var brewer = Brewer("a: 1\nb: 2\nc: 1\nd: 2\nb = 2 * a\nd = 2 * c\n")
   expect brewer.change("a: 1\nb: 2\nc: 1\nd: 2", "a: 2\nb: 5\nc: 2\nd: 5") == ""
@@ -219,6 +227,12 @@ test "a formula with a label gets a note, and what he types meanwhile waits for 
   expect brewer.change("# Tinseth\n", "Tinseth: ") == "" and brewer.notes == notes
   expect brewer.change("40 g", "80 g") == "" and brewer.notes == notes
   expect brewer.change("Tinseth: ", "") == "IBU 49" and brewer.notes == []
+}
+
+test "a label before a plain number makes a figure, whatever follows" {
+  var brewer = Brewer(example)
+  expect brewer.change("Mash", "Check: 2 * OG = FG\nMash") == "" and brewer.notes == []
+  expect brewer.numbers().ends_with(" 25 2")
 }
 
 test "other lines with a colon and an equals sign are prose" {
