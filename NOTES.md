@@ -83,7 +83,10 @@
 - A member at zero stays there, unless all the free members are. Then those that the watcher took to
   zero grow back, in proportion to the values that they had before, even if they weren't in a group
   then. One that he typed as zero stays zero, and so does one that an earlier release took there.
+- If he hasn't reloaded, the free members go on from the numbers that he sees, unless the watcher has
+  since left them all in other proportions. Then they go on from the watcher's values.
 - A group is never broken up. A conflict's note has its line if the conflict needs it, and "for any
-  amounts of" then names all its members. Editing the line is mending a formula.
+  amounts of" then names all its members. One group can be in several notes. Editing the line is mending
+  a formula.
 - A Together line with a mistake counts as a formula that can't be read. One that isn't a list of two
   or more names gets the note on that, whether or not any figure has those names.
