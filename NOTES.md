@@ -1,11 +1,10 @@
 # Notes
 
 ## Open questions
-- **Does a member that no formula uses count toward its group's turn?** Here it does, so hops with an
-  old dry hop among them give way early. The alternative is to go by the other free members alone.
-- **Which proportions count if he hasn't reloaded?** Here it's those that the watcher last left, and
-  not those of the old numbers that his editor still shows. They only differ after a member stayed
-  while the others gave way.
+- **Should a newer figure give way, just to hold an older one at its limit?** Here it doesn't, by rule
+  5. Say he adds `IBU <= 29` and types Hops 10 in one save, which gives 13.2 IBU with all else as it is.
+  IBU is the first to give way, so it's 13.2. The alternative is to bring it to 29 ahead of its turn,
+  by shrinking the batch. The two only differ if something else in the save takes it inside its limit.
 
 ## Rules that must always hold
 1. A figure that I just typed, or marked as locked, is never changed.
@@ -20,6 +19,7 @@
 10. The watcher never changes the proportions among a group's free members, however many times I scale
     it up and down.
 11. Being in a group never changes a figure that I locked or just typed.
+12. When there's no note, every number in the file is within its limits.
 
 ## Other rules that a user would notice
 - A figure stays just typed until the recipe balances or he types another. But one that a conflict
@@ -33,7 +33,8 @@
 - Only a figure that's written with a sign may go below zero.
 - A locked figure may bend within its rounding if nothing else can, and later saves build on that.
 - A new number keeps the decimal places that he typed. It gets more, up to six, if it would otherwise
-  be off by over 1%, or by over 0.0005 between 0.9 and 1.2, where it may be a gravity.
+  be off by over 1%, or by over 0.0005 between 0.9 and 1.2, where it may be a gravity. It gets as many
+  as it takes not to be rounded past a limit.
 - Numbers that he just typed may disagree by that same rounding without being a conflict. A zero is exact.
 - A figure that's fixed keeps the unrounded value behind its number. If that leaves no solution, it
   may be anything from there to the number itself, so that a note is true of the numbers it quotes.
@@ -77,7 +78,8 @@
 - A member is free unless it's locked, just typed or a `?`. The free members all keep their unrounded
   values, or are all multiplied by one factor, which is never negative. So even a lone free member
   can't cross zero. None may grow by more than a figure may.
-- They give way as one figure, with the turn of the free member that was touched least recently.
+- They give way as one figure, with the turn of the free member that was touched least recently,
+  even if no formula uses that member.
 - Typing a member, or working out its `?`, gives the group new proportions. A `?` that no formula uses
   stays a `?`.
 - A member at zero stays there, unless all the free members are. Then those that the watcher took to
@@ -90,3 +92,21 @@
   a formula.
 - A Together line with a mistake counts as a formula that can't be read. One that isn't a list of two
   or more names gets the note on that, whether or not any figure has those names.
+
+### Limits
+- A limit is a line with a name, `<=` or `>=`, and a plain number, which may have a sign. With a unit or
+  anything else but a comment after that, it's a formula that can't be read. So is a limit on a name that
+  no figure has, or that two have.
+- Figures give way, and a `?` is worked out, only within their limits. A group stops when any of its free
+  members would pass one.
+- A figure that's beyond a limit is brought back to it in its own turn, or as near inside as the formulas
+  and the newer figures allow. That isn't typing it. Its group comes along.
+- One that's locked or just typed gets a conflict instead, even if it's only beyond by its rounding.
+- A limit is met if the number in the file meets it. The unrounded value may then stay beyond it, and a
+  fixed figure may still bend. If only the unrounded value meets it, the number just gets more places.
+- In a balanced recipe, removing a limit changes no number, and nor does adding one that's met. If he
+  hasn't reloaded, the save is balanced afresh from the numbers that he sees, under its own limits.
+- A limit doesn't let a figure without a sign go below zero, or any figure grow by more than it may.
+- A `?` that no formula uses stays a `?`, whatever its limits are.
+- In a conflict, a limit counts as a formula, and is only named if the conflict needs it. Editing it is
+  mending a formula.
