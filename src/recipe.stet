@@ -1,7 +1,9 @@
-// The text of a recipe: finding its figures, formulas and groups, and putting new numbers back in.
+// The text of a recipe: finding its figures, formulas, groups and limits, and putting new numbers
+// back in.
 import scan
 import unicode
 import ./formula { Formula }
+import ./limit { Limit }
 import ./number { Number }
 import ./own_lines { version_prefix }
 
@@ -27,6 +29,7 @@ pub data Recipe {
   figures: List<Figure> = [],
   equations: List<Equation> = [],
   groups: List<Group> = [],
+  limits: List<Limit> = [],
   mistakes: List<Text> = [],  // a note on each line that can't be used
   version: Text = "",         // from the version line, and empty if there's none
   tail: Text = "",            // all the text after the last figure's number
@@ -65,6 +68,7 @@ pub spec fn Recipe.reads_as(self, other: Recipe) -> Bool {
   identical(@figures, other.figures)
     and identical(@equations, other.equations)
     and identical(@groups, other.groups)
+    and identical(@limits, other.limits)
     and @mistakes == other.mistakes
 }
 
@@ -72,7 +76,7 @@ const byte_order_mark = "\u{feff}"
 const number_bytes = ascii_set("0123456789.+-?")
 const joiners = "\t,'’/\u{2044}:*×·^+−_"  // and any kind of space or dash
 
-// What may be a formula or a group: a line without its label and its comment.
+// What may be a formula, a limit or a group: a line without its label and its comment.
 data Source { text: Str, kind: Kind }
 type Kind = formula | labeled_formula | group
 
@@ -184,6 +188,16 @@ fn Recipe.add_sources(edit self, sources: [(Int, Source)]) {
       continue
     }
 
+    as_limit = limit.parse(line_number, text, positions) catch formula.UnknownFigure(figure) {
+      @mistakes.push(note_on_unknown(line_number, figure.name))
+      continue
+    }
+
+    if as_limit is some(found) {
+      @limits.push(found)
+      continue
+    }
+
     parsed = formula.parse(text, positions) catch e {
       @mistakes.push(match e {
         formula.Unreadable(problem) =>
@@ -199,7 +213,7 @@ fn Recipe.add_sources(edit self, sources: [(Int, Source)]) {
   }
 
   members = @groups.flat_map(group => group.members)
-  for position in used.union(Set.of(members)) {
+  for position in used.union(Set.of(members + @limits.map(each => each.figure))) {
     figure = @figures[position]
     if repeated.has(position) { @mistakes.push("{figure.name} is given more than once.") }
     if used.has(position) and figure.is_locked and figure.number is none {
@@ -259,6 +273,7 @@ pub fn Recipe.checked_text(self, numbers: [Text], notes: [Text], version: Str) -
 pub fn Recipe.is_rewrite_of(self, model: Recipe, numbers: [Text]) -> Bool {
   @equations == model.equations
     and @groups == model.groups
+    and @limits == model.limits
     and @mistakes == model.mistakes
     and @figures.size == model.figures.size == numbers.size
     and every at in 0..numbers.size { @figures[at].is_rewrite_of(model.figures[at], numbers[at]) }

@@ -142,6 +142,55 @@ test "a member has to be one figure, and be listed once" {
   expect parse("{grains}Together: {lines}").mistakes == [Text(note)]
 }
 
+test "a limit is read in any case and spacing, wherever it stands" {
+  (line, side, bound) = each(
+    ("Pale malt <= 23\n", limit.Side.at_most, 23.0),
+    ("PALE \t MALT>=.5\r\n", :at_least, 0.5),
+    ("  pale malt <=-2.50# Oats >= 2\n", :at_most, -2.5),
+    ("Pale malt\t>=\t+4.  \n", :at_least, 4.0),
+  )
+  is_above = each(true, false)
+  text = if is_above { line + grains } else { grains + line }
+  recipe = parse(text)
+  expect recipe.limits.map(each => (each.line_number, each.figure, each.side, each.number.value))
+    == [(if is_above { 1 } else { 5 }, 0, side, bound)]
+  expect recipe.mistakes == [] and recipe.equations == []
+  expect recipe.text(recipe.numbers(), [], "") == text
+}
+
+test "any other line with <= or >= is a formula that can't be read" {
+  (left, right) = each(
+    ("Rye ", "<= Oats * 5"),
+    ("Rye ", "<= 23 kg"),
+    ("Rye ", ">= 20,5"),
+    ("Rye ", ">= 2e3"),
+    ("Rye ", ">= - 2"),
+    ("Rye ", ">= ?"),
+    ("Rye ", ">="),
+    ("Rye ", "< = 2"),
+    ("Rye ", "<= 2 <= 3"),
+    ("2 * Rye ", "<= 2"),
+    ("(Rye) ", "<= 2"),
+    ("2 ", "<= Rye"),
+  )
+  recipe = parse(grains + left + right)
+  expect recipe.limits == []
+  expect recipe.mistakes == ["Can't read the formula on line 5: expected \"=\" before \"{right}\"."]
+  expect parse("<= 2").mistakes[0].starts_with("Can't read the formula on line 1")
+}
+
+test "a limit in a comment, after a label or on a figure's line is prose" {
+  recipe = parse(grains + each("# Rye <= 2", "Kettle: Rye <= 2", "Spelt: 5 <= 2", "Rye < 2"))
+  expect recipe.limits == [] and recipe.mistakes == []
+}
+
+test "a limit has to be on one figure, which can have several" {
+  expect parse("{grains}Spelt <= 2").mistakes
+    == ["Line 5 needs a figure with a plain number, such as \"Spelt: 1.5\"."]
+  expect parse("{grains}Rye <= 2\nRYE: 2\nRye >= 0").mistakes == ["RYE is given more than once."]
+  expect parse("{grains}Rye <= 2\nRye <= 3\nRye >= 0").limits.size == 3
+}
+
 test "the watcher's lines are replaced, and move to the end" {
   recipe = parse("a: 1 kg\n[balance] {old_note}\n[balance] version {tag}\na = 2")
   expect recipe.version == tag and recipe.equations[0].line_number == 2
@@ -176,6 +225,7 @@ table Piece | text: Str {
   name      | "a"
   label     | "\nbé: "
   group     | "\nTogether: bé,"
+  limit     | "\nbé <="
   colon     | ":"
   digit     | "1"
   point     | "."
@@ -265,6 +315,7 @@ test "the check on a rewritten text notices each kind of difference" {
     "Ale\na: 3 kg\nb: 2\na = b\na = (",
     "Ale\na: 3 kg\nb: 2\na = b\nc: 1",
     "Ale\na: 3 kg\nb: 2\na = b\nTogether: a, b",
+    "Ale\na: 3 kg\nb: 2\na = b\na <= 3",
   )
   expect not parse(other).is_rewrite_of(model, ["3", "2"])
 }
