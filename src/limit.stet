@@ -1,8 +1,8 @@
-// A limit on a figure, such as `Batch <= 23`.
+// A limit on a figure, such as `Batch <= 23`: reading it, and writing numbers that meet it.
 import scan
 import unicode
 import ./formula { UnknownFigure }
-import ./number { Number }
+import ./number { Number, Places }
 
 pub type Side = at_most | at_least
 
@@ -33,4 +33,41 @@ pub fn parse(line_number: Int, text: Str, positions: Map<Text, Size>) -> Limit? 
   if name.is_empty() { return none }
   figure = positions.get(unicode.name_key(name)) else fail UnknownFigure { name }
   Limit { line_number, text, figure, side, number: bound, written }
+}
+
+pub fn Limit.allows(self, value: F64) -> Bool {
+  match @side {
+    :at_most => value <= @number.value
+    :at_least => value >= @number.value
+  }
+}
+
+// Whether a figure that's written like this is within the limit. A "?" is.
+pub fn Limit.is_met_by(self, written: Str) -> Bool {
+  shown = number.parse(written) else return true
+  @allows(shown.value)
+}
+
+pub fn are_met(limits: [Limit], written: Str) -> Bool {
+  limits.all(limit => limit.is_met_by(written))
+}
+
+// Does what `number.write` does, but adds places rather than round the value past a limit.
+pub fn write(value: F64, places: Places, has_sign: Bool, limits: [Limit]) -> Text {
+  claim number.is_rounding(result, value) and are_met(limits, result)
+
+  usual = number.write(value, places, has_sign)
+  if are_met(limits, usual) { return usual }
+
+  // If no places are enough, the value is all but at a limit, whose own number will do.
+  longer = List.filled_by(18 - places, more => number.to_places(value, places + more, has_sign))
+  for text in longer + limits.map(limit => limit.spelled(has_sign)) {
+    if number.is_rounding(text, value) and are_met(limits, text) { return text }
+  }
+
+  panic("a value is within its limits, or one of their numbers stands for it")
+}
+
+fn Limit.spelled(self, has_sign: Bool) -> Text {
+  number.sign(@number.value, has_sign) + @written.trim_prefix("+").trim_prefix("-")
 }

@@ -58,9 +58,12 @@ pub fn write(value: F64, places: Places, has_sign: Bool) -> Text {
   panic("17 places stand for any finite value")
 }
 
-fn to_places(value: F64, places: Size, has_sign: Bool) -> Text {
-  sign = if value < 0.0 { "-" } else if has_sign { "+" } else { "" }
-  sign + value.abs().to_fixed(places)
+pub fn to_places(value: F64, places: Size, has_sign: Bool) -> Text {
+  sign(value, has_sign) + value.abs().to_fixed(places)
+}
+
+pub fn sign(value: F64, has_sign: Bool) -> Str {
+  if value < 0.0 { "-" } else if has_sign { "+" } else { "" }
 }
 
 // The places that show three significant digits, for a figure that never had a number.
