@@ -9,23 +9,54 @@ pub data Candidate {
   fixed_to: Range? = none,
   // For a free member of a group, its multiple of the group's factor, which is a candidate too.
   share: Share? = none,
+  bounds: List<Bound> = [],
 }
 
-fn Candidate.allowed(self) -> Range { @fixed_to else @possible }
+// What one limit asks of a candidate.
+pub data Bound {
+  position: Size,  // limits are numbered after the formulas, and count among them in a conflict
+  range: Range,    // where the figure may go, if it isn't fixed
+  is_met: Bool,    // by the number that's written, which is all that's asked of a fixed figure
+}
 
-// Whether the value is the one that the figure has, or one that it may move to.
-pub spec fn Candidate.may_be(self, value: F64) -> Bool { value == @value or @allowed().has(value) }
+fn Candidate.allowed(self) -> Range { @range_under(@bounds) }
 
-// Returns values that satisfy the formulas, or none if the fixed figures leave no way to. Each
-// figure in `keep_order` keeps its exact value unless that would move an earlier one, or leave no
-// solution. The formulas have to have their shares in them already.
+fn Candidate.range_under(self, bounds: [Bound]) -> Range {
+  rounding = @fixed_to else return @range_if_free(bounds)
+  if bounds.all(bound => bound.is_met) { rounding } else { Range.empty() }
+}
+
+fn Candidate.range_if_free(self, bounds: [Bound]) -> Range {
+  var range = @possible
+  for bound in bounds { range = range.overlap(bound.range) }
+  range
+}
+
+fn Candidate.bounds_among(self, chosen: [Size]) -> List<Bound> {
+  @bounds.filter(bound => chosen.has(bound.position))
+}
+
+// The value that it would keep: the one that it has, or else the limit that it's beyond.
+fn Candidate.wanted(self) -> F64 {
+  if @bounds.is_empty() or @fixed_to is not none { @value } else { @allowed().nearest(@value) }
+}
+
+// Whether the value is the one that the figure would keep, or one that it may move to.
+pub spec fn Candidate.may_be(self, value: F64) -> Bool {
+  value == @wanted() or @allowed().has(value)
+}
+
+// Returns values that satisfy the formulas, or none if the fixed figures and the limits leave no
+// way to. Each figure in `keep_order` keeps its exact value, or is brought back to its limit,
+// unless that would move an earlier one, or leave no solution. The formulas have to have their
+// shares in them already.
 pub fn balance(formulas: [Formula], candidates: [Candidate], keep_order: [Size]) -> List<F64>? {
   claim if result is some(values) { formulas.all(formula => formula.holds(values)) }
   claim if result is some(values) {
     values.size == candidates.size and every at, value in values { candidates[at].may_be(value) }
   }
 
-  start = candidates.map(candidate => candidate.value)
+  start = candidates.map(candidate => candidate.wanted())
   var ranges = candidates.map(candidate => candidate.allowed())
   var solution = try solver.solve(formulas, ranges, start, start)
   wide = factors_of(candidates).filter(factor => is_wide(formulas, factor))
@@ -54,12 +85,12 @@ pub fn balance(formulas: [Formula], candidates: [Candidate], keep_order: [Size])
   solution
 }
 
-// Whether each figure has all the range that it's allowed, or else just the value that it has now,
-// or just another that it may have.
+// Whether each figure has all the range that it's allowed, or else just the value that it would
+// keep, or just another that it may have.
 spec fn are_narrowed(ranges: [Range], candidates: [Candidate]) -> Bool {
   ranges.size == candidates.size and every at, range in ranges {
     identical(range, candidates[at].allowed())
-      or identical(range, Range.only(candidates[at].value))
+      or identical(range, Range.only(candidates[at].wanted()))
       or (identical(range.low, range.high) and candidates[at].may_be(range.low))
   }
 }
@@ -108,7 +139,7 @@ fn has_room(
 
 // Formulas, fixed figures and groups that can't all hold, though they could without any one of
 // them. It has no figures if the rest can't hold whatever the figures are. A group goes by its
-// factor.
+// factor, and a limit counts as a formula.
 pub data Conflict { formulas: List<Size>, figures: List<Size>, factors: List<Size> = [] }
 
 // Returns those of the `earlier` conflicts that still stand, and then conflicts among the other
@@ -119,7 +150,9 @@ pub fn conflicts(
   earlier: [Conflict] = [],
 ) -> List<Conflict> {
   fixed = positions(candidates.size).filter(at => candidates[at].fixed_to is not none)
-  all = positions(formulas.size)
+
+  // The limits come first, so that none is blamed if there's a conflict without it.
+  all = limits_of(candidates) + positions(formulas.size)
   var found = List<Conflict>()
   for was in earlier {
     // Its formulas may have moved, so if those in their place hold, it's looked for among them all.
@@ -156,7 +189,12 @@ fn find_conflict(
   if involved.is_empty() { panic("with no formulas, there's nothing to conflict") }
   figures =
     essential(fixed, chosen => not can_hold(formulas, involved, candidates, chosen, factors))
-  Conflict { formulas: involved, figures, factors }
+  Conflict { formulas: involved.sorted(), figures, factors }
+}
+
+fn limits_of(candidates: [Candidate]) -> List<Size> {
+  bounds = candidates.flat_map(candidate => candidate.bounds)
+  Set.of(bounds.map(bound => bound.position)).keys().sorted()
 }
 
 fn positions(count: Size) -> List<Size> { List.filled_by(count, at => at) }
@@ -170,14 +208,22 @@ fn can_hold(
   fixed: [Size],
   factors: [Size],
 ) -> Bool {
-  start = candidates.map(candidate => candidate.value)
-  var ranges = candidates.map(candidate => candidate.possible)
-  for figure in fixed { ranges[figure] = candidates[figure].allowed() }
+  start = candidates.map(candidate => candidate.wanted())
+  var ranges = candidates.map(candidate => candidate.range_if_free(candidate.bounds_among(chosen)))
+  for figure in fixed {
+    ranges[figure] = candidates[figure].range_under(candidates[figure].bounds_among(chosen))
+  }
+
+  for factor in factors_of(candidates) {
+    if not factors.has(factor) { ranges[factor] = candidates[factor].possible }
+  }
+
   shares = candidates.map(candidate => {
     if candidate.share is some(share) and factors.has(share.factor) { some(share) } else { none }
   })
 
-  solver.solve(chosen.map(at => formulas[at].with_shares(shares)), ranges, start, start) is not none
+  tied = chosen.filter(at => at < formulas.size).map(at => formulas[at].with_shares(shares))
+  solver.solve(tied, ranges, start, start) is not none
 }
 
 // Leaves out every item that the rest still conflict without.
@@ -202,7 +248,7 @@ pub fn undetermined(
   blanks: [Size],
 ) -> List<Size> {
   var ranges = solution.map(value => Range.only(value))
-  for blank in blanks { ranges[blank] = candidates[blank].possible }
+  for blank in blanks { ranges[blank] = candidates[blank].allowed() }
   blanks.filter(blank => {
     nudges(solution[blank].abs()).any(nudge => has_room(formulas, ranges, solution, blank, nudge))
   })

@@ -55,6 +55,44 @@ test "no figure is blamed for formulas that contradict each other" {
     == [Conflict { formulas: [0, 1], figures: [] }]
 }
 
+fn Candidate.between(take self, low: F64, high: F64, position: Size = 1) -> Candidate {
+  range = Range { low, high }
+  Candidate { ..self, bounds: @bounds + [Bound { position, range, is_met: range.has(@value) }] }
+}
+
+test "a figure gives way within its limits, or is passed over" {
+  (b, c) = (free(5.0), free(5.0).between(4.0, 7.0))
+  expect balanced("a = b + c", [fixed(12.0), b, c], [0, 1, 2]) == "12.00 5.00 7.00"
+  expect balanced("a = b + c", [fixed(13.0), b, c], [0, 1, 2]) == "13.00 8.00 5.00"
+  expect balanced("a = b + c", [fixed(8.0), b, c], [0, 1, 2]) == "8.00 3.00 5.00"
+}
+
+test "a figure that's beyond a limit is brought back to it, and the others give way in turn" {
+  candidates = [free(10.0).between(0.0, 8.0), free(5.0), free(5.0)]
+  expect balanced("a = b + c", candidates, each([0, 1, 2], [1, 2, 0])) == "8.00 5.00 3.00"
+  expect balanced("a = b + c", candidates, [2, 0, 1]) == "8.00 3.00 5.00"
+}
+
+test "a fixed figure's number has to meet its limits, though its rounding needn't" {
+  expect balanced("a = 5.04", [fixed(5.0).between(0.0, 5.0)], [0]) == "5.04"
+  expect balanced("a = a", [fixed(5.0).between(0.0, 4.99)], [0]) is none
+}
+
+test "a conflict has just the limits that it needs" {
+  b = free(1.0).between(0.5, 9.0, 2).between(0.0, 2.0, 3)
+  formulas = formulas_of(["a = b + c", "d = c"])
+  expect conflicts(formulas, [fixed(6.0), b, fixed(1.0), free(1.0).between(0.0, 9.0, 4)])
+    == [Conflict { formulas: [0, 3], figures: [0, 2] }]
+  expect conflicts(formulas, [fixed(1.0), b, fixed(6.0), free(1.0)])
+    == [Conflict { formulas: [0], figures: [0, 2] }]
+}
+
+test "a limit can conflict with no more than its figure, or another limit" {
+  crossed = free(1.0).between(3.0, 9.0, 1).between(0.0, 2.0, 2)
+  expect conflicts([], [fixed(6.0).between(0.0, 5.0, 0), crossed])
+    == [Conflict { formulas: [0], figures: [0] }, Conflict { formulas: [1, 2], figures: [] }]
+}
+
 // A member of the group whose factor is f.
 fn member(value: F64) -> Candidate {
   Candidate { ..free(value), share: Share { factor: 5, size: value } }
@@ -82,6 +120,12 @@ test "a blank needs formulas that settle it" {
   formulas = formulas_of(["a = b + c", "d = 2 * a", "e + f = 0"])
   expect undetermined(formulas, candidates, [3.0, 1.0, 2.0, 6.0, 0.0, 0.0], [1, 2, 3, 4, 5])
     == [1, 2]
+}
+
+test "limits can settle blanks" {
+  candidates = [free(1.0).between(0.0, 4.0), free(1.0).between(0.0, 6.0)]
+  expect undetermined(formulas_of(["a + b = 10"]), candidates, [4.0, 6.0], [0, 1]) == []
+  expect undetermined(formulas_of(["a + b = 9"]), candidates, [4.0, 5.0], [0, 1]) == [0, 1]
 }
 
 test "a blank is settled even if it comes to a trace above zero" {

@@ -9,7 +9,13 @@ pub data Range { low: F64, high: F64 }
 
 pub fn Range.only(value: F64) -> Range { Range { low: value, high: value } }
 pub fn Range.has(self, value: F64) -> Bool { @low <= value <= @high }
-fn Range.nearest(self, value: F64) -> F64 { value.clamp(@low, @high) }
+pub fn Range.nearest(self, value: F64) -> F64 { value.clamp(@low, @high) }
+pub fn Range.empty() -> Range { Range { low: 1.0, high: 0.0 } }
+pub fn Range.is_empty(self) -> Bool { @low > @high }
+
+pub fn Range.overlap(self, other: Range) -> Range {
+  Range { low: max(@low, other.low), high: min(@high, other.high) }
+}
 
 // Returns a value for each figure, or none if it finds no solution. The search begins at `start`,
 // and then at `fallback`. Figures stay at `start` unless they're tied to a formula that's off
@@ -17,6 +23,7 @@ fn Range.nearest(self, value: F64) -> F64 { value.clamp(@low, @high) }
 pub fn solve(formulas: [Formula], ranges: [Range], start: [F64], fallback: [F64]) -> List<F64>? {
   claim if result is some(solution) { is_solution(formulas, ranges, solution) }
 
+  if ranges.any(range => range.is_empty()) { return none }
   var values = List.filled_by(ranges.size, at => ranges[at].nearest(start[at]))
   for group in groups(formulas, ranges) {
     if group.formulas.all(at => formulas[at].holds(values)) { continue }
