@@ -17,6 +17,8 @@ pub data Bound {
   position: Size,  // limits are numbered after the formulas, and count among them in a conflict
   range: Range,    // where the figure may go, if it isn't fixed
   is_met: Bool,    // by the number that's written, which is all that's asked of a fixed figure
+  // How far a group's member may pass the range, since a product can't come to every value.
+  margin: F64 = 0.0,
 }
 
 fn Candidate.allowed(self) -> Range { @range_under(@bounds) }

@@ -10,6 +10,7 @@ pub data Range { low: F64, high: F64 }
 pub fn Range.only(value: F64) -> Range { Range { low: value, high: value } }
 pub fn Range.has(self, value: F64) -> Bool { @low <= value <= @high }
 pub fn Range.nearest(self, value: F64) -> F64 { value.clamp(@low, @high) }
+pub fn Range.all() -> Range { Range { low: -F64.infinity(), high: F64.infinity() } }
 pub fn Range.empty() -> Range { Range { low: 1.0, high: 0.0 } }
 pub fn Range.is_empty(self) -> Bool { @low > @high }
 

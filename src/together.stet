@@ -1,6 +1,6 @@
 // Makes the free members of each group give way as one figure: the factor that they're multiplied
 // by.
-import ./choice { Candidate }
+import ./choice { Bound, Candidate }
 import ./formula { Formula, Share }
 import ./memory { Amount }
 import ./solver { Range }
@@ -89,10 +89,32 @@ fn factor(members: [Size], alone: [Candidate], amounts: [Amount]) -> Candidate {
   unit = unit_of(members, amounts)
 
   // No member may grow by more than it could alone.
-  limits = members.map(at => alone[at].possible.high / (size_of(at, members, amounts) / unit).abs())
+  highs = members.map(at => alone[at].possible.high / (size_of(at, members, amounts) / unit).abs())
+  bounds = members.flat_map(at => {
+    size = size_of(at, members, amounts) / unit
+    alone[at].bounds.map(bound => Bound { ..bound, range: factors_within(bound, size) })
+  })
+
   Candidate {
     value: if are_zero(members, amounts) { 0.0 } else { unit },
-    possible: Range { low: 0.0, high: limits.min_by(each => each) else 1.0 },
+    possible: Range { low: 0.0, high: highs.min_by(each => each) else 1.0 },
+    bounds,
+  }
+}
+
+// The factors that keep a member of this size within the bound.
+fn factors_within(bound: Bound, size: F64) -> Range {
+  range = Range { low: bound.range.low - bound.margin, high: bound.range.high + bound.margin }
+  if size == 0.0 {
+    return if bound.range.has(0.0) { Range.all() } else { Range.empty() }
+  }
+
+  // A quotient may have been rounded the wrong way.
+  (least, most) = if size > 0.0 { (range.low, range.high) } else { (range.high, range.low) }
+  (low, high) = (least / size, most / size)
+  Range {
+    low: if range.has(size * low) { low } else { low.nextafter(F64.infinity()) },
+    high: if range.has(size * high) { high } else { high.nextafter(-F64.infinity()) },
   }
 }
 
