@@ -32,18 +32,20 @@ pub data Known {
 
 pub type Status = unreadable | unsolved | balanced(formulas: List<Text>)
 
-// A conflict that he got a note on: its formulas' positions, and the figures that the note named.
+// A conflict that he got a note on: the positions of its formulas and limits, and the figures that
+// the note named.
 pub data Dispute {
   formulas: List<Size>,
   keys: List<Text>,
-  is_structural: Bool = false,  // a group can't hold with the formulas, whichever figures are fixed
+  // A group or a limit can't hold with the formulas, whichever figures are fixed.
+  is_structural: Bool = false,
 }
 
 // A save's formulas, locks and groups, and the disputes that stood before it. Saving it again
 // begins from the same disputes, and not from those that it led to, so it's sure to get the same
 // notes. The same goes for the replacements.
 pub data Basis {
-  formulas: List<Text>,
+  formulas: List<Text>,  // and then the limits
   locks: List<Bool>,
   groups: List<List<Size>> = [],
   disputes: List<Dispute>,
@@ -104,13 +106,15 @@ spec fn Memory.keeps_hold(self, recipe: Recipe, figure: Figure) -> Bool {
   }
 }
 
-// Whether the recipe has the very numbers and formulas that were last found to balance.
+// Whether the recipe has the very numbers and formulas that were last found to balance, and those
+// numbers meet whatever limits it has now.
 pub fn Memory.is_unedited(self, recipe: Recipe) -> Bool {
   // Such a save isn't solved again, so no edit to a formula or a number may pass for one.
   claim result
     == (@status is :balanced(formulas)
       and formulas == recipe.equations.map(equation => equation.text)
       and recipe.mistakes.is_empty()
+      and recipe.is_within_limits()
       and every figure in recipe.figures {
         any known in @figures { known.key == figure.key and known.seen == figure.written }
       })
@@ -118,6 +122,7 @@ pub fn Memory.is_unedited(self, recipe: Recipe) -> Bool {
   @status is :balanced(formulas)
     and formulas == recipe.formula_texts()
     and recipe.mistakes.is_empty()
+    and recipe.is_within_limits()
     and recipe.figures.all(figure => @has_seen(figure))
 }
 
@@ -216,7 +221,7 @@ pub fn Memory.after_save(self, recipe: Recipe) -> Memory {
   status: Status = if recipe.mistakes.is_empty() { :unsolved } else { :unreadable }
   replacements = @replacements_after(recipe)
   basis = Basis {
-    formulas: recipe.formula_texts(),
+    formulas: recipe.formula_and_limit_texts(),
     locks: recipe.locks(),
     groups: recipe.members(),
     disputes,
@@ -245,7 +250,7 @@ fn names(disputes: [Dispute], key: Str) -> Bool { disputes.any(dispute => disput
 
 fn Memory.is_repeated_by(self, recipe: Recipe) -> Bool {
   @basis is some(basis)
-    and basis.formulas == recipe.formula_texts()
+    and basis.formulas == recipe.formula_and_limit_texts()
     and basis.locks == recipe.locks()
     and basis.groups == recipe.members()
     and @has_figures_of(recipe)

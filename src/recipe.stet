@@ -40,6 +40,20 @@ pub fn Recipe.locks(self) -> List<Bool> { @figures.map(figure => figure.is_locke
 pub fn Recipe.members(self) -> List<List<Size>> { @groups.map(group => group.members) }
 pub fn Recipe.formula_texts(self) -> List<Text> { @equations.map(equation => equation.text) }
 
+// A conflict counts the limits among the formulas, after the equations.
+pub fn Recipe.formula_and_limit_texts(self) -> List<Text> {
+  @formula_texts() + @limits.map(each => each.text)
+}
+
+pub fn Recipe.limits_on(self, figure: Size) -> List<Limit> {
+  @limits.filter(each => each.figure == figure)
+}
+
+// Whether every number in the text is within its limits.
+pub fn Recipe.is_within_limits(self) -> Bool {
+  every at in 0..@figures.size { limit.are_met(@limits_on(at), @figures[at].written) }
+}
+
 // The positions of the figures that some formula uses.
 pub fn Recipe.used_figures(self) -> Set<Size> {
   claim every equation in @equations {
@@ -49,7 +63,8 @@ pub fn Recipe.used_figures(self) -> Set<Size> {
   Set.of(@equations.flat_map(equation => equation.formula.figures))
 }
 
-// Those and the groups' members, but for a "?" that no formula could work out.
+// Those, the groups' members and the figures with limits, but for a "?" that no formula could work
+// out.
 pub fn Recipe.related_figures(self) -> Set<Size> {
   claim every equation in @equations {
     every at in equation.formula.figures { result.has(at) }
@@ -59,8 +74,8 @@ pub fn Recipe.related_figures(self) -> Set<Size> {
     every at in group.members { result.has(at) or @figures[at].number is none }
   }
 
-  members = @groups.flat_map(group => group.members)
-  @used_figures().union(Set.of(members.filter(at => @figures[at].number is not none)))
+  others = @groups.flat_map(group => group.members) + @limits.map(each => each.figure)
+  @used_figures().union(Set.of(others.filter(at => @figures[at].number is not none)))
 }
 
 // Whether the two differ in no more than their version lines and the text after the last number.

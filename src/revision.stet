@@ -1,5 +1,6 @@
 // Decides what becomes of one save: which numbers change, or which notes it gets instead.
-import ./choice { Candidate, Conflict }
+import ./choice { Bound, Candidate, Conflict }
+import ./limit { Limit }
 import ./memory { Amount, Dispute, Known, Memory, Settled }
 import ./notes
 import ./number
@@ -124,7 +125,7 @@ fn rebalance(recipe: Recipe, saved: Memory) -> Revision {
   related = recipe.related_figures()
   settled = List.filled_by(recipe.figures.size, at => {
     solved: F64? = if related.has(at) { values[at] } else { none }
-    settle(recipe.figures[at], saved.figures[at], solved).map(kept => {
+    settle(recipe.figures[at], saved.figures[at], recipe.limits_on(at), solved).map(kept => {
       Settled { ..kept, before_zero: amounts[at].changed_to(kept.value).before_zero }
     })
   })
@@ -162,9 +163,14 @@ fn solve(recipe: Recipe, known: [Known], amounts: [Amount], earlier: [Dispute]) 
   if not recipe.mistakes.is_empty() { fail Unsolved { notes: recipe.mistakes, disputes: none } }
 
   formulas = recipe.equations.map(equation => equation.formula)
-  alone = List.filled_by(known.size, at => candidate(recipe.figures[at], known[at]))
-  groups = free_members(recipe, known)
   related = recipe.related_figures()
+  alone = List.filled_by(known.size, at => {
+    unlimited = candidate(recipe.figures[at], known[at])
+    bounds = if related.has(at) { bounds_on(recipe, at, unlimited.value) } else { [] }
+    Candidate { ..unlimited, bounds }
+  })
+
+  groups = free_members(recipe, known)
   blanks = related.keys().filter(at => recipe.figures[at].number is none).sorted()
   keep_order = related.keys()
     .filter(at => recipe.figures[at].number is not none)
@@ -230,7 +236,8 @@ pub fn with_disputes(recipe: Recipe, last: Memory) -> Memory {
 
 fn dispute_of(recipe: Recipe, conflict: Conflict) -> Dispute {
   keys = notes.named_figures(recipe, conflict).map(at => recipe.figures[at].key)
-  is_structural = conflict.figures.is_empty() and not conflict.factors.is_empty()
+  has_limit = conflict.formulas.any(at => at >= recipe.equations.size)
+  is_structural = conflict.figures.is_empty() and (has_limit or not conflict.factors.is_empty())
   Dispute { formulas: conflict.formulas, keys, is_structural }
 }
 
@@ -305,9 +312,36 @@ fn candidate(figure: Figure, known: Known) -> Candidate {
   Candidate { value, possible, fixed_to: if is_fixed(figure, known) { rounding } else { none } }
 }
 
+// Returns what its limits ask of a figure, which has this unrounded value.
+fn bounds_on(recipe: Recipe, at: Size, value: F64) -> List<Bound> {
+  figure = recipe.figures[at]
+  is_within = figure.number is not none and limit.are_met(recipe.limits_on(at), figure.written)
+  var bounds = List<Bound>()
+  for index, each in recipe.limits {
+    if each.figure != at { continue }
+
+    // A number that he sees within its limits needn't change, whatever it was rounded from.
+    (end, margin) = if is_within and not each.allows(value) {
+      (value, 0.0)
+    } else {
+      (each.number.value, min(1e-14 * each.number.value.abs(), each.number.slack()))
+    }
+
+    range = match each.side {
+      :at_most => Range { ..Range.all(), high: end }
+      :at_least => Range { ..Range.all(), low: end }
+    }
+
+    position = recipe.equations.size + index
+    bounds.push(Bound { position, range, is_met: each.is_met_by(figure.written), margin })
+  }
+
+  bounds
+}
+
 // Decides how a figure is written, given the value that was found for it, if it's a related one.
 // Returns none for a blank that stays blank.
-fn settle(figure: Figure, known: Known, solved: F64?) -> Settled? {
+fn settle(figure: Figure, known: Known, limits: [Limit], solved: F64?) -> Settled? {
   claim if is_fixed(figure, known) and result is some(kept) { kept.written == figure.written }
   claim if solved is some(value) { result is some(kept) and identical(kept.value, value) }
   claim if solved is some(value) and is_within_rounding_if_fixed(figure, known, value) {
@@ -318,15 +352,16 @@ fn settle(figure: Figure, known: Known, solved: F64?) -> Settled? {
     value = solved else return none
     if is_fixed(figure, known) { panic("a locked blank is a mistake, and no blank is held") }
     places = known.settled?.places else number.usual_places(value)
-    return Settled { written: number.write(value, places, had_sign(known)), value, places }
+    return Settled { written: limit.write(value, places, had_sign(known), limits), value, places }
   }
 
   was = unchanged(figure, known)
     else Settled { written: figure.written, value: typed.value, places: typed.places }
   value = solved else was.value
-  if is_fixed(figure, known) or typed.stands_for(value) { return Settled { ..was, value } }
+  is_still_right = typed.stands_for(value) and limit.are_met(limits, figure.written)
+  if is_fixed(figure, known) or is_still_right { return Settled { ..was, value } }
 
-  Settled { ..was, written: number.write(value, was.places, typed.has_sign), value }
+  Settled { ..was, written: limit.write(value, was.places, typed.has_sign, limits), value }
 }
 
 // The watcher's own numbers are never taken for an edit. If he saves a recipe with the numbers that
