@@ -89,3 +89,141 @@ test "a limit on no figure gets a note, and so does one that isn't a plain numbe
   expect brewer.change("Kettle <= 23", "Batch <= Pale * 5") == ""
   expect brewer.notes[0] == `Can't read the formula on line 11: expected "=" before "<= Pale * 5".`
 }
+
+test "a number that meets its limit stays, though it was rounded from beyond it" {
+  var brewer = seen("a: 10\nb: ?\nc: 1\nd: 1\nb = a / 3\nd = c\n#\n")
+  expect change(edit brewer, "#", "b <= 3.33") == ""
+  expect change(edit brewer, "c: 1", "c: 2") == "d 2" and change(edit brewer, "b", "e") == ""
+  expect change(edit brewer, "3.33\nc", "3.33 locked\nc") == ""
+  expect change(edit brewer, "c: 2", "c: 3") == "d 3"
+  expect seen(brewer.file).numbers() == "10 3.33 3 3"
+}
+
+test "a number that was only rounded past a new limit gets more places, unless it's locked" {
+  var brewer = seen("a: 20\nb: ?\nb = a / 3\n#\n")
+  if each(true, false) {
+    expect change(edit brewer, "#", "b <= 6.668") == "b 6.667"
+    expect change(edit brewer, "20", "10") == "b 3.33"
+  } else {
+    brewer.replace("6.67", "6.67 locked")
+    expect brewer.change("#", "b <= 6.668") == ""
+    expect brewer.notes == conflict("formula on line 4", "b at 6.67 (locked)")
+  }
+}
+
+test "limits that cross inside a number's rounding are still a conflict" {
+  var brewer = seen("a: 10\nb: ?\nb = a / 3\n#\n")
+  expect brewer.change("#", "b <= 3.33\nb >= 3.331") == ""
+  expect brewer.notes[0]
+    == "Conflict: the formulas on lines 4 and 5 can't hold for any amounts of b."
+}
+
+test "a number that he types beyond a limit is a conflict, until he answers it" {
+  var brewer = Brewer { ..seen(limited), reloads: each(true, false) }
+  too_full = conflict("formula on line 11", "Batch at 23.1 (just typed)")
+  expect brewer.change("20.0", "23.1") == "" and brewer.notes == too_full
+  expect brewer.change("30 g", "40 g") == "" and brewer.notes == too_full
+  (from, to) = each(("23.1", "23"), (kettle, ""), (kettle, "Batch <= 24"))
+  expect change(edit brewer, from, to).starts_with("OG 1.048")
+
+  var fresh = Brewer { buffer: limited.replace("20.0", "23.1") }
+  expect fresh.save() == "" and fresh.notes == too_full
+}
+
+test "a limit's conflict keeps its note while he types another figure" {
+  var brewer = Brewer { ..asking_too_much(), reloads: each(true, false) }
+  (from, to) = each(("30 g", "40 g"), ("20.0", "22.0"), ("20.0", "27.7"), (">= 45", ">= 70"))
+  expect brewer.change(from, to) == "" and brewer.notes == too_thin
+}
+
+test "a limit's conflict for any amounts keeps its note when he locks a figure that it names" {
+  var brewer = seen("a: 1\nb: 6\nb = a + 5\n#\n")
+  expect brewer.change("#", "b <= 4") == ""
+  note = "Conflict: the formulas on lines 3 and 4 can't hold for any amounts of a and b."
+  expect brewer.notes[0] == note
+  expect brewer.change("a: 1", "a: 1 locked") == "" and brewer.notes[0] == note
+  expect change(edit brewer, "b <= 4", "") == ""
+}
+
+test "being brought back to a limit isn't being typed" {
+  var brewer = Brewer { ..seen(limited), reloads: each(true, false) }
+  expect change(edit brewer, kettle, "IBU <= 29") == "Hops 22, IBU 29.0"
+  _ = change(edit brewer, "60 min", "50 min")
+  expect brewer.numbers()
+    == if brewer.reloads {
+      "72 20.0 5.00 22 50 1.055 27.6"
+    } else {
+      "72 20.0 5.00 23 50 1.055 29.0"
+    }
+}
+
+test "no newer figure gives way just to hold an older one at its limit" {
+  var brewer = Brewer { ..seen(limited), reloads: each(true, false) }
+  brewer.replace(kettle, "IBU <= 29")
+  if each(true, false) { _ = brewer.save() }
+  _ = change(edit brewer, if brewer.buffer.contains("22 g") { "22 g" } else { "30 g" }, "10 g")
+  expect brewer.numbers() == "72 20.0 5.00 10 60 1.055 13.2"
+}
+
+test "a ? that would be beyond its limit makes another figure give way, or gets a note" {
+  var brewer = seen("a: 10.00\nb: 20\nb = 2 * a\nb <= 23\n")
+  brewer.replace("b: 20", "b: ?")
+  if each(true, false) {
+    expect change(edit brewer, "2 * a", "4 * a") == "a 5.75, b 23"
+  } else {
+    expect brewer.change("10.00", "12") == ""
+    expect brewer.notes == conflict("formulas on lines 3 and 4", "a at 12 (just typed)")
+  }
+}
+
+test "a figure that no formula uses is brought back too, but its ? stays" {
+  var brewer = seen("a: 10\nb: ?\n#\n")
+  expect change(edit brewer, "#", "a >= 12.5\na >= 11\nb >= 3\nb <= 2") == "a 12.5"
+}
+
+test "a limit doesn't take a figure below zero unless it has a sign" {
+  var brewer = seen("a: +1.0\nb: 1.0\n#\n#\n")
+  expect change(edit brewer, "#\n#", "a <= -2\n#") == "a -2.0"
+  expect brewer.change("#", "b <= -2") == ""
+  expect brewer.notes[0] == "Conflict: the formula on line 4 can't hold for any amounts of b."
+}
+
+const grist = "Pale: 5.00\nOats: 0.70\nSum: ?\nSum = Pale + Oats\nTogether: Pale, Oats\n#\n"
+
+test "a member's limit takes its group along, or is named with it" {
+  var brewer = seen(grist)
+  expect change(edit brewer, "#", "Oats <= 0.35") == "Pale 2.50, Oats 0.35, Sum 2.85"
+  expect brewer.change("2.85", "4") == ""
+  expect brewer.notes == conflict("formulas on lines 4, 5 and 6", "Sum at 4 (just typed)")
+}
+
+type Hundredths = Int where 1 <= it <= 2000
+
+test "limits that leave a group just one factor are met" (pale: Hundredths) {
+  var brewer = seen(grist)
+  (most, oats) = (F64.from_decimal(pale, -2).to_fixed(2), F64.from_decimal(14 * pale, -4))
+  other = each("Pale >= {most}", "Oats >= {oats.to_fixed(4)}")
+  _ = change(edit brewer, "#", "Pale <= {most}\n{other}")
+  expect brewer.numbers().starts_with("{most} ")
+}
+
+test "a member is brought to a limit that has more digits than the arithmetic" (digits: u32) {
+  var brewer = seen(grist)
+  most = "4.12345678{digits}"
+  _ = change(edit brewer, "#", "Pale <= {most}\nOats <= 0.6")
+  brewer.replace("Oats <= 0.6", "Pale >= 4.12345678")
+  expect brewer.save().starts_with("Pale 4.1234567") and brewer.notes == []
+}
+
+// The last release wrote this, when it couldn't read the limit.
+const old_history = `{"versions":[{"tag":"","memory":{"figures":[{"key":"a","seen":"4","age":0,`
+  + `"is_held":true,"settled":{"written":"1","value":1,"places":0}},{"key":"b","seen":"2",`
+  + `"age":1,"is_held":false,"settled":{"written":"2","value":2,"places":0}}],`
+  + `"status":"unreadable","disputes":[],"basis":{"formulas":["b = 2 * a"],"locks":[false,false],`
+  + `"groups":[],"disputes":[],"replacements":[]},"replacements":[]}}]}`
+
+test "a limit that the last release couldn't read is met, from its history" {
+  var brewer = Brewer { buffer: "a: 4\nb: 2\nb = 2 * a\nb <= 9\n", history: old_history }
+  expect brewer.save() == "b 8" and brewer.notes == []
+  expect change(edit brewer, "<= 9", "<= 6") == "a 3, b 6"
+}
