@@ -1,4 +1,5 @@
 // Chooses which figures give way, and finds out why when none can.
+import ./approach
 import ./formula { Formula, Share }
 import ./solver { Range }
 
@@ -50,8 +51,8 @@ pub spec fn Candidate.may_be(self, value: F64) -> Bool {
 
 // Returns values that satisfy the formulas, or none if the fixed figures and the limits leave no
 // way to. Each figure in `keep_order` keeps its exact value, or is brought back to its limit,
-// unless that would move an earlier one, or leave no solution. The formulas have to have their
-// shares in them already.
+// unless that would move an earlier one, or leave no solution. One that can't be at its limit comes
+// as near as it can. The formulas have to have their shares in them already.
 pub fn balance(formulas: [Formula], candidates: [Candidate], keep_order: [Size]) -> List<F64>? {
   claim if result is some(values) { formulas.all(formula => formula.holds(values)) }
   claim if result is some(values) {
@@ -79,9 +80,17 @@ pub fn balance(formulas: [Formula], candidates: [Candidate], keep_order: [Size])
       narrowed[figure] = Range.only(start[figure])
     }
 
-    solution = solver.solve(formulas, narrowed, start, solution) else return false
-    (ranges, has_narrowed) = (narrowed, true)
-    true
+    if solver.solve(formulas, narrowed, start, solution) is some(kept) {
+      (solution, ranges, has_narrowed) = (kept, narrowed, true)
+      return true
+    }
+
+    if figures is [figure] and start[figure] != candidates[figure].value {
+      solution = approach.nearest(formulas, ranges, start, solution, figure) else return false
+      (ranges[figure], has_narrowed) = (Range.only(solution[figure]), true)
+    }
+
+    false
   })
 
   solution

@@ -165,6 +165,45 @@ test "no newer figure gives way just to hold an older one at its limit" {
   expect brewer.numbers() == "72 20.0 5.00 10 60 1.055 13.2"
 }
 
+// He has typed the IBU since the boil, and locked the rest but for the hops.
+fn minding_bitterness() -> Brewer {
+  var brewer = seen(limited.replace(" L", " L locked").replace(" kg", " kg locked"))
+  expect change(edit brewer, "39.5", "38.0") == "Boil 52"
+  brewer.replace("30 g", "15 g")
+  brewer
+}
+
+test "a figure that can't be at its limit comes as near as the formulas allow" {
+  var brewer = minding_bitterness()
+  expect change(edit brewer, kettle, "IBU <= 29\nBoil <= 90") == "Boil 90, IBU 21.1"
+
+  var forced = seen(limited.replace(" kg", " kg locked"))
+  forced.replace("1.055", "1.070")
+  expect change(edit forced, kettle, "Batch <= 18").starts_with("Batch 15.8,")
+}
+
+test "no boil runs on without end to bring the bitterness a trace nearer" {
+  var brewer = minding_bitterness()
+  expect change(edit brewer, kettle, "IBU <= 29") == "IBU 19.0"
+}
+
+test "a figure that's used up on the way to a limit comes to exactly zero" {
+  zeros = "0".repeat(each(0, 2, 5, 9))
+  var brewer = seen("a: 15{zeros}\nb: 5{zeros}\nc: 20{zeros}\nc = a + b\n#\n")
+  brewer.replace("c: 20", "c: 10")
+  expect change(edit brewer, "#", "a <= 12{zeros}") == "a 10{zeros}, b 0"
+}
+
+test "a figure comes up to the top of a curve, or down to a limit from above" {
+  var peak = seen("y: 9.00\nx: 1.00\nk: 10\ny = x * (k - x)\n#\n")
+  peak.replace("k: 10", "k: 4")
+  expect change(edit peak, "#", "y <= 8") == "y 4.00, x 2.00"
+
+  var floor = seen("a: 1.0\nb: 1.0\nc: 0\na = b + c\nb >= 0.5\n#\n")
+  floor.replace("c: 0", "c: 7")
+  expect change(edit floor, "#", "a >= 2") == "a 7.5, b 0.5"
+}
+
 test "a ? that would be beyond its limit makes another figure give way, or gets a note" {
   var brewer = seen("a: 10.00\nb: 20\nb = 2 * a\nb <= 23\n")
   brewer.replace("b: 20", "b: ?")

@@ -135,9 +135,12 @@ fn Search.cross_over(self, edit values: [F64], edit rng: random.Rng) -> Bool {
   false
 }
 
-fn Search.magnitude(self, figure: Size) -> F64 {
-  if @start[figure] == 0.0 { 1.0 } else { @start[figure].abs() }
+// The scale of a figure that starts at this value.
+pub fn magnitude(start: F64) -> F64 {
+  if start == 0.0 { 1.0 } else { start.abs() }
 }
+
+fn Search.magnitude(self, figure: Size) -> F64 { magnitude(@start[figure]) }
 
 fn Search.measure(self, values: [F64]) -> List<Reading>? {
   var readings = List<Reading>()

@@ -1,0 +1,85 @@
+// Takes a figure that can't be at its limit as near to it as the formulas allow.
+import ./formula { Formula }
+import ./solver { Range }
+
+// Each halving doubles the precision. All of them come to a billionth of the way.
+const rough_halvings = 14
+const fine_halvings = 16
+
+// Returns a solution in which the figure is as near as it can be to its value in `start`, given
+// one in which it may be further off. Returns none if there's no nearest, as when an ever longer
+// boil adds ever less bitterness.
+pub fn nearest(
+  formulas: [Formula],
+  ranges: [Range],
+  start: [F64],
+  solution: [F64],
+  figure: Size,
+) -> List<F64>? {
+  claim if result is some(values) { solver.is_solution(formulas, ranges, values) }
+
+  search = Approach { formulas, ranges, start, figure }
+  goal = start[figure]
+
+  // Mostly the formulas leave it no room at all, which one try shows.
+  first = search.reach(solution[figure] + 1e-6 * (goal - solution[figure]), solution)
+    else return search.checked(solution)
+  (rough, too_near) = search.bisect(first, goal, rough_halvings)
+  (fine, _) = search.bisect(rough, too_near, fine_halvings)
+  if any at in 0..fine.size {
+    (fine[at] - rough[at]).abs() > 0.05 * search.scale(at, rough)
+  } {
+    return none
+  }
+
+  search.checked(search.sharpened(fine) else fine)
+}
+
+type Approach { formulas: [Formula], ranges: [Range], start: [F64], figure: Size }
+
+fn Approach.checked(self, values: [F64]) -> List<F64>? {
+  if solver.is_solution(@formulas, @ranges, values) { copy values } else { none }
+}
+
+fn Approach.scale(self, at: Size, values: [F64]) -> F64 {
+  max(values[at].abs(), solver.magnitude(@start[at]))
+}
+
+// Returns a solution in which the figure is at least as near to its goal as this value.
+fn Approach.reach(self, value: F64, fallback: [F64]) -> List<F64>? {
+  var ranges = copy @ranges
+  goal = @start[@figure]
+  ranges[@figure] = ranges[@figure].overlap(Range { low: min(value, goal), high: max(value, goal) })
+  solver.solve(@formulas, ranges, @start, fallback)
+}
+
+// Returns the best solution, and the value nearest to it that the figure can't have.
+fn Approach.bisect(
+  self,
+  take best: List<F64>,
+  take too_near: F64,
+  halvings: Size,
+) -> (List<F64>, F64) {
+  for _ in 0..halvings {
+    middle = (best[@figure] + too_near) / 2.0
+    if @reach(middle, best) is some(better) { best = better } else { too_near = middle }
+  }
+
+  (best, too_near)
+}
+
+// What stops the figure is usually that others have come to their limits, or to zero. Bisection
+// leaves them a trace short, which would show in a number that should be zero. So this puts them
+// there, and works the figure out again.
+fn Approach.sharpened(self, values: [F64]) -> List<F64>? {
+  ranges = List.filled_by(values.size, at => {
+    range = @ranges[at]
+    end = if values[at] - range.low < range.high - values[at] { range.low } else { range.high }
+    is_near = (end - values[at]).abs() <= 1e-6 * @scale(at, values)
+    if is_near and at != @figure { Range.only(end) } else { range }
+  })
+
+  // It has a little room too, in case the formulas only just held.
+  room = (1e-7 * @scale(@figure, values)).copysign(values[@figure] - @start[@figure])
+  Approach { ..self, ranges }.reach(values[@figure] + room, values)
+}
