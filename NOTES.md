@@ -100,7 +100,8 @@
 - Figures give way, and a `?` is worked out, only within their limits. A group stops when any of its free
   members would pass one.
 - A figure that's beyond a limit is brought back to it in its own turn, or as near inside as the formulas
-  and the newer figures allow. That isn't typing it. Its group comes along.
+  and the newer figures allow. That isn't typing it. Its group comes along. If there's no nearest value,
+  as when an ever longer boil adds ever less bitterness, it gives way like any figure that can't stay.
 - One that's locked or just typed gets a conflict instead, even if it's only beyond by its rounding.
 - A limit is met if the number in the file meets it. The unrounded value may then stay beyond it, and a
   fixed figure may still bend. If only the unrounded value meets it, the number just gets more places.

@@ -233,10 +233,17 @@ test "whatever he saves, the watcher rewrites it once at most" (saves: List<(Lis
 }
 
 // Plays a session on a drawn recipe, and returns what came of each save.
-fn play(shape: Shape, seed: u64, renames: Bool = false, has_groups: Bool = false) -> List<Outcome> {
+fn play(
+  shape: Shape,
+  seed: u64,
+  renames: Bool = false,
+  has_groups: Bool = false,
+  has_limits: Bool = false,
+) -> List<Outcome> {
   var rng = random.new(seed), history = History.new(), outcomes = List<Outcome>()
   var brewer = Session.new(shape, edit rng)
   if has_groups { brewer.add_groups(edit rng) }
+  if has_limits { brewer.add_limits(edit rng) }
   var aliases = Aliases.new()
   for _ in 0..20 {
     if renames { aliases.rename_some(brewer, edit rng) }
@@ -247,6 +254,7 @@ fn play(shape: Shape, seed: u64, renames: Bool = false, has_groups: Bool = false
     values = known.map(figure => figure.settled?.value)
     outcomes.push(brewer.judge(response, values, rng.below(4) > 0))
     for _ in 0..rng.below(4) { brewer.edit_once(edit rng) }
+    if has_limits and rng.below(2) == 0 { brewer.edit_a_limit(edit rng) }
   }
 
   outcomes
@@ -272,6 +280,25 @@ test "on any recipe, groups give way as one and in their turn, or are named in a
 ) {
   set_time_limit(120s)
   expect play(shape, seed, renames, has_groups: true).size == 20
+}
+
+test "on any recipe, figures stay within their limits, or those are named in a note" (
+  shape: Shape,
+  seed: u64,
+  renames: Bool,
+  has_groups: Bool,
+) {
+  set_time_limit(120s)
+  expect play(shape, seed, renames, has_groups, has_limits: true).size == 20
+}
+
+test "the drawn sessions with limits come to each outcome often" {
+  set_time_limit(120s)
+  (shape, has_groups) = (each(Shape.all), each(false, true))
+  outcomes = List
+    .filled_by(50, seed => u64(seed))
+    .flat_map(seed => play(shape, seed, has_groups: has_groups, has_limits: true))
+  for outcome in Outcome.all { expect outcomes.count(each => each == outcome) >= 10 }
 }
 
 test "the drawn sessions come to each outcome often" {

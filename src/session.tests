@@ -35,8 +35,25 @@ fn Figure.exact(self) -> F64? {
 
 fn Figure.value(self) -> F64 { @exact() else rounding.value_of(@text) }
 
-// A Together line counts as a formula that has members, and whose factors are all zero.
-data Formula { factors: List<Int>, total: Text, is_in_use: Bool = true, members: List<Size> = [] }
+// A Together line counts as a formula that has members, and whose factors are all zero. So does a
+// limit, which has a cap.
+data Formula {
+  factors: List<Int>,
+  total: Text,
+  is_in_use: Bool = true,
+  members: List<Size> = [],
+  cap: Cap? = none,
+}
+
+data Cap { figure: Size, is_upper: Bool, text: Text }
+
+fn Cap.allows(self, value: F64) -> Bool {
+  if @is_upper { value <= rounding.value_of(@text) } else { value >= rounding.value_of(@text) }
+}
+
+fn Cap.line(self) -> Text {
+  "{names[@figure]} {if @is_upper { "<=" } else { ">=" }} {@text}"
+}
 
 fn Formula.row(self, total: F64) -> Row {
   Row { factors: @factors.map(factor => F64(factor)), total }
@@ -86,6 +103,42 @@ pub fn Session.add_groups(edit self, edit rng: random.Rng) {
   @is_padded = rng.below(4) == 0
 }
 
+// Adds a few limits, on lines anywhere among the formulas.
+pub fn Session.add_limits(edit self, edit rng: random.Rng) {
+  for _ in 0..=rng.below(4) {
+    line = Formula { factors: figures.map(_ => 0), total: "", cap: @draw_cap(edit rng) }
+    @formulas.insert(rng.below(@formulas.size + 1), line)
+  }
+}
+
+// Most are met, some aren't, and some are at the number that he sees or within its rounding.
+fn Session.draw_cap(self, edit rng: random.Rng) -> Cap {
+  (figure, is_upper) = (rng.below(names.size), rng.below(2) == 0)
+  shown = @figures[figure].text.to_float() else 5.0
+  room = match rng.below(6) {
+    0 => 1.0
+    1 => 0.995 + 0.01 * rng.float()
+    2 => 0.5 + 0.5 * rng.float()
+    else => 1.0 + 3.0 * rng.float()
+  }
+
+  bound = if is_upper { shown * room } else { shown / room }
+  least = if @shape is :sums { 0.0 } else { 0.1 }
+  Cap { figure, is_upper, text: bound.clamp(least, 100.0).to_fixed(1 + rng.below(3)) }
+}
+
+pub fn Session.edit_a_limit(edit self, edit rng: random.Rng) {
+  lines = List<Size>.filled_by(@formulas.size, at => at).filter(at => @formulas[at].cap is not none)
+  line = lines[rng.below(lines.size)]
+  @formulas[line].cap = @draw_cap(edit rng)
+  @formulas[line].is_in_use = rng.below(4) > 0
+
+  // That's mending a formula, so its conflict needn't keep its note.
+  for edit conflict in @unanswered {
+    if conflict.formulas.has(line) { conflict.among = [] }
+  }
+}
+
 fn Shape.straighten(self, value: F64) -> F64 {
   if self is :sums { value } else { max(value, 1e-30).ln() }
 }
@@ -120,7 +173,8 @@ pub fn Session.text(self) -> Text {
     }
 
     list = formula.members.map(at => names[at]).join(", ")
-    line = if list.is_empty() { "{left} = {formula.total}" } else { "Together: {list}" }
+    line = formula.cap?.line()
+      else if list.is_empty() { "{left} = {formula.total}" } else { "Together: {list}" }
     text.add("{if formula.is_in_use { "" } else { "# " }}{line}\n")
   }
 
@@ -212,6 +266,7 @@ pub fn Session.judge(edit self, response: Response, values: [F64?], reloads: Boo
 
   expect not @has_typo
   file.expect_formulas_hold(values)
+  file.expect_limits_met()
   @expect_proportions_kept(values)
   @expect_right_figures_moved(file, values)
   @expect_blanks_settled(values)
@@ -315,6 +370,62 @@ fn Session.expect_proportions_kept(self, values: [F64?]) {
   }
 }
 
+// The limits among these lines that are on the figure. A ? that no formula uses has none.
+fn Session.caps(self, lines: [Size], figure: Size) -> List<Cap> {
+  if @figures[figure].is_blank() and not @is_used(figure) { return [] }
+  lines.filter_map(at => @formulas[at].cap).filter(cap => cap.figure == figure)
+}
+
+fn Session.meets_caps(self, lines: [Size], figure: Size) -> Bool {
+  @caps(lines, figure).all(cap => cap.allows(rounding.value_of(@figures[figure].text)))
+}
+
+// Rule 12, judged by the text alone.
+fn Session.expect_limits_met(self) {
+  for at in figures { expect @meets_caps(@in_use(), at) }
+}
+
+// Where these lines let a figure be. If its number meets its limits, it may keep its value too.
+fn Session.leave(self, lines: [Size], figure: Size) -> Bounds {
+  var bounds = Bounds { low: 0.0, high: F64.infinity() }
+  may_stay = not @figures[figure].is_blank() and @meets_caps(@in_use(), figure)
+  for cap in @caps(lines, figure) {
+    keeps_value = may_stay and not cap.allows(@figures[figure].value())
+    end = if keeps_value { @figures[figure].value() } else { rounding.value_of(cap.text) }
+    if cap.is_upper {
+      bounds.high = min(bounds.high, end)
+    } else {
+      bounds.low = max(bounds.low, end)
+    }
+  }
+
+  bounds
+}
+
+// The value that a figure should keep: its own, unless that or a companion's is beyond a limit.
+fn Session.target(self, figure: Size) -> F64 {
+  value = @amount(figure).value
+  if @figures[figure].is_fixed() { return value }
+  members = @companions(figure)
+  parts: List<F64> = if members.size == 1 {
+    [1.0]
+  } else {
+    proportions(members.map(at => @amount(at)))
+  }
+
+  part = parts[members.find(figure) else panic("it's its own companion")]
+  var target = value
+  for at, member in members {
+    if parts[at] == 0.0 { continue }
+    bounds = @leave(@in_use(), member)
+    now = if target == value { @amount(member).value } else { target / part * parts[at] }
+    if now < bounds.low * (1.0 - 1e-13) { target = bounds.low / parts[at] * part }
+    if now > bounds.high * (1.0 + 1e-13) { target = bounds.high / parts[at] * part }
+  }
+
+  target
+}
+
 // What each figure is limited to, or none if it's free.
 type Limits = List<Bounds?>
 
@@ -340,14 +451,27 @@ fn Session.fixed(self) -> List<Size> { figures.filter(at => @figures[at].is_fixe
 
 fn Session.least_error(self, formulas: [Size], limits: Limits, free: Bounds) -> F64 {
   rows = formulas.flat_map(at => {
+    if @formulas[at].cap is not none { return [] }
     if not @formulas[at].members.is_empty() { return @ties(at) }
     [@formulas[at].row(@shape.straighten(rounding.value_of(@formulas[at].total)))]
   })
 
-  simplex.least_error(rows, limits.map(limit => {
-    bounds = limit else free
-    Bounds { low: @shape.straighten(bounds.low), high: @shape.straighten(bounds.high) }
-  }))
+  var straight = List<Bounds>(), beyond = 0.0
+  for at, limit in limits {
+    var bounds = limit else free
+    if limit is not none and @figures[at].is_fixed() {
+      if not @meets_caps(formulas, at) { beyond += 1.0 }
+    } else {
+      leave = @leave(formulas, at)
+      bounds = Bounds { low: max(bounds.low, leave.low), high: min(bounds.high, leave.high) }
+    }
+
+    (low, high) = (@shape.straighten(bounds.low), @shape.straighten(bounds.high))
+    beyond += max(low - high, 0.0)
+    straight.push(Bounds { low, high: max(low, high) })
+  }
+
+  beyond + simplex.least_error(rows, straight)
 }
 
 // Between these two lie the cases that the rules leave open, which turn on the arithmetic's own
@@ -369,7 +493,7 @@ fn Session.expect_formulas_hold(self, values: [F64?]) {
     some(around(rounding.value_of(figure.text), rounding.leeway(figure.text)))
   })
 
-  formulas = @in_use().filter(at => @formulas[at].members.is_empty())
+  formulas = @in_use().filter(at => @formulas[at].members.is_empty() and @formulas[at].cap is none)
   expect @may_hold(formulas, written)
   expect @may_hold(formulas, values.map(value => value.map(exact => around(exact, 0.0))))
   for at, figure in @figures {
@@ -389,11 +513,17 @@ fn Session.expect_right_figures_moved(self, file: Session, values: [F64?]) {
     members = @companions(at)
     reached.push(at)
     if figure.is_blank() or not members.all(member => reached.has(member)) { continue }
+    if members.any(member => @target(member) != @amount(member).value) {
+      @expect_brought_back(members, edit limits, values)
+      continue
+    }
+
     var kept = copy limits
     for member in members { kept[member] = around(@amount(member).value, 0.0) }
     if members.all(member => values[member] == @amount(member).value) {
       for member in members.filter(each => values[each] == @figures[each].value()) {
-        expect file.figures[member].text == @figures[member].text
+        expect (file.figures[member].text == @figures[member].text)
+          == @meets_caps(@in_use(), member)
       }
 
       limits = kept
@@ -404,6 +534,20 @@ fn Session.expect_right_figures_moved(self, file: Session, values: [F64?]) {
       }
     }
   }
+}
+
+// Figures that were beyond a limit are at it, or there's no solution in which they're nearer.
+fn Session.expect_brought_back(self, members: [Size], edit limits: Limits, values: [F64?]) {
+  var nearer = copy limits, is_short = false
+  for member in members {
+    (value, target) = (values[member] else panic("it has a value"), @target(member))
+    is_short = is_short or (value - target).abs() > 1e-6 * target
+    step = value + 0.01 * (target - value)
+    nearer[member] = Bounds { low: min(step, target), high: max(step, target) }
+    limits[member] = around(value, 0.0)
+  }
+
+  if is_short { expect not @can_surely_hold(@in_use(), nearer) }
 }
 
 fn Session.blanks(self) -> List<Size> {
@@ -421,9 +565,18 @@ fn Session.is_loose(self, blank: Size) -> Bool {
   simplex.least_error(rows, moves) < 1e-7
 }
 
-// Blanks that are at zero may be settled by that alone, as in a + b = 0.
+// Blanks that are at zero may be settled by that alone, as in a + b = 0. So may those that are at a
+// limit.
 fn Session.expect_blanks_settled(self, values: [F64?]) {
   if @blanks().any(at => values[at] == 0.0) { return }
+  for at in @blanks() {
+    value = values[at] else panic("it has been worked out")
+    if @caps(@in_use(), at)
+        .any(cap => not cap.allows(value * 1.001) or not cap.allows(value * 0.999)) {
+      return
+    }
+  }
+
   expect not @blanks().any(at => @is_loose(at))
 }
 
