@@ -16,6 +16,8 @@ pub fn nearest(
   solution: [F64],
   figure: Size,
 ) -> List<F64>? {
+  proved require solver.is_solution(formulas, ranges, solution)
+
   claim if result is some(values) { solver.is_solution(formulas, ranges, values) }
 
   search = Approach { formulas, ranges, start, figure }
@@ -23,7 +25,7 @@ pub fn nearest(
 
   // Mostly the formulas leave it no room at all, which one try shows.
   first = search.reach(solution[figure] + 1e-6 * (goal - solution[figure]), solution)
-    else return search.checked(solution)
+    else return copy solution
   (rough, too_near) = search.bisect(first, goal, rough_halvings)
   (fine, _) = search.bisect(rough, too_near, fine_halvings)
   if any at in 0..fine.size {
@@ -32,14 +34,10 @@ pub fn nearest(
     return none
   }
 
-  search.checked(search.sharpened(fine) else fine)
+  search.sharpened(fine) else fine
 }
 
 type Approach { formulas: [Formula], ranges: [Range], start: [F64], figure: Size }
-
-fn Approach.checked(self, values: [F64]) -> List<F64>? {
-  if solver.is_solution(@formulas, @ranges, values) { copy values } else { none }
-}
 
 fn Approach.scale(self, at: Size, values: [F64]) -> F64 {
   max(values[at].abs(), solver.magnitude(@start[at]))
@@ -47,6 +45,8 @@ fn Approach.scale(self, at: Size, values: [F64]) -> F64 {
 
 // Returns a solution in which the figure is at least as near to its goal as this value.
 fn Approach.reach(self, value: F64, fallback: [F64]) -> List<F64>? {
+  claim if result is some(values) { solver.is_solution(@formulas, @ranges, values) }
+
   var ranges = copy @ranges
   goal = @start[@figure]
   ranges[@figure] = ranges[@figure].overlap(Range { low: min(value, goal), high: max(value, goal) })
@@ -60,7 +60,13 @@ fn Approach.bisect(
   take too_near: F64,
   halvings: Size,
 ) -> (List<F64>, F64) {
+  proved require solver.is_solution(@formulas, @ranges, best)
+
+  claim solver.is_solution(@formulas, @ranges, result.0)
+
   for _ in 0..halvings {
+    invariant solver.is_solution(@formulas, @ranges, best)
+
     middle = (best[@figure] + too_near) / 2.0
     if @reach(middle, best) is some(better) { best = better } else { too_near = middle }
   }
@@ -72,6 +78,10 @@ fn Approach.bisect(
 // leaves them a trace short, which would show in a number that should be zero. So this puts them
 // there, and works the figure out again.
 fn Approach.sharpened(self, values: [F64]) -> List<F64>? {
+  proved require solver.is_solution(@formulas, @ranges, values)
+
+  claim if result is some(sharp) { solver.is_solution(@formulas, @ranges, sharp) }
+
   ranges = List.filled_by(values.size, at => {
     range = @ranges[at]
     end = if values[at] - range.low < range.high - values[at] { range.low } else { range.high }

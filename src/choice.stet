@@ -30,8 +30,19 @@ fn Candidate.range_under(self, bounds: [Bound]) -> Range {
 }
 
 fn Candidate.range_if_free(self, bounds: [Bound]) -> Range {
+  claim every value: F64 {
+    if result.has(value) { @possible.has(value) }
+  }
+
   var range = @possible
-  for bound in bounds { range = range.overlap(bound.range) }
+  for bound in bounds {
+    invariant every value: F64 {
+      if range.has(value) { @possible.has(value) }
+    }
+
+    range = range.overlap(bound.range)
+  }
+
   range
 }
 
@@ -41,12 +52,18 @@ fn Candidate.bounds_among(self, chosen: [Size]) -> List<Bound> {
 
 // The value that it would keep: the one that it has, or else the limit that it's beyond.
 fn Candidate.wanted(self) -> F64 {
-  if @bounds.is_empty() or @fixed_to is not none { @value } else { @allowed().nearest(@value) }
+  claim identical(result, @value) or @allowed().has(result)
+
+  if @bounds.is_empty() or @fixed_to is not none { return @value }
+  nearest = @allowed().nearest(@value)
+  if @allowed().has(nearest) { nearest } else { @value }
 }
 
-// Whether the value is the one that the figure would keep, or one that it may move to.
-pub spec fn Candidate.may_be(self, value: F64) -> Bool {
-  value == @wanted() or @allowed().has(value)
+// Whether the value is the one that the figure has, or one that it may move to.
+pub spec fn Candidate.may_be(self, value: F64) -> Bool { value == @value or @allowed().has(value) }
+
+pub spec fn Candidate.is_fixed_beyond_limit(self) -> Bool {
+  @fixed_to is not none and any bound in @bounds { not bound.is_met }
 }
 
 // Returns values that satisfy the formulas, or none if the fixed figures and the limits leave no
@@ -57,6 +74,10 @@ pub fn balance(formulas: [Formula], candidates: [Candidate], keep_order: [Size])
   claim if result is some(values) { formulas.all(formula => formula.holds(values)) }
   claim if result is some(values) {
     values.size == candidates.size and every at, value in values { candidates[at].may_be(value) }
+  }
+
+  claim if result is not none {
+    every candidate in candidates { not candidate.is_fixed_beyond_limit() }
   }
 
   start = candidates.map(candidate => candidate.wanted())

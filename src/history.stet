@@ -73,6 +73,9 @@ pub fn History.respond(edit self, text: Str) -> Response {
     }
   }
 
+  // If there's no note, every number in the new text is within its limits, edited or not.
+  claim if result.notes.is_empty() { after.is_within_limits() }
+
   // Any other version may be forgotten, but what's remembered of it never changes.
   claim @differs_only_at(old self, before.version, after.version)
 
@@ -100,6 +103,7 @@ pub fn History.respond(edit self, text: Str) -> Response {
   }
 
   prove every figure in reread.figures { not revised.memory.is_typed(figure) }
+  proof recipe.rewrite_meets_limits(reread, saved, revised.numbers)
   Response { text: written, changes: changes_to(saved, revised.numbers), notes: revised.notes }
 }
 

@@ -35,6 +35,10 @@ pub fn parse(line_number: Int, text: Str, positions: Map<Text, Size>) -> Limit? 
   Limit { line_number, text, figure, side, number: bound, written }
 }
 
+pub fn on(limits: [Limit], figure: Size) -> List<Limit> {
+  limits.filter(limit => limit.figure == figure)
+}
+
 pub fn Limit.allows(self, value: F64) -> Bool {
   match @side {
     :at_most => value <= @number.value

@@ -45,13 +45,20 @@ pub fn Recipe.formula_and_limit_texts(self) -> List<Text> {
   @formula_texts() + @limits.map(each => each.text)
 }
 
-pub fn Recipe.limits_on(self, figure: Size) -> List<Limit> {
-  @limits.filter(each => each.figure == figure)
-}
-
 // Whether every number in the text is within its limits.
 pub fn Recipe.is_within_limits(self) -> Bool {
-  every at in 0..@figures.size { limit.are_met(@limits_on(at), @figures[at].written) }
+  claim result == every at, figure in @figures {
+    every each in @limits {
+      if each.figure == at and figure.number is some(shown) {
+        (each.side is :at_most and shown.value <= each.number.value)
+          or (each.side is :at_least and shown.value >= each.number.value)
+      } else {
+        true
+      }
+    }
+  }
+
+  every at in 0..@figures.size { limit.are_met(limit.on(@limits, at), @figures[at].written) }
 }
 
 // The positions of the figures that some formula uses.
@@ -72,6 +79,10 @@ pub fn Recipe.related_figures(self) -> Set<Size> {
 
   claim every group in @groups {
     every at in group.members { result.has(at) or @figures[at].number is none }
+  }
+
+  claim every each in @limits {
+    result.has(each.figure) or @figures[each.figure].number is none
   }
 
   others = @groups.flat_map(group => group.members) + @limits.map(each => each.figure)
@@ -292,6 +303,17 @@ pub fn Recipe.is_rewrite_of(self, model: Recipe, numbers: [Text]) -> Bool {
     and @mistakes == model.mistakes
     and @figures.size == model.figures.size == numbers.size
     and every at in 0..numbers.size { @figures[at].is_rewrite_of(model.figures[at], numbers[at]) }
+}
+
+// The limits that new numbers were written to meet are those that the new text has.
+pub proof fn rewrite_meets_limits(reread: Recipe, model: Recipe, numbers: [Text]) {
+  require reread.is_rewrite_of(model, numbers)
+
+  claim if every at, written in numbers { limit.are_met(limit.on(model.limits, at), written) } {
+    reread.is_within_limits()
+  }
+
+  prove identical(reread.limits, model.limits)
 }
 
 fn Figure.is_rewrite_of(self, model: Figure, written: Str) -> Bool {

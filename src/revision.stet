@@ -52,6 +52,11 @@ pub fn revise(recipe: Recipe, last: Memory) -> Revision {
     }
   }
 
+  // If there's no note, every number is within its limits.
+  claim if result.notes.is_empty() {
+    every at, written in result.numbers { limit.are_met(limit.on(recipe.limits, at), written) }
+  }
+
   // Every number that's written is remembered.
   claim result.memory.figures.size == recipe.figures.size
   claim every at, figure in recipe.figures {
@@ -125,7 +130,7 @@ fn rebalance(recipe: Recipe, saved: Memory) -> Revision {
   related = recipe.related_figures()
   settled = List.filled_by(recipe.figures.size, at => {
     solved: F64? = if related.has(at) { values[at] } else { none }
-    settle(recipe.figures[at], saved.figures[at], recipe.limits_on(at), solved).map(kept => {
+    settle(recipe.figures[at], saved.figures[at], limit.on(recipe.limits, at), solved).map(kept => {
       Settled { ..kept, before_zero: amounts[at].changed_to(kept.value).before_zero }
     })
   })
@@ -158,6 +163,14 @@ fn solve(recipe: Recipe, known: [Known], amounts: [Amount], earlier: [Dispute]) 
 
   claim if succeeds {
     together.are_scaled(free_members(recipe, known), amounts, result)
+  }
+
+  claim if succeeds {
+    every at, figure in recipe.figures {
+      if at < known.size and is_fixed(figure, known[at]) {
+        limit.are_met(limit.on(recipe.limits, at), figure.written)
+      }
+    }
   }
 
   if not recipe.mistakes.is_empty() { fail Unsolved { notes: recipe.mistakes, disputes: none } }
@@ -314,11 +327,15 @@ fn candidate(figure: Figure, known: Known) -> Candidate {
 
 // Returns what its limits ask of a figure, which has this unrounded value.
 fn bounds_on(recipe: Recipe, at: Size, value: F64) -> List<Bound> {
-  figure = recipe.figures[at]
-  is_within = figure.number is not none and limit.are_met(recipe.limits_on(at), figure.written)
-  var bounds = List<Bound>()
-  for index, each in recipe.limits {
-    if each.figure != at { continue }
+  claim if result.all(bound => bound.is_met) {
+    limit.are_met(limit.on(recipe.limits, at), recipe.figures[at].written)
+  }
+
+  (figure, limits, first) = (recipe.figures[at], recipe.limits, recipe.equations.size)
+  is_within = figure.number is not none and limit.are_met(limit.on(limits, at), figure.written)
+  own = List.filled_by(limits.size, index => index).filter(index => limits[index].figure == at)
+  own.map(index => {
+    each = limits[index]
 
     // A number that he sees within its limits needn't change, whatever it was rounded from.
     (end, margin) = if is_within and not each.allows(value) {
@@ -332,11 +349,8 @@ fn bounds_on(recipe: Recipe, at: Size, value: F64) -> List<Bound> {
       :at_least => Range { ..Range.all(), low: end }
     }
 
-    position = recipe.equations.size + index
-    bounds.push(Bound { position, range, is_met: each.is_met_by(figure.written), margin })
-  }
-
-  bounds
+    Bound { position: first + index, range, is_met: each.is_met_by(figure.written), margin }
+  })
 }
 
 // Decides how a figure is written, given the value that was found for it, if it's a related one.
@@ -346,6 +360,10 @@ fn settle(figure: Figure, known: Known, limits: [Limit], solved: F64?) -> Settle
   claim if solved is some(value) { result is some(kept) and identical(kept.value, value) }
   claim if solved is some(value) and is_within_rounding_if_fixed(figure, known, value) {
     result is some(kept) and number.is_rounding(kept.written, value)
+  }
+
+  claim if solved is not none and result is some(kept) and not is_fixed(figure, known) {
+    limit.are_met(limits, kept.written)
   }
 
   typed = figure.number else {
@@ -366,14 +384,16 @@ fn settle(figure: Figure, known: Known, limits: [Limit], solved: F64?) -> Settle
 
 // The watcher's own numbers are never taken for an edit. If he saves a recipe with the numbers that
 // a revision gave it, none of them counts as typed. If it balanced, and he has changed nothing but
-// its prose or its locks, then no number changes.
+// its prose, its locks or limits that those numbers meet, then no number changes.
 pub proof fn own_numbers_cause_no_drift(first: Recipe, last: Memory, again: Recipe) {
   claim if revise(first, last) returns revised and has_numbers(again, first, revised.numbers) {
     every figure in again.figures { not revised.memory.is_typed(figure) }
   }
 
   claim if revise(first, last) returns revised and has_numbers(again, first, revised.numbers) {
-    if revised.notes.is_empty() and again.formula_texts() == first.formula_texts() {
+    if revised.notes.is_empty()
+        and again.formula_texts() == first.formula_texts()
+        and again.is_within_limits() {
       if revise(again, revised.memory) returns next { has_numbers(again, again, next.numbers) }
     }
   }
@@ -390,6 +410,46 @@ pub proof fn noted_recipe_stays(first: Recipe, last: Memory, again: Recipe) {
 
   if revise(first, last) returns revised {
     memory.second_save_adds_nothing(last, first, revised.memory, again)
+    if not revised.notes.is_empty() and revise(again, revised.memory) returns next {
+      spec once = last.after_save(first)
+      prove not revised.memory.is_unedited(again)
+      prove identical(revised.memory.after_save(again), revised.memory)
+      prove identical(next, rebalance(again, revised.memory))
+      prove identical(revised, rebalance(first, once))
+      notes_come_again(first, once, again, revised.memory)
+    }
+  }
+}
+
+proof fn notes_come_again(first: Recipe, once: Memory, again: Recipe, twice: Memory) {
+  require again.reads_as(first) and twice.is_but_for_disputes(once)
+
+  claim if rebalance(first, once) returns revised and rebalance(again, twice) returns next {
+    if identical(revised.memory, twice) and not revised.notes.is_empty() {
+      identical(next, revised)
+    }
+  }
+
+  if rebalance(first, once) returns revised and rebalance(again, twice) returns next {
+    spec amounts = starting_amounts(first, once)
+    prove identical(amounts, starting_amounts(again, twice))
+    solving_fails_alike(first, again, once.figures, amounts, once.basis?.disputes else [])
+    prove revised.notes == next.notes
+  }
+}
+
+proof fn solving_fails_alike(
+  first: Recipe,
+  again: Recipe,
+  known: [Known],
+  amounts: [Amount],
+  earlier: [Dispute],
+) {
+  require again.reads_as(first)
+
+  claim if solve(first, known, amounts, earlier) fails Unsolved(one)
+      and solve(again, known, amounts, earlier) fails Unsolved(other) {
+    identical(one, other)
   }
 }
 

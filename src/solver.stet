@@ -15,6 +15,8 @@ pub fn Range.empty() -> Range { Range { low: 1.0, high: 0.0 } }
 pub fn Range.is_empty(self) -> Bool { @low > @high }
 
 pub fn Range.overlap(self, other: Range) -> Range {
+  claim every value: F64 { result.has(value) == (@has(value) and other.has(value)) }
+
   Range { low: max(@low, other.low), high: min(@high, other.high) }
 }
 

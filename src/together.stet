@@ -23,11 +23,19 @@ pub fn balance(
   }
 
   claim if result is some(values) { are_scaled(groups, amounts, values) }
+  claim if result is not none {
+    every candidate in alone { not candidate.is_fixed_beyond_limit() }
+  }
 
   candidates = tie(groups, alone, amounts)
   shares = candidates.map(candidate => candidate.share)
   tied = formulas.map(formula => formula.with_shares(shares))
   solution = try choice.balance(tied, candidates, turns(keep_order, candidates))
+  prove every group in 0..groups.size {
+    candidates[alone.size + group].may_be(solution[alone.size + group])
+  }
+
+  prove every group in 0..groups.size { solution[alone.size + group] >= 0.0 }
   values = List.filled_by(alone.size, at => {
     if shares[at] is some(share) { share.size * solution[share.factor] } else { solution[at] }
   })
@@ -86,6 +94,10 @@ fn unit_of(members: [Size], amounts: [Amount]) -> F64 {
 }
 
 fn factor(members: [Size], alone: [Candidate], amounts: [Amount]) -> Candidate {
+  claim every value: F64 {
+    if result.may_be(value) { value >= 0.0 }
+  }
+
   unit = unit_of(members, amounts)
 
   // No member may grow by more than it could alone.

@@ -1,4 +1,4 @@
-// Rules about two saves in a row. Nothing calls the three functions. Each is proved to return true.
+// Rules about two saves in a row. Nothing calls the four functions. Each is proved to return true.
 part of history
 
 // Saving the file as the watcher left it changes nothing, whether it balanced or got a note.
@@ -60,6 +60,39 @@ pub fn deleted_version_changes_nothing(take history: History, text: Str, bare: S
   recipe.parse(second.text).numbers() == first
 }
 
+// In a balanced recipe, he can remove limits, or add any that its numbers meet. There's then no
+// note, and no number changes.
+pub fn met_limits_change_nothing(take history: History, text: Str, edited: Str) -> Bool {
+  claim result
+
+  spec before = recipe.parse(text)
+  spec known = history.origin_of(before)
+  first = history.respond(text)
+  (left, again) = (recipe.parse(first.text), recipe.parse(edited))
+  is_limit_edit = again.version == left.version
+    and again.figures.map(figure => figure.key) == left.figures.map(figure => figure.key)
+    and again.numbers() == left.numbers()
+    and again.formula_texts() == left.formula_texts()
+    and again.mistakes.is_empty()
+  if not (first.notes.is_empty() and is_limit_edit and again.is_within_limits()) { return true }
+
+  spec outcome = revision.revise(before, known)
+  prove outcome.memory.has_figures_of(left)
+  prove again.figures.size == left.figures.size
+  prove every at in 0..left.figures.size {
+    again.figures.map(figure => figure.key)[at] == left.figures.map(figure => figure.key)[at]
+  }
+
+  prove every at in 0..left.figures.size { again.figures[at].key == left.figures[at].key }
+  prove every at in 0..left.figures.size { again.figures[at].written == left.figures[at].written }
+  prove outcome.memory.has_figures_of(again)
+  prove identical(history.origin_of(again), outcome.memory)
+  prove left.formula_texts() == before.formula_texts()
+  prove outcome.memory.is_unedited(again)
+  second = history.respond(edited)
+  second.notes.is_empty() and recipe.parse(second.text).numbers() == again.numbers()
+}
+
 proof fn own_text_is_revised_alike(before: Recipe, known: Memory, after: Recipe) {
   claim if revision.revise(before, known) returns first and after.numbers() == first.numbers {
     if after.is_rewrite_of(before, first.numbers) or identical(after, before) {
@@ -73,11 +106,14 @@ proof fn own_text_is_revised_alike(before: Recipe, known: Memory, after: Recipe)
     if after.is_rewrite_of(before, first.numbers) or identical(after, before) {
       if first.notes.is_empty() {
         prove after.formula_texts() == before.formula_texts()
+        prove identical(after.limits, before.limits)
+        prove after.is_within_limits()
         prove every at, figure in after.figures {
           first.memory.figures[at].key == figure.key
             and first.memory.figures[at].seen == figure.written
         }
       } else {
+        prove identical(after.limits, before.limits)
         revision.noted_recipe_stays(before, known, after)
       }
     }
