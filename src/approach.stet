@@ -65,8 +65,6 @@ fn Approach.bisect(
   claim solver.is_solution(@formulas, @ranges, result.0)
 
   for _ in 0..halvings {
-    invariant solver.is_solution(@formulas, @ranges, best)
-
     middle = (best[@figure] + too_near) / 2.0
     if @reach(middle, best) is some(better) { best = better } else { too_near = middle }
   }

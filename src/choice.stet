@@ -35,13 +35,7 @@ fn Candidate.range_if_free(self, bounds: [Bound]) -> Range {
   }
 
   var range = @possible
-  for bound in bounds {
-    invariant every value: F64 {
-      if range.has(value) { @possible.has(value) }
-    }
-
-    range = range.overlap(bound.range)
-  }
+  for bound in bounds { range = range.overlap(bound.range) }
 
   range
 }

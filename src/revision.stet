@@ -412,10 +412,7 @@ pub proof fn noted_recipe_stays(first: Recipe, last: Memory, again: Recipe) {
     memory.second_save_adds_nothing(last, first, revised.memory, again)
     if not revised.notes.is_empty() and revise(again, revised.memory) returns next {
       spec once = last.after_save(first)
-      prove not revised.memory.is_unedited(again)
-      prove identical(revised.memory.after_save(again), revised.memory)
       prove identical(next, rebalance(again, revised.memory))
-      prove identical(revised, rebalance(first, once))
       notes_come_again(first, once, again, revised.memory)
     }
   }
