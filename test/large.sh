@@ -41,3 +41,16 @@ timeout 10 "$PROGRAM" --once scaled > /dev/null
 test "$(grep -cx 'hop [0-9]*: 11.0' $recipe)" = 100
 test "$(grep -cx 'ibu [0-9]*: 1.100' $recipe)" = 100
 grep -qx 'batch: 20.0' $recipe
+
+# A limit on each hop brings them all back, and one that's locked beyond its limit is named.
+sed -i 's/^total: .*/total: ?/' $recipe
+seq -f 'hop %g <= 8.25' 100 >> $recipe
+timeout 20 "$PROGRAM" --once scaled > /dev/null
+test "$(grep -cx 'hop [0-9]*: 8.25' $recipe)" = 100
+sed -i '/^Together/d; s/<= 8.25/<= 8/' $recipe
+timeout 20 "$PROGRAM" --once scaled > /dev/null
+test "$(grep -cx 'hop [0-9]*: 8.0' $recipe)" = 100
+grep -qx 'total: 80' $recipe
+sed -i 's/^hop .*: 8.0/& locked/; s/<= 8/<= 7/' $recipe
+"$PROGRAM" --once scaled > noted || test $? = 1
+test "$(grep -c 'the formula on line .* with hop [0-9]* at 8.0 (locked)' noted)" = 100
