@@ -54,3 +54,63 @@ Below, *scaling* is the recipe under "Scaling a recipe" in README.md, and *kettl
   asking for 25 IBU takes Pale from 5.00 to 9.60.
 - **Should a fixed figure bend past its limit?** `Batch: 23` with `Batch <= 23` and `Pale = Batch * 0.25`
   is "balanced" with Pale locked at 5.80, which takes 23.2 L. NOTES.md allows it.
+
+## 2027-01-09, a second review, at e097956
+The code is the same, so the bugs and questions above all stand. I looked where that review didn't:
+- 20,000 saves of garbled recipes, with odd spaces, symbols and control characters. None panicked.
+- About 20,000 random edits, many to full brew sheets of up to 51 figures, with malt shares, water and
+  salts. In 4,000 of them I planted an answer inside random limits, and it never got a false conflict.
+  In others I checked that a copy still balances and that a `?` gets its number back. None took 8 s.
+- 2,700 saves without limits, beside the release before limits, and going on from its histories. The
+  answers were the same, and so was the total time.
+- A write that fails part way, by a limit on file size. Also a damaged history, a `.balance` that's a
+  file or a link or is deleted, a file's owner and attributes, and very long or non-UTF-8 file names.
+- The watcher with bad files among good ones, and a save and a restart during a slow recipe.
+
+I saw no lost save. I didn't try a power cut or NFS. *Kettle* and *scaling* are as above, and *ale* is
+examples/pale-ale.recipe, also saved once and reloaded.
+
+### Bugs
+1. **A division by zero is "solved" by taking away all the hops, with no note.** In kettle, add the
+   usual bitterness ratio, as `Ratio: ?` and `Ratio = IBU / ((OG - 1) * 1000)`. Save and reload, for
+   Ratio 0.71. Type Pale 0 and save, as he might while he swaps one malt for another.
+   - Right: a conflict on lines 8 and 13, and no number changes. With no malt the OG is exactly 1, so
+     the ratio has no value whatever the hops are, and an unsolvable recipe keeps all its numbers. It
+     does get a conflict if the divisor is a figure, `Points = (OG - 1) * 1000`.
+   - Got: `Hops 30 -> 0, OG 1.055 -> 1.000, IBU 39.5 -> 0.0, Ratio 0.71 -> 0.00`, and exit code 0, so the
+     file says that 0.00 = 0 / 0. Typing Pale 5.00 again leaves the hops at 0. In scaling, the same two
+     lines and SRM 0 take all six malts and hops to zero.
+   - With Hops locked there's a conflict, but it blames Hops and the limit `Boil >= 45`, which it doesn't
+     need. If he takes the hint and unlocks Hops, he loses them.
+2. **An impossible target empties the batch, with no note.** This is like the first review's bug 1, but
+   it has no group, so a cure for groups alone would miss it. Save and reload this, for Water 5.00:
+
+       Points: 50 locked
+       Volume: 20.0 L
+       Target: 40
+       Water: ? L
+       Water = Volume * (Points / Target - 1)
+
+   Then type Target 55 and save.
+   - Right: a conflict, and no number changes, since adding water can't make wort stronger. Written as
+     `Target = Points * Volume / (Volume + Water)`, it gets that conflict.
+   - Got: `Volume 20.0 -> 0.0, Water 5.00 -> 0.00`, and exit code 0. Typing Target 40 again is
+     "balanced", with the volume still at 0.0.
+
+### For the owner to decide
+- **Should a limit send a figure to a far-off solution, with no note?** In kettle, lock Pale, Hops and
+  Boil, and type IBU 30. That takes more than the kettle's 23 L, so he may expect a conflict that names
+  it. He gets Batch 4.3 and OG 1.257, which does fit the formulas, since very strong wort takes up
+  little bitterness. Writing `?` for Batch and OG, with nothing more locked, gives the same.
+- **Should a formula that's wrapped onto a second line get a note?** If the first line is a whole
+  formula, the second is prose. In scaling, end the IBU line with `/ 4.15 * Magnum * 118 / Batch`, and put
+  `+ 1.65 * 0.000125^(OG - 1) / 4.15 * Citra * 40 / Batch` under it. The IBU goes from 54.4 to 32.4 with
+  no note, as if there were no Citra.
+- **Should deleting the version line let a typed number be changed?** README.md admits this, but SPEC.md
+  says never. In ale, type IBU 40, for Cascade 65, and reload. Delete the version line, type Cascade 40
+  and save: it's put back to 65.
+- **Should a copied or renamed recipe keep its history?** It counts as new, as NOTES.md says. In ale,
+  type IBU 40, and then Batch 25.0: the IBU stays and Cascade is 74. In a copy made between the two, the
+  IBU that he asked for drops to 35. And "save as" with Batch 25.0 already typed gives two conflicts.
+- **Should one slow recipe hold up the others?** While the batch gave way in a recipe with 50 locked
+  hops, a save of kettle waited 10 to 16 s for its answer, with no message.
