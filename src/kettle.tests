@@ -1,7 +1,7 @@
 // The owner's cases on limits, and the corners of their rules.
 import ./pale_ale { Brewer, conflict }
 
-const limited = """
+pub const limited = """
   Efficiency: 72 % locked
   Batch: 20.0 L
   Pale: 5.00 kg

@@ -1,7 +1,7 @@
 // The owner's cases on groups, and the corners of their rules.
 import ./pale_ale { Brewer, conflict }
 
-const grouped = """
+pub const grouped = """
   Efficiency: 72 % locked
   Batch: 20.0 L
   Pale: 5.20 kg
@@ -23,7 +23,7 @@ const grouped = """
 const at_first = "72 20.0 5.20 0.60 0.20 25 50 100 1.066 54.4 9.02"
 const stronger = "Pale 5.91, Munich 0.68, Crystal 0.227, IBU 50.2, SRM 9.85"
 
-fn seen(text: Str) -> Brewer {
+pub fn seen(text: Str) -> Brewer {
   var brewer = Brewer { buffer: text }
   _ = brewer.save()
   expect brewer.notes == []
@@ -31,7 +31,7 @@ fn seen(text: Str) -> Brewer {
 }
 
 // Edits the line of a figure, whose number and the text after it are given to `reword`.
-fn edit_figure(edit brewer: Brewer, name: Str, reword: fn(Str, Str) -> Text) {
+pub fn edit_figure(edit brewer: Brewer, name: Str, reword: fn(Str, Str) -> Text) {
   line = brewer.buffer.lines().first_where(each => each.starts_with("{name}: "))
     else panic("it has that figure")
   (number, rest) = line[name.size + 2..].cut(' ')
@@ -39,12 +39,12 @@ fn edit_figure(edit brewer: Brewer, name: Str, reword: fn(Str, Str) -> Text) {
   brewer.replace(from, to)
 }
 
-fn lock(edit brewer: Brewer, name: Str) {
+pub fn lock(edit brewer: Brewer, name: Str) {
   edit_figure(edit brewer, name, (number, rest) => "{number} {rest} locked")
 }
 
 // Types a number and saves. Returns the figures that the watcher changed.
-fn enter(edit brewer: Brewer, name: Str, number: Str) -> Text {
+pub fn enter(edit brewer: Brewer, name: Str, number: Str) -> Text {
   edit_figure(edit brewer, name, (_, rest) => "{number} {rest}")
   brewer.save()
 }
