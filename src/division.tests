@@ -1,7 +1,7 @@
 // The owner's cases on a division by zero, and the corners of their rules.
 import ./kettle { limited }
-import ./pale_ale { conflict }
-import ./scaling { enter, lock, seen }
+import ./pale_ale { Brewer, conflict }
+import ./scaling { edit_figure, enter, lock, seen }
 
 pub const ratio = "{limited}\nRatio: ?\nRatio = IBU / ((OG - 1) * 1000)\n"
 
@@ -14,4 +14,70 @@ test "a division by zero is a conflict, which costs no hops and doesn't blame th
   expect brewer.notes == conflict("formulas on lines 8 and 13", "Pale at 0 (just typed)")
   expect enter(edit brewer, "Pale", "5.00") == "" and brewer.notes == []
   expect brewer.numbers() == at_first
+}
+
+// Each of these is zero just if there's no malt.
+table Divisor | text: Str {
+  malt        | "Pale"
+  figure      | "Points"
+  written_out | "(OG - 1)"
+  scaled      | "(1000000 * OG - 1000000)"
+  product     | "((OG - 1) * Batch)"
+  sum         | "(Points + Pale + OG - 1)"
+  root        | "sqrt(OG - 1)"
+  square      | "(OG - 1)^2"
+  logarithm   | "ln(OG)"
+  floor       | "max(0, Points)"
+}
+
+// X stands for the divisor.
+table Quotient | text: Str {
+  of_result    | "Ratio = IBU / X"
+  of_input     | "Ratio = Hops / X"
+  of_zero      | "Ratio = 0 / X"
+  of_itself    | "Ratio = X / X"
+  of_malt      | "Ratio = Pale / X"
+  as_power     | "Ratio = IBU * (X)^-1"
+  on_the_left  | "IBU / X - Ratio = 0"
+  twice        | "Ratio = IBU / X\nColor = Hops / X"
+}
+
+// What else he does in the same save.
+type Aside = lock_hops | lock_boil | lock_batch | no_hops | blank_ratio | blank_color | blank_points
+
+fn dividing(quotient: Quotient, divisor: Divisor) -> Brewer {
+  figures = "{limited}\nRatio: ?\nColor: ?\nPoints: ?\nPoints = (OG - 1) * 1000"
+  seen("{figures}\n{quotient.text.replace("X", divisor.text)}\n")
+}
+
+fn make(edit brewer: Brewer, aside: Aside) {
+  match aside {
+    :lock_hops => lock(edit brewer, "Hops")
+    :lock_boil => lock(edit brewer, "Boil")
+    :lock_batch => lock(edit brewer, "Batch")
+    :no_hops => edit_figure(edit brewer, "Hops", (_, rest) => "0 {rest}")
+    :blank_ratio => edit_figure(edit brewer, "Ratio", (_, _) => "?")
+    :blank_color => edit_figure(edit brewer, "Color", (_, _) => "?")
+    :blank_points => edit_figure(edit brewer, "Points", (_, _) => "?")
+  }
+}
+
+test "whatever is divided by zero, and however that's written, only its cause is blamed" (
+  quotient: Quotient,
+  divisor: Divisor,
+  asides: List<Aside>,
+) {
+  set_time_limit(120s)
+  var brewer = dividing(quotient, divisor)
+  for aside in asides.first_items(3) { make(edit brewer, aside) }
+  expect enter(edit brewer, "Pale", "0") == "" and brewer.notes != []
+  expect brewer.notes[0].contains(" can't hold with Pale at 0 (just typed). ")
+  lines = brewer.notes[0].replace(",", "").words().filter_map(word => word.to_int())
+  expect not lines.any(line => line is 9..=11)
+}
+
+test "a divisor that's only small is no conflict, and costs no hops" {
+  var brewer = dividing(each(Quotient.all), each(Divisor.all))
+  changes = enter(edit brewer, "Pale", "0.02")
+  expect brewer.notes == [] and not changes.contains("Hops") and not changes.contains("Batch")
 }

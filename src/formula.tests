@@ -47,6 +47,18 @@ test "a gap isn't forgiven beside a division by zero, or because the figures are
   expect parsed("a - b * 1.1 = 0").holds([2.2e11, 2e11])
 }
 
+test "a divisor that's only the arithmetic's own error is zero, whatever it divides" (
+  a: u16,
+  b: u16,
+) {
+  sum = F64.from_decimal(Int(a) + b, -2).to_fixed(2)
+  divisor =
+    each("X", "1000 * X", "X^2", "max(X, -X)", "sqrt(X * X)").replace("X", "(a + b - {sum})")
+  formula = parsed(each("0 / (X) = 0", "(X) / (X) = 1", "0 * (X)^-2 = 0").replace("X", divisor))
+  values = [F64.from_decimal(a, -2), F64.from_decimal(b, -2)]
+  expect not formula.holds(values) and formula.holds([values[0] + 0.000001, values[1]])
+}
+
 test "each slope matches the effect of a small change" {
   formula = parsed(
     each(
