@@ -1,7 +1,7 @@
 // The owner's cases on a division by zero, and the corners of their rules.
 import ./kettle { limited }
 import ./pale_ale { Brewer, conflict }
-import ./scaling { edit_figure, enter, lock, seen }
+import ./scaling { edit_figure, enter, grouped, lock, seen }
 
 pub const ratio = "{limited}\nRatio: ?\nRatio = IBU / ((OG - 1) * 1000)\n"
 
@@ -80,4 +80,16 @@ test "a divisor that's only small is no conflict, and costs no hops" {
   var brewer = dividing(each(Quotient.all), each(Divisor.all))
   changes = enter(edit brewer, "Pale", "0.02")
   expect brewer.notes == [] and not changes.contains("Hops") and not changes.contains("Batch")
+}
+
+const percent = "{grouped}\nShare: ?\nShare = Crystal * 100 / (Pale + Munich + Crystal)\n"
+
+test "the grain takes a gravity of 1.000 alone, though a percentage divides by it" {
+  var brewer = seen(percent)
+  at_first = brewer.numbers()
+  expect enter(edit brewer, "OG", "1.000")
+    == "Pale 0.0394, Munich 0.00455, Crystal 0.00152, IBU 98.0, SRM 0.317"
+  expect enter(edit brewer, "OG", "1.066")
+    == "Pale 5.20, Munich 0.60, Crystal 0.20, IBU 54.4, SRM 9.02"
+  expect brewer.numbers() == at_first and brewer.notes == []
 }
