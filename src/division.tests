@@ -93,3 +93,32 @@ test "the grain takes a gravity of 1.000 alone, though a percentage divides by i
     == "Pale 5.20, Munich 0.60, Crystal 0.20, IBU 54.4, SRM 9.02"
   expect brewer.numbers() == at_first and brewer.notes == []
 }
+
+// Each of these keeps the grist from going all the way to zero.
+table Obstacle | lines: Str {
+  percentage   | "Share: ?\nShare = Crystal * 100 / (Pale + Munich + Crystal)"
+  total        | "Share: ?\nTotal: ?\nTotal = Pale + Munich + Crystal\nShare = Crystal / Total"
+  thickness    | "Mash: ?\nMash = 15 / Pale"
+  logarithm    | "Scale: ?\nScale = 30 + ln(Pale)"
+  limit        | "Pale >= 0.001"
+  formula      | "Spare: ?\nSpare = Pale - 0.0001"
+}
+
+type Litres = Int where 10 <= it <= 200
+
+test "a figure that can stay when it's locked stays when it isn't" (
+  obstacle: Obstacle,
+  batch: Litres,
+  is_grouped: Bool,
+) {
+  set_time_limit(120s)
+  text = "{grouped}\n{obstacle.lines}\n".replace("20.0 L", "{batch} L")
+  var free = seen(if is_grouped { text } else { text.replace("Together: Pale", "#") })
+  var locked = copy free
+  for name in ["Batch", "Magnum", "Citra"] { lock(edit locked, name) }
+  typed = each("1.000", "1", "1.0000")
+  _ = enter(edit locked, "OG", typed)
+  changes = enter(edit free, "OG", typed)
+  expect locked.notes == [] and free.notes == []
+  expect not ["Batch", "Magnum", "Citra", "Dry hop"].any(name => changes.contains(name))
+}
