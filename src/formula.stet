@@ -281,35 +281,94 @@ fn tolerance(size: F64, largest: F64) -> F64 {
   min(1e-10 * size, max(invisible, 1e-13 * largest))
 }
 
-// Measures the formula, given a value for each figure of the recipe. Returns none if some part of
-// it has no value, as after a division by zero.
-pub fn Formula.measure(self, values: [F64]) -> Reading? {
-  // Each node's value, and its derivatives by its operands.
-  var results = List<(F64, F64, F64)>()
+// A node's value, and its derivatives by its operands.
+type Part = (F64, F64, F64)
+
+// Works out each node. Returns none if one has no value.
+fn Formula.parts(self, values: [F64]) -> List<Part>? {
+  var parts = List<Part>(), has_written_divisor = false
+  parts.reserve(@nodes.size)
   for node in @nodes {
-    outcome = match node {
+    part = match node {
       :constant(value) => (value, 0.0, 0.0)
       :figure(slot) => (values[@figures[slot]], 0.0, 0.0)
       :multiple(slot, times) => (times * values[@figures[slot]], times, 0.0)
       :unary(operator, a) => {
-        (value, slope) = operator.apply(results[a].0)
+        (value, slope) = operator.apply(parts[a].0)
         (value, slope, 0.0)
       }
-      :binary(operator, a, b) => operator.apply(results[a].0, results[b].0)
+      :binary(operator, a, b) => operator.apply(parts[a].0, parts[b].0)
     }
 
-    if not outcome.0.is_finite() { return none }
-    results.push(outcome)
+    if not part.0.is_finite() { return none }
+    if node.divisor(parts) is some(at) and @nodes[at] is :unary(_, _) | :binary(_, _, _) {
+      has_written_divisor = true
+    }
+
+    parts.push(part)
   }
+
+  if has_written_divisor and @divides_by_remnant(parts) { none } else { parts }
+}
+
+// The operand that it divides by, if any. A logarithm has no value at zero either.
+fn Node.divisor(self, parts: [Part]) -> Size? {
+  match self {
+    :binary(:divide, _, b) => b
+    :binary(:power, a, b) if parts[b].0 < 0.0 => a
+    :unary(:ln | :log10, a) => a
+    else => none
+  }
+}
+
+// What's left when equal terms cancel is zero too, as in 0.1 + 0.2 - 0.3.
+fn Formula.divides_by_remnant(self, parts: [Part]) -> Bool {
+  // For each node, the most that any part of it moves it by when that doubles.
+  var sizes = parts.map(part => part.0.abs())
+  for at, node in @nodes {
+    if node.divisor(parts) is some(b) and parts[b].0.abs() <= tolerance(sizes[b], sizes[b]) {
+      return true
+    }
+
+    (_, by_first, by_second) = parts[at]
+    (first, second) = match node {
+      :unary(_, a) => (by_first * sizes[a], 0.0)
+      :binary(_, a, b) => (by_first * sizes[a], by_second * sizes[b])
+      else => continue
+    }
+
+    sizes[at] = max(sizes[at], max(finite_or_zero(first).abs(), finite_or_zero(second).abs()))
+  }
+
+  false
+}
+
+// A root has no slope at zero, and a power of a negative number has none by its exponent.
+fn finite_or_zero(slope: F64) -> F64 {
+  if slope.is_finite() { slope } else { 0.0 }
+}
+
+// Whether each divisor is much the same with the other values as with these.
+pub fn Formula.keeps_divisors(self, values: [F64], others: [F64]) -> Bool {
+  these = @parts(values) else return false
+  divisors = @nodes.filter_map(node => node.divisor(these))
+  if divisors.is_empty() { return true }
+  those = @parts(others) else return false
+  divisors.all(at => (those[at].0 - these[at].0).abs() < 0.25 * these[at].0.abs())
+}
+
+// Measures the formula, given a value for each figure of the recipe. Returns none if some part of
+// it has no value, as after a division by zero.
+pub fn Formula.measure(self, values: [F64]) -> Reading? {
+  parts = try @parts(values)
 
   // The chain rule, from the whole formula down to its figures.
   var weights = List.filled(@nodes.size, 0.0), slopes = List.filled(@figures.size, 0.0)
   weights[@nodes.size - 1] = 1.0
   var size = 0.0, largest = 0.0, has_underflow = false
   for at, node in reverse @nodes {
-    // A root has no slope at zero, and a power of a negative number has none by its exponent.
-    weight = if weights[at].is_finite() { weights[at] } else { 0.0 }
-    (value, by_first, by_second) = results[at]
+    weight = finite_or_zero(weights[at])
+    (value, by_first, by_second) = parts[at]
     match node {
       :constant(_) => {}
       :figure(slot) => slopes[slot] += weight
@@ -318,7 +377,7 @@ pub fn Formula.measure(self, values: [F64]) -> Reading? {
       :binary(_, a, b) => (weights[a], weights[b]) = (weight * by_first, weight * by_second)
     }
 
-    if value == 0.0 and node.is_never_zero(operand => results[operand].0 == 0.0) {
+    if value == 0.0 and node.is_never_zero(operand => parts[operand].0 == 0.0) {
       has_underflow = true
     }
 
@@ -327,7 +386,7 @@ pub fn Formula.measure(self, values: [F64]) -> Reading? {
   }
 
   if not size.is_finite() { return none }
-  gap = results[@nodes.size - 1].0
+  gap = parts[@nodes.size - 1].0
   Reading {
     gap,
     slopes,

@@ -196,7 +196,7 @@ fn Search.recall_strays(self, edit values: [F64]) -> Bool {
 fn Search.leap(self, edit values: [F64]) -> Bool {
   for _ in 0..max_leaps {
     readings = @measure(values) else return false
-    if readings.all(reading => reading.holds()) { return true }
+    if readings.all(reading => reading.holds()) { return @has_real_divisors(values, readings) }
     for at, moved in @linearize(values, readings, :bold).step(dampings[0]) {
       values[@group.figures[at]] = moved
     }
@@ -210,7 +210,7 @@ fn Search.descend(self, edit values: [F64], stride: Stride) -> Bool {
   var readings = @measure(values) else return false
   var slow_steps = 0
   for _ in 0..max_steps {
-    if readings.all(reading => reading.holds()) { return true }
+    if readings.all(reading => reading.holds()) { return @has_real_divisors(values, readings) }
     model = @linearize(values, readings, stride)
     before = model.error(readings)
     readings = @step(edit values, model, before) else return false
@@ -226,6 +226,31 @@ fn Search.descend(self, edit values: [F64], stride: Stride) -> Bool {
   }
 
   false
+}
+
+// A gap this small beside a formula's tolerance is in an F64's last digit, and may not show at all.
+const last_digit = 1e-5
+
+// A formula may be off by a trace, and a search can find just that trace to divide by, as when an
+// OG that should be 1 is 1.00000000005. Such a divisor is mostly gone once the gaps are closed.
+fn Search.has_real_divisors(self, values: [F64], readings: [Reading]) -> Bool {
+  var nudged = copy values, closed = copy values
+  for figure in @group.figures { nudged[figure] += 1e-6 * @magnitude(figure) }
+  widest = List.filled_by(readings.size, row => {
+    (formula, reading) = (@formulas[@group.formulas[row]], readings[row])
+
+    // A formula that's steep from dividing by a trace would hold that trace in place.
+    if not formula.keeps_divisors(values, nudged)
+        and formula.measure(nudged) is some(moved)
+        and moved.gap.abs() > 1e6 * reading.tolerance {
+      return Reading { ..reading, gap: 0.0, slopes: reading.slopes.map(_ => 0.0) }
+    }
+
+    Reading { ..reading, gap: reading.gap + (last_digit * reading.tolerance).copysign(reading.gap) }
+  })
+
+  @move_to(edit closed, @linearize(values, widest, :bold).step(dampings[0]))
+  @group.formulas.all(at => @formulas[at].keeps_divisors(values, closed))
 }
 
 // Takes the boldest step that reduces the error, and returns the readings after it.
