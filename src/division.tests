@@ -105,18 +105,20 @@ table Obstacle | lines: Str {
 }
 
 type Litres = Int where 10 <= it <= 200
+type Places = Int where 0 <= it <= 4
 
 test "a figure that can stay when it's locked stays when it isn't" (
   obstacle: Obstacle,
   batch: Litres,
   is_grouped: Bool,
+  places: Places,
 ) {
   set_time_limit(120s)
   text = "{grouped}\n{obstacle.lines}\n".replace("20.0 L", "{batch} L")
   var free = seen(if is_grouped { text } else { text.replace("Together: Pale", "#") })
   var locked = copy free
   for name in ["Batch", "Magnum", "Citra"] { lock(edit locked, name) }
-  typed = each("1.000", "1", "1.0000")
+  typed = F64(1).to_fixed(places)
   _ = enter(edit locked, "OG", typed)
   changes = enter(edit free, "OG", typed)
   expect locked.notes == [] and free.notes == []

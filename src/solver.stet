@@ -196,7 +196,7 @@ fn Search.recall_strays(self, edit values: [F64]) -> Bool {
 fn Search.leap(self, edit values: [F64]) -> Bool {
   for _ in 0..max_leaps {
     readings = @measure(values) else return false
-    if readings.all(reading => reading.holds()) { return @has_real_divisors(values, readings) }
+    if @has_closed_gaps(values, readings) { return @has_real_divisors(values, readings) }
     for at, moved in @linearize(values, readings, :bold).step(dampings[0]) {
       values[@group.figures[at]] = moved
     }
@@ -210,7 +210,7 @@ fn Search.descend(self, edit values: [F64], stride: Stride) -> Bool {
   var readings = @measure(values) else return false
   var slow_steps = 0
   for _ in 0..max_steps {
-    if readings.all(reading => reading.holds()) { return @has_real_divisors(values, readings) }
+    if @has_closed_gaps(values, readings) { return @has_real_divisors(values, readings) }
     model = @linearize(values, readings, stride)
     before = model.error(readings)
     readings = @step(edit values, model, before) else return false
@@ -230,6 +230,26 @@ fn Search.descend(self, edit values: [F64], stride: Stride) -> Bool {
 
 // A gap this small beside a formula's tolerance is in an F64's last digit, and may not show at all.
 const last_digit = 1e-5
+
+// Whether the formulas hold, and not because the figures have gone where their whole effect fits in
+// the tolerance. A gram of malt in a vast batch isn't a gravity of exactly 1.
+fn Search.has_closed_gaps(self, values: [F64], readings: [Reading]) -> Bool {
+  if not readings.all(reading => reading.holds()) { return false }
+  for row, reading in readings {
+    var effect = 0.0
+    for slot, figure in @formulas[@group.formulas[row]].figures {
+      if @ranges[figure].low < @ranges[figure].high {
+        effect += (reading.slopes[slot] * values[figure]).abs()
+      }
+    }
+
+    if effect > 0.0 and reading.gap.abs() > max(0.001 * effect, last_digit * reading.tolerance) {
+      return false
+    }
+  }
+
+  true
+}
 
 // A formula may be off by a trace, and a search can find just that trace to divide by, as when an
 // OG that should be 1 is 1.00000000005. Such a divisor is mostly gone once the gaps are closed.
