@@ -67,3 +67,74 @@ test "any other zero that his numbers call for is an answer too" {
   var brewer = seen(text)
   expect enter(edit brewer, name, typed) == changes and brewer.notes == []
 }
+
+// Each of these says what the dilution's formula does.
+table Dilution | lines: Str {
+  plain        | "Water = Volume * (Points / Target - 1)"
+  reversed     | "Volume * (Points - Target) = Water * Target"
+  sugar        | "Target * (Volume + Water) = Points * Volume"
+  gravities    | "(1000 + Target) * (Volume + Water) = (1000 + Points) * Volume + 1000 * Water"
+  offset       | "Water + 1 = Volume * (Points / Target - 1) + 1"
+  in_two_steps | "Total: ?\nTotal = Volume + Water\nTotal * Target = Volume * Points"
+  by_a_factor  | "Factor: ?\nFactor = Points / Target\nWater = Volume * (Factor - 1)"
+  with_a_loss  | "Loss: 0 locked\nWater + Loss = Volume * (Points / Target - 1)"
+}
+
+// What else the recipe may say of the same figures.
+table Extra | lines: Str {
+  nothing   | ""
+  room      | "Room: ?\nRoom = 1000000 - Volume - Water"
+  salt      | "Salt: ?\nSalt = Water * 0.3"
+  yeast     | "Yeast: ?\nYeast = Volume * 750000000"
+}
+
+type Amount = Int where 1 <= it <= 99
+type Step = target(Amount) | undiluted | water(Amount) | blank_water
+
+test "a volume is never emptied, and a target gets a note just if no water can reach it" (
+  spelling: Dilution,
+  extra: Extra,
+  is_locked: Bool,
+  steps: List<Step>,
+) {
+  set_time_limit(120s)
+  figures =
+    dilution.cut_text("Water =").0.replace(" locked", if is_locked { " locked" } else { "" })
+  var brewer = seen("{figures}{spelling.lines}\n{extra.lines}\n")
+  for step in steps.first_items(4) {
+    (name, typed) = match step {
+      :target(points) => ("Target", "{points}")
+      :undiluted => ("Target", "50")
+      :water(litres) => ("Water", "{litres}")
+      :blank_water => ("Water", "?")
+    }
+
+    is_new = not brewer.buffer.contains("{name}: {typed} ")
+      and not brewer.buffer.contains("{name}: {typed}\n")
+    _ = enter(edit brewer, name, typed)
+    expect brewer.numbers().words().get(1)?.to_float() is some(volume) and volume > 0.0
+    if name == "Target" and is_new {
+      expect (brewer.notes != []) == (is_locked and typed.to_int() is some(n) and n > 50)
+    }
+  }
+}
+
+// Each of these says that the share is the crystal malt's.
+table Portion  | lines: Str {
+  plain        | "Crystal = (Pale + Munich + Crystal) * Share / 100"
+  of_the_rest  | "Crystal * (100 - Share) = (Pale + Munich) * Share"
+  in_two_steps | "Total: ?\nTotal = Pale + Munich + Crystal\nCrystal = Total * Share / 100"
+}
+
+test "any share is a conflict for a group, is met without one, and is no bar to a called-for zero" (
+  portion: Portion,
+  above: Amount,
+) {
+  set_time_limit(120s)
+  text = "{grouped}\nShare: ?\n{portion.lines}\n"
+  typed = (3.5 + F64(above) / 2.0).to_fixed(1)
+  var tied = seen(text), apart = seen(text.replace("Together: Pale", "#"))
+  expect enter(edit tied, "Share", typed) == "" and tied.notes != []
+  expect enter(edit apart, "Share", typed).starts_with("Crystal ") and apart.notes == []
+  expect enter(edit tied, "OG", "1.000").starts_with("Pale 0.00, Munich 0.00, Crystal 0.00")
+}
