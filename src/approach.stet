@@ -1,27 +1,21 @@
 // Takes a figure that can't be at its limit as near to it as the formulas allow.
-import ./formula { Formula }
+import ./answer { Problem }
 import ./solver { Range }
 
 // Each halving doubles the precision. All of them come to a billionth of the way.
 const rough_halvings = 14
 const fine_halvings = 16
 
-// Returns a solution in which the figure is as near as it can be to its value in `start`, given
+// Returns a solution in which the figure is as near as it can be to its value at the start, given
 // one in which it may be further off. Returns none if there's no nearest, as when an ever longer
 // boil adds ever less bitterness.
-pub fn nearest(
-  formulas: [Formula],
-  ranges: [Range],
-  start: [F64],
-  solution: [F64],
-  figure: Size,
-) -> List<F64>? {
-  proved require solver.is_solution(formulas, ranges, solution)
+pub fn nearest(problem: Problem, ranges: [Range], solution: [F64], figure: Size) -> List<F64>? {
+  proved require solver.is_solution(problem.formulas, ranges, solution)
 
-  claim if result is some(values) { solver.is_solution(formulas, ranges, values) }
+  claim if result is some(values) { solver.is_solution(problem.formulas, ranges, values) }
 
-  search = Approach { formulas, ranges, start, figure }
-  goal = start[figure]
+  search = Approach { problem, ranges, figure }
+  goal = problem.start[figure]
 
   // Mostly the formulas leave it no room at all, which one try shows.
   first = search.reach(solution[figure] + 1e-6 * (goal - solution[figure]), solution)
@@ -37,20 +31,20 @@ pub fn nearest(
   search.sharpened(fine) else fine
 }
 
-type Approach { formulas: [Formula], ranges: [Range], start: [F64], figure: Size }
+type Approach { problem: read Problem, ranges: [Range], figure: Size }
 
 fn Approach.scale(self, at: Size, values: [F64]) -> F64 {
-  max(values[at].abs(), solver.magnitude(@start[at]))
+  max(values[at].abs(), solver.magnitude(@problem.start[at]))
 }
 
 // Returns a solution in which the figure is at least as near to its goal as this value.
 fn Approach.reach(self, value: F64, fallback: [F64]) -> List<F64>? {
-  claim if result is some(values) { solver.is_solution(@formulas, @ranges, values) }
+  claim if result is some(values) { solver.is_solution(@problem.formulas, @ranges, values) }
 
   var ranges = copy @ranges
-  goal = @start[@figure]
+  goal = @problem.start[@figure]
   ranges[@figure] = ranges[@figure].overlap(Range { low: min(value, goal), high: max(value, goal) })
-  solver.solve(@formulas, ranges, @start, fallback)
+  @problem.solve(ranges, fallback)
 }
 
 // Returns the best solution, and the value nearest to it that the figure can't have.
@@ -60,9 +54,9 @@ fn Approach.bisect(
   take too_near: F64,
   halvings: Size,
 ) -> (List<F64>, F64) {
-  proved require solver.is_solution(@formulas, @ranges, best)
+  proved require solver.is_solution(@problem.formulas, @ranges, best)
 
-  claim solver.is_solution(@formulas, @ranges, result.0)
+  claim solver.is_solution(@problem.formulas, @ranges, result.0)
 
   for _ in 0..halvings {
     middle = (best[@figure] + too_near) / 2.0
@@ -76,9 +70,9 @@ fn Approach.bisect(
 // leaves them a trace short, which would show in a number that should be zero. So this puts them
 // there, and works the figure out again.
 fn Approach.sharpened(self, values: [F64]) -> List<F64>? {
-  proved require solver.is_solution(@formulas, @ranges, values)
+  proved require solver.is_solution(@problem.formulas, @ranges, values)
 
-  claim if result is some(sharp) { solver.is_solution(@formulas, @ranges, sharp) }
+  claim if result is some(sharp) { solver.is_solution(@problem.formulas, @ranges, sharp) }
 
   ranges = List.filled_by(values.size, at => {
     range = @ranges[at]
@@ -88,6 +82,6 @@ fn Approach.sharpened(self, values: [F64]) -> List<F64>? {
   })
 
   // It has a little room too, in case the formulas only just held.
-  room = (1e-7 * @scale(@figure, values)).copysign(values[@figure] - @start[@figure])
+  room = (1e-7 * @scale(@figure, values)).copysign(values[@figure] - @problem.start[@figure])
   Approach { ..self, ranges }.reach(values[@figure] + room, values)
 }

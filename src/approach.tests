@@ -1,4 +1,5 @@
 import random
+import ./formula
 import ./simplex { Bounds, Row }
 
 const names = ["a", "b", "c", "d", "e"]
@@ -26,7 +27,8 @@ test "with straight formulas, the figure comes as near as the simplex method all
 
   var start = ranges.map(range => range.low + rng.float() * (range.high - range.low))
   start[0] = each(ranges[0].low, ranges[0].high)
-  values = nearest(formulas, ranges, start, solution, 0) else panic("there's a nearest")
+  problem = Problem { formulas, allowed: ranges, start, sources: names.map(_ => :number) }
+  values = nearest(problem, ranges, solution, 0) else panic("there's a nearest")
   expect solver.is_solution(formulas, ranges, values)
   if (start[0] - values[0]).abs() > 1e-5 {
     var nearer = ranges.map(range => Bounds { low: range.low, high: range.high })

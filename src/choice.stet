@@ -1,4 +1,5 @@
 // Chooses which figures give way, and finds out why when none can.
+import ./answer { Problem, Source }
 import ./approach
 import ./formula { Formula, Share }
 import ./solver { Range }
@@ -11,6 +12,7 @@ pub data Candidate {
   // For a free member of a group, its multiple of the group's factor, which is a candidate too.
   share: Share? = none,
   bounds: List<Bound> = [],
+  source: Source = :number,
 }
 
 // What one limit asks of a candidate.
@@ -74,9 +76,21 @@ pub fn balance(formulas: [Formula], candidates: [Candidate], keep_order: [Size])
     every candidate in candidates { not candidate.is_fixed_beyond_limit() }
   }
 
+  // It's slow to judge every solution on the way, and only needed if the last one is no answer.
+  problem = problem_of(formulas, candidates, candidates.map(candidate => candidate.allowed()))
+  first = try keep_in_turn(Problem { ..problem, is_strict: false }, candidates, keep_order)
+  if problem.accepts(first) { first } else { keep_in_turn(problem, candidates, keep_order) }
+}
+
+fn problem_of(formulas: [Formula], candidates: [Candidate], take allowed: List<Range>) -> Problem {
   start = candidates.map(candidate => candidate.wanted())
-  var ranges = candidates.map(candidate => candidate.allowed())
-  var solution = try solver.solve(formulas, ranges, start, start)
+  Problem { formulas, allowed, start, sources: candidates.map(candidate => candidate.source) }
+}
+
+fn keep_in_turn(problem: Problem, candidates: [Candidate], keep_order: [Size]) -> List<F64>? {
+  (formulas, start) = (problem.formulas, problem.start)
+  var ranges = copy problem.allowed
+  var solution = try problem.solve(ranges, start)
   wide = factors_of(candidates).filter(factor => is_wide(formulas, factor))
   var has_narrowed = true
   take_greedily(keep_order, figures => {
@@ -95,13 +109,13 @@ pub fn balance(formulas: [Formula], candidates: [Candidate], keep_order: [Size])
       narrowed[figure] = Range.only(start[figure])
     }
 
-    if solver.solve(formulas, narrowed, start, solution) is some(kept) {
+    if problem.solve(narrowed, solution) is some(kept) {
       (solution, ranges, has_narrowed) = (kept, narrowed, true)
       return true
     }
 
     if figures is [figure] and start[figure] != candidates[figure].value {
-      solution = approach.nearest(formulas, ranges, start, solution, figure) else return false
+      solution = approach.nearest(problem, ranges, solution, figure) else return false
       (ranges[figure], has_narrowed) = (Range.only(solution[figure]), true)
     }
 
@@ -234,7 +248,6 @@ fn can_hold(
   fixed: [Size],
   factors: [Size],
 ) -> Bool {
-  start = candidates.map(candidate => candidate.wanted())
   var ranges = candidates.map(candidate => candidate.range_if_free(candidate.bounds_among(chosen)))
   for figure in fixed {
     ranges[figure] = candidates[figure].range_under(candidates[figure].bounds_among(chosen))
@@ -249,7 +262,8 @@ fn can_hold(
   })
 
   tied = chosen.filter(at => at < formulas.size).map(at => formulas[at].with_shares(shares))
-  solver.solve(tied, ranges, start, start) is not none
+  problem = problem_of(tied, candidates, ranges)
+  problem.solve(problem.allowed, problem.start) is not none
 }
 
 // Leaves out every item that the rest still conflict without.

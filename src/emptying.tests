@@ -1,6 +1,6 @@
 // The owner's cases on formulas that only zeros would meet, and the corners of their rule.
 import ./division { ratio }
-import ./pale_ale { conflict }
+import ./pale_ale { Brewer, conflict }
 import ./scaling { enter, grouped, seen }
 
 const dilution = """
@@ -137,4 +137,83 @@ test "any share is a conflict for a group, is met without one, and is no bar to 
   expect enter(edit tied, "Share", typed) == "" and tied.notes != []
   expect enter(edit apart, "Share", typed).starts_with("Crystal ") and apart.notes == []
   expect enter(edit tied, "OG", "1.000").starts_with("Pale 0.00, Munich 0.00, Crystal 0.00")
+}
+
+test "a share of 0 calls for no crystal, though that's on both sides, and its group follows" {
+  var apart = seen(share.replace("Together: Pale", "#")), tied = seen(share)
+  expect enter(edit apart, "Share", "0") == "Crystal 0.00, OG 1.064, IBU 55.4, SRM 6.61"
+  expect enter(edit tied, "Share", "0").starts_with("Pale 0.00, Munich 0.00, Crystal 0.00")
+}
+
+test "a zero that's called for doesn't excuse others in its formula" {
+  var brewer = seen("Malt: 5.0\n{dilution.replace(" locked", "")}\nPoints = Malt * 10\n")
+  expect enter(edit brewer, "Malt", "0") == ""
+  expect brewer.notes == conflict("formulas on lines 6 and 7", "Malt at 0 (just typed)")
+}
+
+test "a volume isn't emptied to match water that's at zero already" {
+  var brewer = seen("{dilution.replace("40", "50")}\nSalt: ?\nSalt = Water * 0.3\n")
+  expect enter(edit brewer, "Target", "55") == "" and brewer.notes == too_strong
+
+  // The water has the newer turn here, but its zero is the watcher's.
+  var newer = seen(dilution)
+  expect enter(edit newer, "Water", "2.00") == "Target 45.5"
+  expect enter(edit newer, "Target", "50") == "Water 0.00"
+  expect enter(edit newer, "Target", "40") == "Water 5.00"
+}
+
+test "a grist isn't emptied to give a share to a malt that's at zero" {
+  var brewer = Brewer { ..seen(share), reloads: each(true, false) }
+  expect enter(edit brewer, "Crystal", "0").ends_with("Share 0.00")
+  _ = enter(edit brewer, "Magnum", "30")
+  expect brewer.numbers().contains(" 5.20 0.60 0 ") and brewer.notes == []
+  expect enter(edit brewer, "Share", "5") == ""
+  expect brewer.notes == conflict("formulas on lines 15 and 18", "Share at 5 (just typed)")
+}
+
+test "his zero still calls for the others in a later save, if he hasn't reloaded" {
+  (text, name, typed) = each((share, "OG", "1.000"), (share, "SRM", "0"), (ratio, "Ratio", "0"))
+  var brewer = Brewer { ..seen(text), reloads: false }
+  changes = enter(edit brewer, name, typed)
+  expect brewer.change("Efficiency: ", "Rating: 4\nEfficiency: ") == changes
+}
+
+test "two blanks aren't worked out as zeros" {
+  var brewer = seen(dilution)
+  brewer.replace("20.0 L", "? L")
+  brewer.replace("5.00 L", "? L")
+  expect enter(edit brewer, "Target", "55") == "" and brewer.notes == too_strong
+}
+
+test "a share that's only rounded otherwise leaves the grist alone" {
+  var brewer = seen(share)
+  expect enter(edit brewer, "Share", "3.333") == "" and brewer.notes == []
+}
+
+test "the grist isn't emptied to bring its share nearer to a limit" {
+  var brewer = seen(share.replace("Share / 100", "Share / 200"))
+  expect brewer.change("Share / 200\n", "Share / 100\nShare <= 4\n") == "Share 3.33"
+}
+
+test "what follows from a zero is an answer, whether a limit, a formula or a kept number calls for it" {
+  text = "{top_up}Salt: ?\nSalt = Top up * 2\n#\n"
+  (from, to, changes) = each(
+    ("18.0", "21.0", "Top up 0.00, Salt 0.00"),
+    ("#", "Salt <= 0", "Wort 20.0, Top up 0.00, Salt 0.00"),
+    ("#", "Top up = 0", "Wort 20.0, Top up 0.00, Salt 0.00"),
+  )
+  var brewer = seen(text)
+  expect brewer.change(from, to) == changes and brewer.notes == []
+}
+
+test "a figure that's used up takes its cost to zero, and a new blank follows an old zero" {
+  var brewer = seen("a: 15\nb: 5\nc: 20\ncost: ?\nc = a + b\ncost = b * 2\n#\n")
+  brewer.replace("c: 20", "c: 10")
+  expect brewer.change("#", "a <= 12\n#") == "a 10, b 0, cost 0.0"
+  expect brewer.change("#", "tax: ?\ntax = cost / 5") == "tax 0.00"
+}
+
+test "zeros on both sides are an answer if his other numbers balance exactly" {
+  var brewer = seen("Total: 6\nPale: 4 locked\nOats: 1\nRye: 1\nTotal - Rye = Pale + Oats\n")
+  expect enter(edit brewer, "Total", "4") == "Oats 0, Rye 0"
 }

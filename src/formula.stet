@@ -20,6 +20,7 @@ type Node =
   | constant(Unsigned)
   | figure(slot: Size)  // a position in `Formula.figures`
   | multiple(slot: Size, times: Nonzero)
+  | idle_member(factor: Size)  // one that's at zero, whatever its group's factor is
   | unary(Unary, Size)
   | binary(Binary, Size, Size)
 
@@ -184,6 +185,33 @@ fn Parser.next_argument(edit self) -> Size {
   @sum()
 }
 
+// The first and last nodes of its left side, and those of its right.
+fn Formula.spans(self) -> List<(Size, Size)> {
+  :binary(_, left, right) = @nodes[@nodes.size - 1] else panic("it ends with a difference")
+  [(0, left), (left + 1, right)]
+}
+
+// The figures on the left of the equals sign, and those on the right.
+pub fn Formula.sides(self) -> List<Set<Size>> {
+  @spans().map(((first, last)) => {
+    Set.of(@nodes[first..last + 1].filter_map(node => match node {
+      :figure(slot) | :multiple(slot, _) => some(@figures[slot])
+      :idle_member(factor) => some(factor)
+      else => none
+    }))
+  })
+}
+
+pub fn Formula.has_on_both_sides(self, figures: Set<Size>) -> Bool {
+  @sides().all(side => side.has_any(figures))
+}
+
+// Whether each side comes to something else with the other values, unless it's an idle member.
+pub fn Formula.differs_on_both_sides(self, values: [F64], others: [F64]) -> Bool {
+  (some(these), some(those)) = (@parts(values), @parts(others)) else return true
+  @spans().all(((_, last)) => these[last].0 != those[last].0 or @nodes[last] is :idle_member(_))
+}
+
 pub fn Formula.has_kinks(self) -> Bool { @nodes.any(node => node is :binary(:min | :max, _, _)) }
 
 // Returns the formula with each min and max replaced by one of its two sides, at random.
@@ -210,7 +238,7 @@ pub fn Formula.with_shares(self, shares: [Share?]) -> Formula {
     :figure(slot) = node else continue
     node = match shares[@figures[slot]] {
       none => :figure(slot_of(edit figures, @figures[slot]))
-      some(share) if share.size == 0.0 => :constant(0.0)
+      some(share) if share.size == 0.0 => :idle_member(share.factor)
       some(share) => :multiple(slot_of(edit figures, share.factor), share.size)
     }
   }
@@ -291,6 +319,7 @@ fn Formula.parts(self, values: [F64]) -> List<Part>? {
   for node in @nodes {
     part = match node {
       :constant(value) => (value, 0.0, 0.0)
+      :idle_member(_) => (0.0, 0.0, 0.0)
       :figure(slot) => (values[@figures[slot]], 0.0, 0.0)
       :multiple(slot, times) => (times * values[@figures[slot]], times, 0.0)
       :unary(operator, a) => {
@@ -370,7 +399,7 @@ pub fn Formula.measure(self, values: [F64]) -> Reading? {
     weight = finite_or_zero(weights[at])
     (value, by_first, by_second) = parts[at]
     match node {
-      :constant(_) => {}
+      :constant(_) | :idle_member(_) => {}
       :figure(slot) => slopes[slot] += weight
       :multiple(slot, _) => slopes[slot] = sum_or_zero(slopes[slot], weight * by_first)
       :unary(_, a) => weights[a] = weight * by_first

@@ -1,4 +1,5 @@
 // Decides what becomes of one save: which numbers change, or which notes it gets instead.
+import ./answer { Source }
 import ./choice { Bound, Candidate, Conflict }
 import ./limit { Limit }
 import ./memory { Amount, Dispute, Known, Memory, Settled }
@@ -180,7 +181,7 @@ fn solve(recipe: Recipe, known: [Known], amounts: [Amount], earlier: [Dispute]) 
   alone = List.filled_by(known.size, at => {
     unlimited = candidate(recipe.figures[at], known[at])
     bounds = if related.has(at) { bounds_on(recipe, at, unlimited.value) } else { [] }
-    Candidate { ..unlimited, bounds }
+    Candidate { ..unlimited, bounds, source: source_of(recipe.figures[at], amounts[at]) }
   })
 
   groups = free_members(recipe, known)
@@ -323,6 +324,11 @@ fn candidate(figure: Figure, known: Known) -> Candidate {
   }
 
   Candidate { value, possible, fixed_to: if is_fixed(figure, known) { rounding } else { none } }
+}
+
+fn source_of(figure: Figure, amount: Amount) -> Source {
+  if figure.number is none { return :blank }
+  if amount.before_zero is none { :number } else { :watchers_zero }
 }
 
 // Returns what its limits ask of a figure, which has this unrounded value.

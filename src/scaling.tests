@@ -158,7 +158,7 @@ test "a conflict has its lines in order, and names a group's members if it names
 
 test "a group's conflict keeps its note when he locks a figure that it names" {
   var brewer = seen("a: 1\nb: 2\nc: 3\n#\nTogether: a, b\n")
-  expect brewer.change("#", "c = a - b\nc = 1") == ""
+  expect brewer.change("#", "c = a - b + 0.5\nc = 1") == ""
   expect brewer.notes[0].ends_with("lines 4, 5 and 6 can't hold for any amounts of a, b and c.")
   notes = brewer.notes
   lock(edit brewer, "c")

@@ -1,0 +1,172 @@
+// Tells an answer from a solution that's no use to a brewer. `Water = Volume * (50 / 55 - 1)` holds
+// once there's no water and no wort, but that doesn't reach his target.
+import ./formula { Formula }
+import ./solver { Range }
+
+// Where a figure's value came from, as far as that matters to a zero.
+pub type Source = number | blank | watchers_zero
+
+pub data Problem {
+  formulas: [Formula],
+  allowed: List<Range>,  // before any figure is kept
+  start: List<F64>,
+  sources: List<Source>,
+  is_strict: Bool = true,  // if not, `solve` takes any solution
+}
+
+pub fn Problem.accepts(self, values: [F64]) -> Bool { @emptying_zeros(values) is none }
+
+// A figure that mustn't be zero is tried with these parts of its value, at least.
+const floors = [0.5, least_floor]
+const least_floor = 0.001
+
+// Does what `solver.solve` does, but passes over the solutions that aren't answers.
+pub fn Problem.solve(self, ranges: [Range], fallback: [F64]) -> List<F64>? {
+  claim if result is some(values) { solver.is_solution(@formulas, ranges, values) }
+  claim if result is some(values) and @is_strict { @accepts(values) }
+
+  var values = try solver.solve(@formulas, ranges, @start, fallback)
+  if not @is_strict { return values }
+
+  // Each round keeps one more figure from zero.
+  var narrowed = copy ranges
+  while @emptying_zeros(values) is some(zeros) {
+    values = try @refill(edit narrowed, zeros, fallback)
+  }
+
+  if solver.is_solution(@formulas, ranges, values) { values } else { none }
+}
+
+// Returns a solution in which one of these figures isn't zero, and narrows its range to that.
+fn Problem.refill(self, edit ranges: [Range], zeros: [Size], fallback: [F64]) -> List<F64>? {
+  for floor in floors {
+    for figure in zeros {
+      above = @with_floor(ranges, figure, floor)
+      values = solver.solve(@formulas, above, @start, fallback) else continue
+      ranges[figure] = above[figure]
+      return values
+    }
+  }
+
+  none
+}
+
+fn Problem.with_floor(self, ranges: [Range], figure: Size, floor: F64) -> List<Range> {
+  end = floor * solver.magnitude(@start[figure])
+  beyond = if @start[figure] < 0.0 {
+    Range { ..Range.all(), high: -end }
+  } else {
+    Range { ..Range.all(), low: end }
+  }
+
+  var narrowed = copy ranges
+  narrowed[figure] = ranges[figure].overlap(beyond)
+  narrowed
+}
+
+// A search may leave a trace of a figure that it takes to zero.
+fn Problem.is_zero(self, values: [F64], figure: Size) -> Bool {
+  values[figure].abs() <= 1e-7 * solver.magnitude(@start[figure])
+}
+
+// If a formula is met just by zeros on both its sides, returns those.
+fn Problem.emptying_zeros(self, values: [F64]) -> List<Size>? {
+  var zeros = @suspect_zeros(values)
+  if zeros.is_empty() { return none }
+  var kept = List.filled_by(values.size, at => {
+    has_stayed = values[at] == @start[at] and values[at] != 0.0
+    if has_stayed { Range.only(values[at]) } else { @allowed[at] }
+  })
+
+  // A zero is called for if the other formulas, and the numbers that stay, leave it no choice. A
+  // formula that it empties then follows from it, and may call for more.
+  loop {
+    by_emptiness = @formulas.group_by(formula => @is_emptied(formula, values, zeros))
+    emptied = try by_emptiness.get(true)
+
+    // A group's factor can settle a hundred formulas at once, so the most used zeros come first.
+    used = emptied.flat_map(formula => formula.figures).filter(at => zeros.has(at))
+    zeros = Set.of(used.sorted_by(at => -used.count(each => each == at)))
+    called_for = @stuck_at_zero(by_emptiness.get(false) else [], kept, values, zeros, most: 1)
+    [figure] = called_for else return @needed_zeros(emptied, values, zeros)
+    kept[figure] = Range.only(values[figure])
+    zeros.retain(at => at != figure)
+  }
+}
+
+// The figures that this solution takes to zero, and any that's at zero already and stands alone
+// across an equals sign from one of them.
+fn Problem.suspect_zeros(self, values: [F64]) -> Set<Size> {
+  loose = List<Size>.filled_by(values.size, at => at).filter(at => {
+    @is_zero(values, at) and @allowed[at].low < @allowed[at].high
+  })
+
+  taken = Set.of(loose.filter(at => @start[at] != 0.0))
+  if taken.is_empty() { return taken }
+  var zeros = copy taken
+  for formula in @formulas {
+    sides = formula.sides()
+    for at, side in sides {
+      [alone] = side.keys() else continue
+      if loose.has(alone) and sides[1 - at].has_any(taken) { zeros.add(alone) }
+    }
+  }
+
+  zeros
+}
+
+// Whether these zeros take something from each side, and it then holds whatever its other figures
+// are.
+fn Problem.is_emptied(self, formula: Formula, values: [F64], zeros: Set<Size>) -> Bool {
+  if not formula.has_on_both_sides(zeros) { return false }
+  var empty = copy values, full = copy values
+  for at in formula.figures {
+    if @is_zero(values, at) { empty[at] = 0.0 }
+    full[at] = if zeros.has(at) { solver.magnitude(@start[at]) } else { empty[at] }
+  }
+
+  reading = formula.measure(empty) else return false
+  formula.differs_on_both_sides(empty, full)
+    and every slot, at in formula.figures { empty[at] == 0.0 or reading.slopes[slot] == 0.0 }
+}
+
+// Returns the zeros of a formula that couldn't hold without them, with the other figures as they
+// are. A figure may also just have been used up, and its cost with it, and that's an answer.
+fn Problem.needed_zeros(self, emptied: [Formula], values: [F64], zeros: Set<Size>) -> List<Size>? {
+  ranges = List.filled_by(values.size, at => {
+    // The watcher's own zero is no reason to take one of his numbers there too.
+    costs_a_number = @sources[at] is :watchers_zero and emptied.any(formula => {
+      formula.figures.has(at)
+        and formula.figures.any(other => zeros.has(other) and @sources[other] is :number)
+    })
+
+    if zeros.has(at) and not costs_a_number { @allowed[at] } else { Range.only(values[at]) }
+  })
+
+  stuck = Set.of(@stuck_at_zero(emptied, ranges, values, zeros, most: zeros.size))
+  emptied
+    .filter(formula => formula.has_on_both_sides(stuck))
+    .map(formula => formula.figures.filter(at => zeros.has(at)))
+    .min_by(figures => figures.size)
+}
+
+// Returns those of the zeros that these formulas and ranges leave no other value, up to `most`.
+fn Problem.stuck_at_zero(
+  self,
+  formulas: [Formula],
+  ranges: [Range],
+  values: [F64],
+  zeros: Set<Size>,
+  most: Size,
+) -> List<Size> {
+  var stuck = List<Size>(), in_doubt = copy zeros
+  for figure in zeros {
+    if stuck.size == most or not in_doubt.has(figure) { continue }
+    match solver.solve(formulas, @with_floor(ranges, figure, least_floor), @start, values) {
+      some(other) => in_doubt.retain(at => @is_zero(other, at))
+      none => stuck.push(figure)
+    }
+  }
+
+  stuck
+}
