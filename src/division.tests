@@ -16,6 +16,12 @@ test "a division by zero is a conflict, which costs no hops and doesn't blame th
   expect brewer.numbers() == at_first
 }
 
+test "a gravity that he types as 1.000 isn't bent to make a divisor of it" {
+  var brewer = seen(ratio)
+  expect enter(edit brewer, "OG", "1.000") == ""
+  expect brewer.notes == conflict("formula on line 13", "OG at 1.000 (just typed)")
+}
+
 // Each of these is zero just if there's no malt.
 table Divisor | text: Str {
   malt        | "Pale"
