@@ -82,6 +82,21 @@ test "whatever is divided by zero, and however that's written, only its cause is
   expect not lines.any(line => line is 9..=11)
 }
 
+type Tenths = Int where 1 <= it <= 999
+
+test "numbers that he typed or locked aren't bent to keep a divisor from zero" (
+  quotient: Quotient,
+  tenths: Tenths,
+  is_locked: Bool,
+) {
+  shown = F64.from_decimal(tenths, -1).to_fixed(1)
+  divisor = each("(a - b)", "(a - {shown})", "ln(a / b)", "(Hops * (b - a))")
+  figures = "a: {shown}\nb: {shown}\n".replace("\n", if is_locked { " locked\n" } else { "\n" })
+  others = "IBU: 40\nHops: 30\nPale: 5\nRatio: ?\nColor: ?"
+  var brewer = Brewer { buffer: "{figures}{others}\n{quotient.text.replace("X", divisor)}\n" }
+  expect brewer.save() == "" and brewer.notes.first()?.contains("a at {shown} (") == true
+}
+
 test "a divisor that's only small is no conflict, and costs no hops" {
   var brewer = dividing(each(Quotient.all), each(Divisor.all))
   changes = enter(edit brewer, "Pale", "0.02")
