@@ -11,10 +11,21 @@ pub data Problem {
   allowed: List<Range>,  // before any figure is kept
   start: List<F64>,
   sources: List<Source>,
+  fixed: List<Size> = [],
   is_strict: Bool = true,  // if not, `solve` takes any solution
 }
 
-pub fn Problem.accepts(self, values: [F64]) -> Bool { @emptying_zeros(values) is none }
+pub fn Problem.accepts(self, values: [F64]) -> Bool {
+  @emptying_zeros(values) is none and not @hides_division_by_zero(values)
+}
+
+// A fixed figure may bend within its rounding, but not just to give a formula something to divide
+// by.
+fn Problem.hides_division_by_zero(self, values: [F64]) -> Bool {
+  var unbent = copy values
+  for at in @fixed { unbent[at] = @start[at] }
+  @formulas.any(formula => formula.divides_by_zero(unbent))
+}
 
 // A figure that mustn't be zero is tried with these parts of its value, at least.
 const floors = [0.5, least_floor]
@@ -34,6 +45,7 @@ pub fn Problem.solve(self, ranges: [Range], fallback: [F64]) -> List<F64>? {
     values = try @refill(edit narrowed, zeros, fallback)
   }
 
+  if @hides_division_by_zero(values) { return none }
   if solver.is_solution(@formulas, ranges, values) { values } else { none }
 }
 

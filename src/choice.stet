@@ -77,14 +77,25 @@ pub fn balance(formulas: [Formula], candidates: [Candidate], keep_order: [Size])
   }
 
   // It's slow to judge every solution on the way, and only needed if the last one is no answer.
-  problem = problem_of(formulas, candidates, candidates.map(candidate => candidate.allowed()))
+  allowed = candidates.map(candidate => candidate.allowed())
+  problem = problem_of(formulas, candidates, allowed, fixed_among(candidates))
   first = try keep_in_turn(Problem { ..problem, is_strict: false }, candidates, keep_order)
   if problem.accepts(first) { first } else { keep_in_turn(problem, candidates, keep_order) }
 }
 
-fn problem_of(formulas: [Formula], candidates: [Candidate], take allowed: List<Range>) -> Problem {
+fn problem_of(
+  formulas: [Formula],
+  candidates: [Candidate],
+  take allowed: List<Range>,
+  fixed: [Size],
+) -> Problem {
   start = candidates.map(candidate => candidate.wanted())
-  Problem { formulas, allowed, start, sources: candidates.map(candidate => candidate.source) }
+  sources = candidates.map(candidate => candidate.source)
+  Problem { formulas, allowed, start, sources, fixed: copy fixed }
+}
+
+fn fixed_among(candidates: [Candidate]) -> List<Size> {
+  positions(candidates.size).filter(at => candidates[at].fixed_to is not none)
 }
 
 fn keep_in_turn(problem: Problem, candidates: [Candidate], keep_order: [Size]) -> List<F64>? {
@@ -189,7 +200,7 @@ pub fn conflicts(
   candidates: [Candidate],
   earlier: [Conflict] = [],
 ) -> List<Conflict> {
-  fixed = positions(candidates.size).filter(at => candidates[at].fixed_to is not none)
+  fixed = fixed_among(candidates)
 
   // The limits come first, so that none is blamed if there's a conflict without it.
   all = limits_of(candidates) + positions(formulas.size)
@@ -262,7 +273,7 @@ fn can_hold(
   })
 
   tied = chosen.filter(at => at < formulas.size).map(at => formulas[at].with_shares(shares))
-  problem = problem_of(tied, candidates, ranges)
+  problem = problem_of(tied, candidates, ranges, fixed)
   problem.solve(problem.allowed, problem.start) is not none
 }
 

@@ -208,7 +208,7 @@ pub fn Formula.has_on_both_sides(self, figures: Set<Size>) -> Bool {
 
 // Whether each side comes to something else with the other values, unless it's an idle member.
 pub fn Formula.differs_on_both_sides(self, values: [F64], others: [F64]) -> Bool {
-  (some(these), some(those)) = (@parts(values), @parts(others)) else return true
+  (these, those) = (@parts(values), @parts(others))
   @spans().all(((_, last)) => these[last].0 != those[last].0 or @nodes[last] is :idle_member(_))
 }
 
@@ -312,9 +312,9 @@ fn tolerance(size: F64, largest: F64) -> F64 {
 // A node's value, and its derivatives by its operands.
 type Part = (F64, F64, F64)
 
-// Works out each node. Returns none if one has no value.
-fn Formula.parts(self, values: [F64]) -> List<Part>? {
-  var parts = List<Part>(), has_written_divisor = false
+// Works out each node, whether or not it has a value.
+fn Formula.parts(self, values: [F64]) -> List<Part> {
+  var parts = List<Part>()
   parts.reserve(@nodes.size)
   for node in @nodes {
     part = match node {
@@ -329,15 +329,10 @@ fn Formula.parts(self, values: [F64]) -> List<Part>? {
       :binary(operator, a, b) => operator.apply(parts[a].0, parts[b].0)
     }
 
-    if not part.0.is_finite() { return none }
-    if node.divisor(parts) is some(at) and @nodes[at] is :unary(_, _) | :binary(_, _, _) {
-      has_written_divisor = true
-    }
-
     parts.push(part)
   }
 
-  if has_written_divisor and @divides_by_remnant(parts) { none } else { parts }
+  parts
 }
 
 // The operand that it divides by, if any. A logarithm has no value at zero either.
@@ -350,8 +345,18 @@ fn Node.divisor(self, parts: [Part]) -> Size? {
   }
 }
 
+pub fn Formula.divides_by_zero(self, values: [F64]) -> Bool { @has_zero_divisor(@parts(values)) }
+
 // What's left when equal terms cancel is zero too, as in 0.1 + 0.2 - 0.3.
-fn Formula.divides_by_remnant(self, parts: [Part]) -> Bool {
+fn Formula.has_zero_divisor(self, parts: [Part]) -> Bool {
+  // Most divisors are a figure or a number, which has no terms.
+  if not @nodes.any(node => {
+    node.divisor(parts) is some(b)
+      and (parts[b].0 == 0.0 or @nodes[b] is :unary(_, _) | :binary(_, _, _))
+  }) {
+    return false
+  }
+
   // For each node, the most that any part of it moves it by when that doubles.
   var sizes = parts.map(part => part.0.abs())
   for at, node in @nodes {
@@ -379,17 +384,16 @@ fn finite_or_zero(slope: F64) -> F64 {
 
 // Whether each divisor is much the same with the other values as with these.
 pub fn Formula.keeps_divisors(self, values: [F64], others: [F64]) -> Bool {
-  these = @parts(values) else return false
+  (these, those) = (@parts(values), @parts(others))
   divisors = @nodes.filter_map(node => node.divisor(these))
-  if divisors.is_empty() { return true }
-  those = @parts(others) else return false
   divisors.all(at => (those[at].0 - these[at].0).abs() < 0.25 * these[at].0.abs())
 }
 
 // Measures the formula, given a value for each figure of the recipe. Returns none if some part of
 // it has no value, as after a division by zero.
 pub fn Formula.measure(self, values: [F64]) -> Reading? {
-  parts = try @parts(values)
+  parts = @parts(values)
+  if not parts.all(part => part.0.is_finite()) or @has_zero_divisor(parts) { return none }
 
   // The chain rule, from the whole formula down to its figures.
   var weights = List.filled(@nodes.size, 0.0), slopes = List.filled(@figures.size, 0.0)
