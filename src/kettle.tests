@@ -90,6 +90,34 @@ test "a limit on no figure gets a note, and so does one that isn't a plain numbe
   expect brewer.notes[0] == `Can't read the formula on line 11: expected "=" before "<= Pale * 5".`
 }
 
+fn looks_like_limit(line: Int) -> List<Text> {
+  [
+    "Line {line} looks like a limit. Give it a line of its own, with only a name, <= or >=, and a number, or put # before it.",
+    "No number was changed.",
+  ]
+}
+
+test "a line that looks like a limit gets a note, until he makes it one" {
+  var brewer = seen(limited)
+  line = each("Kettle: Batch <= 18", "Batch < 18", "Batch ≤ 18", "boil>70", "Batch <= 18 L")
+  expect brewer.change(kettle, line) == "" and brewer.notes == looks_like_limit(11)
+  expect change(edit brewer, "\n{line}", "\nBatch <= 18") == "Batch 18.0, OG 1.062, IBU 41.6"
+  expect not brewer.file.contains("looks like")
+}
+
+test "so does a limit on a figure's own line" {
+  var brewer = seen(limited)
+  expect brewer.change("20.0 L", "20.0 L <= 23") == "" and brewer.notes == looks_like_limit(2)
+}
+
+test "prose and comments that compare things get no note" {
+  var brewer = seen(limited)
+  prose = "Notes: pH <= 5.4\nFerment: 18 C -> 21 C\n# Batch < 18\nKeep the Batch < 18"
+  brewer.replace(kettle, "{kettle}\n{prose}")
+  brewer.replace("30 g", "30 g  # <= 50")
+  expect change(edit brewer, "20.0", "22.0") == "OG 1.050, IBU 37.6"
+}
+
 test "a number that meets its limit stays, though it was rounded from beyond it" {
   var brewer = seen("a: 10\nb: ?\nc: 1\nd: 1\nb = a / 3\nd = c\n#\n")
   expect change(edit brewer, "#", "b <= 3.33") == ""
