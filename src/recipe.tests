@@ -184,6 +184,70 @@ test "a limit in a comment, after a label or on a figure's line is prose" {
   expect recipe.limits == [] and recipe.mistakes == []
 }
 
+table Subject | text: Str      | is_figure: Bool {
+  figure      | "Rye"          | true
+  respelled   | "PALE \t malt" | true
+  accented    | "MÜNICH"       | true
+  unknown     | "pH"           | false
+  sentence    | "Keep the Rye" | false
+  sum         | "Rye + Oats"   | false
+  nothing     | ""             | false
+}
+
+table Comparison | text: Str | limits_a_figure: Bool {
+  at_most        | "<="      | true
+  at_least       | ">="      | true
+  at_most_sign   | "≤"       | true
+  at_least_sign  | "≥"       | true
+  below          | "<"       | false
+  above          | ">"       | false
+}
+
+table Object | text: Str        | has_number: Bool | is_plain: Bool {
+  whole      | "18"             | true             | true
+  signed     | "-.5"            | true             | true
+  with_unit  | "18.5 L"         | true             | false
+  with_comma | "20,5"           | true             | false
+  with_words | "18: my kettle." | true             | false
+  product    | "2 * Oats"       | true             | false
+  figure     | "Oats"           | false            | false
+  blank      | "?"              | false            | false
+  dots       | "..."            | false            | false
+}
+
+test "a figure that's compared with a number is limited, or else its line gets the note on that" (
+  subject: Subject,
+  comparison: Comparison,
+  object: Object,
+  is_spaced: Bool,
+) {
+  label = each("", "  ", "Kettle: ", "Rye:")
+  code = [subject.text, comparison.text, object.text].join(if is_spaced { " " } else { "" })
+  recipe = parse("{grains}{label}{code}{each("", "\r\n", " # Rye < 2\n")}")
+  is_meant = subject.is_figure and object.has_number
+  is_limit = is_meant and label.is_blank() and comparison.text.ends_with("=") and object.is_plain
+  expect recipe.limits.size == if is_limit { 1 } else { 0 }
+
+  // "≤ 18: my kettle." has no number after its colon, so it's no figure.
+  expect recipe.figures.size == 4
+  expect recipe.mistakes.any(note => note.starts_with("Line 5 looks like a limit."))
+    == (is_meant and not is_limit)
+  expect recipe.mistakes.size <= 1
+}
+
+test "a figure's line gets that note just if it has a limit's sign before any comment" (
+  comparison: Comparison,
+  object: Object,
+  is_comment: Bool,
+) {
+  line = each("Spelt: 5 ", "Spelt: ? kg", "Spelt: 5 kg locked, Rye ")
+  recipe =
+    parse("{line}{if is_comment { "# " } else { "" }}{comparison.text}{object.text}\n{grains}")
+  expect recipe.figures.size == 5 and recipe.limits == []
+  expect recipe.mistakes.map(note => note.starts_with("Line 1 looks like a limit."))
+    == if comparison.limits_a_figure and not is_comment { [true] } else { List<Bool>() }
+}
+
 test "a limit has to be on one figure, which can have several" {
   expect parse("{grains}Spelt <= 2").mistakes
     == ["Line 5 needs a figure with a plain number, such as \"Spelt: 1.5\"."]
