@@ -63,6 +63,8 @@ fn is_line_problem(text: Str) -> Bool {
   (line, some(problem)) = text.cut(' ') else return false
   is_line_number(line)
     and (problem == "has a label before its formula. Remove the label, or begin the line with #"
+      or problem
+        == "looks like a limit. Give it a line of its own, with only a name, <= or >=, and a number, or put # before it"
       or problem == "needs two or more names with commas between"
       or matches(problem, "needs a figure with a plain number, such as \"", is_name, ": 1.5\""))
 }

@@ -22,6 +22,7 @@ table Trouble     | recipe: Str {
   repeated_figure | "X: 1\nX: 2\nX = 1"
   locked_blank    | "X: ? locked\nX = 1"
   label           | "X: 1\nY: X = 1"
+  like_a_limit    | "X: 1\nX < 2"
   listed_twice    | "X: 1\nTogether: X, X"
   no_list         | "X: 1\nTogether: X"
 }

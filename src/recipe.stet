@@ -102,9 +102,9 @@ const byte_order_mark = "\u{feff}"
 const number_bytes = ascii_set("0123456789.+-?")
 const joiners = "\t,'’/\u{2044}:*×·^+−_"  // and any kind of space or dash
 
-// What may be a formula, a limit or a group: a line without its label and its comment.
-data Source { text: Str, kind: Kind }
-type Kind = formula | labeled_formula | group
+// A line without its comment. Its `text` is without its label too.
+data Source { line: Str, text: Str, kind: Kind }
+type Kind = formula | labeled_formula | group | figure | prose
 
 pub fn parse(text: Str) -> Recipe {
   var recipe = Recipe {}, versions = List<Str>(), sources = List<(Int, Source)>(), line_number = 0
@@ -126,7 +126,7 @@ pub fn parse(text: Str) -> Recipe {
     }
 
     line_number += 1
-    if recipe.add_line(line) is some(source) { sources.push((line_number, source)) }
+    sources.push((line_number, recipe.add_line(line)))
   }
 
   // Text that was pasted together from several versions is none of them.
@@ -135,15 +135,16 @@ pub fn parse(text: Str) -> Recipe {
   recipe
 }
 
-// Adds the line's text, and its figure if it has one. Returns what may be its formula or group.
-fn Recipe.add_line(edit self, line: Str) -> Source? {
+// Adds the line's text, and its figure if it has one. Returns what else it may be.
+fn Recipe.add_line(edit self, line: Str) -> Source {
   var input = scan.new(line)
   name = formula.read_name(edit input)
   if name.is_empty() or not input.eat(":") {
     @tail.add(line)
 
     // A row of equals signs is an underline.
-    return if line.trim_start().starts_with("==") { none } else { formula_in(line, :formula) }
+    is_formula = has_equals(line) and not line.trim_start().starts_with("==")
+    return source_of(line, line, if is_formula { :formula } else { :prose })
   }
 
   _ = input.skip_to_token()
@@ -153,22 +154,30 @@ fn Recipe.add_line(edit self, line: Str) -> Source? {
   value = number.parse(written)
   if (value is none and written != "?") or continues_number(input.rest) {
     @tail.add(after_label)
-    if name.lower_ascii() != "together" { return formula_in(after_label, :labeled_formula) }
-    return Source { text: without_comment(after_label), kind: :group }
+    if name.lower_ascii() == "together" { return source_of(line, after_label, :group) }
+    return source_of(line, after_label, if has_equals(line) { :labeled_formula } else { :prose })
   }
 
   lead = replace(edit @tail, copy input.rest)
   is_locked = says_locked(input.rest)
   @figures.push(Figure { name, key: name.lower_ascii(), written, number: value, is_locked, lead })
 
-  none
+  source_of(line, after_label, :figure)
 }
 
 fn without_comment(line: Str) -> Str { line.cut('#').0.trim() }
 
-fn formula_in(line: Str, kind: Kind) -> Source? {
-  text = without_comment(line)
-  if text.has('=') { Source { text, kind } } else { none }
+fn has_equals(line: Str) -> Bool { without_comment(line).has('=') }
+
+fn source_of(line: Str, after_label: Str, kind: Kind) -> Source {
+  Source { line: without_comment(line), text: without_comment(after_label), kind }
+}
+
+fn Source.looks_like_limit(self, positions: Map<Text, Size>) -> Bool {
+  if @kind is :figure { return limit.has_sign(@line) }
+
+  // A "≤" can be part of a name, so what seems to be a label may be the limit.
+  limit.resembles(@line, positions) or limit.resembles(@text, positions)
 }
 
 // Whether the digits before this are only the start of something like 20,5 or 1 1/2 or 1½ or 2e9.
@@ -197,7 +206,28 @@ fn Recipe.add_sources(edit self, sources: [(Int, Source)]) {
     positions[name] = position
   }
 
-  for (line_number, Source { text, kind }) in sources {
+  for (line_number, source) in sources {
+    Source { text, kind, .. } = source
+    if kind is :formula {
+      as_limit = limit.parse(line_number, text, positions) catch formula.UnknownFigure(figure) {
+        @mistakes.push(note_on_unknown(line_number, figure.name))
+        continue
+      }
+
+      if as_limit is some(found) {
+        @limits.push(found)
+        continue
+      }
+    }
+
+    if source.looks_like_limit(positions) {
+      @mistakes.push(
+        "Line {line_number} looks like a limit. Give it a line of its own, with only a name, <= or >=, and a number, or put # before it."
+      )
+      continue
+    }
+
+    if kind is :figure | :prose { continue }
     if kind is :group {
       @add_group(line_number, text, positions)
       continue
@@ -211,16 +241,6 @@ fn Recipe.add_sources(edit self, sources: [(Int, Source)]) {
         )
       }
 
-      continue
-    }
-
-    as_limit = limit.parse(line_number, text, positions) catch formula.UnknownFigure(figure) {
-      @mistakes.push(note_on_unknown(line_number, figure.name))
-      continue
-    }
-
-    if as_limit is some(found) {
-      @limits.push(found)
       continue
     }
 

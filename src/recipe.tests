@@ -161,14 +161,10 @@ test "a limit is read in any case and spacing, wherever it stands" {
 test "any other line with <= or >= is a formula that can't be read" {
   (left, right) = each(
     ("Rye ", "<= Oats * 5"),
-    ("Rye ", "<= 23 kg"),
-    ("Rye ", ">= 20,5"),
-    ("Rye ", ">= 2e3"),
     ("Rye ", ">= - 2"),
     ("Rye ", ">= ?"),
     ("Rye ", ">="),
     ("Rye ", "< = 2"),
-    ("Rye ", "<= 2 <= 3"),
     ("2 * Rye ", "<= 2"),
     ("(Rye) ", "<= 2"),
     ("2 ", "<= Rye"),
@@ -179,8 +175,25 @@ test "any other line with <= or >= is a formula that can't be read" {
   expect parse("<= 2").mistakes[0].starts_with("Can't read the formula on line 1")
 }
 
-test "a limit in a comment, after a label or on a figure's line is prose" {
-  recipe = parse(grains + each("# Rye <= 2", "Kettle: Rye <= 2", "Spelt: 5 <= 2", "Rye < 2"))
+test "a line that begins as a limit does gets the note on that" {
+  line = each(
+    "Rye <= 23 kg",
+    "Rye >= 20,5",
+    "Rye >= 2e3",
+    "Rye <= 2 <= 3",
+    "Kettle: Rye <= 2",
+    "Spelt: 5 <= 2",
+    "Rye < 2",
+    "Rye\u{a0}≤\u{a0}2",
+    "Together: Rye < 2",
+  )
+  recipe = parse(grains + line)
+  expect recipe.limits == [] and recipe.mistakes.size == 1
+  expect recipe.mistakes[0].starts_with("Line 5 looks like a limit.")
+}
+
+test "a limit in a comment is prose, and so is any other comparison without an equals sign" {
+  recipe = parse(grains + each("# Rye <= 2", "Rye < Oats", "2 > Rye", "Spelt: 5 < 6", "- Rye ≤ 2"))
   expect recipe.limits == [] and recipe.mistakes == []
 }
 
