@@ -70,6 +70,23 @@ test "a figure is brought back again if he hasn't reloaded" {
   expect brewer.numbers() == "72 18.0 5.00 40 60 1.062 55.4"
 }
 
+test "what he typed is no longer just typed once it has balanced, though he hasn't reloaded" {
+  var brewer = Brewer { ..seen(limited), reloads: each(true, false) }
+  _ = change(edit brewer, "20.0", "22.0")
+  _ = change(edit brewer, kettle, each("Batch <= 21", "Batch = 21"))
+  expect brewer.numbers() == "72 21.0 5.00 30 60 1.053 38.6"
+  file = copy brewer.file
+  _ = brewer.save()
+  expect brewer.file == file
+}
+
+test "it's a conflict if he types the number and lowers its limit in one save" {
+  var brewer = seen(limited)
+  brewer.replace("20.0", "22.0")
+  expect brewer.change(kettle, "Batch <= 21") == ""
+  expect brewer.notes == conflict("formula on line 11", "Batch at 22.0 (just typed)")
+}
+
 test "adding a limit that the number meets changes nothing, and the others give way to a result's" {
   var brewer = seen(limited)
   expect change(edit brewer, kettle, "{kettle}\nIBU <= 39.5\nBatch >= 20") == ""
