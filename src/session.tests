@@ -73,6 +73,7 @@ pub type Session {
   had_mistake: Bool = false,
   unanswered: List<Conflict> = [],
   in_file: List<Figure> = [],  // as the watcher left them, whether or not he has reloaded
+  balanced: List<Text>? = none,  // what his last save said, if it balanced and he hasn't reloaded
 }
 
 // Draws a recipe that balances, to within the rounding of its formulas' totals.
@@ -211,8 +212,17 @@ pub fn Aliases.take_out(self, take response: Response) -> Response {
   response
 }
 
+fn Session.statements(self) -> List<Text> {
+  Session { ..self, footer: "" }.text().lines().filter(line => not line.starts_with("#")).map(line => Text(line))
+}
+
 // Records what he has typed, as he saves.
 pub fn Session.save(edit self) {
+  // What he typed in a save that balanced is over, unless this is that same save again.
+  if @balanced.take() is some(statements) and statements != @statements() {
+    for edit figure in @figures { figure.is_held = false }
+  }
+
   if not @footer.contains("[balance] version") { @allow_for_deleted_version() }
   typed = figures.filter(at => @figures[at].is_typed())
   blanks = figures.filter(at => @figures[at].is_blank())
@@ -286,7 +296,7 @@ pub fn Session.judge(edit self, response: Response, values: [F64?], reloads: Boo
 
   is_changed = figures.any(at => file.figures[at].text != @figures[at].text)
   in_file = copy file.figures
-  if reloads or not is_changed { self = file }
+  if reloads or not is_changed { self = file } else { @balanced = @statements() }
   (@in_file, @unanswered) = (in_file, [])
   if is_changed { :changed } else { :unchanged }
 }
