@@ -212,6 +212,9 @@ pub fn Formula.differs_on_both_sides(self, values: [F64], others: [F64]) -> Bool
   @spans().all(((_, last)) => these[last].0 != those[last].0 or @nodes[last] is :idle_member(_))
 }
 
+// Spells it out with positions for names.
+pub fn Formula.outline(self) -> Text { "{@nodes} {@figures}" }
+
 pub fn Formula.has_kinks(self) -> Bool { @nodes.any(node => node is :binary(:min | :max, _, _)) }
 
 // Returns the formula with each min and max replaced by one of its two sides, at random.

@@ -145,7 +145,19 @@ fn History.take_in(edit self, saved: Recipe) -> (Revision, Text) {
 // be showing. The recipe has balanced, so its conflicts are over there too, and its groups have the
 // proportions that they have in the `outcome`.
 fn left_behind(saved: Recipe, last: Memory, outcome: Memory) -> Memory {
-  Memory { ..last.after_save(saved), disputes: [], replacements: outcome.member_amounts(saved) }
+  once = last.after_save(saved)
+  bent = List.filled_by(once.figures.size, at => {
+    settled = try (try outcome.figures.get(at)).settled
+    is_bent = once.figures[at].is_held and settled.value != saved.figures[at].number?.value
+    if is_bent { settled } else { none }
+  })
+
+  Memory {
+    ..once,
+    status: :replaced(saved.outline(), bent),
+    disputes: [],
+    replacements: outcome.member_amounts(saved),
+  }
 }
 
 // Forgets the text that had no version line, which any other recipe could be taken for an edit of.

@@ -80,6 +80,14 @@ test "what he typed is no longer just typed once it has balanced, though he hasn
   expect brewer.file == file
 }
 
+test "a number that only held within its rounding still keeps its turn" {
+  var brewer = Brewer { ..seen(limited.replace(" kg", " kg locked")), reloads: each(true, false) }
+  expect change(edit brewer, "1.055", "1.048").starts_with("Batch 2")
+  numbers = brewer.numbers()
+  _ = change(edit brewer, "Boil >= 45", "Boil >= 50")
+  expect brewer.numbers() == numbers
+}
+
 test "it's a conflict if he types the number and lowers its limit in one save" {
   var brewer = seen(limited)
   brewer.replace("20.0", "22.0")

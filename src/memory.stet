@@ -30,7 +30,13 @@ pub data Known {
   settled: Settled? = none,
 }
 
-pub type Status = unreadable | unsolved | balanced(formulas: List<Text>)
+pub type Status =
+  | unreadable
+  | unsolved
+  | balanced(formulas: List<Text>)
+  // It balanced with other numbers, which his editor may not be showing. `bent` has the outcome for
+  // each figure that he typed and that only held within its rounding.
+  | replaced(outline: Text, bent: List<Settled?>)
 
 // A conflict that he got a note on: the positions of its formulas and limits, and the figures that
 // the note named.
@@ -90,7 +96,16 @@ pub spec fn Memory.holds(self, figure: Figure) -> Bool {
 // this save doesn't free it.
 pub spec fn Memory.is_just_typed(self, recipe: Recipe, figure: Figure) -> Bool {
   figure.number is not none
-    and (@is_typed(figure) or (@holds(figure) and @keeps_hold(recipe, figure)))
+    and (@is_typed(figure)
+      or (@holds(figure) and not @is_left_by(recipe) and @keeps_hold(recipe, figure)))
+}
+
+// Whether this save moves on from one that balanced, so that what he typed in that one is over. It
+// only stays fixed for the same save again, which has to have the same outcome, even under new
+// names.
+fn Memory.is_left_by(self, recipe: Recipe) -> Bool {
+  @status is :replaced(outline, _)
+    and not (outline == recipe.outline() and @has_figures_of(recipe) and recipe.mistakes.is_empty())
 }
 
 // A figure that conflicts name is held until he has typed a figure of each. Any other is held until
@@ -198,19 +213,22 @@ pub fn Memory.after_save(self, recipe: Recipe) -> Memory {
   // in no conflict. But figures that were typed beside a mistake haven't had their turn yet.
   typed = recipe.figures.filter(figure => @is_typed(figure))
   disputes = @disputes.filter(dispute => not typed.any(figure => dispute.keys.has(figure.key)))
-  ages = @ages_after(recipe)
+  (ages, has_moved_on) = (@ages_after(recipe), @is_left_by(recipe))
   figures = List.filled_by(recipe.figures.size, at => {
     figure = recipe.figures[at]
     was = @find(figure)
     keeps_hold = typed.is_empty()
       or names(disputes, figure.key)
       or (@status is :unreadable and not names(@disputes, figure.key))
-    is_still_held = keeps_hold and figure.number is not none and (was?.is_held else false)
+    is_still_held =
+      keeps_hold and not has_moved_on and figure.number is not none and (was?.is_held else false)
     is_held = @is_typed(figure) or is_still_held
 
     // A zero that he types never grows back, even if it's the one that the watcher last wrote.
     settled = if @is_typed(figure) {
       was?.settled.map(last => Settled { ..last, before_zero: none })
+    } else if has_moved_on {
+      @bent(figure) else was?.settled
     } else {
       was?.settled
     }
@@ -237,13 +255,19 @@ pub fn Memory.after_save(self, recipe: Recipe) -> Memory {
   }
 }
 
+fn Memory.bent(self, figure: Figure) -> Settled? {
+  :replaced(_, bent) = @status else return none
+  try bent.get(try @position_of(figure))
+}
+
+fn Memory.position_of(self, figure: Figure) -> Size? {
+  @figures.find_where(known => known.key == figure.key and known.seen == figure.written)
+}
+
 // Returns the replacements in the order of the recipe's figures, without those that he has typed.
 fn Memory.replacements_after(self, recipe: Recipe) -> List<Amount?> {
   if @replacements.is_empty() or @has_figures_of(recipe) { return @replacements }
-  recipe.figures.map(figure => {
-    at = try @figures.find_where(known => known.key == figure.key and known.seen == figure.written)
-    try @replacements.get(at)
-  })
+  recipe.figures.map(figure => try @replacements.get(try @position_of(figure)))
 }
 
 fn names(disputes: [Dispute], key: Str) -> Bool { disputes.any(dispute => dispute.keys.has(key)) }

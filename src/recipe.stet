@@ -2,6 +2,7 @@
 // back in.
 import scan
 import unicode
+import xxh
 import ./formula { Formula }
 import ./limit { Limit }
 import ./number { Number }
@@ -43,6 +44,13 @@ pub fn Recipe.formula_texts(self) -> List<Text> { @equations.map(equation => equ
 // A conflict counts the limits among the formulas, after the equations.
 pub fn Recipe.formula_and_limit_texts(self) -> List<Text> {
   @formula_texts() + @limits.map(each => each.text)
+}
+
+// Stands for the formulas, limits, groups and locks, whatever the figures are called.
+pub fn Recipe.outline(self) -> Text {
+  formulas = @equations.map(equation => equation.formula.outline())
+  limits = @limits.map(each => (each.figure, each.side, each.number))
+  "{xxh.xxh64("{formulas} {limits} {@members()} {@locks()}")}"
 }
 
 // Whether every number in the text is within its limits.

@@ -244,6 +244,13 @@ test "undoing an edit without reloading brings back the old numbers" {
   expect enter(edit brewer, "Crystal", "0.20") == "" and brewer.numbers() == at_first
 }
 
+test "a member that he typed is free once that has balanced, whether or not he reloads" {
+  var brewer = Brewer { ..seen(grouped), reloads: each(true, false) }
+  _ = enter(edit brewer, "Crystal", "0.40")
+  _ = brewer.change("Together: Pale", "Pale <= 2.6\nTogether: Pale")
+  expect brewer.numbers().contains(" 2.60 0.30 0.20 ") and brewer.notes == []
+}
+
 test "a figure that he adds to a group without reloading joins it as he sees it" {
   var brewer = Brewer { ..seen(grouped.replace("Munich, Crystal", "Munich")), reloads: false }
   expect enter(edit brewer, "OG", "1.075").starts_with("Crystal 1.084")

@@ -72,7 +72,7 @@ pub type Session {
   newest_first: List<Size> = figures,
   had_mistake: Bool = false,
   unanswered: List<Conflict> = [],
-  in_file: List<Figure> = [],  // as the watcher left them, whether or not he has reloaded
+  in_file: List<Figure> = [],    // as the watcher left them, whether or not he has reloaded
   balanced: List<Text>? = none,  // what his last save said, if it balanced and he hasn't reloaded
 }
 
@@ -213,14 +213,27 @@ pub fn Aliases.take_out(self, take response: Response) -> Response {
 }
 
 fn Session.statements(self) -> List<Text> {
-  Session { ..self, footer: "" }.text().lines().filter(line => not line.starts_with("#")).map(line => Text(line))
+  Session { ..self, footer: "" }.text()
+    .lines()
+    .filter(line => not line.starts_with("#"))
+    .map(line => Text(line))
 }
 
 // Records what he has typed, as he saves.
 pub fn Session.save(edit self) {
-  // What he typed in a save that balanced is over, unless this is that same save again.
+  // What he typed in a save that balanced is over, unless this is that same save again. A
+  // figure that bent for it goes on from there.
   if @balanced.take() is some(statements) and statements != @statements() {
-    for edit figure in @figures { figure.is_held = false }
+    for at, edit figure in @figures {
+      if figure.is_held
+          and not figure.is_typed()
+          and not figure.is_blank()
+          and @in_file[at].value() != rounding.value_of(figure.text) {
+        figure.settled = copy @in_file[at].settled
+      }
+
+      figure.is_held = false
+    }
   }
 
   if not @footer.contains("[balance] version") { @allow_for_deleted_version() }
