@@ -27,14 +27,17 @@ fn Problem.hides_division_by_zero(self, values: [F64]) -> Bool {
   @formulas.any(formula => formula.divides_by_zero(unbent))
 }
 
+pub spec fn Problem.is_solved_by(self, ranges: [Range], values: [F64]) -> Bool {
+  solver.is_solution(@formulas, ranges, values) and (not @is_strict or @accepts(values))
+}
+
 // A figure that mustn't be zero is tried with these parts of its value, at least.
 const floors = [0.5, least_floor]
 const least_floor = 0.001
 
 // Does what `solver.solve` does, but passes over the solutions that aren't answers.
 pub fn Problem.solve(self, ranges: [Range], fallback: [F64]) -> List<F64>? {
-  claim if result is some(values) { solver.is_solution(@formulas, ranges, values) }
-  claim if result is some(values) and @is_strict { @accepts(values) }
+  claim if result is some(values) { @is_solved_by(ranges, values) }
 
   var values = try solver.solve(@formulas, ranges, @start, fallback)
   if not @is_strict { return values }

@@ -10,9 +10,9 @@ const fine_halvings = 16
 // one in which it may be further off. Returns none if there's no nearest, as when an ever longer
 // boil adds ever less bitterness.
 pub fn nearest(problem: Problem, ranges: [Range], solution: [F64], figure: Size) -> List<F64>? {
-  proved require solver.is_solution(problem.formulas, ranges, solution)
+  proved require problem.is_solved_by(ranges, solution)
 
-  claim if result is some(values) { solver.is_solution(problem.formulas, ranges, values) }
+  claim if result is some(values) { problem.is_solved_by(ranges, values) }
 
   search = Approach { problem, ranges, figure }
   goal = problem.start[figure]
@@ -39,7 +39,7 @@ fn Approach.scale(self, at: Size, values: [F64]) -> F64 {
 
 // Returns a solution in which the figure is at least as near to its goal as this value.
 fn Approach.reach(self, value: F64, fallback: [F64]) -> List<F64>? {
-  claim if result is some(values) { solver.is_solution(@problem.formulas, @ranges, values) }
+  claim if result is some(values) { @problem.is_solved_by(@ranges, values) }
 
   var ranges = copy @ranges
   goal = @problem.start[@figure]
@@ -54,9 +54,9 @@ fn Approach.bisect(
   take too_near: F64,
   halvings: Size,
 ) -> (List<F64>, F64) {
-  proved require solver.is_solution(@problem.formulas, @ranges, best)
+  proved require @problem.is_solved_by(@ranges, best)
 
-  claim solver.is_solution(@problem.formulas, @ranges, result.0)
+  claim @problem.is_solved_by(@ranges, result.0)
 
   for _ in 0..halvings {
     middle = (best[@figure] + too_near) / 2.0
@@ -70,9 +70,9 @@ fn Approach.bisect(
 // leaves them a trace short, which would show in a number that should be zero. So this puts them
 // there, and works the figure out again.
 fn Approach.sharpened(self, values: [F64]) -> List<F64>? {
-  proved require solver.is_solution(@problem.formulas, @ranges, values)
+  proved require @problem.is_solved_by(@ranges, values)
 
-  claim if result is some(sharp) { solver.is_solution(@problem.formulas, @ranges, sharp) }
+  claim if result is some(sharp) { @problem.is_solved_by(@ranges, sharp) }
 
   ranges = List.filled_by(values.size, at => {
     range = @ranges[at]

@@ -76,22 +76,23 @@ pub fn balance(formulas: [Formula], candidates: [Candidate], keep_order: [Size])
     every candidate in candidates { not candidate.is_fixed_beyond_limit() }
   }
 
+  // None of them is met just by zeros, or by bending a number that makes a divisor zero.
+  claim if result is some(values) { problem_of(formulas, candidates).accepts(values) }
+
   // It's slow to judge every solution on the way, and only needed if the last one is no answer.
-  allowed = candidates.map(candidate => candidate.allowed())
-  problem = problem_of(formulas, candidates, allowed, fixed_among(candidates))
+  problem = problem_of(formulas, candidates)
   first = try keep_in_turn(Problem { ..problem, is_strict: false }, candidates, keep_order)
   if problem.accepts(first) { first } else { keep_in_turn(problem, candidates, keep_order) }
 }
 
-fn problem_of(
-  formulas: [Formula],
-  candidates: [Candidate],
-  take allowed: List<Range>,
-  fixed: [Size],
-) -> Problem {
-  start = candidates.map(candidate => candidate.wanted())
-  sources = candidates.map(candidate => candidate.source)
-  Problem { formulas, allowed, start, sources, fixed: copy fixed }
+fn problem_of(formulas: [Formula], candidates: [Candidate]) -> Problem {
+  Problem {
+    formulas,
+    allowed: candidates.map(candidate => candidate.allowed()),
+    start: candidates.map(candidate => candidate.wanted()),
+    sources: candidates.map(candidate => candidate.source),
+    fixed: fixed_among(candidates),
+  }
 }
 
 fn fixed_among(candidates: [Candidate]) -> List<Size> {
@@ -99,13 +100,26 @@ fn fixed_among(candidates: [Candidate]) -> List<Size> {
 }
 
 fn keep_in_turn(problem: Problem, candidates: [Candidate], keep_order: [Size]) -> List<F64>? {
+  proved require identical(problem.allowed, candidates.map(candidate => candidate.allowed()))
+  proved require identical(problem.start, candidates.map(candidate => candidate.wanted()))
+
+  claim if result is some(values) { problem.formulas.all(formula => formula.holds(values)) }
+  claim if result is some(values) and problem.is_strict { problem.accepts(values) }
+  claim if result is some(values) {
+    values.size == candidates.size and every at, value in values { candidates[at].may_be(value) }
+  }
+
+  claim if result is not none {
+    every candidate in candidates { not candidate.is_fixed_beyond_limit() }
+  }
+
   (formulas, start) = (problem.formulas, problem.start)
   var ranges = copy problem.allowed
   var solution = try problem.solve(ranges, start)
   wide = factors_of(candidates).filter(factor => is_wide(formulas, factor))
   var has_narrowed = true
   take_greedily(keep_order, figures => {
-    invariant are_narrowed(ranges, candidates) and solver.is_solution(formulas, ranges, solution)
+    invariant are_narrowed(ranges, candidates) and problem.is_solved_by(ranges, solution)
 
     // A fixed figure has little room to bend, which mustn't be taken for none before its turn.
     if has_narrowed and candidates[figures[0]].fixed_to is none {
@@ -273,7 +287,7 @@ fn can_hold(
   })
 
   tied = chosen.filter(at => at < formulas.size).map(at => formulas[at].with_shares(shares))
-  problem = problem_of(tied, candidates, ranges, fixed)
+  problem = Problem { ..problem_of(tied, candidates), allowed: ranges, fixed: copy fixed }
   problem.solve(problem.allowed, problem.start) is not none
 }
 

@@ -439,5 +439,7 @@ fn sum_or_zero(a: F64, b: F64) -> F64 {
 }
 
 pub fn Formula.holds(self, values: [F64]) -> Bool {
+  claim if result { not @divides_by_zero(values) }
+
   @measure(values) is some(reading) and reading.holds()
 }

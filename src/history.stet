@@ -97,6 +97,7 @@ pub fn History.respond(edit self, text: Str) -> Response {
   (revised, tag) = @take_in(saved)
   written = saved.checked_text(revised.numbers, revised.notes, tag)
   spec reread = recipe.parse(written)
+  prove identical(@recall(reread.version), revised.memory)
   prove every at, figure in reread.figures {
     revised.memory.figures[at].key == figure.key
       and revised.memory.figures[at].seen == figure.written

@@ -97,13 +97,13 @@ pub spec fn Memory.holds(self, figure: Figure) -> Bool {
 pub spec fn Memory.is_just_typed(self, recipe: Recipe, figure: Figure) -> Bool {
   figure.number is not none
     and (@is_typed(figure)
-      or (@holds(figure) and not @is_left_by(recipe) and @keeps_hold(recipe, figure)))
+      or (@holds(figure) and not @is_over_in(recipe) and @keeps_hold(recipe, figure)))
 }
 
 // Whether this save moves on from one that balanced, so that what he typed in that one is over. It
 // only stays fixed for the same save again, which has to have the same outcome, even under new
 // names.
-fn Memory.is_left_by(self, recipe: Recipe) -> Bool {
+fn Memory.is_over_in(self, recipe: Recipe) -> Bool {
   @status is :replaced(outline, _)
     and not (outline == recipe.outline() and @has_figures_of(recipe) and recipe.mistakes.is_empty())
 }
@@ -213,7 +213,7 @@ pub fn Memory.after_save(self, recipe: Recipe) -> Memory {
   // in no conflict. But figures that were typed beside a mistake haven't had their turn yet.
   typed = recipe.figures.filter(figure => @is_typed(figure))
   disputes = @disputes.filter(dispute => not typed.any(figure => dispute.keys.has(figure.key)))
-  (ages, has_moved_on) = (@ages_after(recipe), @is_left_by(recipe))
+  (ages, has_moved_on) = (@ages_after(recipe), @is_over_in(recipe))
   figures = List.filled_by(recipe.figures.size, at => {
     figure = recipe.figures[at]
     was = @find(figure)
@@ -326,15 +326,18 @@ pub fn Memory.member_amounts(self, recipe: Recipe) -> List<Amount?> {
   })
 }
 
-// Saving the same recipe twice is the same as saving it once, whatever disputes came of that.
+// Saving the same recipe twice is the same as saving it once, whatever disputes came of that, and
+// even if its numbers were replaced.
 pub proof fn second_save_adds_nothing(last: Memory, first: Recipe, left: Memory, again: Recipe) {
   require again.reads_as(first)
 
-  claim if last.after_save(first) returns once and left.is_but_for_disputes(once) {
-    if left.after_save(again) returns twice { identical(twice, left) }
+  claim if last.after_save(first) returns once and left.is_left_of(once, again) {
+    if left.after_save(again) returns twice {
+      identical(twice, Memory { ..left, status: once.status })
+    }
   }
 
-  if last.after_save(first) returns once and left.is_but_for_disputes(once) {
+  if last.after_save(first) returns once and left.is_left_of(once, again) {
     prove left.has_figures_of(again)
     prove every one in once.figures {
       every other in once.figures {
@@ -348,7 +351,13 @@ pub proof fn second_save_adds_nothing(last: Memory, first: Recipe, left: Memory,
   }
 }
 
+pub spec fn Memory.is_left_of(self, once: Memory, again: Recipe) -> Bool {
+  identical(@figures, once.figures) and identical(@basis, once.basis) and not @is_over_in(again)
+}
+
 // The replacements may differ too, since a save that's repeated takes both from its basis.
 pub spec fn Memory.is_but_for_disputes(self, other: Memory) -> Bool {
-  identical(@figures, other.figures) and @status == other.status and identical(@basis, other.basis)
+  identical(@figures, other.figures)
+    and identical(@status, other.status)
+    and identical(@basis, other.basis)
 }

@@ -105,6 +105,8 @@ pub spec fn keeps_proportions(
   outcome: Memory,
   values: [F64],
 ) -> Bool {
+  opaque
+
   groups = free_members(recipe, saved.figures)
   values.size == outcome.figures.size
     and together.are_scaled(groups, starting_amounts(recipe, saved), values)
