@@ -31,8 +31,7 @@ pub spec fn Problem.is_solved_by(self, ranges: [Range], values: [F64]) -> Bool {
   solver.is_solution(@formulas, ranges, values) and (not @is_strict or @accepts(values))
 }
 
-// A figure that mustn't be zero is tried with these parts of its value, at least.
-const floors = [0.5, least_floor]
+// A figure has been kept from zero if it's at least this part of what it was.
 const least_floor = 0.001
 
 // Does what `solver.solve` does, but passes over the solutions that aren't answers.
@@ -54,13 +53,13 @@ pub fn Problem.solve(self, ranges: [Range], fallback: [F64]) -> List<F64>? {
 
 // Returns a solution in which one of these figures isn't zero, and narrows its range to that.
 fn Problem.refill(self, edit ranges: [Range], zeros: [Size], fallback: [F64]) -> List<F64>? {
-  for floor in floors {
-    for figure in zeros {
-      above = @with_floor(ranges, figure, floor)
-      values = solver.solve(@formulas, above, @start, fallback) else continue
-      ranges[figure] = above[figure]
-      return values
-    }
+  for figure in zeros {
+    above = @with_floor(ranges, figure, least_floor)
+    values = solver.solve(@formulas, above, @start, fallback) else continue
+    ranges[figure] = above[figure]
+
+    // The search may have gone all the way down to the floor without need.
+    return solver.solve(@formulas, @with_floor(ranges, figure, 0.5), @start, fallback) else values
   }
 
   none
@@ -102,8 +101,9 @@ fn Problem.emptying_zeros(self, values: [F64]) -> List<Size>? {
     // A group's factor can settle a hundred formulas at once, so the most used zeros come first.
     used = emptied.flat_map(formula => formula.figures).filter(at => zeros.has(at))
     zeros = Set.of(used.sorted_by(at => -used.count(each => each == at)))
-    called_for = @stuck_at_zero(by_emptiness.get(false) else [], kept, values, zeros, most: 1)
-    [figure] = called_for else return @needed_zeros(emptied, values, zeros)
+    others = by_emptiness.get(false) else []
+    called_for = @stuck_at_zero(others, kept, values, zeros, _ => true)
+    [figure] = called_for.keys() else return @needed_zeros(emptied, values, zeros)
     kept[figure] = Range.only(values[figure])
     zeros.retain(at => at != figure)
   }
@@ -158,29 +158,37 @@ fn Problem.needed_zeros(self, emptied: [Formula], values: [F64], zeros: Set<Size
     if zeros.has(at) and not costs_a_number { @allowed[at] } else { Range.only(values[at]) }
   })
 
-  stuck = Set.of(@stuck_at_zero(emptied, ranges, values, zeros, most: zeros.size))
+  stuck = @stuck_at_zero(emptied, ranges, values, zeros, found => {
+    emptied.any(formula => formula.has_on_both_sides(found))
+  })
+
   emptied
     .filter(formula => formula.has_on_both_sides(stuck))
     .map(formula => formula.figures.filter(at => zeros.has(at)))
     .min_by(figures => figures.size)
 }
 
-// Returns those of the zeros that these formulas and ranges leave no other value, up to `most`.
+// Returns those of the zeros that these formulas and ranges leave no other value. Each takes a
+// search that fails, which is slow, so it stops once it has enough.
 fn Problem.stuck_at_zero(
   self,
   formulas: [Formula],
   ranges: [Range],
   values: [F64],
   zeros: Set<Size>,
-  most: Size,
-) -> List<Size> {
-  var stuck = List<Size>(), in_doubt = copy zeros
+  is_enough: fn(Set<Size>) -> Bool,
+) -> Set<Size> {
+  var stuck = Set<Size>(), in_doubt = copy zeros
   for figure in zeros {
-    if stuck.size == most or not in_doubt.has(figure) { continue }
-    match solver.solve(formulas, @with_floor(ranges, figure, least_floor), @start, values) {
-      some(other) => in_doubt.retain(at => @is_zero(other, at))
-      none => stuck.push(figure)
+    if not in_doubt.has(figure) { continue }
+    above = @with_floor(ranges, figure, least_floor)
+    if solver.solve(formulas, above, @start, values) is some(other) {
+      in_doubt.retain(at => @is_zero(other, at))
+      continue
     }
+
+    stuck.add(figure)
+    if is_enough(stuck) { break }
   }
 
   stuck

@@ -58,6 +58,14 @@ test "a conflict is noted in the file, and the exit code is 1" with scenarios {
   })
 }
 
+test "a line that looks like a limit isn't called balanced" with scenarios {
+  with_edited_ale(() => {
+    retype("og =", "og < 1.040\nog =")
+    result = run_command(once)
+    expect result.exit_code == 1 and result.stdout.starts_with("ale.recipe: Line 4 looks like")
+  })
+}
+
 test "a formula with a label isn't called balanced" with scenarios {
   with_edited_ale(() => {
     retype("og =", "Gravity: og =")

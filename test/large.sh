@@ -42,6 +42,15 @@ test "$(grep -cx 'hop [0-9]*: 11.0' $recipe)" = 100
 test "$(grep -cx 'ibu [0-9]*: 1.100' $recipe)" = 100
 grep -qx 'batch: 20.0' $recipe
 
+# A share that the group can't have is a conflict, and doesn't take all 100 to zero.
+mkdir shared
+{ printf 'share: ?\nhop 1 = (hop 1 + hop 2) * share / 100\n'; grep -v balance $recipe; } > shared/a.recipe
+"$PROGRAM" --once shared > /dev/null
+sed -i 's/^share: .*/share: 60/' shared/a.recipe
+timeout 60 "$PROGRAM" --once shared > noted || test $? = 1
+grep -q 'lines 2 and 306 .* with share at 60 (just typed)' noted
+test "$(grep -cx 'hop [0-9]*: 11.0' shared/a.recipe)" = 100
+
 # A limit on each hop brings them all back, and one that's locked beyond its limit is named.
 sed -i 's/^total: .*/total: ?/' $recipe
 seq -f 'hop %g <= 8.25' 100 >> $recipe
