@@ -1,10 +1,12 @@
 # Notes
 
 ## Open questions
-- **Should a newer figure give way, just to hold an older one at its limit?** Here it doesn't, by rule
-  5. Say he adds `IBU <= 29` and types Hops 10 in one save, which gives 13.2 IBU with all else as it is.
-  IBU is the first to give way, so it's 13.2. The alternative is to bring it to 29 ahead of its turn,
-  by shrinking the batch. The two only differ if something else in the save takes it inside its limit.
+- **Should a number that the watcher rounds get more places, rather than show a divisor as zero?** Here
+  it doesn't. With `Ratio = IBU / ((OG - 1) * 1000)`, Pale 0.01 gives an OG of 1.0001, which is written as
+  1.000 beside Ratio 586.30. Rule 14 goes by the unrounded value. An OG that he types as 1.000 is a conflict.
+- **Should a zero of his take a whole group, or a volume, with it?** Here it does, since his numbers call
+  for it. With `Crystal = (Pale + Munich + Crystal) * Share / 100` and the malts in a group, Share 0 takes
+  all the grain, and so does Crystal 0 if Share is locked. The alternative is a conflict.
 
 ## Rules that must always hold
 1. A figure that I just typed, or marked as locked, is never changed.
@@ -20,11 +22,17 @@
     it up and down.
 11. Being in a group never changes a figure that I locked or just typed.
 12. When there's no note, every number in the file is within its limits.
+13. No formula is met just by zeroing figures on both its sides.
+14. When there's no note, no formula divides by zero.
+15. A figure comes back to its limit in its own turn. No newer one gives way just to hold it there.
 
 ## Other rules that a user would notice
 - A figure stays just typed until the recipe balances or he types another. But one that a conflict
   names stays so until he types a figure of that conflict, locked or not, and of every other that
   names it. Unlocking, a `?` or a mended formula can also end a conflict, which then holds nothing.
+- Once a save has balanced, what he typed in it is free and keeps its turn, whether or not he reloads.
+  Only that same save again, under any names and with any prose, has it fixed once more. If an earlier
+  release balanced it and he hasn't reloaded, it stays fixed until the recipe next balances.
 - A conflict keeps its note while it stands. If what he types meanwhile conflicts with the same
   formulas, that gets no note of its own. "For any amounts of a and b" names a and b too.
 - Pasting a figure that he cut in an earlier save counts as typing it, and so answers its conflict.
@@ -38,6 +46,9 @@
 - Numbers that he just typed may disagree by that same rounding without being a conflict. A zero is exact.
 - A figure that's fixed keeps the unrounded value behind its number. If that leaves no solution, it
   may be anything from there to the number itself, so that a note is true of the numbers it quotes.
+- A divisor is zero if it's no more than the arithmetic's own error, and so is the base of a negative
+  power or what a logarithm is taken of. A fixed figure doesn't bend just to keep one from zero.
+- A recipe that an earlier release emptied, or left at 0 / 0, counts as balanced until he edits it.
 - A formula's sides may also differ by the arithmetic's own error, which README.md bounds. That only
   shows in numbers of over nine digits.
 - A `?` gets the places that the figure had when the recipe last balanced, or else three digits, and
@@ -94,9 +105,10 @@
   or more names gets the note on that, whether or not any figure has those names.
 
 ### Limits
-- A limit is a line with a name, `<=` or `>=`, and a plain number, which may have a sign. With a unit or
-  anything else but a comment after that, it's a formula that can't be read. So is a limit on a name that
-  no figure has, or that two have.
+- A limit is a line with a name, `<=` or `>=`, and a plain number, which may have a sign. One on a name
+  that no figure has, or that two have, counts as a formula that can't be read.
+- So does a line that only looks like a limit. `Together:` counts as a label there, and the start of
+  20,5 or 2 * Pale as a number. A figure whose own line gets that note is still a figure.
 - Figures give way, and a `?` is worked out, only within their limits. A group stops when any of its free
   members would pass one.
 - A figure that's beyond a limit is brought back to it in its own turn, or as near inside as the formulas
