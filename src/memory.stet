@@ -351,6 +351,7 @@ pub proof fn second_save_adds_nothing(last: Memory, first: Recipe, left: Memory,
   }
 }
 
+// Whether this is what a save left behind, and `again` is that same save.
 pub spec fn Memory.is_left_of(self, once: Memory, again: Recipe) -> Bool {
   identical(@figures, once.figures) and identical(@basis, once.basis) and not @is_over_in(again)
 }

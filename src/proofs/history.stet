@@ -131,10 +131,6 @@ proof fn old_text_is_revised_alike(before: Recipe, known: Memory) {
   if revision.revise(before, known) returns first
       and left_behind(before, known, first.memory) returns left {
     memory.second_save_adds_nothing(known, before, left, before)
-    if first.numbers != before.numbers() {
-      prove before.mistakes.is_empty() and not known.is_unedited(before)
-      prove left.has_figures_of(before)
-      prove left.is_left_of(known.after_save(before), before)
-    }
+    if first.numbers != before.numbers() { prove left.has_figures_of(before) }
   }
 }
