@@ -109,8 +109,8 @@ fn Problem.emptying_zeros(self, values: [F64]) -> List<Size>? {
   }
 }
 
-// The figures that this solution takes to zero, and any that's at zero already and stands alone
-// across an equals sign from one of them.
+// The figures that this solution takes to zero. On a side that has none of those, the ones that are
+// at zero already count instead, if the other side has some.
 fn Problem.suspect_zeros(self, values: [F64]) -> Set<Size> {
   loose = List<Size>.filled_by(values.size, at => at).filter(at => {
     @is_zero(values, at) and @allowed[at].low < @allowed[at].high
@@ -122,8 +122,9 @@ fn Problem.suspect_zeros(self, values: [F64]) -> Set<Size> {
   for formula in @formulas {
     sides = formula.sides()
     for at, side in sides {
-      [alone] = side.keys() else continue
-      if loose.has(alone) and sides[1 - at].has_any(taken) { zeros.add(alone) }
+      if sides[1 - at].has_any(taken) and not side.has_any(taken) {
+        zeros.extend(loose.filter(figure => side.has(figure)))
+      }
     }
   }
 
@@ -148,14 +149,11 @@ fn Problem.is_emptied(self, formula: Formula, values: [F64], zeros: Set<Size>) -
 // Returns the zeros of a formula that couldn't hold without them, with the other figures as they
 // are. A figure may also just have been used up, and its cost with it, and that's an answer.
 fn Problem.needed_zeros(self, emptied: [Formula], values: [F64], zeros: Set<Size>) -> List<Size>? {
+  // The watcher's own zero is no reason to take one of his numbers there too, so it's held.
+  losing = emptied.filter(formula => @loses_a_number(formula, zeros))
   ranges = List.filled_by(values.size, at => {
-    // The watcher's own zero is no reason to take one of his numbers there too.
-    costs_a_number = @sources[at] is :watchers_zero and emptied.any(formula => {
-      formula.figures.has(at)
-        and formula.figures.any(other => zeros.has(other) and @sources[other] is :number)
-    })
-
-    if zeros.has(at) and not costs_a_number { @allowed[at] } else { Range.only(values[at]) }
+    is_held = @sources[at] is :watchers_zero and losing.any(formula => formula.figures.has(at))
+    if zeros.has(at) and not is_held { @allowed[at] } else { Range.only(values[at]) }
   })
 
   stuck = @stuck_at_zero(emptied, ranges, values, zeros, found => {
@@ -166,6 +164,13 @@ fn Problem.needed_zeros(self, emptied: [Formula], values: [F64], zeros: Set<Size
     .filter(formula => formula.has_on_both_sides(stuck))
     .map(formula => formula.figures.filter(at => zeros.has(at)))
     .min_by(figures => figures.size)
+}
+
+// A figure that's alone on its side is a result, which is no loss.
+fn Problem.loses_a_number(self, formula: Formula, zeros: Set<Size>) -> Bool {
+  formula.sides().any(side => {
+    side.size > 1 and side.any(at => zeros.has(at) and @sources[at] is :number and @start[at] != 0.0)
+  })
 }
 
 // Returns those of the zeros that these formulas and ranges leave no other value. Each takes a

@@ -162,6 +162,22 @@ test "a volume isn't emptied to match water that's at zero already" {
   expect enter(edit newer, "Target", "40") == "Water 5.00"
 }
 
+test "nor is it if that water has company on its side" {
+  formula = each(Dilution.reversed, Dilution.with_a_loss).lines
+  var brewer = seen("{dilution.cut_text("Water =").0}{formula}\n")
+  if each(true, false) { _ = enter(edit brewer, "Water", "2.00") }
+  expect enter(edit brewer, "Target", "50") == "Water 0.00"
+  expect enter(edit brewer, "Target", "51") == "" and brewer.notes != []
+  expect enter(edit brewer, "Target", "40") == "Water 5.00"
+}
+
+test "a result goes to zero with the last of its parts, though the watcher used up the others" {
+  var brewer = seen("Roast: 2\nCrystal: 1\nColor: ?\nColor = Crystal * 6 + Roast * 50\n#\n")
+  expect brewer.change("#", "Crystal <= 0") == "Crystal 0, Color 100"
+  brewer.replace("Crystal <= 0", "")
+  expect enter(edit brewer, "Roast", "0") == "Color 0"
+}
+
 test "a grist isn't emptied to give a share to a malt that's at zero" {
   var brewer = Brewer { ..seen(share), reloads: each(true, false) }
   expect enter(edit brewer, "Crystal", "0").ends_with("Share 0.00")
