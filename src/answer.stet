@@ -169,7 +169,8 @@ fn Problem.needed_zeros(self, emptied: [Formula], values: [F64], zeros: Set<Size
 // A figure that's alone on its side is a result, which is no loss.
 fn Problem.loses_a_number(self, formula: Formula, zeros: Set<Size>) -> Bool {
   formula.sides().any(side => {
-    side.size > 1 and side.any(at => zeros.has(at) and @sources[at] is :number and @start[at] != 0.0)
+    side.size > 1
+      and side.any(at => zeros.has(at) and @sources[at] is :number and @start[at] != 0.0)
   })
 }
 
