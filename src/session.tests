@@ -382,7 +382,7 @@ fn Session.ties(self, line: Size) -> List<Row> {
   })
 }
 
-// Rule 10.
+// Rule 9.
 fn Session.expect_proportions_kept(self, values: [F64?]) {
   for (_, members) in @lines_in_use() {
     now = members.map(at => values[at] else panic("a free member has a value"))
@@ -403,7 +403,7 @@ fn Session.meets_caps(self, lines: [Size], figure: Size) -> Bool {
   @caps(lines, figure).all(cap => cap.allows(rounding.value_of(@figures[figure].text)))
 }
 
-// Rule 12, judged by the text alone.
+// Rule 10, judged by the text alone.
 fn Session.expect_limits_met(self) {
   for at in figures { expect @meets_caps(@in_use(), at) }
 }
