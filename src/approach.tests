@@ -1,12 +1,11 @@
 import random
-import ./formula
+import ./helpers/formulas { formulas_of }
 import ./simplex { Bounds, Row }
 
 const names = ["a", "b", "c", "d", "e"]
 
 test "with straight formulas, the figure comes as near as the simplex method allows" (seed: u64) {
-  var rng = random.new(seed), positions = Map<Text, Size>(), rows = List<Row>()
-  for at, name in names { positions[name] = at }
+  var rng = random.new(seed), rows = List<Row>()
   solution = names.map(_ => F64(1 + rng.below(20)))
   ranges = solution.map(value => {
     Range { low: max(value - F64(rng.below(20)), 0.0), high: value + F64(rng.below(20)) }
@@ -20,11 +19,12 @@ test "with straight formulas, the figure comes as near as the simplex method all
     })
   }
 
-  formulas = rows.map(row => {
+  texts = rows.map(row => {
     terms = List.filled_by(names.size, at => "{row.factors[at]} * {names[at]}")
-    formula.parse("{terms.join(" + ")} = {row.total}", positions)
+    "{terms.join(" + ")} = {row.total}"
   })
 
+  formulas = formulas_of(names, texts)
   var start = ranges.map(range => range.low + rng.float() * (range.high - range.low))
   start[0] = each(ranges[0].low, ranges[0].high)
   problem = Problem { formulas, allowed: ranges, start, sources: names.map(_ => :number) }

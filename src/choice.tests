@@ -1,12 +1,7 @@
 import random
+import ./helpers/formulas { formulas_of }
 
 const names = ["a", "b", "c", "d", "e", "f"]
-
-fn formulas_of(texts: [Text]) -> List<Formula> {
-  var positions = Map<Text, Size>()
-  for at, name in names { positions[name] = at }
-  texts.map(text => formula.parse(text, positions))
-}
 
 fn free(value: F64) -> Candidate { Candidate { value, possible: Range { low: 0.0, high: 1e6 } } }
 
@@ -15,7 +10,7 @@ fn fixed(value: F64) -> Candidate {
 }
 
 fn balanced(text: Str, candidates: [Candidate], keep_order: [Size]) -> Text? {
-  values = try balance(formulas_of([text]), candidates, keep_order)
+  values = try balance(formulas_of(names, [text]), candidates, keep_order)
   values.map(value => value.to_fixed(2)).join(" ")
 }
 
@@ -39,19 +34,19 @@ test "fixed figures can disagree by their rounding, and no more" {
 }
 
 test "a conflict names only what takes part in it" {
-  formulas = formulas_of(["e = 2 * a", "c = a + b", "d = 2 * c"])
+  formulas = formulas_of(names, ["e = 2 * a", "c = a + b", "d = 2 * c"])
   candidates = [fixed(1.0), fixed(2.0), free(3.0), fixed(9.0), fixed(2.0)]
   expect conflicts(formulas, candidates) == [Conflict { formulas: [1, 2], figures: [0, 1, 3] }]
 }
 
 test "separate conflicts are each named" {
   candidates = [fixed(1.0), fixed(2.0), fixed(3.0), fixed(4.0)]
-  expect conflicts(formulas_of(["a = b", "c = d"]), candidates)
+  expect conflicts(formulas_of(names, ["a = b", "c = d"]), candidates)
     == [Conflict { formulas: [0], figures: [0, 1] }, Conflict { formulas: [1], figures: [2, 3] }]
 }
 
 test "no figure is blamed for formulas that contradict each other" {
-  expect conflicts(formulas_of(["a = b + 1", "a = b + 2"]), [fixed(2.0), free(1.0)])
+  expect conflicts(formulas_of(names, ["a = b + 1", "a = b + 2"]), [fixed(2.0), free(1.0)])
     == [Conflict { formulas: [0, 1], figures: [] }]
 }
 
@@ -80,7 +75,7 @@ test "a fixed figure's number has to meet its limits, though its rounding needn'
 
 test "a conflict has just the limits that it needs" {
   b = free(1.0).between(0.5, 9.0, 2).between(0.0, 2.0, 3)
-  formulas = formulas_of(["a = b + c", "d = c"])
+  formulas = formulas_of(names, ["a = b + c", "d = c"])
   expect conflicts(formulas, [fixed(6.0), b, fixed(1.0), free(1.0).between(0.0, 9.0, 4)])
     == [Conflict { formulas: [0, 3], figures: [0, 2] }]
   expect conflicts(formulas, [fixed(1.0), b, fixed(6.0), free(1.0)])
@@ -100,16 +95,16 @@ fn member(value: F64) -> Candidate {
 
 test "a group is only blamed for a conflict that needs it" {
   candidates = [fixed(12.0), member(1.0), member(3.0), fixed(4.0), free(7.0), free(1.0)]
-  formulas = formulas_of(["a = b + c", "d = b", "e = c"])
+  formulas = formulas_of(names, ["a = b + c", "d = b", "e = c"])
   expect conflicts(formulas, candidates)
     == [Conflict { formulas: [0, 1], figures: [0, 3], factors: [5] }]
-  expect conflicts(formulas_of(["a = b + 9", "a = b + c", "d = b"]), candidates)
+  expect conflicts(formulas_of(names, ["a = b + 9", "a = b + c", "d = b"]), candidates)
     == [Conflict { formulas: [0, 2], figures: [0, 3] }]
 }
 
 test "one group can take part in two conflicts" {
   candidates = [fixed(2.0), member(1.0), member(3.0), fixed(4.0), member(7.0), free(1.0)]
-  expect conflicts(formulas_of(["a = c / b", "d = e / b"]), candidates) == [
+  expect conflicts(formulas_of(names, ["a = c / b", "d = e / b"]), candidates) == [
     Conflict { formulas: [0], figures: [0], factors: [5] },
     Conflict { formulas: [1], figures: [3], factors: [5] },
   ]
@@ -117,20 +112,25 @@ test "one group can take part in two conflicts" {
 
 test "a blank needs formulas that settle it" {
   candidates = names.map(_ => free(1.0))
-  formulas = formulas_of(["a = b + c", "d = 2 * a", "e + f = 0"])
+  formulas = formulas_of(names, ["a = b + c", "d = 2 * a", "e + f = 0"])
   expect undetermined(formulas, candidates, [3.0, 1.0, 2.0, 6.0, 0.0, 0.0], [1, 2, 3, 4, 5])
     == [1, 2]
 }
 
 test "limits can settle blanks" {
   candidates = [free(1.0).between(0.0, 4.0), free(1.0).between(0.0, 6.0)]
-  expect undetermined(formulas_of(["a + b = 10"]), candidates, [4.0, 6.0], [0, 1]) == []
-  expect undetermined(formulas_of(["a + b = 9"]), candidates, [4.0, 5.0], [0, 1]) == [0, 1]
+  expect undetermined(formulas_of(names, ["a + b = 10"]), candidates, [4.0, 6.0], [0, 1]) == []
+  expect undetermined(formulas_of(names, ["a + b = 9"]), candidates, [4.0, 5.0], [0, 1]) == [0, 1]
 }
 
 test "a blank is settled even if it comes to a trace above zero" {
   candidates = [free(1.0), free(1.0), free(1.0)]
-  expect undetermined(formulas_of(["a = b + c"]), candidates, [40.0, 39.999999996, 4e-9], [2]) == []
+  expect undetermined(
+    formulas_of(names, ["a = b + c"]),
+    candidates,
+    [40.0, 39.999999996, 4e-9],
+    [2],
+  ) == []
 }
 
 // The rank of some rows, counting only the columns that are marked, in exact arithmetic.
@@ -173,6 +173,7 @@ test "the figures that move are the ones that linear algebra picks" (seed: u64) 
   }
 
   candidates = names.map(_ => Candidate { value: 10.0, possible: Range { low: -1e6, high: 1e6 } })
-  moved = balance(formulas_of(texts), candidates, keep_order).map(all => all.map(v => v != 10.0))
+  moved =
+    balance(formulas_of(names, texts), candidates, keep_order).map(all => all.map(v => v != 10.0))
   expect moved == if is_solvable(rows, can_move) { some(can_move) } else { none }
 }

@@ -1,15 +1,12 @@
+import ./helpers/formulas { formulas_of }
+
 const names = ["batch", "pale", "crystal", "hops", "minutes", "fg", "og", "abv", "ibu", "srm"]
 const positive = Range { low: 0.0, high: 1e9 }
 
-fn formulas_of(texts: [Str]) -> List<Formula> {
-  var positions = Map<Text, Size>()
-  for at, name in names { positions[name] = at }
-  texts.map(text => formula.parse(text, positions))
-}
-
 // Solves for the first figure, which begins at `start`.
 fn root(text: Str, start: F64) -> Text? {
-  solve(formulas_of([text]), [positive], [start], [start]).map(values => values[0].to_fixed(6))
+  solve(formulas_of(names, [text]), [positive], [start], [start])
+    .map(values => values[0].to_fixed(6))
 }
 
 test "a formula is solved in whichever direction is needed" {
@@ -36,7 +33,7 @@ test "there's no solution outside the range, or at infinity" {
 
 // The formulas of Tinseth and Morey, which are among the least linear that brewers use.
 fn brewing_formulas() -> List<Formula> {
-  formulas_of([
+  formulas_of(names, [
     "og = 1 + (pale * 308 + crystal * 284) * 0.72 / batch / 1000",
     "fg = og - (og - 1) * 0.76",
     "abv = 76.08 * (og - fg) / (1.775 - og) * fg / 0.794",
@@ -112,7 +109,7 @@ fn Kinked.draw(self, edit rng: random.Rng) -> F64 {
 
 fn finds_planted_past_kink(kinked: Kinked, seed: u64) -> Bool {
   var rng = random.new(seed)
-  formulas = formulas_of(["{kinked.text} = crystal"])
+  formulas = formulas_of(names, ["{kinked.text} = crystal"])
   planted = [kinked.draw(edit rng), kinked.draw(edit rng), 0.0]
   goal = formulas[0].measure(planted)?.gap else panic("it has a value")
   start = [kinked.draw(edit rng), kinked.draw(edit rng), goal]

@@ -1,3 +1,5 @@
+import ./helpers/formulas { formulas_of }
+
 const names = ["a", "b", "c", "d", "e"]
 
 // Balances the formulas around a, which is fixed. Returns the values.
@@ -8,9 +10,7 @@ fn balanced(
   keep_order: [Size],
   limits: [(Size, Range)] = [],
 ) -> Text? {
-  var positions = Map<Text, Size>()
-  for at, name in names { positions[name] = at }
-  formulas = texts.map(text => formula.parse(text, positions))
+  formulas = formulas_of(names, texts)
   var alone = values.map(value => Candidate { value, possible: Range { low: 0.0, high: 1e6 } })
   alone[0].fixed_to = Range.only(values[0])
   for at, (figure, range) in limits {
