@@ -1,7 +1,7 @@
 // The owner's cases on a division by zero, and the corners of their rules.
+import ./helpers/brewer { Brewer, conflict, seen }
 import ./kettle { limited }
-import ./pale_ale { Brewer, conflict }
-import ./scaling { edit_figure, enter, grouped, lock, seen }
+import ./scaling { grouped }
 
 pub const ratio = "{limited}\nRatio: ?\nRatio = IBU / ((OG - 1) * 1000)\n"
 
@@ -9,16 +9,16 @@ test "a division by zero is a conflict, which costs no hops and doesn't blame th
   var brewer = seen(ratio)
   at_first = brewer.numbers()
   expect at_first.ends_with(" 0.71")
-  if each(false, true) { lock(edit brewer, "Hops") }
-  expect enter(edit brewer, "Pale", "0") == ""
+  if each(false, true) { brewer.lock("Hops") }
+  expect brewer.enter("Pale", "0") == ""
   expect brewer.notes == conflict("formulas on lines 8 and 13", "Pale at 0 (just typed)")
-  expect enter(edit brewer, "Pale", "5.00") == "" and brewer.notes == []
+  expect brewer.enter("Pale", "5.00") == "" and brewer.notes == []
   expect brewer.numbers() == at_first
 }
 
 test "a gravity that he types as 1.000 isn't bent to make a divisor of it" {
   var brewer = seen(ratio)
-  expect enter(edit brewer, "OG", "1.000") == ""
+  expect brewer.enter("OG", "1.000") == ""
   expect brewer.notes == conflict("formula on line 13", "OG at 1.000 (just typed)")
 }
 
@@ -58,13 +58,13 @@ fn dividing(quotient: Quotient, divisor: Divisor) -> Brewer {
 
 fn make(edit brewer: Brewer, aside: Aside) {
   match aside {
-    :lock_hops => lock(edit brewer, "Hops")
-    :lock_boil => lock(edit brewer, "Boil")
-    :lock_batch => lock(edit brewer, "Batch")
-    :no_hops => edit_figure(edit brewer, "Hops", (_, rest) => "0 {rest}")
-    :blank_ratio => edit_figure(edit brewer, "Ratio", (_, _) => "?")
-    :blank_color => edit_figure(edit brewer, "Color", (_, _) => "?")
-    :blank_points => edit_figure(edit brewer, "Points", (_, _) => "?")
+    :lock_hops => brewer.lock("Hops")
+    :lock_boil => brewer.lock("Boil")
+    :lock_batch => brewer.lock("Batch")
+    :no_hops => brewer.edit_figure("Hops", (_, rest) => "0 {rest}")
+    :blank_ratio => brewer.edit_figure("Ratio", (_, _) => "?")
+    :blank_color => brewer.edit_figure("Color", (_, _) => "?")
+    :blank_points => brewer.edit_figure("Points", (_, _) => "?")
   }
 }
 
@@ -76,7 +76,7 @@ test "whatever is divided by zero, and however that's written, only its cause is
   set_time_limit(120s)
   var brewer = dividing(quotient, divisor)
   for aside in asides.first_items(3) { make(edit brewer, aside) }
-  expect enter(edit brewer, "Pale", "0") == "" and brewer.notes != []
+  expect brewer.enter("Pale", "0") == "" and brewer.notes != []
   expect brewer.notes[0].contains(" can't hold with Pale at 0 (just typed). ")
   lines = brewer.notes[0].replace(",", "").words().filter_map(word => word.to_int())
   expect not lines.any(line => line is 9..=11)
@@ -99,7 +99,7 @@ test "numbers that he typed or locked aren't bent to keep a divisor from zero" (
 
 test "a divisor that's only small is no conflict, and costs no hops" {
   var brewer = dividing(each(Quotient.all), each(Divisor.all))
-  changes = enter(edit brewer, "Pale", "0.02")
+  changes = brewer.enter("Pale", "0.02")
   expect brewer.notes == [] and not changes.contains("Hops") and not changes.contains("Batch")
 }
 
@@ -108,10 +108,9 @@ const percent = "{grouped}\nShare: ?\nShare = Crystal * 100 / (Pale + Munich + C
 test "the grain takes a gravity of 1.000 alone, though a percentage divides by it" {
   var brewer = seen(percent)
   at_first = brewer.numbers()
-  expect enter(edit brewer, "OG", "1.000")
+  expect brewer.enter("OG", "1.000")
     == "Pale 0.0394, Munich 0.00455, Crystal 0.00152, IBU 98.0, SRM 0.317"
-  expect enter(edit brewer, "OG", "1.066")
-    == "Pale 5.20, Munich 0.60, Crystal 0.20, IBU 54.4, SRM 9.02"
+  expect brewer.enter("OG", "1.066") == "Pale 5.20, Munich 0.60, Crystal 0.20, IBU 54.4, SRM 9.02"
   expect brewer.numbers() == at_first and brewer.notes == []
 }
 
@@ -138,10 +137,10 @@ test "a figure that can stay when it's locked stays when it isn't" (
   text = "{grouped}\n{obstacle.lines}\n".replace("20.0 L", "{batch} L")
   var free = seen(if is_grouped { text } else { text.replace("Together: Pale", "#") })
   var locked = copy free
-  for name in ["Batch", "Magnum", "Citra"] { lock(edit locked, name) }
+  for name in ["Batch", "Magnum", "Citra"] { locked.lock(name) }
   typed = F64(1).to_fixed(places)
-  _ = enter(edit locked, "OG", typed)
-  changes = enter(edit free, "OG", typed)
+  _ = locked.enter("OG", typed)
+  changes = free.enter("OG", typed)
   expect locked.notes == [] and free.notes == []
   expect not ["Batch", "Magnum", "Citra", "Dry hop"].any(name => changes.contains(name))
 }

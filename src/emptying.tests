@@ -1,7 +1,7 @@
 // The owner's cases on formulas that only zeros would meet, and the corners of their rule.
 import ./division { ratio }
-import ./pale_ale { Brewer, conflict }
-import ./scaling { enter, grouped, seen }
+import ./helpers/brewer { Brewer, conflict, seen }
+import ./scaling { grouped }
 
 const dilution = """
   Points: 50 locked
@@ -17,14 +17,14 @@ const too_strong =
 test "a target that no water can reach is a conflict, and the volume stays" {
   var brewer = seen(dilution)
   expect brewer.numbers() == "50 20.0 40 5.00"
-  expect enter(edit brewer, "Target", "55") == "" and brewer.notes == too_strong
-  expect enter(edit brewer, "Target", "50") == "Water 0.00" and brewer.notes == []
-  expect enter(edit brewer, "Target", "40") == "Water 5.00" and brewer.notes == []
+  expect brewer.enter("Target", "55") == "" and brewer.notes == too_strong
+  expect brewer.enter("Target", "50") == "Water 0.00" and brewer.notes == []
+  expect brewer.enter("Target", "40") == "Water 5.00" and brewer.notes == []
 }
 
 test "figures that could only give way by going to zero are passed over" {
   var brewer = seen(dilution.replace(" locked", ""))
-  expect enter(edit brewer, "Target", "55") == "Points 69" and brewer.notes == []
+  expect brewer.enter("Target", "55") == "Points 69" and brewer.notes == []
 }
 
 const share = "{grouped}\nShare: ?\nCrystal = (Pale + Munich + Crystal) * Share / 100\n"
@@ -33,7 +33,7 @@ test "a share that a grist can't have is a conflict, whether it's typed or a lim
   var brewer = seen(share)
   expect brewer.numbers().ends_with(" 3.33")
   if each(true, false) {
-    expect enter(edit brewer, "Share", "5") == ""
+    expect brewer.enter("Share", "5") == ""
     expect brewer.notes == conflict("formulas on lines 15 and 18", "Share at 5 (just typed)")
   } else {
     expect brewer.change("Share / 100\n", "Share / 100\nShare <= 3\n") == ""
@@ -44,15 +44,14 @@ test "a share that a grist can't have is a conflict, whether it's typed or a lim
 test "a ? for the malt gives it that share" {
   var brewer = seen(share)
   brewer.replace("0.20 kg", "? kg")
-  expect enter(edit brewer, "Share", "5") == "Crystal 0.305, OG 1.067, IBU 53.9, SRM 10.17"
+  expect brewer.enter("Share", "5") == "Crystal 0.305, OG 1.067, IBU 53.9, SRM 10.17"
 }
 
 test "a gravity of 1.000 takes the grain and the color to zero, and they come back" {
   var brewer = seen(share)
   at_first = brewer.numbers()
-  expect enter(edit brewer, "OG", "1.000")
-    == "Pale 0.00, Munich 0.00, Crystal 0.00, IBU 98.4, SRM 0.00"
-  _ = enter(edit brewer, "OG", "1.066")
+  expect brewer.enter("OG", "1.000") == "Pale 0.00, Munich 0.00, Crystal 0.00, IBU 98.4, SRM 0.00"
+  _ = brewer.enter("OG", "1.066")
   expect brewer.numbers() == at_first and brewer.notes == []
 }
 
@@ -65,7 +64,7 @@ test "any other zero that his numbers call for is an answer too" {
     (top_up, "Wort", "21.0", "Top up 0.00"),
   )
   var brewer = seen(text)
-  expect enter(edit brewer, name, typed) == changes and brewer.notes == []
+  expect brewer.enter(name, typed) == changes and brewer.notes == []
 }
 
 // Each of these says what the dilution's formula does.
@@ -111,7 +110,7 @@ test "a volume is never emptied, and a target gets a note just if no water can r
 
     is_new = not brewer.buffer.contains("{name}: {typed} ")
       and not brewer.buffer.contains("{name}: {typed}\n")
-    _ = enter(edit brewer, name, typed)
+    _ = brewer.enter(name, typed)
     expect brewer.numbers().words().get(1)?.to_float() is some(volume) and volume > 0.0
     if name == "Target" and is_new {
       expect (brewer.notes != []) == (is_locked and typed.to_int() is some(n) and n > 50)
@@ -134,63 +133,63 @@ test "any share is a conflict for a group, is met without one, and is no bar to 
   text = "{grouped}\nShare: ?\n{portion.lines}\n"
   typed = (3.5 + F64(above) / 2.0).to_fixed(1)
   var tied = seen(text), apart = seen(text.replace("Together: Pale", "#"))
-  expect enter(edit tied, "Share", typed) == "" and tied.notes != []
-  expect enter(edit apart, "Share", typed).starts_with("Crystal ") and apart.notes == []
-  expect enter(edit tied, "OG", "1.000").starts_with("Pale 0.00, Munich 0.00, Crystal 0.00")
+  expect tied.enter("Share", typed) == "" and tied.notes != []
+  expect apart.enter("Share", typed).starts_with("Crystal ") and apart.notes == []
+  expect tied.enter("OG", "1.000").starts_with("Pale 0.00, Munich 0.00, Crystal 0.00")
 }
 
 test "a share of 0 calls for no crystal, though that's on both sides, and its group follows" {
   var apart = seen(share.replace("Together: Pale", "#")), tied = seen(share)
-  expect enter(edit apart, "Share", "0") == "Crystal 0.00, OG 1.064, IBU 55.4, SRM 6.61"
-  expect enter(edit tied, "Share", "0").starts_with("Pale 0.00, Munich 0.00, Crystal 0.00")
+  expect apart.enter("Share", "0") == "Crystal 0.00, OG 1.064, IBU 55.4, SRM 6.61"
+  expect tied.enter("Share", "0").starts_with("Pale 0.00, Munich 0.00, Crystal 0.00")
 }
 
 test "a zero that's called for doesn't excuse others in its formula" {
   var brewer = seen("Malt: 5.0\n{dilution.replace(" locked", "")}\nPoints = Malt * 10\n")
-  expect enter(edit brewer, "Malt", "0") == ""
+  expect brewer.enter("Malt", "0") == ""
   expect brewer.notes == conflict("formulas on lines 6 and 7", "Malt at 0 (just typed)")
 }
 
 test "a volume isn't emptied to match water that's at zero already" {
   var brewer = seen("{dilution.replace("40", "50")}\nSalt: ?\nSalt = Water * 0.3\n")
-  expect enter(edit brewer, "Target", "55") == "" and brewer.notes == too_strong
+  expect brewer.enter("Target", "55") == "" and brewer.notes == too_strong
 
   // The water has the newer turn here, but its zero is the watcher's.
   var newer = seen(dilution)
-  expect enter(edit newer, "Water", "2.00") == "Target 45.5"
-  expect enter(edit newer, "Target", "50") == "Water 0.00"
-  expect enter(edit newer, "Target", "40") == "Water 5.00"
+  expect newer.enter("Water", "2.00") == "Target 45.5"
+  expect newer.enter("Target", "50") == "Water 0.00"
+  expect newer.enter("Target", "40") == "Water 5.00"
 }
 
 test "nor is it if that water has company on its side" {
   formula = each(Dilution.reversed, Dilution.with_a_loss).lines
   var brewer = seen("{dilution.cut_text("Water =").0}{formula}\n")
-  if each(true, false) { _ = enter(edit brewer, "Water", "2.00") }
-  expect enter(edit brewer, "Target", "50") == "Water 0.00"
-  expect enter(edit brewer, "Target", "51") == "" and brewer.notes != []
-  expect enter(edit brewer, "Target", "40") == "Water 5.00"
+  if each(true, false) { _ = brewer.enter("Water", "2.00") }
+  expect brewer.enter("Target", "50") == "Water 0.00"
+  expect brewer.enter("Target", "51") == "" and brewer.notes != []
+  expect brewer.enter("Target", "40") == "Water 5.00"
 }
 
 test "a result goes to zero with the last of its parts, though the watcher used up the others" {
   var brewer = seen("Roast: 2\nCrystal: 1\nColor: ?\nColor = Crystal * 6 + Roast * 50\n#\n")
   expect brewer.change("#", "Crystal <= 0") == "Crystal 0, Color 100"
   brewer.replace("Crystal <= 0", "")
-  expect enter(edit brewer, "Roast", "0") == "Color 0"
+  expect brewer.enter("Roast", "0") == "Color 0"
 }
 
 test "a grist isn't emptied to give a share to a malt that's at zero" {
   var brewer = Brewer { ..seen(share), reloads: each(true, false) }
-  expect enter(edit brewer, "Crystal", "0").ends_with("Share 0.00")
-  _ = enter(edit brewer, "Magnum", "30")
+  expect brewer.enter("Crystal", "0").ends_with("Share 0.00")
+  _ = brewer.enter("Magnum", "30")
   expect brewer.numbers().contains(" 5.20 0.60 0 ") and brewer.notes == []
-  expect enter(edit brewer, "Share", "5") == ""
+  expect brewer.enter("Share", "5") == ""
   expect brewer.notes == conflict("formulas on lines 15 and 18", "Share at 5 (just typed)")
 }
 
 test "his zero still calls for the others in a later save, if he hasn't reloaded" {
   (text, name, typed) = each((share, "OG", "1.000"), (share, "SRM", "0"), (ratio, "Ratio", "0"))
   var brewer = Brewer { ..seen(text), reloads: false }
-  changes = enter(edit brewer, name, typed)
+  changes = brewer.enter(name, typed)
   expect brewer.change("Efficiency: ", "Rating: 4\nEfficiency: ") == changes
 }
 
@@ -198,12 +197,12 @@ test "two blanks aren't worked out as zeros" {
   var brewer = seen(dilution)
   brewer.replace("20.0 L", "? L")
   brewer.replace("5.00 L", "? L")
-  expect enter(edit brewer, "Target", "55") == "" and brewer.notes == too_strong
+  expect brewer.enter("Target", "55") == "" and brewer.notes == too_strong
 }
 
 test "a share that's only rounded otherwise leaves the grist alone" {
   var brewer = seen(share)
-  expect enter(edit brewer, "Share", "3.333") == "" and brewer.notes == []
+  expect brewer.enter("Share", "3.333") == "" and brewer.notes == []
 }
 
 test "the grist isn't emptied to bring its share nearer to a limit" {
@@ -231,5 +230,5 @@ test "a figure that's used up takes its cost to zero, and a new blank follows an
 
 test "zeros on both sides are an answer if his other numbers balance exactly" {
   var brewer = seen("Total: 6\nPale: 4 locked\nOats: 1\nRye: 1\nTotal - Rye = Pale + Oats\n")
-  expect enter(edit brewer, "Total", "4") == "Oats 0, Rye 0"
+  expect brewer.enter("Total", "4") == "Oats 0, Rye 0"
 }

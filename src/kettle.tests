@@ -1,5 +1,5 @@
 // The owner's cases on limits, and the corners of their rules.
-import ./pale_ale { Brewer, conflict }
+import ./helpers/brewer { Brewer, conflict, seen }
 
 pub const limited = """
   Efficiency: 72 % locked
@@ -18,25 +18,11 @@ pub const limited = """
 const kettle = "Batch <= 23  # my kettle"
 const at_first = "72 20.0 5.00 30 60 1.055 39.5"
 
-fn seen(text: Str) -> Brewer {
-  var brewer = Brewer { buffer: text }
-  _ = brewer.save()
-  expect brewer.notes == []
-  brewer
-}
-
-// Makes an edit that gets no note. Returns the figures that the watcher changed.
-fn change(edit brewer: Brewer, from: Str, to: Str) -> Text {
-  changes = brewer.change(from, to)
-  expect brewer.notes == []
-  changes
-}
-
 test "a figure gives way within its limits, or is passed over" {
   var brewer = seen(limited)
   expect brewer.numbers() == at_first
   (wanted, changes) = each(("38", "Boil 52"), ("25", "Hops 19"))
-  expect change(edit brewer, "39.5", wanted) == changes
+  expect brewer.adjust("39.5", wanted) == changes
 }
 
 const too_thin = conflict(
@@ -53,27 +39,27 @@ fn asking_too_much() -> Brewer {
 
 test "a conflict has the limit that it needs, and editing that mends it" {
   var brewer = Brewer { ..asking_too_much(), reloads: each(true, false) }
-  expect change(edit brewer, kettle, "Batch <= 30") == "Batch 27.7, IBU 32.8"
+  expect brewer.adjust(kettle, "Batch <= 30") == "Batch 27.7, IBU 32.8"
 }
 
 test "a figure is brought back to its limit, and isn't rounded past it" {
   var brewer = seen(limited)
-  expect change(edit brewer, kettle, "Batch <= 18") == "Batch 18.0, OG 1.062, IBU 41.6"
-  expect change(edit brewer, "Batch <= 18", "batch<=17.96") == "Batch 17.96"
-  expect change(edit brewer, "batch<=17.96", "") == ""
+  expect brewer.adjust(kettle, "Batch <= 18") == "Batch 18.0, OG 1.062, IBU 41.6"
+  expect brewer.adjust("Batch <= 18", "batch<=17.96") == "Batch 17.96"
+  expect brewer.adjust("batch<=17.96", "") == ""
 }
 
 test "a figure is brought back again if he hasn't reloaded" {
   var brewer = Brewer { ..seen(limited), reloads: false }
-  _ = change(edit brewer, kettle, "Batch <= 18")
-  _ = change(edit brewer, "30 g", "40 g")
+  _ = brewer.adjust(kettle, "Batch <= 18")
+  _ = brewer.adjust("30 g", "40 g")
   expect brewer.numbers() == "72 18.0 5.00 40 60 1.062 55.4"
 }
 
 test "what he typed is no longer just typed once it has balanced, though he hasn't reloaded" {
   var brewer = Brewer { ..seen(limited), reloads: each(true, false) }
-  _ = change(edit brewer, "20.0", "22.0")
-  _ = change(edit brewer, kettle, each("Batch <= 21", "Batch = 21"))
+  _ = brewer.adjust("20.0", "22.0")
+  _ = brewer.adjust(kettle, each("Batch <= 21", "Batch = 21"))
   expect brewer.numbers() == "72 21.0 5.00 30 60 1.053 38.6"
   file = copy brewer.file
   _ = brewer.save()
@@ -82,9 +68,9 @@ test "what he typed is no longer just typed once it has balanced, though he hasn
 
 test "a number that only held within its rounding still keeps its turn" {
   var brewer = Brewer { ..seen(limited.replace(" kg", " kg locked")), reloads: each(true, false) }
-  expect change(edit brewer, "1.055", "1.048").starts_with("Batch 2")
+  expect brewer.adjust("1.055", "1.048").starts_with("Batch 2")
   numbers = brewer.numbers()
-  _ = change(edit brewer, "Boil >= 45", "Boil >= 50")
+  _ = brewer.adjust("Boil >= 45", "Boil >= 50")
   expect brewer.numbers() == numbers
 }
 
@@ -97,14 +83,14 @@ test "it's a conflict if he types the number and lowers its limit in one save" {
 
 test "adding a limit that the number meets changes nothing, and the others give way to a result's" {
   var brewer = seen(limited)
-  expect change(edit brewer, kettle, "{kettle}\nIBU <= 39.5\nBatch >= 20") == ""
-  expect change(edit brewer, "IBU <= 39.5", "IBU <= 29") == "Hops 22, IBU 29.0"
+  expect brewer.adjust(kettle, "{kettle}\nIBU <= 39.5\nBatch >= 20") == ""
+  expect brewer.adjust("IBU <= 39.5", "IBU <= 29") == "Hops 22, IBU 29.0"
 }
 
 test "a ? is worked out within its limits" {
   var brewer = seen(limited)
   brewer.replace("20.0 L", "? L")
-  expect change(edit brewer, "1.055", "1.050") == "Batch 22.2, IBU 37.4"
+  expect brewer.adjust("1.055", "1.050") == "Batch 22.2, IBU 37.4"
 }
 
 test "a limit on no figure gets a note, and so does one that isn't a plain number" {
@@ -126,7 +112,7 @@ test "a line that looks like a limit gets a note, until he makes it one" {
   var brewer = seen(limited)
   line = each("Kettle: Batch <= 18", "Batch < 18", "Batch ≤ 18", "boil>70", "Batch <= 18 L")
   expect brewer.change(kettle, line) == "" and brewer.notes == looks_like_limit(11)
-  expect change(edit brewer, "\n{line}", "\nBatch <= 18") == "Batch 18.0, OG 1.062, IBU 41.6"
+  expect brewer.adjust("\n{line}", "\nBatch <= 18") == "Batch 18.0, OG 1.062, IBU 41.6"
   expect not brewer.file.contains("looks like")
 }
 
@@ -140,23 +126,24 @@ test "prose and comments that compare things get no note" {
   prose = "Notes: pH <= 5.4\nFerment: 18 C -> 21 C\n# Batch < 18\nKeep the Batch < 18"
   brewer.replace(kettle, "{kettle}\n{prose}")
   brewer.replace("30 g", "30 g  # <= 50")
-  expect change(edit brewer, "20.0", "22.0") == "OG 1.050, IBU 37.6"
+  expect brewer.adjust("20.0", "22.0") == "OG 1.050, IBU 37.6"
 }
 
 test "a number that meets its limit stays, though it was rounded from beyond it" {
   var brewer = seen("a: 10\nb: ?\nc: 1\nd: 1\nb = a / 3\nd = c\n#\n")
-  expect change(edit brewer, "#", "b <= 3.33") == ""
-  expect change(edit brewer, "c: 1", "c: 2") == "d 2" and change(edit brewer, "b", "e") == ""
-  expect change(edit brewer, "3.33\nc", "3.33 locked\nc") == ""
-  expect change(edit brewer, "c: 2", "c: 3") == "d 3"
+  expect brewer.adjust("#", "b <= 3.33") == ""
+  expect brewer.adjust("c: 1", "c: 2") == "d 2"
+  expect brewer.rename("b", "e") == "" and brewer.notes == []
+  expect brewer.adjust("3.33\nc", "3.33 locked\nc") == ""
+  expect brewer.adjust("c: 2", "c: 3") == "d 3"
   expect seen(brewer.file).numbers() == "10 3.33 3 3"
 }
 
 test "a number that was only rounded past a new limit gets more places, unless it's locked" {
   var brewer = seen("a: 20\nb: ?\nb = a / 3\n#\n")
   if each(true, false) {
-    expect change(edit brewer, "#", "b <= 6.668") == "b 6.667"
-    expect change(edit brewer, "20", "10") == "b 3.33"
+    expect brewer.adjust("#", "b <= 6.668") == "b 6.667"
+    expect brewer.adjust("20", "10") == "b 3.33"
   } else {
     brewer.replace("6.67", "6.67 locked")
     expect brewer.change("#", "b <= 6.668") == ""
@@ -177,7 +164,7 @@ test "a number that he types beyond a limit is a conflict, until he answers it" 
   expect brewer.change("20.0", "23.1") == "" and brewer.notes == too_full
   expect brewer.change("30 g", "40 g") == "" and brewer.notes == too_full
   (from, to) = each(("23.1", "23"), (kettle, ""), (kettle, "Batch <= 24"))
-  expect change(edit brewer, from, to).starts_with("OG 1.048")
+  expect brewer.adjust(from, to).starts_with("OG 1.048")
 
   var fresh = Brewer { buffer: limited.replace("20.0", "23.1") }
   expect fresh.save() == "" and fresh.notes == too_full
@@ -195,13 +182,13 @@ test "a limit's conflict for any amounts keeps its note when he locks a figure t
   note = "Conflict: the formulas on lines 3 and 4 can't hold for any amounts of a and b."
   expect brewer.notes[0] == note
   expect brewer.change("a: 1", "a: 1 locked") == "" and brewer.notes[0] == note
-  expect change(edit brewer, "b <= 4", "") == ""
+  expect brewer.adjust("b <= 4", "") == ""
 }
 
 test "being brought back to a limit isn't being typed" {
   var brewer = Brewer { ..seen(limited), reloads: each(true, false) }
-  expect change(edit brewer, kettle, "IBU <= 29") == "Hops 22, IBU 29.0"
-  _ = change(edit brewer, "60 min", "50 min")
+  expect brewer.adjust(kettle, "IBU <= 29") == "Hops 22, IBU 29.0"
+  _ = brewer.adjust("60 min", "50 min")
   expect brewer.numbers()
     == if brewer.reloads {
       "72 20.0 5.00 22 50 1.055 27.6"
@@ -214,54 +201,54 @@ test "no newer figure gives way just to hold an older one at its limit" {
   var brewer = Brewer { ..seen(limited), reloads: each(true, false) }
   brewer.replace(kettle, "IBU <= 29")
   if each(true, false) { _ = brewer.save() }
-  _ = change(edit brewer, if brewer.buffer.contains("22 g") { "22 g" } else { "30 g" }, "10 g")
+  _ = brewer.adjust(if brewer.buffer.contains("22 g") { "22 g" } else { "30 g" }, "10 g")
   expect brewer.numbers() == "72 20.0 5.00 10 60 1.055 13.2"
 }
 
 // He has typed the IBU since the boil, and locked the rest but for the hops.
 fn minding_bitterness() -> Brewer {
   var brewer = seen(limited.replace(" L", " L locked").replace(" kg", " kg locked"))
-  expect change(edit brewer, "39.5", "38.0") == "Boil 52"
+  expect brewer.adjust("39.5", "38.0") == "Boil 52"
   brewer.replace("30 g", "15 g")
   brewer
 }
 
 test "a figure that can't be at its limit comes as near as the formulas allow" {
   var brewer = minding_bitterness()
-  expect change(edit brewer, kettle, "IBU <= 29\nBoil <= 90") == "Boil 90, IBU 21.1"
+  expect brewer.adjust(kettle, "IBU <= 29\nBoil <= 90") == "Boil 90, IBU 21.1"
 
   var forced = seen(limited.replace(" kg", " kg locked"))
   forced.replace("1.055", "1.070")
-  expect change(edit forced, kettle, "Batch <= 18").starts_with("Batch 15.8,")
+  expect forced.adjust(kettle, "Batch <= 18").starts_with("Batch 15.8,")
 }
 
 test "no boil runs on without end to bring the bitterness a trace nearer" {
   var brewer = minding_bitterness()
-  expect change(edit brewer, kettle, "IBU <= 29") == "IBU 19.0"
+  expect brewer.adjust(kettle, "IBU <= 29") == "IBU 19.0"
 }
 
 test "a figure that's used up on the way to a limit comes to exactly zero" {
   zeros = "0".repeat(each(0, 2, 5, 9))
   var brewer = seen("a: 15{zeros}\nb: 5{zeros}\nc: 20{zeros}\nc = a + b\n#\n")
   brewer.replace("c: 20", "c: 10")
-  expect change(edit brewer, "#", "a <= 12{zeros}") == "a 10{zeros}, b 0"
+  expect brewer.adjust("#", "a <= 12{zeros}") == "a 10{zeros}, b 0"
 }
 
 test "a figure comes up to the top of a curve, or down to a limit from above" {
   var peak = seen("y: 9.00\nx: 1.00\nk: 10\ny = x * (k - x)\n#\n")
   peak.replace("k: 10", "k: 4")
-  expect change(edit peak, "#", "y <= 8") == "y 4.00, x 2.00"
+  expect peak.adjust("#", "y <= 8") == "y 4.00, x 2.00"
 
   var floor = seen("a: 1.0\nb: 1.0\nc: 0\na = b + c\nb >= 0.5\n#\n")
   floor.replace("c: 0", "c: 7")
-  expect change(edit floor, "#", "a >= 2") == "a 7.5, b 0.5"
+  expect floor.adjust("#", "a >= 2") == "a 7.5, b 0.5"
 }
 
 test "a ? that would be beyond its limit makes another figure give way, or gets a note" {
   var brewer = seen("a: 10.00\nb: 20\nb = 2 * a\nb <= 23\n")
   brewer.replace("b: 20", "b: ?")
   if each(true, false) {
-    expect change(edit brewer, "2 * a", "4 * a") == "a 5.75, b 23"
+    expect brewer.adjust("2 * a", "4 * a") == "a 5.75, b 23"
   } else {
     expect brewer.change("10.00", "12") == ""
     expect brewer.notes == conflict("formulas on lines 3 and 4", "a at 12 (just typed)")
@@ -270,12 +257,12 @@ test "a ? that would be beyond its limit makes another figure give way, or gets 
 
 test "a figure that no formula uses is brought back too, but its ? stays" {
   var brewer = seen("a: 10\nb: ?\n#\n")
-  expect change(edit brewer, "#", "a >= 12.5\na >= 11\nb >= 3\nb <= 2") == "a 12.5"
+  expect brewer.adjust("#", "a >= 12.5\na >= 11\nb >= 3\nb <= 2") == "a 12.5"
 }
 
 test "a limit doesn't take a figure below zero unless it has a sign" {
   var brewer = seen("a: +1.0\nb: 1.0\n#\n#\n")
-  expect change(edit brewer, "#\n#", "a <= -2\n#") == "a -2.0"
+  expect brewer.adjust("#\n#", "a <= -2\n#") == "a -2.0"
   expect brewer.change("#", "b <= -2") == ""
   expect brewer.notes[0] == "Conflict: the formula on line 4 can't hold for any amounts of b."
 }
@@ -284,7 +271,7 @@ const grist = "Pale: 5.00\nOats: 0.70\nSum: ?\nSum = Pale + Oats\nTogether: Pale
 
 test "a member's limit takes its group along, or is named with it" {
   var brewer = seen(grist)
-  expect change(edit brewer, "#", "Oats <= 0.35") == "Pale 2.50, Oats 0.35, Sum 2.85"
+  expect brewer.adjust("#", "Oats <= 0.35") == "Pale 2.50, Oats 0.35, Sum 2.85"
   expect brewer.change("2.85", "4") == ""
   expect brewer.notes == conflict("formulas on lines 4, 5 and 6", "Sum at 4 (just typed)")
 }
@@ -295,14 +282,14 @@ test "limits that leave a group just one factor are met" (pale: Hundredths) {
   var brewer = seen(grist)
   (most, oats) = (F64.from_decimal(pale, -2).to_fixed(2), F64.from_decimal(14 * pale, -4))
   other = each("Pale >= {most}", "Oats >= {oats.to_fixed(4)}")
-  _ = change(edit brewer, "#", "Pale <= {most}\n{other}")
+  _ = brewer.adjust("#", "Pale <= {most}\n{other}")
   expect brewer.numbers().starts_with("{most} ")
 }
 
 test "a member is brought to a limit that has more digits than the arithmetic" (digits: u32) {
   var brewer = seen(grist)
   most = "4.12345678{digits}"
-  _ = change(edit brewer, "#", "Pale <= {most}\nOats <= 0.6")
+  _ = brewer.adjust("#", "Pale <= {most}\nOats <= 0.6")
   brewer.replace("Oats <= 0.6", "Pale >= 4.12345678")
   expect brewer.save().starts_with("Pale 4.1234567") and brewer.notes == []
 }
@@ -317,5 +304,5 @@ const old_history = `{"versions":[{"tag":"","memory":{"figures":[{"key":"a","see
 test "a limit that the last release couldn't read is met, from its history" {
   var brewer = Brewer { buffer: "a: 4\nb: 2\nb = 2 * a\nb <= 9\n", history: old_history }
   expect brewer.save() == "b 8" and brewer.notes == []
-  expect change(edit brewer, "<= 9", "<= 6") == "a 3, b 6"
+  expect brewer.adjust("<= 9", "<= 6") == "a 3, b 6"
 }

@@ -1,53 +1,9 @@
 // The owner's own cases, on the example recipe.
-import json
-import ./history { History }
+import ./helpers/brewer { Brewer, conflict, seen }
 import ./recipe
 
 const example_bytes: [u8] = embed "../examples/pale-ale.recipe"
 const example: Text = example_bytes.utf8_lossy()
-
-// The history goes through its saved form each time, as if the program had been restarted.
-pub data Brewer {
-  buffer: Text,  // what his editor shows
-  reloads: Bool = true,
-  file: Text = "",
-  notes: List<Text> = [],
-  history: Text = "\{}",
-}
-
-fn Brewer.new(text: Str) -> Brewer {
-  var brewer = Brewer { buffer: text }
-  expect brewer.save() == "" and brewer.notes == []
-  brewer
-}
-
-// Returns the figures that the watcher changed.
-pub fn Brewer.save(edit self) -> Text {
-  var history = json.decode_saved<History>(@history)
-  response = history.respond(@buffer)
-  (@file, @notes, @history) = (copy response.text, copy response.notes, json.encode(history))
-  if @reloads { @buffer = copy @file }
-  response.changes.map(change => "{change.name} {change.to}").join(", ")
-}
-
-pub fn Brewer.replace(edit self, from: Str, to: Str) {
-  expect @buffer.contains(from)
-  @buffer = @buffer.replace(from, to)
-}
-
-pub fn Brewer.change(edit self, from: Str, to: Str) -> Text {
-  @replace(from, to)
-  @save()
-}
-
-pub fn Brewer.numbers(self) -> Text { recipe.parse(@file).numbers().join(" ") }
-
-pub fn conflict(formulas: Str, figures: Str) -> List<Text> {
-  [
-    "Conflict: the {formulas} can't hold with {figures}. Change one, or write ? for its number.",
-    "No number was changed.",
-  ]
-}
 
 fn abv_conflict(og_and_abv: Str) -> List<Text> {
   conflict("formulas on lines 22 and 23", "Attenuation at 76 (locked), {og_and_abv}")
@@ -66,8 +22,10 @@ fn Brewer.ask_too_little(edit self) {
   expect @change("5.4 %", "4.0 %") == "" and @notes == too_weak
 }
 
+test "the example balances as it is" { expect seen(example).file == example }
+
 test "a conflict stands while he types another figure, and unlocking ends it" {
-  var brewer = Brewer { ..Brewer(example), reloads: each(true, false) }
+  var brewer = Brewer { ..seen(example), reloads: each(true, false) }
   brewer.ask_too_much()
   expect brewer.change(" 25\n", " 30\n") == "" and brewer.notes == too_strong
   _ = brewer.change("1.054 locked", "1.054")
@@ -76,20 +34,20 @@ test "a conflict stands while he types another figure, and unlocking ends it" {
 }
 
 test "a conflict stands while he types a figure that no formula uses" {
-  var brewer = Brewer(example)
+  var brewer = seen(example)
   brewer.ask_too_much()
   expect brewer.change("C.\n\n", "C.\nRating: 4\n") == "" and brewer.notes == too_strong
 }
 
 test "typing a figure that a conflict names says which one wins" {
-  var brewer = Brewer(example)
+  var brewer = seen(example)
   brewer.ask_too_little()
   expect brewer.change("40 g", "50 g") == "" and brewer.notes == too_weak
   expect brewer.change("4.0 %", "4.5 %") == "Pale malt 3.69, OG 1.045, FG 1.011, IBU 33"
 }
 
 test "pasting a figure that he cut in an earlier save answers its conflict" {
-  var brewer = Brewer(example)
+  var brewer = seen(example)
   brewer.ask_too_little()
   line = "ABV:          4.0 %\n"
   expect brewer.change(line, "") == "" and brewer.notes[0].contains("ABV: 1.5")
@@ -97,7 +55,9 @@ test "pasting a figure that he cut in an earlier save answers its conflict" {
 }
 
 test "each of two conflicts waits for its own answer" {
-  var brewer = Brewer("a: 1\nb: 2\nc: 1\nd: 2\nb = 2 * a\nd = 2 * c\n")
+  text = "a: 1\nb: 2\nc: 1\nd: 2\nb = 2 * a\nd = 2 * c\n"
+  var brewer = seen(text)
+  expect brewer.file == text
   expect brewer.change("a: 1\nb: 2\nc: 1\nd: 2", "a: 2\nb: 5\nc: 2\nd: 5") == ""
   expect brewer.notes.size == 3 and brewer.change("b: 5", "b: 6") == ""
   expect brewer.notes
@@ -107,14 +67,16 @@ test "each of two conflicts waits for its own answer" {
 }
 
 test "a conflict keeps its note when what he types conflicts with the same formulas" {
-  var brewer = Brewer(example)
+  var brewer = seen(example)
   brewer.ask_too_much()
   expect brewer.change("1.013", "1.030") == "" and brewer.notes == too_strong
   expect brewer.change("1.030", "1.013") == "" and brewer.notes == too_strong
 }
 
 test "a conflict keeps its note when he locks a figure, or adds a formula above its own" {
-  var brewer = Brewer("a: 3\nb: 4\nc: 16\nx: 9\n#\na + b + x = c\n")
+  text = "a: 3\nb: 4\nc: 16\nx: 9\n#\na + b + x = c\n"
+  var brewer = seen(text)
+  expect brewer.file == text
   expect brewer.change("a: 3\nb: 4\nc: 16", "a: 4\nb: 5\nc: 6") == ""
   notes = brewer.notes
   (from, to) = each(("x: 9", "x: 9 locked"), ("x: 9\n#", "x: 8\nx = x"))
@@ -122,13 +84,13 @@ test "a conflict keeps its note when he locks a figure, or adds a formula above 
 }
 
 test "typing a locked figure answers a conflict too" {
-  var brewer = Brewer(example)
+  var brewer = seen(example)
   brewer.ask_too_much()
   expect brewer.change("1.054", "1.060").contains("ABV 6.0") and brewer.notes == []
 }
 
 test "a conflict outlasts a formula that can't be read, and can be answered meanwhile" {
-  var brewer = Brewer(example)
+  var brewer = seen(example)
   brewer.ask_too_little()
   expect brewer.change("131.25", "131.25 *") == "" and brewer.change("40 g", "50 g") == ""
   if each(true, false) {
@@ -140,7 +102,9 @@ test "a conflict outlasts a formula that can't be read, and can be answered mean
 }
 
 test "formulas that contradict each other hold the typed figures that their note names" {
-  var brewer = Brewer("a: 1\nb: 2\nrating: 1\nb = 2 * a\n# b = 2 * a + 1\n")
+  text = "a: 1\nb: 2\nrating: 1\nb = 2 * a\n# b = 2 * a + 1\n"
+  var brewer = seen(text)
+  expect brewer.file == text
   brewer.replace("a: 1", "a: 5")
   expect brewer.change("# ", "") == "" and brewer.notes[0].ends_with("any amounts of a and b.")
   expect brewer.change("rating: 1", "rating: 2") == ""
@@ -149,7 +113,7 @@ test "formulas that contradict each other hold the typed figures that their note
 }
 
 test "a conflict is over once the recipe has balanced, even if he hasn't reloaded" {
-  var brewer = Brewer { ..Brewer(example), reloads: each(true, false) }
+  var brewer = Brewer { ..seen(example), reloads: each(true, false) }
   brewer.ask_too_much()
   _ = brewer.change("1.054 locked", "1.054")
   brewer.replace("0.40 kg", "0.40 kg locked")
@@ -176,16 +140,16 @@ test "conflicts stand, and can be answered, in a history that doesn't list them"
 }
 
 test "renaming a figure changes no number, even if he mends the formulas in another save" {
-  var brewer = Brewer(example)
+  var brewer = seen(example)
   _ = brewer.change("20.0", "25.0")
-  expect brewer.change("FG", "Final gravity") == "" and brewer.notes == []
+  expect brewer.rename("FG", "Final gravity") == "" and brewer.notes == []
   expect brewer.change("OG:", "Gravity:") == "" and brewer.notes != []
-  expect brewer.change("OG", "Gravity") == "" and brewer.notes == []
+  expect brewer.rename("OG", "Gravity") == "" and brewer.notes == []
   expect brewer.change("25.0", "20.0") == "Gravity 1.054, Final gravity 1.013, ABV 5.4, IBU 24.7"
 }
 
 test "a figure that gets a new name and a new number is typed" {
-  var brewer = Brewer(example)
+  var brewer = seen(example)
   _ = brewer.change("20.0", "25.0")
   brewer.replace("OG", "Gravity")
   _ = brewer.change("1.043", "1.054")
@@ -193,15 +157,15 @@ test "a figure that gets a new name and a new number is typed" {
 }
 
 test "a figure is renamed from the text that he edited, though he hasn't reloaded" {
-  var brewer = Brewer { ..Brewer(example), reloads: false }
+  var brewer = Brewer { ..seen(example), reloads: false }
   _ = brewer.change("20.0", "25.0")
-  expect brewer.change("OG", "Gravity") == "Gravity 1.043, FG 1.010, ABV 4.3, IBU 22"
+  expect brewer.rename("OG", "Gravity") == "Gravity 1.043, FG 1.010, ABV 4.3, IBU 22"
 }
 
 test "a renamed figure keeps its part in a conflict" {
-  var brewer = Brewer(example)
+  var brewer = seen(example)
   brewer.ask_too_little()
-  expect brewer.change("ABV:", "Strength:") == "" and brewer.change("ABV", "Strength") == ""
+  expect brewer.change("ABV:", "Strength:") == "" and brewer.rename("ABV", "Strength") == ""
   brewer.replace("OG", "Gravity")
   expect brewer.change("40 g", "50 g") == ""
   expect brewer.notes
@@ -210,15 +174,15 @@ test "a renamed figure keeps its part in a conflict" {
 }
 
 test "renaming a figure as he deletes the version line changes no number" {
-  var brewer = Brewer(example)
+  var brewer = seen(example)
   _ = brewer.change("20.0", "25.0")
   brewer.buffer = brewer.file.cut_text("[balance]").0
-  expect brewer.change("FG", "Final gravity") == "" and brewer.notes == []
+  expect brewer.rename("FG", "Final gravity") == "" and brewer.notes == []
   expect brewer.change("25.0", "20.0") == "OG 1.054, Final gravity 1.013, ABV 5.4, IBU 24.7"
 }
 
 test "a formula with a label gets a note, and what he types meanwhile waits for it" {
-  var brewer = Brewer(example)
+  var brewer = seen(example)
   notes: List<Text> = [
     "Line 25 has a label before its formula. Remove the label, or begin the line with #.",
     "No number was changed.",
@@ -230,19 +194,19 @@ test "a formula with a label gets a note, and what he types meanwhile waits for 
 }
 
 test "a label before a plain number makes a figure, whatever follows" {
-  var brewer = Brewer(example)
+  var brewer = seen(example)
   expect brewer.change("Mash", "Check: 2 * OG = FG\nMash") == "" and brewer.notes == []
   expect brewer.numbers().ends_with(" 25 2")
 }
 
 test "other lines with a colon and an equals sign are prose" {
-  var brewer = Brewer(example)
+  var brewer = seen(example)
   brewer.replace("Mash", "Source: http://example.com/?id=3\nNotes: pH = 5.4\n# Old: IBU = 30\nMash")
   expect brewer.change("40 g", "80 g") == "IBU 49" and brewer.notes == []
 }
 
 test "his own lines stay where he put them, even if they begin like the watcher's" {
-  var brewer = Brewer(example)
+  var brewer = seen(example)
   _ = brewer.change("20.0", "25.0")
   his = "\n[balance] malty, leans sweet\n[balance] version two was sweeter\nMash at"
   expect brewer.change("\nMash at", his) == "" and brewer.notes == [] and brewer.file.contains(his)
