@@ -1,9 +1,6 @@
 // The owner's cases on a division by zero, and the corners of their rules.
 import ./helpers/brewer { Brewer, conflict, seen }
-import ./kettle { limited }
-import ./scaling { grouped }
-
-pub const ratio = "{limited}\nRatio: ?\nRatio = IBU / ((OG - 1) * 1000)\n"
+import ./helpers/recipes { kettle, ratio, scaling }
 
 test "a division by zero is a conflict, which costs no hops and doesn't blame them" {
   var brewer = seen(ratio)
@@ -52,7 +49,7 @@ table Quotient | text: Str {
 type Aside = lock_hops | lock_boil | lock_batch | no_hops | blank_ratio | blank_color | blank_points
 
 fn dividing(quotient: Quotient, divisor: Divisor) -> Brewer {
-  figures = "{limited}\nRatio: ?\nColor: ?\nPoints: ?\nPoints = (OG - 1) * 1000"
+  figures = "{kettle}\nRatio: ?\nColor: ?\nPoints: ?\nPoints = (OG - 1) * 1000"
   seen("{figures}\n{quotient.text.replace("X", divisor.text)}\n")
 }
 
@@ -103,7 +100,7 @@ test "a divisor that's only small is no conflict, and costs no hops" {
   expect brewer.notes == [] and not changes.contains("Hops") and not changes.contains("Batch")
 }
 
-const percent = "{grouped}\nShare: ?\nShare = Crystal * 100 / (Pale + Munich + Crystal)\n"
+const percent = "{scaling}\nShare: ?\nShare = Crystal * 100 / (Pale + Munich + Crystal)\n"
 
 test "the grain takes a gravity of 1.000 alone, though a percentage divides by it" {
   var brewer = seen(percent)
@@ -134,7 +131,7 @@ test "a figure that can stay when it's locked stays when it isn't" (
   places: Places,
 ) {
   set_time_limit(120s)
-  text = "{grouped}\n{obstacle.lines}\n".replace("20.0 L", "{batch} L")
+  text = "{scaling}\n{obstacle.lines}\n".replace("20.0 L", "{batch} L")
   var free = seen(if is_grouped { text } else { text.replace("Together: Pale", "#") })
   var locked = copy free
   for name in ["Batch", "Magnum", "Citra"] { locked.lock(name) }

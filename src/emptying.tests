@@ -1,15 +1,6 @@
 // The owner's cases on formulas that only zeros would meet, and the corners of their rule.
-import ./division { ratio }
 import ./helpers/brewer { Brewer, conflict, seen }
-import ./scaling { grouped }
-
-const dilution = """
-  Points: 50 locked
-  Volume: 20.0 L
-  Target: 40
-  Water: ? L
-  Water = Volume * (Points / Target - 1)
-  """
+import ./helpers/recipes { dilution, ratio, scaling }
 
 const too_strong =
   conflict("formula on line 5", "Points at 50 (locked) and Target at 55 (just typed)")
@@ -27,7 +18,7 @@ test "figures that could only give way by going to zero are passed over" {
   expect brewer.enter("Target", "55") == "Points 69" and brewer.notes == []
 }
 
-const share = "{grouped}\nShare: ?\nCrystal = (Pale + Munich + Crystal) * Share / 100\n"
+const share = "{scaling}\nShare: ?\nCrystal = (Pale + Munich + Crystal) * Share / 100\n"
 
 test "a share that a grist can't have is a conflict, whether it's typed or a limit" {
   var brewer = seen(share)
@@ -59,7 +50,7 @@ const top_up = "Batch: 20.0\nWort: 18.0\nTop up: ?\nTop up = max(0, Batch - Wort
 
 test "any other zero that his numbers call for is an answer too" {
   (text, name, typed, changes) = each(
-    (grouped, "IBU", "0", "Magnum 0, Citra 0, Dry hop 0"),
+    (scaling, "IBU", "0", "Magnum 0, Citra 0, Dry hop 0"),
     (ratio, "Ratio", "0", "Hops 0, IBU 0.0"),
     (top_up, "Wort", "21.0", "Top up 0.00"),
   )
@@ -130,7 +121,7 @@ test "any share is a conflict for a group, is met without one, and is no bar to 
   above: Amount,
 ) {
   set_time_limit(120s)
-  text = "{grouped}\nShare: ?\n{portion.lines}\n"
+  text = "{scaling}\nShare: ?\n{portion.lines}\n"
   typed = (3.5 + F64(above) / 2.0).to_fixed(1)
   var tied = seen(text), apart = seen(text.replace("Together: Pale", "#"))
   expect tied.enter("Share", typed) == "" and tied.notes != []

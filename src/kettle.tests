@@ -1,25 +1,12 @@
 // The owner's cases on limits, and the corners of their rules.
 import ./helpers/brewer { Brewer, conflict, seen }
+import ./helpers/recipes { kettle }
 
-pub const limited = """
-  Efficiency: 72 % locked
-  Batch: 20.0 L
-  Pale: 5.00 kg
-  Hops: 30 g
-  Boil: 60 min
-  OG: ?
-  IBU: ?
-  OG = 1 + Pale * 308 * Efficiency / 100 / Batch / 1000
-  IBU = 1.65 * 0.000125^(OG - 1) * (1 - exp(-0.04 * Boil)) / 4.15 * Hops * 120 / Batch
-  Boil >= 45
-  Batch <= 23  # my kettle
-  """
-
-const kettle = "Batch <= 23  # my kettle"
+const batch_limit = "Batch <= 23  # my kettle"
 const at_first = "72 20.0 5.00 30 60 1.055 39.5"
 
 test "a figure gives way within its limits, or is passed over" {
-  var brewer = seen(limited)
+  var brewer = seen(kettle)
   expect brewer.numbers() == at_first
   (wanted, changes) = each(("38", "Boil 52"), ("25", "Hops 19"))
   expect brewer.adjust("39.5", wanted) == changes
@@ -31,7 +18,7 @@ const too_thin = conflict(
 )
 
 fn asking_too_much() -> Brewer {
-  var brewer = seen(limited)
+  var brewer = seen(kettle)
   brewer.replace("5.00 kg", "5.00 kg locked")
   expect brewer.change("1.055", "1.040") == "" and brewer.notes == too_thin
   brewer
@@ -39,27 +26,27 @@ fn asking_too_much() -> Brewer {
 
 test "a conflict has the limit that it needs, and editing that mends it" {
   var brewer = Brewer { ..asking_too_much(), reloads: each(true, false) }
-  expect brewer.adjust(kettle, "Batch <= 30") == "Batch 27.7, IBU 32.8"
+  expect brewer.adjust(batch_limit, "Batch <= 30") == "Batch 27.7, IBU 32.8"
 }
 
 test "a figure is brought back to its limit, and isn't rounded past it" {
-  var brewer = seen(limited)
-  expect brewer.adjust(kettle, "Batch <= 18") == "Batch 18.0, OG 1.062, IBU 41.6"
+  var brewer = seen(kettle)
+  expect brewer.adjust(batch_limit, "Batch <= 18") == "Batch 18.0, OG 1.062, IBU 41.6"
   expect brewer.adjust("Batch <= 18", "batch<=17.96") == "Batch 17.96"
   expect brewer.adjust("batch<=17.96", "") == ""
 }
 
 test "a figure is brought back again if he hasn't reloaded" {
-  var brewer = Brewer { ..seen(limited), reloads: false }
-  _ = brewer.adjust(kettle, "Batch <= 18")
+  var brewer = Brewer { ..seen(kettle), reloads: false }
+  _ = brewer.adjust(batch_limit, "Batch <= 18")
   _ = brewer.adjust("30 g", "40 g")
   expect brewer.numbers() == "72 18.0 5.00 40 60 1.062 55.4"
 }
 
 test "what he typed is no longer just typed once it has balanced, though he hasn't reloaded" {
-  var brewer = Brewer { ..seen(limited), reloads: each(true, false) }
+  var brewer = Brewer { ..seen(kettle), reloads: each(true, false) }
   _ = brewer.adjust("20.0", "22.0")
-  _ = brewer.adjust(kettle, each("Batch <= 21", "Batch = 21"))
+  _ = brewer.adjust(batch_limit, each("Batch <= 21", "Batch = 21"))
   expect brewer.numbers() == "72 21.0 5.00 30 60 1.053 38.6"
   file = copy brewer.file
   _ = brewer.save()
@@ -67,7 +54,7 @@ test "what he typed is no longer just typed once it has balanced, though he hasn
 }
 
 test "a number that only held within its rounding still keeps its turn" {
-  var brewer = Brewer { ..seen(limited.replace(" kg", " kg locked")), reloads: each(true, false) }
+  var brewer = Brewer { ..seen(kettle.replace(" kg", " kg locked")), reloads: each(true, false) }
   expect brewer.adjust("1.055", "1.048").starts_with("Batch 2")
   numbers = brewer.numbers()
   _ = brewer.adjust("Boil >= 45", "Boil >= 50")
@@ -75,27 +62,27 @@ test "a number that only held within its rounding still keeps its turn" {
 }
 
 test "it's a conflict if he types the number and lowers its limit in one save" {
-  var brewer = seen(limited)
+  var brewer = seen(kettle)
   brewer.replace("20.0", "22.0")
-  expect brewer.change(kettle, "Batch <= 21") == ""
+  expect brewer.change(batch_limit, "Batch <= 21") == ""
   expect brewer.notes == conflict("formula on line 11", "Batch at 22.0 (just typed)")
 }
 
 test "adding a limit that the number meets changes nothing, and the others give way to a result's" {
-  var brewer = seen(limited)
-  expect brewer.adjust(kettle, "{kettle}\nIBU <= 39.5\nBatch >= 20") == ""
+  var brewer = seen(kettle)
+  expect brewer.adjust(batch_limit, "{batch_limit}\nIBU <= 39.5\nBatch >= 20") == ""
   expect brewer.adjust("IBU <= 39.5", "IBU <= 29") == "Hops 22, IBU 29.0"
 }
 
 test "a ? is worked out within its limits" {
-  var brewer = seen(limited)
+  var brewer = seen(kettle)
   brewer.replace("20.0 L", "? L")
   expect brewer.adjust("1.055", "1.050") == "Batch 22.2, IBU 37.4"
 }
 
 test "a limit on no figure gets a note, and so does one that isn't a plain number" {
-  var brewer = seen(limited)
-  expect brewer.change(kettle, "Kettle <= 23") == ""
+  var brewer = seen(kettle)
+  expect brewer.change(batch_limit, "Kettle <= 23") == ""
   expect brewer.notes[0] == `Line 11 needs a figure with a plain number, such as "Kettle: 1.5".`
   expect brewer.change("Kettle <= 23", "Batch <= Pale * 5") == ""
   expect brewer.notes[0] == `Can't read the formula on line 11: expected "=" before "<= Pale * 5".`
@@ -109,22 +96,22 @@ fn looks_like_limit(line: Int) -> List<Text> {
 }
 
 test "a line that looks like a limit gets a note, until he makes it one" {
-  var brewer = seen(limited)
+  var brewer = seen(kettle)
   line = each("Kettle: Batch <= 18", "Batch < 18", "Batch ≤ 18", "boil>70", "Batch <= 18 L")
-  expect brewer.change(kettle, line) == "" and brewer.notes == looks_like_limit(11)
+  expect brewer.change(batch_limit, line) == "" and brewer.notes == looks_like_limit(11)
   expect brewer.adjust("\n{line}", "\nBatch <= 18") == "Batch 18.0, OG 1.062, IBU 41.6"
   expect not brewer.file.contains("looks like")
 }
 
 test "so does a limit on a figure's own line" {
-  var brewer = seen(limited)
+  var brewer = seen(kettle)
   expect brewer.change("20.0 L", "20.0 L <= 23") == "" and brewer.notes == looks_like_limit(2)
 }
 
 test "prose and comments that compare things get no note" {
-  var brewer = seen(limited)
+  var brewer = seen(kettle)
   prose = "Notes: pH <= 5.4\nFerment: 18 C -> 21 C\n# Batch < 18\nKeep the Batch < 18"
-  brewer.replace(kettle, "{kettle}\n{prose}")
+  brewer.replace(batch_limit, "{batch_limit}\n{prose}")
   brewer.replace("30 g", "30 g  # <= 50")
   expect brewer.adjust("20.0", "22.0") == "OG 1.050, IBU 37.6"
 }
@@ -159,14 +146,14 @@ test "limits that cross inside a number's rounding are still a conflict" {
 }
 
 test "a number that he types beyond a limit is a conflict, until he answers it" {
-  var brewer = Brewer { ..seen(limited), reloads: each(true, false) }
+  var brewer = Brewer { ..seen(kettle), reloads: each(true, false) }
   too_full = conflict("formula on line 11", "Batch at 23.1 (just typed)")
   expect brewer.change("20.0", "23.1") == "" and brewer.notes == too_full
   expect brewer.change("30 g", "40 g") == "" and brewer.notes == too_full
-  (from, to) = each(("23.1", "23"), (kettle, ""), (kettle, "Batch <= 24"))
+  (from, to) = each(("23.1", "23"), (batch_limit, ""), (batch_limit, "Batch <= 24"))
   expect brewer.adjust(from, to).starts_with("OG 1.048")
 
-  var fresh = Brewer { buffer: limited.replace("20.0", "23.1") }
+  var fresh = Brewer { buffer: kettle.replace("20.0", "23.1") }
   expect fresh.save() == "" and fresh.notes == too_full
 }
 
@@ -186,8 +173,8 @@ test "a limit's conflict for any amounts keeps its note when he locks a figure t
 }
 
 test "being brought back to a limit isn't being typed" {
-  var brewer = Brewer { ..seen(limited), reloads: each(true, false) }
-  expect brewer.adjust(kettle, "IBU <= 29") == "Hops 22, IBU 29.0"
+  var brewer = Brewer { ..seen(kettle), reloads: each(true, false) }
+  expect brewer.adjust(batch_limit, "IBU <= 29") == "Hops 22, IBU 29.0"
   _ = brewer.adjust("60 min", "50 min")
   expect brewer.numbers()
     == if brewer.reloads {
@@ -198,8 +185,8 @@ test "being brought back to a limit isn't being typed" {
 }
 
 test "no newer figure gives way just to hold an older one at its limit" {
-  var brewer = Brewer { ..seen(limited), reloads: each(true, false) }
-  brewer.replace(kettle, "IBU <= 29")
+  var brewer = Brewer { ..seen(kettle), reloads: each(true, false) }
+  brewer.replace(batch_limit, "IBU <= 29")
   if each(true, false) { _ = brewer.save() }
   _ = brewer.adjust(if brewer.buffer.contains("22 g") { "22 g" } else { "30 g" }, "10 g")
   expect brewer.numbers() == "72 20.0 5.00 10 60 1.055 13.2"
@@ -207,7 +194,7 @@ test "no newer figure gives way just to hold an older one at its limit" {
 
 // He has typed the IBU since the boil, and locked the rest but for the hops.
 fn minding_bitterness() -> Brewer {
-  var brewer = seen(limited.replace(" L", " L locked").replace(" kg", " kg locked"))
+  var brewer = seen(kettle.replace(" L", " L locked").replace(" kg", " kg locked"))
   expect brewer.adjust("39.5", "38.0") == "Boil 52"
   brewer.replace("30 g", "15 g")
   brewer
@@ -215,16 +202,16 @@ fn minding_bitterness() -> Brewer {
 
 test "a figure that can't be at its limit comes as near as the formulas allow" {
   var brewer = minding_bitterness()
-  expect brewer.adjust(kettle, "IBU <= 29\nBoil <= 90") == "Boil 90, IBU 21.1"
+  expect brewer.adjust(batch_limit, "IBU <= 29\nBoil <= 90") == "Boil 90, IBU 21.1"
 
-  var forced = seen(limited.replace(" kg", " kg locked"))
+  var forced = seen(kettle.replace(" kg", " kg locked"))
   forced.replace("1.055", "1.070")
-  expect forced.adjust(kettle, "Batch <= 18").starts_with("Batch 15.8,")
+  expect forced.adjust(batch_limit, "Batch <= 18").starts_with("Batch 15.8,")
 }
 
 test "no boil runs on without end to bring the bitterness a trace nearer" {
   var brewer = minding_bitterness()
-  expect brewer.adjust(kettle, "IBU <= 29") == "IBU 19.0"
+  expect brewer.adjust(batch_limit, "IBU <= 29") == "IBU 19.0"
 }
 
 test "a figure that's used up on the way to a limit comes to exactly zero" {

@@ -1,9 +1,7 @@
 // The owner's own cases, on the example recipe.
 import ./helpers/brewer { Brewer, conflict, seen }
+import ./helpers/recipes { example }
 import ./recipe
-
-const example_bytes: [u8] = embed "../examples/pale-ale.recipe"
-const example: Text = example_bytes.utf8_lossy()
 
 fn abv_conflict(og_and_abv: Str) -> List<Text> {
   conflict("formulas on lines 22 and 23", "Attenuation at 76 (locked), {og_and_abv}")

@@ -1,24 +1,6 @@
 // The owner's cases on groups, and the corners of their rules.
 import ./helpers/brewer { Brewer, conflict, seen }
-
-pub const grouped = """
-  Efficiency: 72 % locked
-  Batch: 20.0 L
-  Pale: 5.20 kg
-  Munich: 0.60 kg
-  Crystal: 0.20 kg
-  Magnum: 25 g
-  Citra: 50 g
-  Dry hop: 100 g
-  OG: ?
-  IBU: ?
-  SRM: ?
-  OG = 1 + (Pale * 308 + Munich * 290 + Crystal * 284) * Efficiency / 100 / Batch / 1000
-  IBU = 1.65 * 0.000125^(OG - 1) / 4.15 * (Magnum * 118 + Citra * 40) / Batch
-  SRM = 1.4922 * ((Pale * 3 + Munich * 9 + Crystal * 60) * 8.345 / Batch)^0.6859
-  Together: Pale, Munich, Crystal
-  Together: Magnum, Citra, Dry hop
-  """
+import ./helpers/recipes { scaling }
 
 const at_first = "72 20.0 5.20 0.60 0.20 25 50 100 1.066 54.4 9.02"
 const stronger = "Pale 5.91, Munich 0.68, Crystal 0.227, IBU 50.2, SRM 9.85"
@@ -31,7 +13,7 @@ fn with_locks(text: Str, names: [Str]) -> Brewer {
 }
 
 test "a recipe scales up and down, and comes back as it was" {
-  var brewer = Brewer { ..with_locks(grouped, ["OG", "IBU"]), reloads: each(true, false) }
+  var brewer = Brewer { ..with_locks(scaling, ["OG", "IBU"]), reloads: each(true, false) }
   expect brewer.numbers() == at_first
   expect brewer.enter("Batch", "40.0")
     == "Pale 10.40, Munich 1.20, Crystal 0.40, Magnum 50, Citra 100, Dry hop 200"
@@ -43,7 +25,7 @@ test "a recipe scales up and down, and comes back as it was" {
 
 test "the proportions never creep, however often he scales" (batches: List<u16>) {
   set_time_limit(120s)
-  var brewer = with_locks(grouped, ["OG", "IBU"])
+  var brewer = with_locks(scaling, ["OG", "IBU"])
   for batch in batches.first_items(12) {
     _ = brewer.enter("Batch", ((F64(batch) + 1.0) / 100.0).to_fixed(2))
     expect brewer.notes == []
@@ -54,18 +36,18 @@ test "the proportions never creep, however often he scales" (batches: List<u16>)
 }
 
 test "a member that's too small to show comes back with the rest" {
-  var brewer = with_locks(grouped, ["OG", "IBU"])
+  var brewer = with_locks(scaling, ["OG", "IBU"])
   expect brewer.enter("Batch", "0.00002").contains("Crystal 0.00,")
   _ = brewer.enter("Batch", "20.0")
   expect brewer.numbers() == at_first
 }
 
 test "the grist gives way to a gravity, and the hops to a bitterness" {
-  var brewer = seen(grouped)
+  var brewer = seen(scaling)
   expect brewer.enter("OG", "1.075") == stronger
   expect brewer.enter("IBU", "30") == "Magnum 15, Citra 30, Dry hop 60"
 
-  var stale = Brewer { buffer: grouped, reloads: false }
+  var stale = Brewer { buffer: scaling, reloads: false }
   _ = stale.save()
   if each(true, false) { stale.buffer = copy stale.file }
   _ = stale.enter("OG", "1.075")
@@ -74,20 +56,20 @@ test "the grist gives way to a gravity, and the hops to a bitterness" {
 }
 
 test "typing a member drags no other along, and the group has its oldest member's turn" {
-  var brewer = seen(grouped)
+  var brewer = seen(scaling)
   expect brewer.enter("Crystal", "0.40") == "OG 1.068, IBU 53.4, SRM 11.15"
   expect brewer.enter("OG", "1.060") == "Pale 4.59, Munich 0.53, Crystal 0.35, IBU 57.4, SRM 10.23"
 }
 
 test "a member that no formula uses counts toward the turn" {
-  var brewer = seen(grouped)
+  var brewer = seen(scaling)
   brewer.replace("25 g", "30 g")
   expect brewer.enter("Citra", "60") == "IBU 65.3"
   expect brewer.enter("IBU", "32.6") == "Magnum 15, Citra 30, Dry hop 50"
 }
 
 test "the free members give way around one that's typed or locked" {
-  var brewer = with_locks(grouped, ["OG"])
+  var brewer = with_locks(scaling, ["OG"])
   expect brewer.enter("Crystal", "0.60") == "Pale 4.87, Munich 0.56, SRM 12.90"
   brewer.lock("Crystal")
   expect brewer.enter("Batch", "30.0") == "Pale 7.55, Munich 0.87, IBU 36.3, SRM 11.04"
@@ -99,7 +81,7 @@ const too_dark = conflict(
 )
 
 fn asking_for_color() -> Brewer {
-  var brewer = with_locks(grouped, ["OG"])
+  var brewer = with_locks(scaling, ["OG"])
   expect brewer.enter("SRM", "15") == "" and brewer.notes == too_dark
   brewer
 }
@@ -151,19 +133,19 @@ test "no member grows by more than a figure may" {
 }
 
 test "a ? that no formula uses stays as it is" {
-  var brewer = seen(grouped)
+  var brewer = seen(scaling)
   expect brewer.enter("Dry hop", each("?", "? locked")) == "" and brewer.notes == []
   expect brewer.enter("IBU", "30") == "Magnum 13.8, Citra 27.6"
 }
 
 test "a malt's percentage of the grist doesn't stop the grist from scaling" {
-  text = "{grouped}\nShare: ?\nShare = Crystal / (Pale + Munich + Crystal) * 100\n"
+  text = "{scaling}\nShare: ?\nShare = Crystal / (Pale + Munich + Crystal) * 100\n"
   var brewer = with_locks(text, ["Share"])
   expect brewer.enter("OG", "1.075") == stronger
 }
 
 test "a mistake in a Together line gets a note, and what he types meanwhile waits for it" {
-  var brewer = Brewer { ..seen(grouped), reloads: each(true, false) }
+  var brewer = Brewer { ..seen(scaling), reloads: each(true, false) }
   expect brewer.change("Dry hop:", "Late hop:") == ""
   expect brewer.notes[0] == `Line 16 needs a figure with a plain number, such as "Dry hop: 1.5".`
   expect brewer.change("Dry hop\n", "Late hop\n") == "" and brewer.notes == []
@@ -176,7 +158,7 @@ test "a mistake in a Together line gets a note, and what he types meanwhile wait
 }
 
 test "removing, adding or editing a Together line changes no number" {
-  var brewer = seen(grouped)
+  var brewer = seen(scaling)
   expect brewer.change("Together: Pale", "#Together: Pale") == "" and brewer.notes == []
   expect brewer.enter("OG", "1.075") == "Crystal 1.084, IBU 50.2, SRM 17.39"
   expect brewer.change("#Together", "Together") == "" and brewer.notes == []
@@ -184,7 +166,7 @@ test "removing, adding or editing a Together line changes no number" {
 }
 
 test "the proportions that result are the group's, whether or not he reloads" {
-  var brewer = Brewer { ..with_locks(grouped, ["OG"]), reloads: each(true, false) }
+  var brewer = Brewer { ..with_locks(scaling, ["OG"]), reloads: each(true, false) }
   _ = brewer.enter("Crystal", "0.60")
   match each(0, 1, 2, 3) {
     0 => {}
@@ -209,7 +191,7 @@ test "the proportions that result are the group's, whether or not he reloads" {
 }
 
 test "undoing an edit without reloading brings back the old numbers" {
-  var brewer = Brewer { ..with_locks(grouped, ["OG"]), reloads: false }
+  var brewer = Brewer { ..with_locks(scaling, ["OG"]), reloads: false }
   _ = brewer.enter("Crystal", "0.60")
   _ = brewer.enter("Batch", "40.0")
   _ = brewer.enter("Batch", "20.0")
@@ -217,14 +199,14 @@ test "undoing an edit without reloading brings back the old numbers" {
 }
 
 test "a member that he typed is free once that has balanced, whether or not he reloads" {
-  var brewer = Brewer { ..seen(grouped), reloads: each(true, false) }
+  var brewer = Brewer { ..seen(scaling), reloads: each(true, false) }
   _ = brewer.enter("Crystal", "0.40")
   _ = brewer.change("Together: Pale", "Pale <= 2.6\nTogether: Pale")
   expect brewer.numbers().contains(" 2.60 0.30 0.20 ") and brewer.notes == []
 }
 
 test "a figure that he adds to a group without reloading joins it as he sees it" {
-  var brewer = Brewer { ..seen(grouped.replace("Munich, Crystal", "Munich")), reloads: false }
+  var brewer = Brewer { ..seen(scaling.replace("Munich, Crystal", "Munich")), reloads: false }
   expect brewer.enter("OG", "1.075").starts_with("Crystal 1.084")
   expect brewer.change("Pale, Munich", "Pale, Munich, Crystal") == stronger
 }
@@ -236,7 +218,7 @@ fn without_hops(text: Str) -> Brewer {
 }
 
 test "members that the watcher took to zero grow back, and one that he typed as zero doesn't" {
-  var brewer = Brewer { ..without_hops(grouped), reloads: each(true, false) }
+  var brewer = Brewer { ..without_hops(scaling), reloads: each(true, false) }
   expect brewer.numbers().contains(" 0 0 0 ")
   expect brewer.enter("IBU", "40") == "Magnum 18.4, Citra 37, Dry hop 74"
   brewer.buffer = copy brewer.file
@@ -249,7 +231,7 @@ test "members that the watcher took to zero grow back, and one that he typed as 
 }
 
 test "members at zero are remembered through other saves, a rename and a lock" {
-  var brewer = without_hops(grouped)
+  var brewer = without_hops(scaling)
   expect brewer.enter("Batch", "25.0") == "OG 1.053, SRM 7.74"
   expect brewer.rename("Dry hop", "Late hop") == ""
   brewer.lock("Citra")
@@ -259,20 +241,20 @@ test "members at zero are remembered through other saves, a rename and a lock" {
 }
 
 test "a grist comes back from a gravity of 1.000, or from no color" {
-  var brewer = seen(grouped)
+  var brewer = seen(scaling)
   (name, nothing, usual) = each(("OG", "1.000", "1.066"), ("SRM", "0", "9.02"))
   expect brewer.enter(name, nothing).starts_with("Pale 0.00, Munich 0.00, Crystal 0.00")
   expect brewer.enter(name, usual).contains("Munich 0.60, Crystal 0.20")
 }
 
 test "a member at zero stays there while another isn't" {
-  var brewer = without_hops(grouped)
+  var brewer = without_hops(scaling)
   expect brewer.enter("Magnum", "10") == "IBU 13"
   expect brewer.enter("IBU", "26") == "Magnum 20"
 }
 
 test "members that have grown back go on growing, though his editor still shows their zeros" {
-  var brewer = Brewer { ..without_hops(grouped), reloads: each(true, false) }
+  var brewer = Brewer { ..without_hops(scaling), reloads: each(true, false) }
   _ = brewer.enter("IBU", "40")
   _ = brewer.enter("Magnum", "10")
   _ = brewer.enter("IBU", "80")
@@ -280,13 +262,13 @@ test "members that have grown back go on growing, though his editor still shows 
 }
 
 test "figures that went to zero before they were a group grow back too" {
-  var brewer = without_hops(grouped.replace("Together: Magnum", "# Magnum"))
+  var brewer = without_hops(scaling.replace("Together: Magnum", "# Magnum"))
   expect brewer.change("# Magnum, Citra, Dry hop", "Together: Magnum, Citra") == ""
   expect brewer.enter("IBU", "40") == "Magnum 18.4, Citra 37"
 }
 
 test "a zero that he types over the watcher's stays zero" {
-  var brewer = without_hops(grouped)
+  var brewer = without_hops(scaling)
   if each(true, false) {
     expect brewer.enter("Dry hop", "0.0") == ""
   } else {
