@@ -1,5 +1,6 @@
 #!/bin/sh
-# Runs the built program, $PROGRAM, on a recipe with 100 hop additions: 202 figures, 101 formulas.
+# Runs the built program, $PROGRAM, on recipes with 100 hop additions, and so about 200 figures and 100
+# formulas. It tries a plain change, conflicts, a group, a share that the group can't have, and limits.
 set -eu
 
 mkdir brews
@@ -13,12 +14,14 @@ recipe=brews/large.recipe
 cp $recipe grouped.recipe
 echo "Together: $(seq -s ', ' -f 'hop %g' 100)" >> grouped.recipe
 
+# The blanks are worked out, and then one hop takes a change in the total.
 "$PROGRAM" --once brews > /dev/null
 grep -qx 'total: 100' $recipe
 
 sed -i 's/^total: .*/total: 110/' $recipe
 test "$("$PROGRAM" --once brews)" = 'large.recipe: hop 100 10.0 -> 110.0, ibu 100 1.000 -> 11.000'
 
+# With the hops and the batch locked, another total is a conflict.
 sed -i 's/^total: .*/total: 50/; s/^\(hop .*\|batch.*\)/& locked/' $recipe
 if "$PROGRAM" --once brews > /dev/null; then echo "the conflict wasn't found"; exit 1; fi
 grep -q 'Conflict: .* total at 50 (just typed)' $recipe

@@ -1,6 +1,6 @@
 // The owner's cases on formulas that only zeros would meet, and the corners of their rule.
-import ./helpers/brewer { Brewer, conflict, seen }
-import ./helpers/recipes { dilution, ratio, scaling }
+import ../helpers/brewer { Brewer, conflict, seen }
+import ../helpers/recipes { dilution, ratio, scaling }
 
 const too_strong =
   conflict("formula on line 5", "Points at 50 (locked) and Target at 55 (just typed)")

@@ -1,6 +1,6 @@
 // The owner's cases on a division by zero, and the corners of their rules.
-import ./helpers/brewer { Brewer, conflict, seen }
-import ./helpers/recipes { kettle, ratio, scaling }
+import ../helpers/brewer { Brewer, conflict, seen }
+import ../helpers/recipes { kettle, ratio, scaling }
 
 test "a division by zero is a conflict, which costs no hops and doesn't blame them" {
   var brewer = seen(ratio)

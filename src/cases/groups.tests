@@ -1,6 +1,6 @@
 // The owner's cases on groups, and the corners of their rules.
-import ./helpers/brewer { Brewer, conflict, seen }
-import ./helpers/recipes { scaling }
+import ../helpers/brewer { Brewer, conflict, seen }
+import ../helpers/recipes { scaling }
 
 const at_first = "72 20.0 5.20 0.60 0.20 25 50 100 1.066 54.4 9.02"
 const stronger = "Pale 5.91, Munich 0.68, Crystal 0.227, IBU 50.2, SRM 9.85"

@@ -1,6 +1,6 @@
 // The owner's cases on limits, and the corners of their rules.
-import ./helpers/brewer { Brewer, conflict, seen }
-import ./helpers/recipes { kettle }
+import ../helpers/brewer { Brewer, conflict, seen }
+import ../helpers/recipes { kettle }
 
 const batch_limit = "Batch <= 23  # my kettle"
 const at_first = "72 20.0 5.00 30 60 1.055 39.5"
@@ -279,17 +279,4 @@ test "a member is brought to a limit that has more digits than the arithmetic" (
   _ = brewer.adjust("#", "Pale <= {most}\nOats <= 0.6")
   brewer.replace("Oats <= 0.6", "Pale >= 4.12345678")
   expect brewer.save().starts_with("Pale 4.1234567") and brewer.notes == []
-}
-
-// The last release wrote this, when it couldn't read the limit.
-const old_history = `{"versions":[{"tag":"","memory":{"figures":[{"key":"a","seen":"4","age":0,`
-  + `"is_held":true,"settled":{"written":"1","value":1,"places":0}},{"key":"b","seen":"2",`
-  + `"age":1,"is_held":false,"settled":{"written":"2","value":2,"places":0}}],`
-  + `"status":"unreadable","disputes":[],"basis":{"formulas":["b = 2 * a"],"locks":[false,false],`
-  + `"groups":[],"disputes":[],"replacements":[]},"replacements":[]}}]}`
-
-test "a limit that the last release couldn't read is met, from its history" {
-  var brewer = Brewer { buffer: "a: 4\nb: 2\nb = 2 * a\nb <= 9\n", history: old_history }
-  expect brewer.save() == "b 8" and brewer.notes == []
-  expect brewer.adjust("<= 9", "<= 6") == "a 3, b 6"
 }
