@@ -1,4 +1,4 @@
-import ./helpers/brewer { after_first_save }
+import ./helpers/brewer { after_first_save, conflict, seen }
 
 const pale_ale = """
   Batch: 20.0 L
@@ -159,6 +159,14 @@ test "a locked figure agrees with what he works out from the number that he can 
   _ = brewer.change("OG: 1.043", "OG: 1.043 locked")
   _ = brewer.change("ABV: 4.25", "ABV: 4.23")  // This is 0.043 * 0.75 * 131.25.
   expect brewer.notes == []
+}
+
+test "a locked figure that bent in a new recipe stays bent, but only within its rounding" {
+  text = "Efficiency: 72 % locked\nYield: 144.8\nYield = 2 * Efficiency"
+  var brewer = seen(text)
+  expect brewer.file == text and brewer.adjust("144.8", "?") == "Yield 144.8"
+  expect after_first_save(text.replace("144.8", "145.2")).notes
+    == conflict("formula on line 3", "Efficiency at 72 (locked) and Yield at 145.2 (just typed)")
 }
 
 test "a division by zero isn't hidden by 0.1 + 0.2 being a little over 0.3" {

@@ -19,6 +19,11 @@ test "a gravity that he types as 1.000 isn't bent to make a divisor of it" {
   expect brewer.notes == conflict("formula on line 13", "OG at 1.000 (just typed)")
 }
 
+test "a gravity that the watcher only rounds to 1.000 is divided by, and gets no more places" {
+  var brewer = seen(ratio)
+  expect brewer.adjust("5.00", "0.01") == "OG 1.000, IBU 65.0, Ratio 586.30"
+}
+
 // Each of these is zero just if there's no malt.
 table Divisor | text: Str {
   malt        | "Pale"

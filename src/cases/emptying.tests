@@ -18,6 +18,13 @@ test "figures that could only give way by going to zero are passed over" {
   expect brewer.enter("Target", "55") == "Points 69" and brewer.notes == []
 }
 
+test "a zero of his own calls for others, even the volume" {
+  var brewer = seen(dilution)
+  expect brewer.adjust("Water: 5.00", "Water: 0") == "Target 50"
+  expect brewer.adjust("Target: 50", "Target: 40") == "Volume 0.0"
+  expect brewer.adjust("Volume: 0.0", "Volume: 20.0") == "Water 5"
+}
+
 const share = "{scaling}\nShare: ?\nCrystal = (Pale + Munich + Crystal) * Share / 100\n"
 
 test "a share that a grist can't have is a conflict, whether it's typed or a limit" {

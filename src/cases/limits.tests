@@ -29,6 +29,21 @@ test "a conflict has the limit that it needs, and editing that mends it" {
   expect brewer.adjust(batch_limit, "Batch <= 30") == "Batch 27.7, IBU 32.8"
 }
 
+test "an answer can be far off, unless a limit rules it out" {
+  var brewer = seen(kettle)
+  for name in ["Pale", "Hops", "Boil"] { brewer.lock(name) }
+  if each(true, false) {
+    expect brewer.adjust("39.5", "30") == "Batch 4.3, OG 1.257"
+  } else {
+    brewer.replace(batch_limit, "{batch_limit}\nBatch >= 10")
+    expect brewer.enter("IBU", "30") == ""
+    expect brewer.notes == conflict(
+      "formulas on lines 8, 9, 11 and 12",
+      "Efficiency at 72 (locked), Pale at 5.00 (locked), Hops at 30 (locked), Boil at 60 (locked) and IBU at 30 (just typed)",
+    )
+  }
+}
+
 test "a figure is brought back to its limit, and isn't rounded past it" {
   var brewer = seen(kettle)
   expect brewer.adjust(batch_limit, "Batch <= 18") == "Batch 18.0, OG 1.062, IBU 41.6"

@@ -1,5 +1,7 @@
 // Histories that earlier releases wrote, which have to go on working.
-import ../helpers/brewer { Brewer }
+import ../helpers/brewer { Brewer, seen }
+import ../helpers/recipes { kettle, scaling }
+import ../recipe
 
 // This is from before histories had disputes. There were two conflicts: of a and b, and of c and
 // the locked d.
@@ -31,4 +33,35 @@ test "a limit that an early release couldn't read is met, from its history" {
   var brewer = Brewer { buffer: "a: 4\nb: 2\nb = 2 * a\nb <= 9\n", history: before_limits }
   expect brewer.save() == "b 8" and brewer.notes == []
   expect brewer.adjust("<= 9", "<= 6") == "a 3, b 6"
+}
+
+// This is from the first release that had the status `replaced`. In the recipe for scaling, he had
+// locked the OG and typed Crystal 0.60.
+const unreloaded_bytes: [u8] = embed "unreloaded_scaling.json"
+
+test "a save that he hasn't reloaded goes on from an earlier release's history" {
+  typed = scaling
+    .replace("0.20 kg", "0.60 kg")
+    .replace("OG: ?\nIBU: ?\nSRM: ?", "OG: 1.066 locked\nIBU: 54.4\nSRM: 9.02")
+  var brewer = Brewer {
+    buffer: "{typed}\n\n[balance] version frgkhtrspndc\n",
+    reloads: false,
+    history: unreloaded_bytes.utf8_lossy(),
+  }
+
+  if each(true, false) { expect brewer.save() == "Pale 4.87, Munich 0.56, SRM 12.90" }
+  expect brewer.adjust("Citra, Dry hop", "Citra, Dry hop\nCrystal <= 0.30")
+    == "Batch 10.0, Pale 2.43, Munich 0.28, Crystal 0.30, IBU 108.8, SRM 12.90"
+}
+
+// It's a hash of printed values, so even renaming a field of `Number` would change it.
+test "a recipe has the outline that histories have for it" {
+  expect recipe.parse(kettle).outline() == "12271804198020285261"
+}
+
+test "a history numbers a conflict's limits after the formulas" {
+  var brewer = seen(kettle)
+  brewer.lock("Pale")
+  _ = brewer.enter("OG", "1.040")
+  expect brewer.history.contains(`"disputes":[{"formulas":[0,3],"keys":["efficiency","pale","og"],`)
 }
