@@ -90,7 +90,7 @@ pub fn History.respond(edit self, text: Str) -> Response {
     after.version == before.version
   } else {
     after.version == next_tag(before.version, outcome.memory)
-      and identical(@recall(before.version), left_behind(before, known, outcome.memory))
+      and identical(@recall(before.version), known.after_replaced(before, outcome.memory))
   }
 
   saved = recipe.parse(text)
@@ -118,7 +118,7 @@ fn History.take_in(edit self, saved: Recipe) -> (Revision, Text) {
     result.1 == saved.version
   } else {
     result.1 == next_tag(saved.version, result.0.memory)
-      and identical(@recall(saved.version), left_behind(saved, known, result.0.memory))
+      and identical(@recall(saved.version), known.after_replaced(saved, result.0.memory))
   }
 
   claim @differs_only_at(old self, saved.version, result.1)
@@ -133,32 +133,13 @@ fn History.take_in(edit self, saved: Recipe) -> (Revision, Text) {
   prove @differs_only_at(old self, saved.version, saved.version)
   var tag = copy saved.version
   if revised.numbers != saved.numbers() {
-    @remember(tag, left_behind(saved, last, revised.memory))
+    @remember(tag, last.after_replaced(saved, revised.memory))
     tag = next_tag(tag, revised.memory)
   }
 
   prove @differs_only_at(old self, saved.version, saved.version)
   @remember(tag, revised.memory)
   (revised, tag)
-}
-
-// Returns the memory of a save whose numbers the watcher has replaced, which his editor may still
-// be showing. The recipe has balanced, so its conflicts are over there too, and its groups have the
-// proportions that they have in the `outcome`.
-fn left_behind(saved: Recipe, last: Memory, outcome: Memory) -> Memory {
-  once = last.after_save(saved)
-  bent = List.filled_by(once.figures.size, at => {
-    settled = try (try outcome.figures.get(at)).settled
-    is_bent = once.figures[at].is_held and settled.value != saved.figures[at].number?.value
-    if is_bent { settled } else { none }
-  })
-
-  Memory {
-    ..once,
-    status: :replaced(saved.outline(), bent),
-    disputes: [],
-    replacements: outcome.member_amounts(saved),
-  }
 }
 
 // Forgets the text that had no version line, which any other recipe could be taken for an edit of.

@@ -1,4 +1,6 @@
 // What the watcher remembers of a recipe, so that it can tell what the brewer did to it since.
+part replaced
+
 import json { Json }
 import ./number { Places }
 import ./recipe { Figure, Recipe }
@@ -34,8 +36,7 @@ pub type Status =
   | unreadable
   | unsolved
   | balanced(formulas: List<Text>)
-  // It balanced with other numbers, which his editor may not be showing. `bent` has the outcome for
-  // each figure that he typed and that only held within its rounding.
+  // It balanced with other numbers, which his editor may not be showing. See replaced.stet.
   | replaced(outline: Text, bent: List<Settled?>)
 
 // A conflict that he got a note on: the positions of its formulas and limits, and the figures that
@@ -64,7 +65,7 @@ pub data Memory {
   status: Status = :unsolved,
   disputes: List<Dispute> = [],  // the unanswered ones
   basis: Basis? = none,          // none once the recipe balances
-  // If the watcher has replaced this text's numbers, what it gave each figure that's in a group.
+  // If the watcher has replaced this text's numbers, what it gave each member. See replaced.stet.
   replacements: List<Amount?> = [],
 }
 
@@ -97,15 +98,7 @@ pub spec fn Memory.holds(self, figure: Figure) -> Bool {
 pub spec fn Memory.is_just_typed(self, recipe: Recipe, figure: Figure) -> Bool {
   figure.number is not none
     and (@is_typed(figure)
-      or (@holds(figure) and not @is_over_in(recipe) and @keeps_hold(recipe, figure)))
-}
-
-// Whether this save moves on from one that balanced, so that what he typed in that one is over. It
-// only stays fixed for the same save again, which has to have the same outcome, even under new
-// names.
-fn Memory.is_over_in(self, recipe: Recipe) -> Bool {
-  @status is :replaced(outline, _)
-    and not (outline == recipe.outline() and @has_figures_of(recipe) and recipe.mistakes.is_empty())
+      or (@holds(figure) and not @has_moved_on(recipe) and @keeps_hold(recipe, figure)))
 }
 
 // A figure that conflicts name is held until he has typed a figure of each. Any other is held until
@@ -213,7 +206,7 @@ pub fn Memory.after_save(self, recipe: Recipe) -> Memory {
   // in no conflict. But figures that were typed beside a mistake haven't had their turn yet.
   typed = recipe.figures.filter(figure => @is_typed(figure))
   disputes = @disputes.filter(dispute => not typed.any(figure => dispute.keys.has(figure.key)))
-  (ages, has_moved_on) = (@ages_after(recipe), @is_over_in(recipe))
+  (ages, has_moved_on) = (@ages_after(recipe), @has_moved_on(recipe))
   figures = List.filled_by(recipe.figures.size, at => {
     figure = recipe.figures[at]
     was = @find(figure)
@@ -228,7 +221,7 @@ pub fn Memory.after_save(self, recipe: Recipe) -> Memory {
     settled = if @is_typed(figure) {
       was?.settled.map(last => Settled { ..last, before_zero: none })
     } else if has_moved_on {
-      @bent(figure) else was?.settled
+      @bent_to(figure) else was?.settled
     } else {
       was?.settled
     }
@@ -250,29 +243,16 @@ pub fn Memory.after_save(self, recipe: Recipe) -> Memory {
     figures,
     status,
     disputes,
-    basis: if @is_repeated_by(recipe) { @basis } else { basis },
+    basis: if @has_basis_of(recipe) { @basis } else { basis },
     replacements,
   }
 }
 
-fn Memory.bent(self, figure: Figure) -> Settled? {
-  :replaced(_, bent) = @status else return none
-  try bent.get(try @position_of(figure))
-}
-
-fn Memory.position_of(self, figure: Figure) -> Size? {
-  @figures.find_where(known => known.key == figure.key and known.seen == figure.written)
-}
-
-// Returns the replacements in the order of the recipe's figures, without those that he has typed.
-fn Memory.replacements_after(self, recipe: Recipe) -> List<Amount?> {
-  if @replacements.is_empty() or @has_figures_of(recipe) { return @replacements }
-  recipe.figures.map(figure => try @replacements.get(try @position_of(figure)))
-}
-
 fn names(disputes: [Dispute], key: Str) -> Bool { disputes.any(dispute => dispute.keys.has(key)) }
 
-fn Memory.is_repeated_by(self, recipe: Recipe) -> Bool {
+// Whether this is the save that the basis was taken for, spelled the same. If so it keeps that
+// basis, even with a mistake in it. `has_moved_on` asks another question, and says why.
+fn Memory.has_basis_of(self, recipe: Recipe) -> Bool {
   @basis is some(basis)
     and basis.formulas == recipe.formula_and_limit_texts()
     and basis.locks == recipe.locks()
@@ -314,18 +294,6 @@ pub fn Memory.after_balance(self, recipe: Recipe, settled: [Settled?]) -> Memory
   Memory { figures, status: :balanced(recipe.formula_texts()) }
 }
 
-// Returns the amount of each figure that's in a group, given the memory of this recipe balanced.
-pub fn Memory.member_amounts(self, recipe: Recipe) -> List<Amount?> {
-  if recipe.groups.is_empty() { return [] }
-  List.filled_by(@figures.size, at => {
-    if recipe.groups.any(group => group.members.has(at)) {
-      @figures[at].settled?.amount()
-    } else {
-      none
-    }
-  })
-}
-
 // Saving the same recipe twice is the same as saving it once, whatever disputes came of that, and
 // even if its numbers were replaced.
 pub proof fn second_save_adds_nothing(last: Memory, first: Recipe, left: Memory, again: Recipe) {
@@ -353,7 +321,7 @@ pub proof fn second_save_adds_nothing(last: Memory, first: Recipe, left: Memory,
 
 // Whether this is what a save left behind, and `again` is that same save.
 pub spec fn Memory.is_left_of(self, once: Memory, again: Recipe) -> Bool {
-  identical(@figures, once.figures) and identical(@basis, once.basis) and not @is_over_in(again)
+  identical(@figures, once.figures) and identical(@basis, once.basis) and not @has_moved_on(again)
 }
 
 // The replacements may differ too, since a save that's repeated takes both from its basis.

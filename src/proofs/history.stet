@@ -122,14 +122,14 @@ proof fn own_text_is_revised_alike(before: Recipe, known: Memory, after: Recipe)
 
 proof fn old_text_is_revised_alike(before: Recipe, known: Memory) {
   claim if revision.revise(before, known) returns first and first.numbers != before.numbers() {
-    if left_behind(before, known, first.memory) returns left
+    if known.after_replaced(before, first.memory) returns left
         and revision.revise(before, left) returns second {
       identical(second, first)
     }
   }
 
   if revision.revise(before, known) returns first
-      and left_behind(before, known, first.memory) returns left {
+      and known.after_replaced(before, first.memory) returns left {
     memory.second_save_adds_nothing(known, before, left, before)
     if first.numbers != before.numbers() { prove left.has_figures_of(before) }
   }
