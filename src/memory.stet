@@ -202,53 +202,66 @@ pub fn Memory.after_save(self, recipe: Recipe) -> Memory {
 
   claim result.status == if recipe.mistakes.is_empty() { :unsolved } else { :unreadable }
 
-  // Typing a figure says that it matters more than the others in its conflict, and than any that's
-  // in no conflict. But figures that were typed beside a mistake haven't had their turn yet.
   typed = recipe.figures.filter(figure => @is_typed(figure))
-  disputes = @disputes.filter(dispute => not typed.any(figure => dispute.keys.has(figure.key)))
+  disputes = @disputes_after(typed)
   (ages, has_moved_on) = (@ages_after(recipe), @has_moved_on(recipe))
   figures = List.filled_by(recipe.figures.size, at => {
     figure = recipe.figures[at]
-    was = @find(figure)
-    keeps_hold = typed.is_empty()
-      or names(disputes, figure.key)
-      or (@status is :unreadable and not names(@disputes, figure.key))
-    is_still_held =
-      keeps_hold and not has_moved_on and figure.number is not none and (was?.is_held else false)
-    is_held = @is_typed(figure) or is_still_held
-
-    // A zero that he types never grows back, even if it's the one that the watcher last wrote.
-    settled = if @is_typed(figure) {
-      was?.settled.map(last => Settled { ..last, before_zero: none })
-    } else if has_moved_on {
-      @bent_to(figure) else was?.settled
-    } else {
-      was?.settled
-    }
-
+    is_typed = @is_typed(figure)
+    is_held = is_typed or (not has_moved_on and @stays_held(figure, typed, disputes))
+    settled = @settled_after(figure, is_typed, has_moved_on)
     Known { key: figure.key, seen: figure.written, age: ages[at], is_held, settled }
   })
 
   status: Status = if recipe.mistakes.is_empty() { :unsolved } else { :unreadable }
   replacements = @replacements_after(recipe)
-  basis = Basis {
+  basis = @basis_after(recipe, disputes, replacements)
+  Memory { figures, status, disputes, basis, replacements }
+}
+
+// Typing a figure answers each dispute that names it.
+fn Memory.disputes_after(self, typed: [Figure]) -> List<Dispute> {
+  @disputes.filter(dispute => not typed.any(figure => dispute.keys.has(figure.key)))
+}
+
+// Typing a figure says that it matters more than the others in its conflict, and than any that's in
+// no conflict. But figures that were typed beside a mistake haven't had their turn yet.
+fn Memory.stays_held(self, figure: Figure, typed: [Figure], unanswered: [Dispute]) -> Bool {
+  was_held = figure.number is not none and (@find(figure)?.is_held else false)
+  was_held
+    and (typed.is_empty()
+      or names(unanswered, figure.key)
+      or (@status is :unreadable and not names(@disputes, figure.key)))
+}
+
+fn names(disputes: [Dispute], key: Str) -> Bool { disputes.any(dispute => dispute.keys.has(key)) }
+
+fn Memory.settled_after(self, figure: Figure, is_typed: Bool, has_moved_on: Bool) -> Settled? {
+  settled = @find(figure)?.settled
+
+  // A zero that he types never grows back, even if it's the one that the watcher last wrote.
+  if is_typed {
+    return settled.map(last => Settled { ..last, before_zero: none })
+  }
+
+  if has_moved_on { @bent_to(figure) else settled } else { settled }
+}
+
+fn Memory.basis_after(
+  self,
+  recipe: Recipe,
+  disputes: [Dispute],
+  replacements: [Amount?],
+) -> Basis? {
+  if @has_basis_of(recipe) { return @basis }
+  Basis {
     formulas: recipe.formula_and_limit_texts(),
     locks: recipe.locks(),
     groups: recipe.members(),
     disputes,
     replacements,
   }
-
-  Memory {
-    figures,
-    status,
-    disputes,
-    basis: if @has_basis_of(recipe) { @basis } else { basis },
-    replacements,
-  }
 }
-
-fn names(disputes: [Dispute], key: Str) -> Bool { disputes.any(dispute => dispute.keys.has(key)) }
 
 // Whether this is the save that the basis was taken for, spelled the same. If so it keeps that
 // basis, even with a mistake in it. `has_moved_on` asks another question, and says why.
