@@ -190,7 +190,7 @@ fn History.origin_of(self, saved: Recipe) -> Memory {
 
   // What the rules about a second save build on.
   spec own = if saved.version.is_empty() { @latest() } else { tagged }
-  claim if own.has_figures_of(saved) and own.has_disputes_listed() { identical(result, own) }
+  claim if own.has_figures_of(saved) and not own.predates_disputes() { identical(result, own) }
 
   revision.with_disputes(saved, @edited_version(saved))
 }

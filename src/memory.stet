@@ -1,5 +1,5 @@
 // What the watcher remembers of a recipe, so that it can tell what the brewer did to it since.
-part replaced
+part replaced, proofs/memory
 
 import json { Json }
 import ./number { Places }
@@ -28,7 +28,7 @@ pub data Known {
   key: Text,
   seen: Text,     // its number in the latest text, whoever wrote it
   age: Size,      // 0 for the figure that was touched most recently
-  is_held: Bool,  // it was typed, and the recipe hasn't balanced since
+  is_held: Bool,  // he typed it, and it was fixed in this text's latest save. See `Memory.holds`.
   settled: Settled? = none,
 }
 
@@ -85,7 +85,9 @@ pub fn Memory.is_typed(self, figure: Figure) -> Bool {
   figure.number is not none and not @has_seen(figure)
 }
 
-// Whether he typed the figure's number in an earlier save, and the recipe hasn't balanced since.
+// Whether he typed the figure's number, and it was still fixed in this text's latest save. Either
+// that save got a note, or it balanced with other numbers and he may yet save it again. So a figure
+// that's held isn't always fixed in the next save. `is_just_typed` says when it is.
 pub spec fn Memory.holds(self, figure: Figure) -> Bool {
   (any known in @figures { known.key == figure.key and known.seen == figure.written })
     and every known in @figures {
@@ -134,9 +136,10 @@ pub fn Memory.is_unedited(self, recipe: Recipe) -> Bool {
     and recipe.figures.all(figure => @has_seen(figure))
 }
 
-// A history from before disputes were kept only says which figures are held.
-pub fn Memory.has_disputes_listed(self) -> Bool {
-  @basis is not none or @status is not :unsolved or @figures.is_empty()
+// Whether this is an unsolved recipe's memory from a release that kept no disputes, and so only
+// says which figures are held. Every later release gives such a memory a basis.
+pub fn Memory.predates_disputes(self) -> Bool {
+  @status is :unsolved and @basis is none and not @figures.is_empty()
 }
 
 // Whether these are the recipe's figures, with the same numbers and in the same order.
@@ -305,36 +308,6 @@ pub fn Memory.after_balance(self, recipe: Recipe, settled: [Settled?]) -> Memory
   })
 
   Memory { figures, status: :balanced(recipe.formula_texts()) }
-}
-
-// Saving the same recipe twice is the same as saving it once, whatever disputes came of that, and
-// even if its numbers were replaced.
-pub proof fn second_save_adds_nothing(last: Memory, first: Recipe, left: Memory, again: Recipe) {
-  require again.reads_as(first)
-
-  claim if last.after_save(first) returns once and left.is_left_of(once, again) {
-    if left.after_save(again) returns twice {
-      identical(twice, Memory { ..left, status: once.status })
-    }
-  }
-
-  if last.after_save(first) returns once and left.is_left_of(once, again) {
-    prove left.has_figures_of(again)
-    prove every one in once.figures {
-      every other in once.figures {
-        if one.key == other.key and one.seen == other.seen {
-          one.is_held == other.is_held and identical(one.settled, other.settled)
-        }
-      }
-    }
-
-    prove every figure in again.figures { not left.is_typed(figure) }
-  }
-}
-
-// Whether this is what a save left behind, and `again` is that same save.
-pub spec fn Memory.is_left_of(self, once: Memory, again: Recipe) -> Bool {
-  identical(@figures, once.figures) and identical(@basis, once.basis) and not @has_moved_on(again)
 }
 
 // The replacements may differ too, since a save that's repeated takes both from its basis.

@@ -65,7 +65,7 @@ pub fn revise(recipe: Recipe, last: Memory) -> Revision {
       and result.memory.figures[at].seen == result.numbers[at]
   }
 
-  claim result.memory.has_disputes_listed()
+  claim not result.memory.predates_disputes()
   claim if result.notes.is_empty() { result.memory.status == :balanced(recipe.formula_texts()) }
 
   // The outcome of an edit depends on nothing but the recipe and the memory of that save.
@@ -233,9 +233,9 @@ fn free_members(recipe: Recipe, known: [Known]) -> List<List<Size>> {
 // Finds an old history's conflicts again, by putting the numbers that it remembers into the recipe.
 pub fn with_disputes(recipe: Recipe, last: Memory) -> Memory {
   claim result.is_but_for_disputes(last)
-  claim if last.has_disputes_listed() { identical(result, last) }
+  claim if not last.predates_disputes() { identical(result, last) }
 
-  if last.has_disputes_listed() { return last }
+  if not last.predates_disputes() { return last }
 
   numbers = recipe.figures.map(figure => last.find(figure)?.seen else figure.written)
   earlier = parse(recipe.text(numbers, [], ""))
