@@ -390,23 +390,6 @@ fn settle(figure: Figure, known: Known, limits: [Limit], solved: F64?) -> Settle
   Settled { ..was, written: limit.write(value, was.places, typed.has_sign, limits), value }
 }
 
-// The watcher's own numbers are never taken for an edit. If he saves a recipe with the numbers that
-// a revision gave it, none of them counts as typed. If it balanced, and he has changed nothing but
-// its prose, its locks or limits that those numbers meet, then no number changes.
-pub proof fn own_numbers_cause_no_drift(first: Recipe, last: Memory, again: Recipe) {
-  claim if revise(first, last) returns revised and has_numbers(again, first, revised.numbers) {
-    every figure in again.figures { not revised.memory.is_typed(figure) }
-  }
-
-  claim if revise(first, last) returns revised and has_numbers(again, first, revised.numbers) {
-    if revised.notes.is_empty()
-        and again.formula_texts() == first.formula_texts()
-        and again.is_within_limits() {
-      if revise(again, revised.memory) returns next { has_numbers(again, again, next.numbers) }
-    }
-  }
-}
-
 // If a recipe got a note and he saves it again as it is, it gets the same notes and keeps its
 // numbers. The memory is the same too, so that goes for every further save.
 pub proof fn noted_recipe_stays(first: Recipe, last: Memory, again: Recipe) {
@@ -455,12 +438,5 @@ proof fn solving_fails_alike(
   claim if solve(first, known, amounts, earlier) fails Unsolved(one)
       and solve(again, known, amounts, earlier) fails Unsolved(other) {
     identical(one, other)
-  }
-}
-
-// Whether `recipe` has the figures of `model`, with these numbers.
-spec fn has_numbers(recipe: Recipe, model: Recipe, numbers: [Text]) -> Bool {
-  recipe.figures.size == model.figures.size == numbers.size and every at, figure in recipe.figures {
-    figure.key == model.figures[at].key and figure.written == numbers[at]
   }
 }

@@ -60,8 +60,8 @@ pub fn deleted_version_changes_nothing(take history: History, text: Str, bare: S
   recipe.parse(second.text).numbers() == first
 }
 
-// In a balanced recipe, he can remove limits, or add any that its numbers meet. There's then no
-// note, and no number changes.
+// In a balanced recipe, he can remove limits, or add any that its numbers meet. He can also edit
+// its prose, locks and groups. Unless he makes a mistake, there's no note and no number changes.
 pub fn met_limits_change_nothing(take history: History, text: Str, edited: Str) -> Bool {
   claim result
 
