@@ -12,6 +12,7 @@ import ./memory { Known, Memory }
 import ./own_lines
 import ./recipe { Recipe }
 import ./revision { Revision }
+import ./upgrade
 
 data Version { tag: Text, memory: Memory }
 
@@ -192,7 +193,7 @@ fn History.origin_of(self, saved: Recipe) -> Memory {
   spec own = if saved.version.is_empty() { @latest() } else { tagged }
   claim if own.has_figures_of(saved) and not own.predates_disputes() { identical(result, own) }
 
-  revision.with_disputes(saved, @edited_version(saved))
+  upgrade.with_disputes(saved, @edited_version(saved))
 }
 
 fn History.edited_version(self, saved: Recipe) -> Memory {

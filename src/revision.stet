@@ -1,11 +1,14 @@
 // Decides what becomes of one save: which numbers change, or which notes it gets instead.
+part proofs/revision
+
 import ./answer { Source }
-import ./choice { Bound, Candidate, Conflict }
+import ./choice { Bound, Candidate }
+import ./disputes { conflict_of, dispute_of }
 import ./limit { Limit }
 import ./memory { Amount, Dispute, Known, Memory, Settled }
 import ./notes
 import ./number
-import ./recipe { Figure, Recipe, parse }
+import ./recipe { Figure, Recipe }
 import ./solver { Range }
 import ./together
 
@@ -149,10 +152,10 @@ fn rebalance(recipe: Recipe, saved: Memory) -> Revision {
 }
 
 // `disputes` is none if the formulas can't be read, which ends no conflict.
-data Unsolved { notes: List<Text>, disputes: List<Dispute>? }
+pub data Unsolved { notes: List<Text>, disputes: List<Dispute>? }
 
 // Returns a value for each figure, which only means something if it's among the related ones.
-fn solve(recipe: Recipe, known: [Known], amounts: [Amount], earlier: [Dispute]) -> List<F64> {
+pub fn solve(recipe: Recipe, known: [Known], amounts: [Amount], earlier: [Dispute]) -> List<F64> {
   claim if not recipe.mistakes.is_empty() { fails }
   claim if succeeds {
     every equation in recipe.equations { equation.formula.holds(result) }
@@ -218,7 +221,7 @@ fn starting_amounts(recipe: Recipe, saved: Memory) -> List<Amount> {
 }
 
 // A blank goes by the number that it replaced.
-fn amounts_of(recipe: Recipe, known: [Known]) -> List<Amount> {
+pub fn amounts_of(recipe: Recipe, known: [Known]) -> List<Amount> {
   List.filled_by(known.size, at => {
     figure = recipe.figures[at]
     typed = figure.number else return known[at].settled?.amount() else Amount { value: 0.0 }
@@ -228,40 +231,6 @@ fn amounts_of(recipe: Recipe, known: [Known]) -> List<Amount> {
 
 fn free_members(recipe: Recipe, known: [Known]) -> List<List<Size>> {
   recipe.groups.map(group => group.members.filter(at => is_free(recipe.figures[at], known[at])))
-}
-
-// Finds an old history's conflicts again, by putting the numbers that it remembers into the recipe.
-pub fn with_disputes(recipe: Recipe, last: Memory) -> Memory {
-  claim result.is_but_for_disputes(last)
-  claim if not last.predates_disputes() { identical(result, last) }
-
-  if not last.predates_disputes() { return last }
-
-  numbers = recipe.figures.map(figure => last.find(figure)?.seen else figure.written)
-  earlier = parse(recipe.text(numbers, [], ""))
-  known = earlier.figures.map(figure => {
-    last.find(figure) else Known { key: figure.key, seen: figure.written, age: 0, is_held: false }
-  })
-
-  _ = solve(earlier, known, amounts_of(earlier, known), []) catch Unsolved(unsolved) {
-    return Memory { ..last, disputes: unsolved.disputes else [] }
-  }
-
-  last
-}
-
-fn dispute_of(recipe: Recipe, conflict: Conflict) -> Dispute {
-  keys = notes.named_figures(recipe, conflict).map(at => recipe.figures[at].key)
-  has_limit = conflict.formulas.any(at => at >= recipe.equations.size)
-  is_structural = conflict.figures.is_empty() and (has_limit or not conflict.factors.is_empty())
-  Dispute { formulas: conflict.formulas, keys, is_structural }
-}
-
-fn conflict_of(recipe: Recipe, dispute: Dispute) -> Conflict {
-  if dispute.is_structural { return Conflict { formulas: dispute.formulas, figures: [] } }
-  figures: List<Size> =
-    dispute.keys.filter_map(key => recipe.figures.find_where(figure => figure.key == key))
-  Conflict { formulas: dispute.formulas, figures }
 }
 
 fn is_fixed(figure: Figure, known: Known) -> Bool { figure.is_locked or known.is_held }
@@ -388,55 +357,4 @@ fn settle(figure: Figure, known: Known, limits: [Limit], solved: F64?) -> Settle
   if is_fixed(figure, known) or is_still_right { return Settled { ..was, value } }
 
   Settled { ..was, written: limit.write(value, was.places, typed.has_sign, limits), value }
-}
-
-// If a recipe got a note and he saves it again as it is, it gets the same notes and keeps its
-// numbers. The memory is the same too, so that goes for every further save.
-pub proof fn noted_recipe_stays(first: Recipe, last: Memory, again: Recipe) {
-  require again.reads_as(first)
-
-  claim if revise(first, last) returns revised and not revised.notes.is_empty() {
-    if revise(again, revised.memory) returns next { identical(next, revised) }
-  }
-
-  if revise(first, last) returns revised {
-    memory.second_save_adds_nothing(last, first, revised.memory, again)
-    if not revised.notes.is_empty() and revise(again, revised.memory) returns next {
-      spec once = last.after_save(first)
-      prove identical(next, rebalance(again, revised.memory))
-      notes_come_again(first, once, again, revised.memory)
-    }
-  }
-}
-
-proof fn notes_come_again(first: Recipe, once: Memory, again: Recipe, twice: Memory) {
-  require again.reads_as(first) and twice.is_but_for_disputes(once)
-
-  claim if rebalance(first, once) returns revised and rebalance(again, twice) returns next {
-    if identical(revised.memory, twice) and not revised.notes.is_empty() {
-      identical(next, revised)
-    }
-  }
-
-  if rebalance(first, once) returns revised and rebalance(again, twice) returns next {
-    spec amounts = starting_amounts(first, once)
-    prove identical(amounts, starting_amounts(again, twice))
-    solving_fails_alike(first, again, once.figures, amounts, once.basis?.disputes else [])
-    prove revised.notes == next.notes
-  }
-}
-
-proof fn solving_fails_alike(
-  first: Recipe,
-  again: Recipe,
-  known: [Known],
-  amounts: [Amount],
-  earlier: [Dispute],
-) {
-  require again.reads_as(first)
-
-  claim if solve(first, known, amounts, earlier) fails Unsolved(one)
-      and solve(again, known, amounts, earlier) fails Unsolved(other) {
-    identical(one, other)
-  }
 }
