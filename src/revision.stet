@@ -1,15 +1,16 @@
 // Decides what becomes of one save: which numbers change, or which notes it gets instead.
 part proofs/revision
 
-import ./answer { Source }
-import ./choice { Bound, Candidate }
+import ./candidates
+import ./choice
 import ./disputes { conflict_of, dispute_of }
-import ./limit { Limit }
+import ./limit
 import ./memory { Amount, Dispute, Known, Memory, Settled }
 import ./notes
 import ./number
-import ./recipe { Figure, Recipe }
-import ./solver { Range }
+import ./recipe { Recipe }
+import ./settling { settle }
+import ./standing { free_members, is_fixed, is_within_rounding_if_fixed, starting_amounts }
 import ./together
 
 pub data Revision {
@@ -183,12 +184,7 @@ pub fn solve(recipe: Recipe, known: [Known], amounts: [Amount], earlier: [Disput
 
   formulas = recipe.equations.map(equation => equation.formula)
   related = recipe.related_figures()
-  alone = List.filled_by(known.size, at => {
-    unlimited = candidate(recipe.figures[at], known[at])
-    bounds = if related.has(at) { bounds_on(recipe, at, unlimited.value) } else { [] }
-    Candidate { ..unlimited, bounds, source: source_of(recipe.figures[at], amounts[at]) }
-  })
-
+  alone = candidates.of(recipe, known, amounts, related)
   groups = free_members(recipe, known)
   blanks = related.keys().filter(at => recipe.figures[at].number is none).sorted()
   keep_order = related.keys()
@@ -210,151 +206,4 @@ pub fn solve(recipe: Recipe, known: [Known], amounts: [Amount], earlier: [Disput
   }
 
   values
-}
-
-fn starting_amounts(recipe: Recipe, saved: Memory) -> List<Amount> {
-  together.with_latest_proportions(
-    free_members(recipe, saved.figures),
-    amounts_of(recipe, saved.figures),
-    saved.basis?.replacements else [],
-  )
-}
-
-// A blank goes by the number that it replaced.
-pub fn amounts_of(recipe: Recipe, known: [Known]) -> List<Amount> {
-  List.filled_by(known.size, at => {
-    figure = recipe.figures[at]
-    typed = figure.number else return known[at].settled?.amount() else Amount { value: 0.0 }
-    unchanged(figure, known[at])?.amount() else Amount { value: typed.value }
-  })
-}
-
-fn free_members(recipe: Recipe, known: [Known]) -> List<List<Size>> {
-  recipe.groups.map(group => group.members.filter(at => is_free(recipe.figures[at], known[at])))
-}
-
-fn is_fixed(figure: Figure, known: Known) -> Bool { figure.is_locked or known.is_held }
-
-fn is_free(figure: Figure, known: Known) -> Bool {
-  figure.number is not none and not is_fixed(figure, known)
-}
-
-spec fn is_within_rounding_if_fixed(figure: Figure, known: Known, value: F64) -> Bool {
-  if is_fixed(figure, known) and figure.number is some(typed) {
-    typed.stands_for(value)
-  } else {
-    true
-  }
-}
-
-// The figure as it was last settled, if it still has that number or has been given it again. The
-// history comes from a file, so its value is only believed if that number is a rounding of it.
-fn unchanged(figure: Figure, known: Known) -> Settled? {
-  settled = try known.settled
-  is_same = settled.written == figure.written and (try figure.number).stands_for(settled.value)
-  if is_same { settled } else { none }
-}
-
-// A blank has no sign of its own, so it goes by the number that it replaced.
-fn had_sign(known: Known) -> Bool {
-  known.settled is some(settled) and number.parse(settled.written) is some(was) and was.has_sign
-}
-
-// Without a limit, a batch of trillions of litres would pass for a way to reach a gravity of 1.000.
-const most_growth = 1e6
-const largest_blank = 1e15
-
-fn candidate(figure: Figure, known: Known) -> Candidate {
-  claim every value: F64 {
-    if result.may_be(value) { is_within_rounding_if_fixed(figure, known, value) }
-  }
-
-  // Whatever is remembered of a fixed figure, it may be just what it says.
-  claim if result.fixed_to is some(range) and figure.number is some(shown) {
-    range.has(shown.value)
-  }
-
-  typed = figure.number else {
-    guess = known.settled?.value else 1.0
-    low = if had_sign(known) { -largest_blank } else { 0.0 }
-    return Candidate { value: guess, possible: Range { low, high: largest_blank } }
-  }
-
-  exact = unchanged(figure, known)?.value
-  value = exact else typed.value
-  high = max(value.abs(), 1.0) * most_growth
-  possible = Range { low: if typed.has_sign { -high } else { 0.0 }, high }
-
-  // A new number may have been rounded by hand. But once a figure has an exact value, it only bends
-  // toward the number that he sees, or a locked figure would change behind his back. And a zero is
-  // never a rounding of anything.
-  slack = if exact is none and value != 0.0 { typed.slack() } else { 0.0 }
-  rounding = Range {
-    low: min(max(value - slack, possible.low), typed.value),
-    high: max(value + slack, typed.value),
-  }
-
-  Candidate { value, possible, fixed_to: if is_fixed(figure, known) { rounding } else { none } }
-}
-
-fn source_of(figure: Figure, amount: Amount) -> Source {
-  if figure.number is none { return :blank }
-  if amount.before_zero is none { :number } else { :watchers_zero }
-}
-
-// Returns what its limits ask of a figure, which has this unrounded value.
-fn bounds_on(recipe: Recipe, at: Size, value: F64) -> List<Bound> {
-  claim if result.all(bound => bound.is_met) {
-    limit.are_met(limit.on(recipe.limits, at), recipe.figures[at].written)
-  }
-
-  (figure, limits, first) = (recipe.figures[at], recipe.limits, recipe.equations.size)
-  is_within = figure.number is not none and limit.are_met(limit.on(limits, at), figure.written)
-  own = List.filled_by(limits.size, index => index).filter(index => limits[index].figure == at)
-  own.map(index => {
-    each = limits[index]
-
-    // A number that he sees within its limits needn't change, whatever it was rounded from.
-    (end, margin) = if is_within and not each.allows(value) {
-      (value, 0.0)
-    } else {
-      (each.number.value, min(1e-14 * each.number.value.abs(), each.number.slack()))
-    }
-
-    range = match each.side {
-      :at_most => Range { ..Range.all(), high: end }
-      :at_least => Range { ..Range.all(), low: end }
-    }
-
-    Bound { position: first + index, range, is_met: each.is_met_by(figure.written), margin }
-  })
-}
-
-// Decides how a figure is written, given the value that was found for it, if it's a related one.
-// Returns none for a blank that stays blank.
-fn settle(figure: Figure, known: Known, limits: [Limit], solved: F64?) -> Settled? {
-  claim if is_fixed(figure, known) and result is some(kept) { kept.written == figure.written }
-  claim if solved is some(value) { result is some(kept) and identical(kept.value, value) }
-  claim if solved is some(value) and is_within_rounding_if_fixed(figure, known, value) {
-    result is some(kept) and number.is_rounding(kept.written, value)
-  }
-
-  claim if solved is not none and result is some(kept) and not is_fixed(figure, known) {
-    limit.are_met(limits, kept.written)
-  }
-
-  typed = figure.number else {
-    value = solved else return none
-    if is_fixed(figure, known) { panic("a locked blank is a mistake, and no blank is held") }
-    places = known.settled?.places else number.usual_places(value)
-    return Settled { written: limit.write(value, places, had_sign(known), limits), value, places }
-  }
-
-  was = unchanged(figure, known)
-    else Settled { written: figure.written, value: typed.value, places: typed.places }
-  value = solved else was.value
-  is_still_right = typed.stands_for(value) and limit.are_met(limits, figure.written)
-  if is_fixed(figure, known) or is_still_right { return Settled { ..was, value } }
-
-  Settled { ..was, written: limit.write(value, was.places, typed.has_sign, limits), value }
 }

@@ -1,7 +1,8 @@
 // Brings a memory from an early release up to date.
 import ./memory { Known, Memory }
 import ./recipe { Recipe, parse }
-import ./revision { Unsolved, amounts_of, solve }
+import ./revision { Unsolved, solve }
+import ./standing { amounts_of }
 
 // Finds an old history's conflicts again, by putting the numbers that it remembers into the recipe.
 pub fn with_disputes(recipe: Recipe, last: Memory) -> Memory {
