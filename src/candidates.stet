@@ -69,7 +69,7 @@ fn bounds_on(recipe: Recipe, at: Size, value: F64) -> List<Bound> {
     limit.are_met(limit.on(recipe.limits, at), recipe.figures[at].written)
   }
 
-  (figure, limits, first) = (recipe.figures[at], recipe.limits, recipe.equations.size)
+  (figure, limits) = (recipe.figures[at], recipe.limits)
   is_within = figure.number is not none and limit.are_met(limit.on(limits, at), figure.written)
   own = List.filled_by(limits.size, index => index).filter(index => limits[index].figure == at)
   own.map(index => {
@@ -87,6 +87,6 @@ fn bounds_on(recipe: Recipe, at: Size, value: F64) -> List<Bound> {
       :at_least => Range { ..Range.all(), low: end }
     }
 
-    Bound { position: first + index, range, is_met: each.is_met_by(figure.written), margin }
+    Bound { limit: index, range, is_met: each.is_met_by(figure.written), margin }
   })
 }

@@ -11,15 +11,16 @@ pub data Candidate {
   fixed_to: Range? = none,
   // For a free member of a group, its multiple of the group's factor, which is a candidate too.
   share: Share? = none,
+  group: Size? = none,  // for such a factor, the position of its group
   bounds: List<Bound> = [],
   source: Source = :number,
 }
 
 // What one limit asks of a candidate.
 pub data Bound {
-  position: Size,  // limits are numbered after the formulas, and count among them in a conflict
-  range: Range,    // where the figure may go, if it isn't fixed
-  is_met: Bool,    // by the number that's written, which is all that's asked of a fixed figure
+  limit: Size,   // its position among the recipe's limits
+  range: Range,  // where the figure may go, if it isn't fixed
+  is_met: Bool,  // by the number that's written, which is all that's asked of a fixed figure
   // How far a group's member may pass the range, since a product can't come to every value.
   margin: F64 = 0.0,
 }
@@ -42,8 +43,8 @@ fn Candidate.range_if_free(self, bounds: [Bound]) -> Range {
   range
 }
 
-fn Candidate.bounds_among(self, chosen: [Size]) -> List<Bound> {
-  @bounds.filter(bound => chosen.has(bound.position))
+fn Candidate.bounds_among(self, limits: [Size]) -> List<Bound> {
+  @bounds.filter(bound => limits.has(bound.limit))
 }
 
 // The value that it would keep: the one that it has, or else the limit that it's beyond.
@@ -202,26 +203,51 @@ fn has_room(
   })
 }
 
-// Formulas, fixed figures and groups that can't all hold, though they could without any one of
-// them. It has no figures if the rest can't hold whatever the figures are. A group goes by its
-// factor, and a limit counts as a formula.
-pub data Conflict { formulas: List<Size>, figures: List<Size>, factors: List<Size> = [] }
+// Formulas, limits, fixed figures and groups that can't all hold, though they could without any one
+// of them. Each goes by its position among its own kind. It has no figures if the rest can't hold
+// whatever the figures are.
+pub data Conflict {
+  formulas: List<Size> = [],
+  limits: List<Size> = [],
+  figures: List<Size> = [],
+  groups: List<Size> = [],
+}
+
+// Formulas and limits are searched together for those that conflict.
+type Suspect = formula(Size) | limit(Size)
+
+// The limits come first, so that none is blamed if there's a conflict without it.
+fn suspects_of(formulas: [Size], limits: [Size]) -> List<Suspect> {
+  limits.map(at => Suspect.limit(at)) + formulas.map(at => Suspect.formula(at))
+}
+
+fn formulas_among(suspects: [Suspect]) -> List<Size> {
+  suspects.filter_map(suspect => if suspect is :formula(at) { some(at) } else { none })
+}
+
+fn limits_among(suspects: [Suspect]) -> List<Size> {
+  suspects.filter_map(suspect => if suspect is :limit(at) { some(at) } else { none })
+}
+
+// Conflicts go in the order of their first formulas, and then those that have only limits.
+fn Conflict.rank(self) -> (Int, Size) {
+  if @formulas.is_empty() { (1, @limits[0]) } else { (0, @formulas[0]) }
+}
 
 // Returns those of the `earlier` conflicts that still stand, and then conflicts among the other
-// formulas, until the ones that are left can be solved.
+// formulas and limits, until the ones that are left can be solved.
 pub fn conflicts(
   formulas: [Formula],
   candidates: [Candidate],
   earlier: [Conflict] = [],
 ) -> List<Conflict> {
   fixed = fixed_among(candidates)
-
-  // The limits come first, so that none is blamed if there's a conflict without it.
-  all = limits_of(candidates) + positions(formulas.size)
+  all = suspects_of(positions(formulas.size), limits_of(candidates))
   var found = List<Conflict>()
   for was in earlier {
     // Its formulas may have moved, so if those in their place hold, it's looked for among them all.
-    own = all.filter(at => was.formulas.has(at))
+    involved = suspects_of(was.formulas, was.limits)
+    own = all.filter(suspect => involved.has(suspect))
     figures = fixed.filter(at => was.figures.has(at))
     standing = find_conflict(formulas, own, candidates, figures)
       else find_conflict(formulas, all, candidates, figures)
@@ -229,18 +255,18 @@ pub fn conflicts(
   }
 
   loop {
-    involved = Set.of(found.flat_map(conflict => conflict.formulas))
-    rest = all.filter(at => not involved.has(at))
+    involved = Set.of(found.flat_map(conflict => suspects_of(conflict.formulas, conflict.limits)))
+    rest = all.filter(suspect => not involved.has(suspect))
     found.push(find_conflict(formulas, rest, candidates, fixed) else break)
   }
 
-  found.sorted_by(conflict => conflict.formulas[0])
+  found.sorted_by(conflict => conflict.rank())
 }
 
 // Returns a conflict among the `suspects`, if only the figures in `fixed` are fixed.
 fn find_conflict(
   formulas: [Formula],
-  suspects: [Size],
+  suspects: [Suspect],
   candidates: [Candidate],
   fixed: [Size],
 ) -> Conflict? {
@@ -254,28 +280,34 @@ fn find_conflict(
   if involved.is_empty() { panic("with no formulas, there's nothing to conflict") }
   figures =
     essential(fixed, chosen => not can_hold(formulas, involved, candidates, chosen, factors))
-  Conflict { formulas: involved.sorted(), figures, factors }
+  Conflict {
+    formulas: formulas_among(involved),
+    limits: limits_among(involved),
+    figures,
+    groups: factors.map(factor => candidates[factor].group else panic("a factor is a group's")),
+  }
 }
 
 fn limits_of(candidates: [Candidate]) -> List<Size> {
   bounds = candidates.flat_map(candidate => candidate.bounds)
-  Set.of(bounds.map(bound => bound.position)).keys().sorted()
+  Set.of(bounds.map(bound => bound.limit)).keys().sorted()
 }
 
 fn positions(count: Size) -> List<Size> { List.filled_by(count, at => at) }
 
-// Whether the chosen formulas have a solution, if only the figures in `fixed` are fixed, and only
-// the groups with these `factors` are kept together.
+// Whether the chosen formulas and limits have a solution, if only the figures in `fixed` are fixed,
+// and only the groups with these `factors` are kept together.
 fn can_hold(
   formulas: [Formula],
-  chosen: [Size],
+  chosen: [Suspect],
   candidates: [Candidate],
   fixed: [Size],
   factors: [Size],
 ) -> Bool {
-  var ranges = candidates.map(candidate => candidate.range_if_free(candidate.bounds_among(chosen)))
+  limits = limits_among(chosen)
+  var ranges = candidates.map(candidate => candidate.range_if_free(candidate.bounds_among(limits)))
   for figure in fixed {
-    ranges[figure] = candidates[figure].range_under(candidates[figure].bounds_among(chosen))
+    ranges[figure] = candidates[figure].range_under(candidates[figure].bounds_among(limits))
   }
 
   for factor in factors_of(candidates) {
@@ -286,13 +318,13 @@ fn can_hold(
     if candidate.share is some(share) and factors.has(share.factor) { some(share) } else { none }
   })
 
-  tied = chosen.filter(at => at < formulas.size).map(at => formulas[at].with_shares(shares))
+  tied = formulas_among(chosen).map(at => formulas[at].with_shares(shares))
   problem = Problem { ..problem_of(tied, candidates), allowed: ranges, fixed: copy fixed }
   problem.solve(problem.allowed, problem.start) is not none
 }
 
 // Leaves out every item that the rest still conflict without.
-fn essential(items: [Size], is_conflict: fn([Size]) -> Bool) -> List<Size> {
+fn essential<T: Key + Copy>(items: [T], is_conflict: fn([T]) -> Bool) -> List<T> {
   var kept = copy items
   take_greedily(items, left_out => {
     dropped = Set.of(left_out)
@@ -330,7 +362,7 @@ fn nudges(size: F64) -> List<F64> {
 
 // Offers each item in turn to `accept`, which takes all that it's offered or none. Offering them
 // in halves has the same outcome as one at a time, and takes fewer tries when most are accepted.
-fn take_greedily(items: [Size], accept: fn([Size]) -> Bool) {
+fn take_greedily<T>(items: [T], accept: fn([T]) -> Bool) {
   var offers: List<(Size, Size)> = [(0, items.size)]
   while offers.pop() is some((from, to)) {
     if from == to or accept(items[from..to]) or to - from == 1 { continue }

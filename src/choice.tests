@@ -50,9 +50,9 @@ test "no figure is blamed for formulas that contradict each other" {
     == [Conflict { formulas: [0, 1], figures: [] }]
 }
 
-fn Candidate.between(take self, low: F64, high: F64, position: Size = 1) -> Candidate {
+fn Candidate.between(take self, low: F64, high: F64, limit: Size = 0) -> Candidate {
   range = Range { low, high }
-  Candidate { ..self, bounds: @bounds + [Bound { position, range, is_met: range.has(@value) }] }
+  Candidate { ..self, bounds: @bounds + [Bound { limit, range, is_met: range.has(@value) }] }
 }
 
 test "a figure gives way within its limits, or is passed over" {
@@ -74,10 +74,10 @@ test "a fixed figure's number has to meet its limits, though its rounding needn'
 }
 
 test "a conflict has just the limits that it needs" {
-  b = free(1.0).between(0.5, 9.0, 2).between(0.0, 2.0, 3)
+  b = free(1.0).between(0.5, 9.0, 0).between(0.0, 2.0, 1)
   formulas = formulas_of(names, ["a = b + c", "d = c"])
-  expect conflicts(formulas, [fixed(6.0), b, fixed(1.0), free(1.0).between(0.0, 9.0, 4)])
-    == [Conflict { formulas: [0, 3], figures: [0, 2] }]
+  expect conflicts(formulas, [fixed(6.0), b, fixed(1.0), free(1.0).between(0.0, 9.0, 2)])
+    == [Conflict { formulas: [0], limits: [1], figures: [0, 2] }]
   expect conflicts(formulas, [fixed(1.0), b, fixed(6.0), free(1.0)])
     == [Conflict { formulas: [0], figures: [0, 2] }]
 }
@@ -85,28 +85,30 @@ test "a conflict has just the limits that it needs" {
 test "a limit can conflict with no more than its figure, or another limit" {
   crossed = free(1.0).between(3.0, 9.0, 1).between(0.0, 2.0, 2)
   expect conflicts([], [fixed(6.0).between(0.0, 5.0, 0), crossed])
-    == [Conflict { formulas: [0], figures: [0] }, Conflict { formulas: [1, 2], figures: [] }]
+    == [Conflict { limits: [0], figures: [0] }, Conflict { limits: [1, 2], figures: [] }]
 }
 
-// A member of the group whose factor is f.
+// The figure f is the factor of the only group.
+const factor = Candidate { ..free(1.0), group: 0 }
+
 fn member(value: F64) -> Candidate {
   Candidate { ..free(value), share: Share { factor: 5, size: value } }
 }
 
 test "a group is only blamed for a conflict that needs it" {
-  candidates = [fixed(12.0), member(1.0), member(3.0), fixed(4.0), free(7.0), free(1.0)]
+  candidates = [fixed(12.0), member(1.0), member(3.0), fixed(4.0), free(7.0), factor]
   formulas = formulas_of(names, ["a = b + c", "d = b", "e = c"])
   expect conflicts(formulas, candidates)
-    == [Conflict { formulas: [0, 1], figures: [0, 3], factors: [5] }]
+    == [Conflict { formulas: [0, 1], figures: [0, 3], groups: [0] }]
   expect conflicts(formulas_of(names, ["a = b + 9", "a = b + c", "d = b"]), candidates)
     == [Conflict { formulas: [0, 2], figures: [0, 3] }]
 }
 
 test "one group can take part in two conflicts" {
-  candidates = [fixed(2.0), member(1.0), member(3.0), fixed(4.0), member(7.0), free(1.0)]
+  candidates = [fixed(2.0), member(1.0), member(3.0), fixed(4.0), member(7.0), factor]
   expect conflicts(formulas_of(names, ["a = c / b", "d = e / b"]), candidates) == [
-    Conflict { formulas: [0], figures: [0], factors: [5] },
-    Conflict { formulas: [1], figures: [3], factors: [5] },
+    Conflict { formulas: [0], figures: [0], groups: [0] },
+    Conflict { formulas: [1], figures: [3], groups: [0] },
   ]
 }
 

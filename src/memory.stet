@@ -39,8 +39,8 @@ pub type Status =
   // It balanced with other numbers, which his editor may not be showing. See replaced.stet.
   | replaced(outline: Text, bent: List<Settled?>)
 
-// A conflict that he got a note on: the positions of its formulas and limits, and the figures that
-// the note named.
+// A conflict that he got a note on: its formulas and limits, as disputes.stet numbers them, and the
+// figures that the note named.
 pub data Dispute {
   formulas: List<Size>,
   keys: List<Text>,

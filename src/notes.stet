@@ -1,14 +1,13 @@
 // The words of the notes on a recipe that can't be solved. own_lines.stet has to know each wording.
 import ./choice { Conflict }
-import ./limit { Limit }
-import ./recipe { Equation, Figure, Group, Recipe }
+import ./recipe { Figure, Recipe }
 
 pub const closing = "No number was changed."
 
 pub fn on_conflict(recipe: Recipe, conflict: Conflict) -> Text {
-  numbers = equations_in(recipe, conflict).map(equation => equation.line_number)
-    + limits_in(recipe, conflict).map(limit => limit.line_number)
-    + groups_in(recipe, conflict).map(group => group.line_number)
+  numbers = conflict.formulas.map(at => recipe.equations[at].line_number)
+    + conflict.limits.map(at => recipe.limits[at].line_number)
+    + conflict.groups.map(at => recipe.groups[at].line_number)
   lines = listed(numbers.sorted().map(number => "{number}"))
   formulas = if numbers.size == 1 { "the formula on line" } else { "the formulas on lines" }
   opening = "Conflict: {formulas} {lines} can't hold"
@@ -25,24 +24,10 @@ pub fn on_conflict(recipe: Recipe, conflict: Conflict) -> Text {
 // The figures that the note on this conflict names.
 pub fn named_figures(recipe: Recipe, conflict: Conflict) -> List<Size> {
   if not conflict.figures.is_empty() { return conflict.figures }
-  used = equations_in(recipe, conflict).flat_map(equation => equation.formula.figures)
-    + limits_in(recipe, conflict).map(limit => limit.figure)
-  Set.of(used + groups_in(recipe, conflict).flat_map(group => group.members)).keys().sorted()
-}
-
-fn equations_in(recipe: Recipe, conflict: Conflict) -> List<Equation> {
-  conflict.formulas.filter(at => at < recipe.equations.size).map(at => recipe.equations[at])
-}
-
-// The limits come after the equations.
-fn limits_in(recipe: Recipe, conflict: Conflict) -> List<Limit> {
-  first = recipe.equations.size
-  conflict.formulas.filter(at => at >= first).map(at => recipe.limits[at - first])
-}
-
-// The groups' factors come after the figures.
-fn groups_in(recipe: Recipe, conflict: Conflict) -> List<Group> {
-  conflict.factors.map(factor => recipe.groups[factor - recipe.figures.size])
+  used = conflict.formulas.flat_map(at => recipe.equations[at].formula.figures)
+    + conflict.limits.map(at => recipe.limits[at].figure)
+    + conflict.groups.flat_map(at => recipe.groups[at].members)
+  Set.of(used).keys().sorted()
 }
 
 pub fn on_undetermined(recipe: Recipe, blanks: [Size]) -> Text {

@@ -41,7 +41,6 @@ pub fn Recipe.locks(self) -> List<Bool> { @figures.map(figure => figure.is_locke
 pub fn Recipe.members(self) -> List<List<Size>> { @groups.map(group => group.members) }
 pub fn Recipe.formula_texts(self) -> List<Text> { @equations.map(equation => equation.text) }
 
-// A conflict counts the limits among the formulas, after the equations.
 pub fn Recipe.formula_and_limit_texts(self) -> List<Text> {
   @formula_texts() + @limits.map(each => each.text)
 }

@@ -69,7 +69,7 @@ pub fn tie(groups: [List<Size>], alone: [Candidate], amounts: [Amount]) -> List<
     Candidate { ..alone[at], share: Share { factor: alone.size + group, size } }
   })
 
-  figures + groups.map(members => factor(members, alone, amounts))
+  figures + List.filled_by(groups.size, group => factor(group, groups[group], alone, amounts))
 }
 
 fn are_zero(members: [Size], amounts: [Amount]) -> Bool {
@@ -93,7 +93,7 @@ fn unit_of(members: [Size], amounts: [Amount]) -> F64 {
   if power > 0.0 { power } else { 1.0 }
 }
 
-fn factor(members: [Size], alone: [Candidate], amounts: [Amount]) -> Candidate {
+fn factor(group: Size, members: [Size], alone: [Candidate], amounts: [Amount]) -> Candidate {
   claim every value: F64 {
     if result.may_be(value) { value >= 0.0 }
   }
@@ -110,6 +110,7 @@ fn factor(members: [Size], alone: [Candidate], amounts: [Amount]) -> Candidate {
   Candidate {
     value: if are_zero(members, amounts) { 0.0 } else { unit },
     possible: Range { low: 0.0, high: highs.min_by(each => each) else 1.0 },
+    group,
     bounds,
   }
 }

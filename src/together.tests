@@ -15,7 +15,7 @@ fn balanced(
   alone[0].fixed_to = Range.only(values[0])
   for at, (figure, range) in limits {
     is_met = range.has(values[figure])
-    alone[figure].bounds.push(Bound { position: texts.size + at, range, is_met })
+    alone[figure].bounds.push(Bound { limit: at, range, is_met })
   }
 
   amounts = values.map(value => Amount { value })
@@ -63,7 +63,7 @@ test "no factor in range takes a member past its bound, whichever sign it has" (
 ) {
   range = Range { low: F64(low) / 100.0, high: (F64(low) + F64(width) + 1.0) / 100.0 }
   part = (F64(size) + 0.5) / 1000.0
-  factors = factors_within(Bound { position: 0, range, is_met: true }, part)
+  factors = factors_within(Bound { limit: 0, range, is_met: true }, part)
   expect range.has(part * factors.low) and range.has(part * factors.high)
   expect not range.has(part * (factors.low - 1e-14 * factors.low.abs() - 1e-300))
   expect not range.has(part * (factors.high + 1e-14 * factors.high.abs() + 1e-300))
