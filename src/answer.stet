@@ -12,7 +12,6 @@ pub data Problem {
   start: List<F64>,
   sources: List<Source>,
   fixed: List<Size> = [],
-  is_strict: Bool = true,  // if not, `solve` takes any solution
 }
 
 pub fn Problem.accepts(self, values: [F64]) -> Bool {
@@ -27,8 +26,21 @@ fn Problem.hides_division_by_zero(self, values: [F64]) -> Bool {
   @formulas.any(formula => formula.divides_by_zero(unbent))
 }
 
-pub spec fn Problem.is_solved_by(self, ranges: [Range], values: [F64]) -> Bool {
-  solver.is_solution(@formulas, ranges, values) and (not @is_strict or @accepts(values))
+// What a search settles for. An answer is slow to tell from any other solution.
+pub type Goal = any_solution | answer
+
+pub spec fn Goal.is_met(self, problem: Problem, ranges: [Range], values: [F64]) -> Bool {
+  solver.is_solution(problem.formulas, ranges, values)
+    and (self is :any_solution or problem.accepts(values))
+}
+
+pub fn Goal.search(self, problem: Problem, ranges: [Range], fallback: [F64]) -> List<F64>? {
+  claim if result is some(values) { @is_met(problem, ranges, values) }
+
+  match self {
+    :any_solution => solver.solve(problem.formulas, ranges, problem.start, fallback)
+    :answer => problem.solve(ranges, fallback)
+  }
 }
 
 // A figure has been kept from zero if it's at least this part of what it was.
@@ -36,10 +48,11 @@ const least_floor = 0.001
 
 // Does what `solver.solve` does, but passes over the solutions that aren't answers.
 pub fn Problem.solve(self, ranges: [Range], fallback: [F64]) -> List<F64>? {
-  claim if result is some(values) { @is_solved_by(ranges, values) }
+  claim if result is some(values) {
+    solver.is_solution(@formulas, ranges, values) and @accepts(values)
+  }
 
   var values = try solver.solve(@formulas, ranges, @start, fallback)
-  if not @is_strict { return values }
 
   // Each round keeps one more figure from zero.
   var narrowed = copy ranges

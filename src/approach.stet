@@ -1,5 +1,5 @@
 // Takes a figure that can't be at its limit as near to it as the formulas allow.
-import ./answer { Problem }
+import ./answer { Goal, Problem }
 import ./solver { Range }
 
 // Each halving doubles the precision. All of them come to a billionth of the way.
@@ -9,18 +9,24 @@ const fine_halvings = 16
 // Returns a solution in which the figure is as near as it can be to its value at the start, given
 // one in which it may be further off. Returns none if there's no nearest, as when an ever longer
 // boil adds ever less bitterness.
-pub fn nearest(problem: Problem, ranges: [Range], solution: [F64], figure: Size) -> List<F64>? {
-  proved require problem.is_solved_by(ranges, solution)
+pub fn nearest(
+  problem: Problem,
+  goal: Goal,
+  ranges: [Range],
+  solution: [F64],
+  figure: Size,
+) -> List<F64>? {
+  proved require goal.is_met(problem, ranges, solution)
 
-  claim if result is some(values) { problem.is_solved_by(ranges, values) }
+  claim if result is some(values) { goal.is_met(problem, ranges, values) }
 
-  search = Approach { problem, ranges, figure }
-  goal = problem.start[figure]
+  search = Approach { problem, goal, ranges, figure }
+  wanted = problem.start[figure]
 
   // Mostly the formulas leave it no room at all, which one try shows.
-  first = search.reach(solution[figure] + 1e-6 * (goal - solution[figure]), solution)
+  first = search.reach(solution[figure] + 1e-6 * (wanted - solution[figure]), solution)
     else return copy solution
-  (rough, too_near) = search.bisect(first, goal, rough_halvings)
+  (rough, too_near) = search.bisect(first, wanted, rough_halvings)
   (fine, _) = search.bisect(rough, too_near, fine_halvings)
   if any at in 0..fine.size {
     (fine[at] - rough[at]).abs() > 0.05 * search.scale(at, rough)
@@ -31,20 +37,21 @@ pub fn nearest(problem: Problem, ranges: [Range], solution: [F64], figure: Size)
   search.sharpened(fine) else fine
 }
 
-type Approach { problem: read Problem, ranges: [Range], figure: Size }
+type Approach { problem: read Problem, goal: Goal, ranges: [Range], figure: Size }
 
 fn Approach.scale(self, at: Size, values: [F64]) -> F64 {
   max(values[at].abs(), solver.magnitude(@problem.start[at]))
 }
 
-// Returns a solution in which the figure is at least as near to its goal as this value.
+// Returns a solution in which the figure is at least as near to its start as this value.
 fn Approach.reach(self, value: F64, fallback: [F64]) -> List<F64>? {
-  claim if result is some(values) { @problem.is_solved_by(@ranges, values) }
+  claim if result is some(values) { @goal.is_met(@problem, @ranges, values) }
 
   var ranges = copy @ranges
-  goal = @problem.start[@figure]
-  ranges[@figure] = ranges[@figure].overlap(Range { low: min(value, goal), high: max(value, goal) })
-  @problem.solve(ranges, fallback)
+  wanted = @problem.start[@figure]
+  ranges[@figure] =
+    ranges[@figure].overlap(Range { low: min(value, wanted), high: max(value, wanted) })
+  @goal.search(@problem, ranges, fallback)
 }
 
 // Returns the best solution, and the value nearest to it that the figure can't have.
@@ -54,9 +61,9 @@ fn Approach.bisect(
   take too_near: F64,
   halvings: Size,
 ) -> (List<F64>, F64) {
-  proved require @problem.is_solved_by(@ranges, best)
+  proved require @goal.is_met(@problem, @ranges, best)
 
-  claim @problem.is_solved_by(@ranges, result.0)
+  claim @goal.is_met(@problem, @ranges, result.0)
 
   for _ in 0..halvings {
     middle = (best[@figure] + too_near) / 2.0
@@ -70,9 +77,9 @@ fn Approach.bisect(
 // leaves them a trace short, which would show in a number that should be zero. So this puts them
 // there, and works the figure out again.
 fn Approach.sharpened(self, values: [F64]) -> List<F64>? {
-  proved require @problem.is_solved_by(@ranges, values)
+  proved require @goal.is_met(@problem, @ranges, values)
 
-  claim if result is some(sharp) { @problem.is_solved_by(@ranges, sharp) }
+  claim if result is some(sharp) { @goal.is_met(@problem, @ranges, sharp) }
 
   ranges = List.filled_by(values.size, at => {
     range = @ranges[at]

@@ -28,7 +28,7 @@ test "with straight formulas, the figure comes as near as the simplex method all
   var start = ranges.map(range => range.low + rng.float() * (range.high - range.low))
   start[0] = each(ranges[0].low, ranges[0].high)
   problem = Problem { formulas, allowed: ranges, start, sources: names.map(_ => :number) }
-  values = nearest(problem, ranges, solution, 0) else panic("there's a nearest")
+  values = nearest(problem, :answer, ranges, solution, 0) else panic("there's a nearest")
   expect solver.is_solution(formulas, ranges, values)
   if (start[0] - values[0]).abs() > 1e-5 {
     var nearer = ranges.map(range => Bounds { low: range.low, high: range.high })

@@ -1,5 +1,5 @@
 // Chooses which figures give way, and finds out why when none can.
-import ./answer { Problem, Source }
+import ./answer { Goal, Problem, Source }
 import ./approach
 import ./formula { Formula, Share }
 import ./solver { Range }
@@ -82,8 +82,12 @@ pub fn balance(formulas: [Formula], candidates: [Candidate], keep_order: [Size])
 
   // It's slow to judge every solution on the way, and only needed if the last one is no answer.
   problem = problem_of(formulas, candidates)
-  first = try keep_in_turn(Problem { ..problem, is_strict: false }, candidates, keep_order)
-  if problem.accepts(first) { first } else { keep_in_turn(problem, candidates, keep_order) }
+  first = try keep_in_turn(problem, :any_solution, candidates, keep_order)
+  if problem.accepts(first) {
+    first
+  } else {
+    keep_in_turn(problem, :answer, candidates, keep_order)
+  }
 }
 
 fn problem_of(formulas: [Formula], candidates: [Candidate]) -> Problem {
@@ -100,12 +104,17 @@ fn fixed_among(candidates: [Candidate]) -> List<Size> {
   positions(candidates.size).filter(at => candidates[at].fixed_to is not none)
 }
 
-fn keep_in_turn(problem: Problem, candidates: [Candidate], keep_order: [Size]) -> List<F64>? {
+fn keep_in_turn(
+  problem: Problem,
+  goal: Goal,
+  candidates: [Candidate],
+  keep_order: [Size],
+) -> List<F64>? {
   proved require identical(problem.allowed, candidates.map(candidate => candidate.allowed()))
   proved require identical(problem.start, candidates.map(candidate => candidate.wanted()))
 
   claim if result is some(values) { problem.formulas.all(formula => formula.holds(values)) }
-  claim if result is some(values) and problem.is_strict { problem.accepts(values) }
+  claim if result is some(values) and goal is :answer { problem.accepts(values) }
   claim if result is some(values) {
     values.size == candidates.size and every at, value in values { candidates[at].may_be(value) }
   }
@@ -116,11 +125,11 @@ fn keep_in_turn(problem: Problem, candidates: [Candidate], keep_order: [Size]) -
 
   (formulas, start) = (problem.formulas, problem.start)
   var ranges = copy problem.allowed
-  var solution = try problem.solve(ranges, start)
+  var solution = try goal.search(problem, ranges, start)
   wide = factors_of(candidates).filter(factor => is_wide(formulas, factor))
   var has_narrowed = true
   take_greedily(keep_order, figures => {
-    invariant are_narrowed(ranges, candidates) and problem.is_solved_by(ranges, solution)
+    invariant are_narrowed(ranges, candidates) and goal.is_met(problem, ranges, solution)
 
     // A fixed figure has little room to bend, which mustn't be taken for none before its turn.
     if has_narrowed and candidates[figures[0]].fixed_to is none {
@@ -135,13 +144,13 @@ fn keep_in_turn(problem: Problem, candidates: [Candidate], keep_order: [Size]) -
       narrowed[figure] = Range.only(start[figure])
     }
 
-    if problem.solve(narrowed, solution) is some(kept) {
+    if goal.search(problem, narrowed, solution) is some(kept) {
       (solution, ranges, has_narrowed) = (kept, narrowed, true)
       return true
     }
 
     if figures is [figure] and start[figure] != candidates[figure].value {
-      solution = approach.nearest(problem, ranges, solution, figure) else return false
+      solution = approach.nearest(problem, goal, ranges, solution, figure) else return false
       (ranges[figure], has_narrowed) = (Range.only(solution[figure]), true)
     }
 
