@@ -1,5 +1,15 @@
 // Tells an answer from a solution that's no use to a brewer. `Water = Volume * (50 / 55 - 1)` holds
 // once there's no water and no wort, but that doesn't reach his target.
+// emptying.stet finds such a formula.
+//
+// Nor is a division by zero any use. A divisor that should be zero can seem not to be in three
+// ways, and each is caught by the only code that knows enough. With `IBU / (OG - 1)` and no malt:
+// 1. The arithmetic leaves 1e-16 of it. One formula's values show that, so it's caught whenever a
+//    formula is measured, by `Formula.has_zero_divisor`.
+// 2. A search puts the OG at 1.00000000005, which the OG's own formula tolerates. It takes all the
+//    formulas together to see that, so the solver catches it, by `Search.has_real_divisors`.
+// 3. He typed 1.000, and that's bent to 1.0005 within its rounding. Only a Problem knows which
+//    figures are fixed, so that's caught here, by `Problem.hides_division_by_zero`.
 part emptying
 
 import ./formula { Formula }
@@ -20,8 +30,8 @@ pub fn Problem.accepts(self, values: [F64]) -> Bool {
   @emptying_zeros(values) is none and not @hides_division_by_zero(values)
 }
 
-// A fixed figure may bend within its rounding, but not just to give a formula something to divide
-// by.
+// The third check on divisors. A fixed figure may bend within its rounding, but not just to give a
+// formula something to divide by.
 fn Problem.hides_division_by_zero(self, values: [F64]) -> Bool {
   var unbent = copy values
   for at in @fixed { unbent[at] = @start[at] }

@@ -304,12 +304,17 @@ pub fn Reading.is_as_exact_as(self, earlier: Reading?) -> Bool {
 // A gap that can't show in six places.
 const invisible = 1e-7
 
+// An F64 has 16 digits. A long formula is allowed to lose six of them, but only three if the gap
+// would otherwise show.
+const usual_error = 1e-10
+const least_error = 1e-13
+
 // The largest gap that's put down to arithmetic. `size` is the most that any part of the formula
 // moves the gap by when it doubles, and `largest` is the largest value of a part.
 fn tolerance(size: F64, largest: F64) -> F64 {
   // Beside a division by zero `size` is enormous, and a search can make it so by growing the
   // figures. So a gap that could show in six places passes only if an F64 can hardly do better.
-  min(1e-10 * size, max(invisible, 1e-13 * largest))
+  min(usual_error * size, max(invisible, least_error * largest))
 }
 
 // A node's value, and its derivatives by its operands.
@@ -350,7 +355,8 @@ fn Node.divisor(self, parts: [Part]) -> Size? {
 
 pub fn Formula.divides_by_zero(self, values: [F64]) -> Bool { @has_zero_divisor(@parts(values)) }
 
-// What's left when equal terms cancel is zero too, as in 0.1 + 0.2 - 0.3.
+// The first of the three checks on divisors that answer.stet lists. What's left when equal terms
+// cancel is zero too, as in 0.1 + 0.2 - 0.3.
 fn Formula.has_zero_divisor(self, parts: [Part]) -> Bool {
   // Most divisors are a figure or a number, which has no terms.
   if not @nodes.any(node => {
@@ -385,11 +391,15 @@ fn finite_or_zero(slope: F64) -> F64 {
   if slope.is_finite() { slope } else { 0.0 }
 }
 
+// A tiny move of the figures hardly changes a real divisor, but it changes a trace by about its own
+// size or more. This part of a divisor lies well between the two.
+const most_divisor_change = 0.25
+
 // Whether each divisor is much the same with the other values as with these.
 pub fn Formula.keeps_divisors(self, values: [F64], others: [F64]) -> Bool {
   (these, those) = (@parts(values), @parts(others))
   divisors = @nodes.filter_map(node => node.divisor(these))
-  divisors.all(at => (those[at].0 - these[at].0).abs() < 0.25 * these[at].0.abs())
+  divisors.all(at => (those[at].0 - these[at].0).abs() < most_divisor_change * these[at].0.abs())
 }
 
 // Measures the formula, given a value for each figure of the recipe. Returns none if some part of
@@ -432,10 +442,13 @@ pub fn Formula.measure(self, values: [F64]) -> Reading? {
   }
 }
 
+// Two slopes have cancelled if no more than this part of one is left.
+const cancelled = 1e-9
+
 // A factor cancels out of a ratio between its multiples, such as a malt's percentage of the grist.
 // The search would take what the arithmetic leaves of that slope for a way to change the ratio.
 fn sum_or_zero(a: F64, b: F64) -> F64 {
-  if (a + b).abs() < 1e-9 * a.abs() { 0.0 } else { a + b }
+  if (a + b).abs() < cancelled * a.abs() { 0.0 } else { a + b }
 }
 
 pub fn Formula.holds(self, values: [F64]) -> Bool {

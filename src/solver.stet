@@ -231,6 +231,9 @@ fn Search.descend(self, edit values: [F64], stride: Stride) -> Bool {
 // A gap this small beside a formula's tolerance is in an F64's last digit, and may not show at all.
 const last_digit = 1e-5
 
+// A gap is only closed if it's no more than this part of what the figures that can move contribute.
+const open_gap = 0.001
+
 // Whether the formulas hold, and not because the figures have gone where their whole effect fits in
 // the tolerance. A gram of malt in a vast batch isn't a gravity of exactly 1.
 fn Search.has_closed_gaps(self, values: [F64], readings: [Reading]) -> Bool {
@@ -243,7 +246,7 @@ fn Search.has_closed_gaps(self, values: [F64], readings: [Reading]) -> Bool {
       }
     }
 
-    if effect > 0.0 and reading.gap.abs() > max(0.001 * effect, last_digit * reading.tolerance) {
+    if effect > 0.0 and reading.gap.abs() > max(open_gap * effect, last_digit * reading.tolerance) {
       return false
     }
   }
@@ -251,18 +254,27 @@ fn Search.has_closed_gaps(self, values: [F64], readings: [Reading]) -> Bool {
   true
 }
 
-// A formula may be off by a trace, and a search can find just that trace to divide by, as when an
-// OG that should be 1 is 1.00000000005. Such a divisor is mostly gone once the gaps are closed.
+// A move of this part of a figure's scale swamps any trace, but leaves a real divisor much as it
+// is.
+const trace_nudge = 1e-6
+
+// A formula is steep if that nudge puts it off by this many times its tolerance. An ordinary one is
+// off by about 10,000 times, since it tolerates one part in 10^10.
+const steep_tolerances = 1e6
+
+// The second of the three checks on divisors that answer.stet lists. A formula may be off by a
+// trace, and a search can find just that trace to divide by, as when an OG that should be 1 is
+// 1.00000000005. Such a divisor is mostly gone once the gaps are closed.
 fn Search.has_real_divisors(self, values: [F64], readings: [Reading]) -> Bool {
   var nudged = copy values, closed = copy values
-  for figure in @group.figures { nudged[figure] += 1e-6 * @magnitude(figure) }
+  for figure in @group.figures { nudged[figure] += trace_nudge * @magnitude(figure) }
   widest = List.filled_by(readings.size, row => {
     (formula, reading) = (@formulas[@group.formulas[row]], readings[row])
 
     // A formula that's steep from dividing by a trace would hold that trace in place.
     if not formula.keeps_divisors(values, nudged)
         and formula.measure(nudged) is some(moved)
-        and moved.gap.abs() > 1e6 * reading.tolerance {
+        and moved.gap.abs() > steep_tolerances * reading.tolerance {
       return Reading { ..reading, gap: 0.0, slopes: reading.slopes.map(_ => 0.0) }
     }
 
@@ -283,9 +295,12 @@ fn Search.step(self, edit values: [F64], model: Model, error: F64) -> List<Readi
   none
 }
 
+// A step that ends within this part of a figure's scale from zero was meant to end at zero.
+const noise = 1e-10
+
 fn Search.move_to(self, edit values: [F64], goals: [F64]) {
   for at, figure in @group.figures {
-    is_noise = goals[at].abs() < 1e-10 * @magnitude(figure)
+    is_noise = goals[at].abs() < noise * @magnitude(figure)
     values[figure] = @ranges[figure].nearest(if is_noise { 0.0 } else { goals[at] })
   }
 }
@@ -314,6 +329,10 @@ data Column {
   slopes: List<(Size, F64)>,  // for each row that it's in
 }
 
+// A product has no slope once two of its factors are zero. So a figure nears zero by tenths, until
+// it's down to this part of its scale.
+const last_stage = 1e-3
+
 fn Search.column(self, figure: Size, value: F64, stride: Stride) -> Column {
   var limits = @ranges[figure]
   if stride is :careful and value != 0.0 {
@@ -323,9 +342,7 @@ fn Search.column(self, figure: Size, value: F64, stride: Stride) -> Column {
   }
 
   unit = max(value.abs(), @magnitude(figure))
-
-  // A product has no slope once two of its factors are zero, so a figure nears zero by stages.
-  if limits.low == 0.0 and value > 1e-3 * @magnitude(figure) { limits.low = value / 10.0 }
+  if limits.low == 0.0 and value > last_stage * @magnitude(figure) { limits.low = value / 10.0 }
   Column { value, unit, limits, slopes: [] }
 }
 
