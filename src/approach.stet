@@ -6,6 +6,18 @@ import ./solver { Range }
 const rough_halvings = 14
 const fine_halvings = 16
 
+// The part of the way that's tried first. A figure that can't come even this much nearer stays.
+const first_step = 1e-6
+
+// If the fine halvings still move a figure by this part of its scale, it's running on without end.
+const runaway = 0.05
+
+// Bisection has taken a figure to the end of its range if it's within this part of its scale.
+const near_end = 1e-6
+
+// The part of its scale that the figure may give back when the others are put at their ends.
+const leeway = 1e-7
+
 // Returns a solution in which the figure is as near as it can be to its value at the start, given
 // one in which it may be further off. Returns none if there's no nearest, as when an ever longer
 // boil adds ever less bitterness.
@@ -24,12 +36,12 @@ pub fn nearest(
   wanted = problem.start[figure]
 
   // Mostly the formulas leave it no room at all, which one try shows.
-  first = search.reach(solution[figure] + 1e-6 * (wanted - solution[figure]), solution)
+  first = search.reach(solution[figure] + first_step * (wanted - solution[figure]), solution)
     else return copy solution
   (rough, too_near) = search.bisect(first, wanted, rough_halvings)
   (fine, _) = search.bisect(rough, too_near, fine_halvings)
   if any at in 0..fine.size {
-    (fine[at] - rough[at]).abs() > 0.05 * search.scale(at, rough)
+    (fine[at] - rough[at]).abs() > runaway * search.scale(at, rough)
   } {
     return none
   }
@@ -84,11 +96,11 @@ fn Approach.sharpened(self, values: [F64]) -> List<F64>? {
   ranges = List.filled_by(values.size, at => {
     range = @ranges[at]
     end = if values[at] - range.low < range.high - values[at] { range.low } else { range.high }
-    is_near = (end - values[at]).abs() <= 1e-6 * @scale(at, values)
+    is_near = (end - values[at]).abs() <= near_end * @scale(at, values)
     if is_near and at != @figure { Range.only(end) } else { range }
   })
 
   // It has a little room too, in case the formulas only just held.
-  room = (1e-7 * @scale(@figure, values)).copysign(values[@figure] - @problem.start[@figure])
+  room = (leeway * @scale(@figure, values)).copysign(values[@figure] - @problem.start[@figure])
   Approach { ..self, ranges }.reach(values[@figure] + room, values)
 }

@@ -63,6 +63,9 @@ fn source_of(figure: Figure, amount: Amount) -> Source {
   if amount.before_zero is none { :number } else { :watchers_zero }
 }
 
+// A member's value is a product, which may miss a limit by the last digits of an F64.
+const product_error = 1e-14
+
 // Returns what its limits ask of a figure, which has this unrounded value.
 fn bounds_on(recipe: Recipe, at: Size, value: F64) -> List<Bound> {
   claim if result.all(bound => bound.is_met) {
@@ -79,7 +82,7 @@ fn bounds_on(recipe: Recipe, at: Size, value: F64) -> List<Bound> {
     (end, margin) = if is_within and not each.allows(value) {
       (value, 0.0)
     } else {
-      (each.number.value, min(1e-14 * each.number.value.abs(), each.number.slack()))
+      (each.number.value, min(product_error * each.number.value.abs(), each.number.slack()))
     }
 
     range = match each.side {

@@ -174,11 +174,17 @@ fn factors_of(candidates: [Candidate]) -> List<Size> {
   Set.of(candidates.filter_map(candidate => candidate.share?.factor)).keys().sorted()
 }
 
+// README.md gives this number, since a solution can be missed beyond it.
+const most_narrow_formulas = 7
+
 // While a factor can move, all its formulas are solved together. If they're many, it takes seconds
 // to find that one of their figures can't be kept.
 fn is_wide(formulas: [Formula], factor: Size) -> Bool {
-  formulas.count(formula => formula.figures.has(factor)) > 7
+  formulas.count(formula => formula.figures.has(factor)) > most_narrow_formulas
 }
+
+// A factor that can't move by this part of itself is forced. That's well above a search's error.
+const least_room = 1e-6
 
 // Narrows each of these factors to its value in the solution, if it has no room to move from there.
 // That only loses solutions that are far off, as on the other side of a peak.
@@ -190,7 +196,7 @@ fn pin_forced(formulas: [Formula], edit ranges: [Range], solution: [F64], factor
   }
 
   for factor in factors {
-    nudge = 1e-6 * if solution[factor] == 0.0 { 1.0 } else { solution[factor] }
+    nudge = least_room * if solution[factor] == 0.0 { 1.0 } else { solution[factor] }
     if not has_room(formulas, ranges, solution, factor, nudge) {
       ranges[factor] = Range.only(solution[factor])
     }

@@ -81,6 +81,7 @@ type Stride = bold | careful
 const max_steps = 200
 const max_leaps = 20
 const max_crossings = 27
+const crossing_budget = 200  // the most attempts to cross over, times the formulas in each
 const dampings = [1e-12, 1e-6, 1e-3, 0.03, 1.0, 10.0, 1e2, 1e4, 1e6]
 
 fn Search.run(self, edit values: [F64], fallback: [F64]) -> Bool {
@@ -122,7 +123,7 @@ fn Search.cross_over(self, edit values: [F64], edit rng: random.Rng) -> Bool {
   if not has_sides { return false }
 
   // Each figure that can't keep its value costs all these attempts, so a large group gets fewer.
-  for attempt in 0..(200 / @group.formulas.size).clamp(2, max_crossings) {
+  for attempt in 0..(crossing_budget / @group.formulas.size).clamp(2, max_crossings) {
     reach = restarts[attempt % restarts.size]
     for figure in @group.figures {
       sign = if @ranges[figure].low < 0.0 and rng.below(2) == 0 { -1.0 } else { 1.0 }
@@ -172,6 +173,11 @@ fn Search.descend_from_guess(self, edit values: [F64]) -> Bool {
   })
 }
 
+// A figure has strayed if it's over twice its scale, and has all but no part in any formula's
+// slope.
+const stray_growth = 2.0
+const flat_slope = 0.01
+
 // While the batch is still far too large, a longer boil adds bitterness, and the search can run the
 // boil out to where its curve is flat and no step leads back. This returns each such figure to its
 // start, and says whether there was one.
@@ -180,8 +186,8 @@ fn Search.recall_strays(self, edit values: [F64]) -> Bool {
   var has_strays = false
   for at, column in @linearize(values, readings, :bold).columns {
     figure = @group.figures[at]
-    is_flat = column.slopes.all(((_, slope)) => slope.abs() < 0.01)
-    if is_flat and column.value.abs() > 2.0 * @magnitude(figure) {
+    is_flat = column.slopes.all(((_, slope)) => slope.abs() < flat_slope)
+    if is_flat and column.value.abs() > stray_growth * @magnitude(figure) {
       values[figure] = @ranges[figure].nearest(@start[figure])
       has_strays = true
     }
@@ -205,6 +211,12 @@ fn Search.leap(self, edit values: [F64]) -> Bool {
   false
 }
 
+// A step is slow if it leaves nearly all the error and grows no figure much. A search gives up
+// after a few in a row, since most searches are for a solution that isn't there.
+const slow_error = 0.99
+const slow_growth = 1.05
+const max_slow_steps = 3
+
 // Takes steps until the formulas hold, or the steps stop helping.
 fn Search.descend(self, edit values: [F64], stride: Stride) -> Bool {
   var readings = @measure(values) else return false
@@ -216,13 +228,13 @@ fn Search.descend(self, edit values: [F64], stride: Stride) -> Bool {
     readings = @step(edit values, model, before) else return false
 
     // A figure that's far too small has to grow for a while before the error shows it.
-    var is_slow = model.error(readings) > 0.99 * before
+    var is_slow = model.error(readings) > slow_error * before
     for at, column in model.columns {
-      if values[@group.figures[at]].abs() > 1.05 * column.unit { is_slow = false }
+      if values[@group.figures[at]].abs() > slow_growth * column.unit { is_slow = false }
     }
 
     slow_steps = if is_slow { slow_steps + 1 } else { 0 }
-    if slow_steps == 3 { return false }
+    if slow_steps == max_slow_steps { return false }
   }
 
   false

@@ -156,10 +156,15 @@ pub fn with_latest_proportions(
   })
 }
 
+// Scaling a group disturbs its proportions by less than this, and any edit of his by far more.
+const scaling_error = 1e-12
+
 // Whether one set of amounts is the other scaled, but for the arithmetic's own error.
 fn are_in_proportion(members: [Size], one: [Amount], other: [Amount]) -> Bool {
   (these, those) = (proportions(members, one), proportions(members, other))
-  every at in 0..members.size { (these[at] - those[at]).abs() <= 1e-12 * these[at].abs() }
+  every at in 0..members.size {
+    (these[at] - those[at]).abs() <= scaling_error * these[at].abs()
+  }
 }
 
 fn proportions(members: [Size], amounts: [Amount]) -> List<F64> {
