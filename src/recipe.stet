@@ -5,8 +5,10 @@ import unicode
 import xxh
 import ./formula { Formula }
 import ./limit { Limit }
+import ./mistakes { FigureMistake }
 import ./number { Number }
 import ./own_lines { version_prefix }
+import ./statement { Statement }
 
 // A line such as "Pale malt: 4.50 kg".
 pub type Figure {
@@ -109,12 +111,11 @@ const byte_order_mark = "\u{feff}"
 const number_bytes = ascii_set("0123456789.+-?")
 const joiners = "\t,'’/\u{2044}:*×·^+−_"  // and any kind of space or dash
 
-// A line without its comment. Its `text` is without its label too.
-data Source { line: Str, text: Str, kind: Kind }
-type Kind = formula | labeled_formula | group | figure | prose
-
 pub fn parse(text: Str) -> Recipe {
-  var recipe = Recipe {}, versions = List<Str>(), sources = List<(Int, Source)>(), line_number = 0
+  var recipe = Recipe {}
+  var versions = List<Str>()
+  var statements = List<(Int, Statement)>()
+  var line_number = 0
   var input = scan.new(text)
   while not input.is_at_end() {
     // The mark may follow the watcher's lines, and will come first once those move to the end.
@@ -133,25 +134,22 @@ pub fn parse(text: Str) -> Recipe {
     }
 
     line_number += 1
-    sources.push((line_number, recipe.add_line(line)))
+    statements.push((line_number, recipe.add_line(line)))
   }
 
   // Text that was pasted together from several versions is none of them.
   recipe.version = versions.join(" ")
-  recipe.add_sources(sources)
+  recipe.add_statements(statements)
   recipe
 }
 
 // Adds the line's text, and its figure if it has one. Returns what else it may be.
-fn Recipe.add_line(edit self, line: Str) -> Source {
+fn Recipe.add_line(edit self, line: Str) -> Statement {
   var input = scan.new(line)
   name = formula.read_name(edit input)
   if name.is_empty() or not input.eat(":") {
     @tail.add(line)
-
-    // A row of equals signs is an underline.
-    is_formula = has_equals(line) and not line.trim_start().starts_with("==")
-    return source_of(line, line, if is_formula { :formula } else { :prose })
+    return Statement.unlabeled(line)
   }
 
   _ = input.skip_to_token()
@@ -161,30 +159,13 @@ fn Recipe.add_line(edit self, line: Str) -> Source {
   value = number.parse(written)
   if (value is none and written != "?") or continues_number(input.rest) {
     @tail.add(after_label)
-    if name.lower_ascii() == "together" { return source_of(line, after_label, :group) }
-    return source_of(line, after_label, if has_equals(line) { :labeled_formula } else { :prose })
+    return Statement.labeled(line, name, after_label)
   }
 
   lead = replace(edit @tail, copy input.rest)
   is_locked = says_locked(input.rest)
   @figures.push(Figure { name, key: name.lower_ascii(), written, number: value, is_locked, lead })
-
-  source_of(line, after_label, :figure)
-}
-
-fn without_comment(line: Str) -> Str { line.cut('#').0.trim() }
-
-fn has_equals(line: Str) -> Bool { without_comment(line).has('=') }
-
-fn source_of(line: Str, after_label: Str, kind: Kind) -> Source {
-  Source { line: without_comment(line), text: without_comment(after_label), kind }
-}
-
-fn Source.looks_like_limit(self, positions: Map<Text, Size>) -> Bool {
-  if @kind is :figure { return limit.has_sign(@line) }
-
-  // A "≤" can be part of a name, so what seems to be a label may be the limit.
-  limit.resembles(@line, positions) or limit.resembles(@text, positions)
+  Statement.of_figure(line)
 }
 
 // Whether the digits before this are only the start of something like 20,5 or 1 1/2 or 1½ or 2e9.
@@ -205,102 +186,48 @@ const non_letters = ascii_set_where(c => c is not 'a'..='z')
 
 fn says_locked(rest: Str) -> Bool { rest.lower_ascii().split_in(non_letters).has("locked") }
 
-fn Recipe.add_sources(edit self, sources: [(Int, Source)]) {
-  var positions = Map<Text, Size>(), repeated = Set<Size>(), used = Set<Size>()
+// Reads what the lines say of the figures, which is only possible once all those are known.
+fn Recipe.add_statements(edit self, statements: [(Int, Statement)]) {
+  var positions = Map<Text, Size>(), repeated = Set<Size>()
   for position, figure in @figures {
     name = unicode.name_key(figure.name)
     if positions.has(name) { repeated.add(position) }
     positions[name] = position
   }
 
-  for (line_number, source) in sources {
-    Source { text, kind, .. } = source
-    if kind is :formula {
-      as_limit = limit.parse(line_number, text, positions) catch formula.UnknownFigure(figure) {
-        @mistakes.push(note_on_unknown(line_number, figure.name))
-        continue
-      }
-
-      if as_limit is some(found) {
-        @limits.push(found)
-        continue
-      }
-    }
-
-    if source.looks_like_limit(positions) {
-      @mistakes.push(
-        "Line {line_number} looks like a limit. Give it a line of its own, with only a name, <= or >=, and a number, or put # before it."
-      )
+  for (line_number, statement) in statements {
+    meaning = statement.meaning(line_number, positions) catch mistake {
+      @mistakes.push(mistake.note(line_number))
       continue
     }
 
-    if kind is :figure | :prose { continue }
-    if kind is :group {
-      @add_group(line_number, text, positions)
-      continue
+    match take meaning {
+      :limit(found) => @limits.push(found)
+      :formula(parsed) =>
+        @equations.push(Equation { line_number, text: statement.text, formula: parsed })
+      :group(members) => @groups.push(Group { line_number, members })
+      :nothing => {}
     }
-
-    if kind is :labeled_formula {
-      sides = text.split('=').map(side => side.words().list().join(" "))
-      if sides.any(side => positions.has(unicode.name_key(side))) {
-        @mistakes.push(
-          "Line {line_number} has a label before its formula. Remove the label, or begin the line with #."
-        )
-      }
-
-      continue
-    }
-
-    parsed = formula.parse(text, positions) catch e {
-      @mistakes.push(match e {
-        formula.Unreadable(problem) =>
-          "Can't read the formula on line {line_number}: {problem.reason}."
-        formula.UnknownFigure(figure) => note_on_unknown(line_number, figure.name)
-      })
-
-      continue
-    }
-
-    used.extend(parsed.figures)
-    @equations.push(Equation { line_number, text, formula: parsed })
   }
 
+  @check_figures(repeated)
+}
+
+// A figure has to be clear if a formula, a group or a limit names it. Any other needn't be.
+fn Recipe.check_figures(edit self, repeated: Set<Size>) {
+  used = @used_figures()
   members = @groups.flat_map(group => group.members)
   for position in used.union(Set.of(members + @limits.map(each => each.figure))) {
     figure = @figures[position]
-    if repeated.has(position) { @mistakes.push("{figure.name} is given more than once.") }
+    if repeated.has(position) { @mistakes.push(FigureMistake.repeated.note(figure.name)) }
     if used.has(position) and figure.is_locked and figure.number is none {
-      @mistakes.push("{figure.name} is locked, so it needs a number.")
+      @mistakes.push(FigureMistake.locked_blank.note(figure.name))
     }
 
     if members.count(member => member == position) > 1 {
-      @mistakes.push("{figure.name} is listed together more than once.")
+      @mistakes.push(FigureMistake.grouped_twice.note(figure.name))
     }
   }
-}
-
-fn Recipe.add_group(edit self, line_number: Int, list: Str, positions: Map<Text, Size>) {
-  names = list.split(',').map(item => item.words().list().join(" "))
-  if names.size < 2 or not names.all(name => formula.is_name(name)) {
-    @mistakes.push("Line {line_number} needs two or more names with commas between.")
-    return
-  }
-
-  var members = List<Size>()
-  for name in names {
-    member = positions.get(unicode.name_key(name)) else {
-      @mistakes.push(note_on_unknown(line_number, name))
-      return
-    }
-
-    members.push(member)
-  }
-
-  @groups.push(Group { line_number, members })
-}
-
-fn note_on_unknown(line_number: Int, name: Str) -> Text {
-  "Line {line_number} needs a figure with a plain number, such as \"{name}: 1.5\"."
 }
 
 // Returns the same as `text`, once it's sure that this will be read back as it was meant. Anything
