@@ -35,15 +35,18 @@ pub fn parse(line_number: Int, text: Str, positions: Map<Text, Size>) -> Limit? 
   Limit { line_number, text, figure, side, number: bound, written }
 }
 
-const signs = ["<=", ">=", "≤", "≥"]
+const comparisons = ["<=", ">=", "≤", "≥"]
 
-pub fn has_sign(text: Str) -> Bool { signs.any(sign => text.contains(sign)) }
+pub fn has_comparison(text: Str) -> Bool { comparisons.any(each => text.contains(each)) }
 
-// Whether the text begins with a figure's name, any sign that compares, and a number.
+// Whether the text begins with a figure's name, any comparison, and a number.
 pub fn resembles(text: Str, positions: Map<Text, Size>) -> Bool {
   var input = scan.new(text)
   name = input.eat_chars_while(c => c is not '<' | '>' | '≤' | '≥')
-  if not (signs.any(sign => input.eat(sign)) or input.eat("<") or input.eat(">")) { return false }
+  if not (comparisons.any(each => input.eat(each)) or input.eat("<") or input.eat(">")) {
+    return false
+  }
+
   unsigned = unicode.trim(input.rest).trim_prefix("+").trim_prefix("-")
   unsigned.trim_prefix(".").get(0) is some('0'..='9')
     and positions.has(unicode.name_key(name.words().list().join(" ")))

@@ -3,6 +3,7 @@
 // An F64 has no more digits than this to show.
 pub type Places = Int where 0 <= it <= 15
 
+// Histories have a hash of this as it prints, in `Recipe.outline`, so its fields keep their names.
 pub data Number {
   value: F64,
   places: Places,

@@ -36,22 +36,22 @@ fn Figure.exact(self) -> F64? {
 fn Figure.value(self) -> F64 { @exact() else rounding.value_of(@text) }
 
 // A Together line counts as a formula that has members, and whose factors are all zero. So does a
-// limit, which has a cap.
+// limit's line, with its limit.
 data Formula {
   factors: List<Int>,
   total: Text,
   is_in_use: Bool = true,
   members: List<Size> = [],
-  cap: Cap? = none,
+  limit: Limit? = none,
 }
 
-data Cap { figure: Size, is_upper: Bool, text: Text }
+data Limit { figure: Size, is_upper: Bool, text: Text }
 
-fn Cap.allows(self, value: F64) -> Bool {
+fn Limit.allows(self, value: F64) -> Bool {
   if @is_upper { value <= rounding.value_of(@text) } else { value >= rounding.value_of(@text) }
 }
 
-fn Cap.line(self) -> Text {
+fn Limit.line(self) -> Text {
   "{names[@figure]} {if @is_upper { "<=" } else { ">=" }} {@text}"
 }
 
@@ -107,13 +107,13 @@ pub fn Session.add_groups(edit self, edit rng: random.Rng) {
 // Adds a few limits, on lines anywhere among the formulas.
 pub fn Session.add_limits(edit self, edit rng: random.Rng) {
   for _ in 0..=rng.below(4) {
-    line = Formula { factors: figures.map(_ => 0), total: "", cap: @draw_cap(edit rng) }
+    line = Formula { factors: figures.map(_ => 0), total: "", limit: @draw_limit(edit rng) }
     @formulas.insert(rng.below(@formulas.size + 1), line)
   }
 }
 
 // Most are met, some aren't, and some are at the number that he sees or within its rounding.
-fn Session.draw_cap(self, edit rng: random.Rng) -> Cap {
+fn Session.draw_limit(self, edit rng: random.Rng) -> Limit {
   (figure, is_upper) = (rng.below(names.size), rng.below(2) == 0)
   shown = @figures[figure].text.to_float() else 5.0
   room = match rng.below(6) {
@@ -125,13 +125,14 @@ fn Session.draw_cap(self, edit rng: random.Rng) -> Cap {
 
   bound = if is_upper { shown * room } else { shown / room }
   least = if @shape is :sums { 0.0 } else { 0.1 }
-  Cap { figure, is_upper, text: bound.clamp(least, 100.0).to_fixed(1 + rng.below(3)) }
+  Limit { figure, is_upper, text: bound.clamp(least, 100.0).to_fixed(1 + rng.below(3)) }
 }
 
 pub fn Session.edit_a_limit(edit self, edit rng: random.Rng) {
-  lines = List<Size>.filled_by(@formulas.size, at => at).filter(at => @formulas[at].cap is not none)
+  lines =
+    List<Size>.filled_by(@formulas.size, at => at).filter(at => @formulas[at].limit is not none)
   line = lines[rng.below(lines.size)]
-  @formulas[line].cap = @draw_cap(edit rng)
+  @formulas[line].limit = @draw_limit(edit rng)
   @formulas[line].is_in_use = rng.below(4) > 0
 
   // That's mending a formula, so its conflict needn't keep its note.
@@ -174,7 +175,7 @@ pub fn Session.text(self) -> Text {
     }
 
     list = formula.members.map(at => names[at]).join(", ")
-    line = formula.cap?.line()
+    line = formula.limit?.line()
       else if list.is_empty() { "{left} = {formula.total}" } else { "Together: {list}" }
     text.add("{if formula.is_in_use { "" } else { "# " }}{line}\n")
   }
@@ -394,28 +395,28 @@ fn Session.expect_proportions_kept(self, values: [F64?]) {
 }
 
 // The limits among these lines that are on the figure. A ? that no formula uses has none.
-fn Session.caps(self, lines: [Size], figure: Size) -> List<Cap> {
+fn Session.limits(self, lines: [Size], figure: Size) -> List<Limit> {
   if @figures[figure].is_blank() and not @is_used(figure) { return [] }
-  lines.filter_map(at => @formulas[at].cap).filter(cap => cap.figure == figure)
+  lines.filter_map(at => @formulas[at].limit).filter(limit => limit.figure == figure)
 }
 
-fn Session.meets_caps(self, lines: [Size], figure: Size) -> Bool {
-  @caps(lines, figure).all(cap => cap.allows(rounding.value_of(@figures[figure].text)))
+fn Session.meets_limits(self, lines: [Size], figure: Size) -> Bool {
+  @limits(lines, figure).all(limit => limit.allows(rounding.value_of(@figures[figure].text)))
 }
 
 // Rule 10, judged by the text alone.
 fn Session.expect_limits_met(self) {
-  for at in figures { expect @meets_caps(@in_use(), at) }
+  for at in figures { expect @meets_limits(@in_use(), at) }
 }
 
 // Where these lines let a figure be. If its number meets its limits, it may keep its value too.
 fn Session.leave(self, lines: [Size], figure: Size) -> Bounds {
   var bounds = Bounds { low: 0.0, high: F64.infinity() }
-  may_stay = not @figures[figure].is_blank() and @meets_caps(@in_use(), figure)
-  for cap in @caps(lines, figure) {
-    keeps_value = may_stay and not cap.allows(@figures[figure].value())
-    end = if keeps_value { @figures[figure].value() } else { rounding.value_of(cap.text) }
-    if cap.is_upper {
+  may_stay = not @figures[figure].is_blank() and @meets_limits(@in_use(), figure)
+  for limit in @limits(lines, figure) {
+    keeps_value = may_stay and not limit.allows(@figures[figure].value())
+    end = if keeps_value { @figures[figure].value() } else { rounding.value_of(limit.text) }
+    if limit.is_upper {
       bounds.high = min(bounds.high, end)
     } else {
       bounds.low = max(bounds.low, end)
@@ -449,15 +450,15 @@ fn Session.target(self, figure: Size) -> F64 {
   target
 }
 
-// What each figure is limited to, or none if it's free.
-type Limits = List<Bounds?>
+// Where each figure is pinned, by being fixed or kept, or none if it's free to move.
+type Pins = List<Bounds?>
 
 fn around(value: F64, leeway: F64) -> Bounds {
   Bounds { low: max(value - leeway, 0.0), high: value + leeway }
 }
 
 // A fixed figure lies between its exact value and its number. He may have rounded a new number.
-fn Figure.limit(self) -> Bounds {
+fn Figure.pin(self) -> Bounds {
   shown = rounding.value_of(@text)
   if @exact() is some(exact) {
     return Bounds { low: min(exact, shown), high: max(exact, shown) }
@@ -466,24 +467,24 @@ fn Figure.limit(self) -> Bounds {
   around(shown, if shown == 0.0 { 0.0 } else { rounding.leeway(@text) })
 }
 
-fn Session.limits(self, fixed: [Size]) -> Limits {
-  figures.map(at => if fixed.has(at) { some(@figures[at].limit()) } else { none })
+fn Session.pins(self, fixed: [Size]) -> Pins {
+  figures.map(at => if fixed.has(at) { some(@figures[at].pin()) } else { none })
 }
 
 fn Session.fixed(self) -> List<Size> { figures.filter(at => @figures[at].is_fixed()) }
 
-fn Session.least_error(self, formulas: [Size], limits: Limits, free: Bounds) -> F64 {
+fn Session.least_error(self, formulas: [Size], pins: Pins, free: Bounds) -> F64 {
   rows = formulas.flat_map(at => {
-    if @formulas[at].cap is not none { return [] }
+    if @formulas[at].limit is not none { return [] }
     if not @formulas[at].members.is_empty() { return @ties(at) }
     [@formulas[at].row(@shape.straighten(rounding.value_of(@formulas[at].total)))]
   })
 
   var straight = List<Bounds>(), beyond = 0.0
-  for at, limit in limits {
-    var bounds = limit else free
-    if limit is not none and @figures[at].is_fixed() {
-      if not @meets_caps(formulas, at) { beyond += 1.0 }
+  for at, pin in pins {
+    var bounds = pin else free
+    if pin is not none and @figures[at].is_fixed() {
+      if not @meets_limits(formulas, at) { beyond += 1.0 }
     } else {
       leave = @leave(formulas, at)
       bounds = Bounds { low: max(bounds.low, leave.low), high: min(bounds.high, leave.high) }
@@ -499,14 +500,14 @@ fn Session.least_error(self, formulas: [Size], limits: Limits, free: Bounds) -> 
 
 // Between these two lie the cases that the rules leave open, which turn on the arithmetic's own
 // error or on a figure that would be absurd.
-fn Session.can_surely_hold(self, formulas: [Size], limits: Limits) -> Bool {
+fn Session.can_surely_hold(self, formulas: [Size], pins: Pins) -> Bool {
   low = if @shape is :sums { 0.0 } else { 1e-4 }
-  @least_error(formulas, limits, Bounds { low, high: 1e4 }) < 1e-12
+  @least_error(formulas, pins, Bounds { low, high: 1e4 }) < 1e-12
 }
 
-fn Session.may_hold(self, formulas: [Size], limits: Limits) -> Bool {
+fn Session.may_hold(self, formulas: [Size], pins: Pins) -> Bool {
   high = if @shape is :sums { 1e6 } else { 1e30 }
-  @least_error(formulas, limits, Bounds { low: 0.0, high }) < 1e-7
+  @least_error(formulas, pins, Bounds { low: 0.0, high }) < 1e-7
 }
 
 // Rule 4, judged once by the text alone and once by the unrounded values.
@@ -516,7 +517,8 @@ fn Session.expect_formulas_hold(self, values: [F64?]) {
     some(around(rounding.value_of(figure.text), rounding.leeway(figure.text)))
   })
 
-  formulas = @in_use().filter(at => @formulas[at].members.is_empty() and @formulas[at].cap is none)
+  formulas =
+    @in_use().filter(at => @formulas[at].members.is_empty() and @formulas[at].limit is none)
   expect @may_hold(formulas, written)
   expect @may_hold(formulas, values.map(value => value.map(exact => around(exact, 0.0))))
   for at, figure in @figures {
@@ -530,44 +532,44 @@ fn Session.expect_formulas_hold(self, values: [F64?]) {
 // Rule 5. A figure moves only if there's no solution with it and the newer ones that stayed. A
 // group has its turn with the last of its free members.
 fn Session.expect_right_figures_moved(self, file: Session, values: [F64?]) {
-  var limits = @limits(@fixed()), reached = List<Size>()
+  var pins = @pins(@fixed()), reached = List<Size>()
   for at in @newest_first.sorted_by(at => (not @figures[at].is_locked, not @figures[at].is_held)) {
     figure = @figures[at]
     members = @companions(at)
     reached.push(at)
     if figure.is_blank() or not members.all(member => reached.has(member)) { continue }
     if members.any(member => @target(member) != @amount(member).value) {
-      @expect_brought_back(members, edit limits, values)
+      @expect_brought_back(members, edit pins, values)
       continue
     }
 
-    var kept = copy limits
+    var kept = copy pins
     for member in members { kept[member] = around(@amount(member).value, 0.0) }
     if members.all(member => values[member] == @amount(member).value) {
       for member in members.filter(each => values[each] == @figures[each].value()) {
         expect (file.figures[member].text == @figures[member].text)
-          == @meets_caps(@in_use(), member)
+          == @meets_limits(@in_use(), member)
       }
 
-      limits = kept
+      pins = kept
     } else {
       expect not @can_surely_hold(@in_use(), kept)
       if figure.is_fixed() and figure.exact() is not none {
-        expect values[at] is some(value) and figure.limit().low <= value <= figure.limit().high
+        expect values[at] is some(value) and figure.pin().low <= value <= figure.pin().high
       }
     }
   }
 }
 
 // Figures that were beyond a limit are at it, or there's no solution in which they're nearer.
-fn Session.expect_brought_back(self, members: [Size], edit limits: Limits, values: [F64?]) {
-  var nearer = copy limits, is_short = false
+fn Session.expect_brought_back(self, members: [Size], edit pins: Pins, values: [F64?]) {
+  var nearer = copy pins, is_short = false
   for member in members {
     (value, target) = (values[member] else panic("it has a value"), @target(member))
     is_short = is_short or (value - target).abs() > 1e-6 * target
     step = value + 0.01 * (target - value)
     nearer[member] = Bounds { low: min(step, target), high: max(step, target) }
-    limits[member] = around(value, 0.0)
+    pins[member] = around(value, 0.0)
   }
 
   if is_short { expect not @can_surely_hold(@in_use(), nearer) }
@@ -594,8 +596,8 @@ fn Session.expect_blanks_settled(self, values: [F64?]) {
   if @blanks().any(at => values[at] == 0.0) { return }
   for at in @blanks() {
     value = values[at] else panic("it has been worked out")
-    if @caps(@in_use(), at)
-        .any(cap => not cap.allows(value * 1.001) or not cap.allows(value * 0.999)) {
+    if @limits(@in_use(), at)
+        .any(limit => not limit.allows(value * 1.001) or not limit.allows(value * 0.999)) {
       return
     }
   }
@@ -612,7 +614,7 @@ fn Session.judge_notes(edit self, notes: [Text]) -> Outcome {
   if notes[0].starts_with("The formulas don't settle") {
     named = figures.filter(at => notes[0].contains(names[at]))
     expect named != [] and named.all(at => @blanks().has(at) and @is_loose(at))
-    expect @may_hold(@in_use(), @limits(@fixed()))
+    expect @may_hold(@in_use(), @pins(@fixed()))
     @unanswered = []
     return :unsettled
   }
@@ -621,12 +623,12 @@ fn Session.judge_notes(edit self, notes: [Text]) -> Outcome {
   conflicts = notes[..notes.size - 1].map(note => @judge_conflict(note))
   named =
     conflicts.flat_map(conflict => conflict.formulas).filter(at => @formulas[at].members.is_empty())
-  expect @may_hold(@in_use().filter(at => not named.has(at)), @limits(@fixed()))
+  expect @may_hold(@in_use().filter(at => not named.has(at)), @pins(@fixed()))
 
   // An unanswered conflict keeps its note for as long as that's true, whatever else conflicts too.
   for earlier in @unanswered {
-    limits = @limits(@fixed().filter(at => earlier.figures.has(at)))
-    if earlier.among == @lines_in_use() and not @may_hold(earlier.formulas, limits) {
+    pins = @pins(@fixed().filter(at => earlier.figures.has(at)))
+    if earlier.among == @lines_in_use() and not @may_hold(earlier.formulas, pins) {
       expect conflicts.has(earlier)
     }
   }
@@ -646,7 +648,7 @@ fn Session.judge_conflict(self, note: Str) -> Conflict {
   })
 
   expect named.size == rest.count(" at ") and formulas.all(at => @formulas[at].is_in_use)
-  expect not @can_surely_hold(formulas, @limits(named))
+  expect not @can_surely_hold(formulas, @pins(named))
 
   // He can only check a note by the numbers that it quotes.
   quoted = figures.map(at => {
@@ -655,11 +657,11 @@ fn Session.judge_conflict(self, note: Str) -> Conflict {
 
   expect not @can_surely_hold(formulas, quoted)
   for spared in named {
-    expect @may_hold(formulas, @limits(named.filter(at => at != spared)))
+    expect @may_hold(formulas, @pins(named.filter(at => at != spared)))
   }
 
   for spared in formulas {
-    expect @may_hold(formulas.filter(at => at != spared), @limits(named))
+    expect @may_hold(formulas.filter(at => at != spared), @pins(named))
   }
 
   Conflict {

@@ -28,9 +28,9 @@ pub fn solve(formulas: [Formula], ranges: [Range], start: [F64], fallback: [F64]
 
   if ranges.any(range => range.is_empty()) { return none }
   var values = List.filled_by(ranges.size, at => ranges[at].nearest(start[at]))
-  for group in groups(formulas, ranges) {
-    if group.formulas.all(at => formulas[at].holds(values)) { continue }
-    search = Search { formulas, ranges, start, group }
+  for cluster in clusters(formulas, ranges) {
+    if cluster.formulas.all(at => formulas[at].holds(values)) { continue }
+    search = Search { formulas, ranges, start, cluster }
     if not search.run(edit values, fallback) { return none }
     search.polish(edit values)
   }
@@ -45,9 +45,9 @@ pub fn is_solution(formulas: [Formula], ranges: [Range], values: [F64]) -> Bool 
 }
 
 // Formulas that have to be solved together, and the figures in them that can move.
-data Group { formulas: List<Size> = [], figures: List<Size> = [] }
+data Cluster { formulas: List<Size> = [], figures: List<Size> = [] }
 
-fn groups(formulas: [Formula], ranges: [Range]) -> List<Group> {
+fn clusters(formulas: [Formula], ranges: [Range]) -> List<Cluster> {
   var links = graph.UnionFind.new(), first_user = Map<Size, Size>()
   for at, formula in formulas {
     for figure in formula.figures {
@@ -57,18 +57,18 @@ fn groups(formulas: [Formula], ranges: [Range]) -> List<Group> {
     }
   }
 
-  var by_root = Map<Size, Group>()
+  var by_root = Map<Size, Cluster>()
   for at in 0..formulas.size {
-    by_root.get_or_insert(links.find(at), Group {}).formulas.push(at)
+    by_root.get_or_insert(links.find(at), Cluster {}).formulas.push(at)
   }
 
   for figure, at in first_user { by_root[links.find(at)].figures.push(figure) }
 
   // The small ones come first, since one failure settles the matter and theirs is quick.
-  by_root.values().sorted_by(group => group.figures.size)
+  by_root.values().sorted_by(cluster => cluster.figures.size)
 }
 
-type Search { formulas: [Formula], ranges: [Range], start: [F64], group: read Group }
+type Search { formulas: [Formula], ranges: [Range], start: [F64], cluster: read Cluster }
 
 // A search can begin where a formula is flat or has no value, so it's tried again from guesses that
 // are ever further from the start. These say how far, in powers of ten.
@@ -85,11 +85,11 @@ const crossing_budget = 200  // the most attempts to cross over, times the formu
 const dampings = [1e-12, 1e-6, 1e-3, 0.03, 1.0, 10.0, 1e2, 1e4, 1e6]
 
 fn Search.run(self, edit values: [F64], fallback: [F64]) -> Bool {
-  if @group.figures.is_empty() { return false }
+  if @cluster.figures.is_empty() { return false }
   if @descend_from(edit values) { return true }
 
-  if @group.figures.any(figure => fallback[figure] != @start[figure]) {
-    for figure in @group.figures { values[figure] = @ranges[figure].nearest(fallback[figure]) }
+  if @cluster.figures.any(figure => fallback[figure] != @start[figure]) {
+    for figure in @cluster.figures { values[figure] = @ranges[figure].nearest(fallback[figure]) }
     if @descend_from(edit values) { return true }
   }
 
@@ -97,7 +97,7 @@ fn Search.run(self, edit values: [F64], fallback: [F64]) -> Bool {
 
   var rng = random.new(1)  // The seed is fixed, so that a recipe always gets the same answer.
   for reach in restarts {
-    for figure in @group.figures {
+    for figure in @cluster.figures {
       values[figure] = @ranges[figure].nearest(@guess(figure, reach, edit rng))
     }
 
@@ -107,7 +107,7 @@ fn Search.run(self, edit values: [F64], fallback: [F64]) -> Bool {
   // After a wild edit, the start itself may be too far out for any of those guesses to come back.
   // Its scale is no guide then either.
   ones = List.filled(@start.size, 1.0)
-  for figure in @group.figures { values[figure] = @ranges[figure].nearest(1.0) }
+  for figure in @cluster.figures { values[figure] = @ranges[figure].nearest(1.0) }
   Search { ..self, start: ones }.descend_from(edit values) or @cross_over(edit values, edit rng)
 }
 
@@ -118,14 +118,14 @@ fn Search.guess(self, figure: Size, reach: F64, edit rng: random.Rng) -> F64 {
 // No slope leads off the flat side of a min or a max, or through a division by zero. So this draws
 // a side for each min and max, and a sign for each figure that has one, and heads for those first.
 fn Search.cross_over(self, edit values: [F64], edit rng: random.Rng) -> Bool {
-  has_sides = @group.formulas.any(at => @formulas[at].has_kinks())
-    or @group.figures.any(figure => @ranges[figure].low < 0.0 < @ranges[figure].high)
+  has_sides = @cluster.formulas.any(at => @formulas[at].has_kinks())
+    or @cluster.figures.any(figure => @ranges[figure].low < 0.0 < @ranges[figure].high)
   if not has_sides { return false }
 
-  // Each figure that can't keep its value costs all these attempts, so a large group gets fewer.
-  for attempt in 0..(crossing_budget / @group.formulas.size).clamp(2, max_crossings) {
+  // Each figure that can't keep its value costs all these attempts, so a large cluster gets fewer.
+  for attempt in 0..(crossing_budget / @cluster.formulas.size).clamp(2, max_crossings) {
     reach = restarts[attempt % restarts.size]
-    for figure in @group.figures {
+    for figure in @cluster.figures {
       sign = if @ranges[figure].low < 0.0 and rng.below(2) == 0 { -1.0 } else { 1.0 }
       values[figure] = @ranges[figure].nearest(sign * @guess(figure, reach, edit rng))
     }
@@ -147,14 +147,14 @@ fn Search.magnitude(self, figure: Size) -> F64 { magnitude(@start[figure]) }
 
 fn Search.measure(self, values: [F64]) -> List<Reading>? {
   var readings = List<Reading>()
-  for at in @group.formulas { readings.push(try @formulas[at].measure(values)) }
+  for at in @cluster.formulas { readings.push(try @formulas[at].measure(values)) }
   readings
 }
 
 fn Search.descend_from(self, edit values: [F64]) -> Bool {
-  guesses = @group.figures.map(figure => values[figure])
+  guesses = @cluster.figures.map(figure => values[figure])
   for stride in Stride.all {
-    for at, figure in @group.figures { values[figure] = guesses[at] }
+    for at, figure in @cluster.figures { values[figure] = guesses[at] }
     if @descend(edit values, stride) { return true }
     if @recall_strays(edit values) and @descend(edit values, stride) { return true }
   }
@@ -167,7 +167,7 @@ fn Search.descend_from(self, edit values: [F64]) -> Bool {
 fn Search.descend_from_guess(self, edit values: [F64]) -> Bool {
   if not @descend_from(edit values) { return false }
   @polish(edit values)
-  @group.formulas.all(at => {
+  @cluster.formulas.all(at => {
     reading = @formulas[at].measure(values) else panic("formulas that hold have values")
     reading.is_as_exact_as(@formulas[at].measure(@start))
   })
@@ -185,7 +185,7 @@ fn Search.recall_strays(self, edit values: [F64]) -> Bool {
   readings = @measure(values) else return false
   var has_strays = false
   for at, column in @linearize(values, readings, :bold).columns {
-    figure = @group.figures[at]
+    figure = @cluster.figures[at]
     is_flat = column.slopes.all(((_, slope)) => slope.abs() < flat_slope)
     if is_flat and column.value.abs() > stray_growth * @magnitude(figure) {
       values[figure] = @ranges[figure].nearest(@start[figure])
@@ -204,7 +204,7 @@ fn Search.leap(self, edit values: [F64]) -> Bool {
     readings = @measure(values) else return false
     if @has_closed_gaps(values, readings) { return @has_real_divisors(values, readings) }
     for at, moved in @linearize(values, readings, :bold).step(dampings[0]) {
-      values[@group.figures[at]] = moved
+      values[@cluster.figures[at]] = moved
     }
   }
 
@@ -230,7 +230,7 @@ fn Search.descend(self, edit values: [F64], stride: Stride) -> Bool {
     // A figure that's far too small has to grow for a while before the error shows it.
     var is_slow = model.error(readings) > slow_error * before
     for at, column in model.columns {
-      if values[@group.figures[at]].abs() > slow_growth * column.unit { is_slow = false }
+      if values[@cluster.figures[at]].abs() > slow_growth * column.unit { is_slow = false }
     }
 
     slow_steps = if is_slow { slow_steps + 1 } else { 0 }
@@ -252,7 +252,7 @@ fn Search.has_closed_gaps(self, values: [F64], readings: [Reading]) -> Bool {
   if not readings.all(reading => reading.holds()) { return false }
   for row, reading in readings {
     var effect = 0.0
-    for slot, figure in @formulas[@group.formulas[row]].figures {
+    for slot, figure in @formulas[@cluster.formulas[row]].figures {
       if @ranges[figure].low < @ranges[figure].high {
         effect += (reading.slopes[slot] * values[figure]).abs()
       }
@@ -279,9 +279,9 @@ const steep_tolerances = 1e6
 // 1.00000000005. Such a divisor is mostly gone once the gaps are closed.
 fn Search.has_real_divisors(self, values: [F64], readings: [Reading]) -> Bool {
   var nudged = copy values, closed = copy values
-  for figure in @group.figures { nudged[figure] += trace_nudge * @magnitude(figure) }
+  for figure in @cluster.figures { nudged[figure] += trace_nudge * @magnitude(figure) }
   widest = List.filled_by(readings.size, row => {
-    (formula, reading) = (@formulas[@group.formulas[row]], readings[row])
+    (formula, reading) = (@formulas[@cluster.formulas[row]], readings[row])
 
     // A formula that's steep from dividing by a trace would hold that trace in place.
     if not formula.keeps_divisors(values, nudged)
@@ -294,7 +294,7 @@ fn Search.has_real_divisors(self, values: [F64], readings: [Reading]) -> Bool {
   })
 
   @move_to(edit closed, @linearize(values, widest, :bold).step(dampings[0]))
-  @group.formulas.all(at => @formulas[at].keeps_divisors(values, closed))
+  @cluster.formulas.all(at => @formulas[at].keeps_divisors(values, closed))
 }
 
 // Takes the boldest step that reduces the error, and returns the readings after it.
@@ -311,7 +311,7 @@ fn Search.step(self, edit values: [F64], model: Model, error: F64) -> List<Readi
 const noise = 1e-10
 
 fn Search.move_to(self, edit values: [F64], goals: [F64]) {
-  for at, figure in @group.figures {
+  for at, figure in @cluster.figures {
     is_noise = goals[at].abs() < noise * @magnitude(figure)
     values[figure] = @ranges[figure].nearest(if is_noise { 0.0 } else { goals[at] })
   }
@@ -326,7 +326,7 @@ fn Search.polish(self, edit values: [F64]) {
   @move_to(edit polished, model.step(dampings[0]))
   after = @measure(polished) else return
   if after.all(reading => reading.holds()) and model.error(after) < model.error(before) {
-    for figure in @group.figures { values[figure] = polished[figure] }
+    for figure in @cluster.figures { values[figure] = polished[figure] }
   }
 }
 
@@ -337,7 +337,7 @@ data Model { columns: List<Column>, gaps: List<F64>, weights: List<F64> }
 data Column {
   value: F64,
   unit: F64,                  // the size of a move that counts as 1
-  limits: Range,              // where one step may take the value
+  range: Range,               // where one step may take the value
   slopes: List<(Size, F64)>,  // for each row that it's in
 }
 
@@ -346,23 +346,24 @@ data Column {
 const last_stage = 1e-3
 
 fn Search.column(self, figure: Size, value: F64, stride: Stride) -> Column {
-  var limits = @ranges[figure]
+  var range = @ranges[figure]
   if stride is :careful and value != 0.0 {
     reach = value.abs() / 10.0
-    limits = Range { low: limits.nearest(value - reach), high: limits.nearest(value + reach) }
-    return Column { value, unit: value.abs(), limits, slopes: [] }
+    range = Range { low: range.nearest(value - reach), high: range.nearest(value + reach) }
+    return Column { value, unit: value.abs(), range, slopes: [] }
   }
 
   unit = max(value.abs(), @magnitude(figure))
-  if limits.low == 0.0 and value > last_stage * @magnitude(figure) { limits.low = value / 10.0 }
-  Column { value, unit, limits, slopes: [] }
+  if range.low == 0.0 and value > last_stage * @magnitude(figure) { range.low = value / 10.0 }
+  Column { value, unit, range, slopes: [] }
 }
 
 fn Search.linearize(self, values: [F64], readings: [Reading], stride: Stride) -> Model {
-  var columns = Map.of(@group.figures, figure => (figure, @column(figure, values[figure], stride)))
+  var columns =
+    Map.of(@cluster.figures, figure => (figure, @column(figure, values[figure], stride)))
   var gaps = List<F64>(), weights = List<F64>()
   for row, reading in readings {
-    figures = @formulas[@group.formulas[row]].figures
+    figures = @formulas[@cluster.formulas[row]].figures
     var length = 0.0
     for slot, figure in figures {
       if columns.get(figure) is some(column) {
@@ -391,7 +392,7 @@ fn Model.error(self, readings: [Reading]) -> F64 {
 }
 
 // Returns each column's value after the shortest step that closes the gaps, or comes nearest to
-// that within the limits. This is bounded least squares: a figure that reaches a limit stops there
+// that within the ranges. This is bounded least squares: a figure that reaches an end stops there
 // while the others make up for it, and is let go again if they'd rather have it back.
 fn Model.step(self, damping: F64) -> List<F64> {
   var moved = @columns.map(column => column.value), is_stopped = @columns.map(_ => false)
@@ -400,7 +401,7 @@ fn Model.step(self, damping: F64) -> List<F64> {
   for _ in 0..3 * @columns.size {
     wanted = @wanted(moved, is_stopped, damping)
     shares = List.filled_by(moved.size, at => {
-      if is_stopped[at] { 1.0 } else { @columns[at].limits.share_inside(moved[at], wanted[at]) }
+      if is_stopped[at] { 1.0 } else { @columns[at].range.share_inside(moved[at], wanted[at]) }
     })
 
     share = shares.min_by(each => each) else panic("a model has a column")
@@ -413,12 +414,12 @@ fn Model.step(self, damping: F64) -> List<F64> {
         moved[at] + share * (wanted[at] - moved[at])
       }
 
-      moved[at] = column.limits.nearest(goal)
+      moved[at] = column.range.nearest(goal)
     }
 
     if share < 1.0 { continue }
     pulled_back =
-      List.filled_by(moved.size, at => @columns[at].limits.nearest(wanted[at]) != moved[at])
+      List.filled_by(moved.size, at => @columns[at].range.nearest(wanted[at]) != moved[at])
     is_stopped[pulled_back.find(true) else break] = false
   }
 

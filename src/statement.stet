@@ -66,7 +66,7 @@ fn Statement.as_limit(self, line_number: Int, positions: Map<Text, Size>) -> Lim
 }
 
 fn Statement.looks_like_limit(self, positions: Map<Text, Size>) -> Bool {
-  if @form is :figure { return limit.has_sign(@line) }
+  if @form is :figure { return limit.has_comparison(@line) }
 
   // A "≤" can be part of a name, so what seems to be a label may be the limit.
   limit.resembles(@line, positions) or limit.resembles(@text, positions)
