@@ -11,6 +11,8 @@ part of memory
 // Returns the memory of a save that balanced with other numbers, given the memory of that
 // `outcome`. Its conflicts are over, but what he typed is still held, in case he saves it again.
 pub fn Memory.after_replaced(self, recipe: Recipe, outcome: Memory) -> Memory {
+  claim result.has_figures_of(recipe) and not result.predates_disputes()
+
   saved = @after_save(recipe)
   Memory {
     ..saved,

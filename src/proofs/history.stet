@@ -30,7 +30,15 @@ pub fn repeated_save_ends_alike(take history: History, text: Str) -> Bool {
     not history.latest().after_renames(before).has_figures_of(before)
   }
 
-  prove identical(history.origin_of(before), history.recall(before.version))
+  spec left = history.recall(before.version)
+  prove if outcome.numbers == before.numbers() { outcome.memory.has_figures_of(before) }
+  prove if outcome.numbers == before.numbers() { left.has_figures_of(before) }
+  prove if outcome.numbers != before.numbers() { left.has_figures_of(before) }
+  prove left.has_figures_of(before) and not left.predates_disputes()
+  prove identical(left.after_renames(before), left)
+  prove every figure in before.figures { not left.is_typed(figure) }
+  prove identical(history.edited_version(before), left)
+  prove identical(history.origin_of(before), left)
   spec origin = history.origin_of(before)
   second = history.respond(text)
   prove if outcome.numbers != before.numbers() {
