@@ -210,9 +210,11 @@ pub fn Memory.after_save(self, recipe: Recipe) -> Memory {
   (ages, has_moved_on) = (@ages_after(recipe), @has_moved_on(recipe))
   figures = List.filled_by(recipe.figures.size, at => {
     figure = recipe.figures[at]
+    was = @find(figure)
     is_typed = @is_typed(figure)
-    is_held = is_typed or (not has_moved_on and @stays_held(figure, typed, disputes))
-    settled = @settled_after(figure, is_typed, has_moved_on)
+    was_held = not has_moved_on and figure.number is not none and (was?.is_held else false)
+    is_held = is_typed or (was_held and @stays_held(figure, typed, disputes))
+    settled = @settled_after(figure, was?.settled, is_typed, has_moved_on)
     Known { key: figure.key, seen: figure.written, age: ages[at], is_held, settled }
   })
 
@@ -230,18 +232,20 @@ fn Memory.disputes_after(self, typed: [Figure]) -> List<Dispute> {
 // Typing a figure says that it matters more than the others in its conflict, and than any that's in
 // no conflict. But figures that were typed beside a mistake haven't had their turn yet.
 fn Memory.stays_held(self, figure: Figure, typed: [Figure], unanswered: [Dispute]) -> Bool {
-  was_held = figure.number is not none and (@find(figure)?.is_held else false)
-  was_held
-    and (typed.is_empty()
-      or names(unanswered, figure.key)
-      or (@status is :unreadable and not names(@disputes, figure.key)))
+  typed.is_empty()
+    or names(unanswered, figure.key)
+    or (@status is :unreadable and not names(@disputes, figure.key))
 }
 
 fn names(disputes: [Dispute], key: Str) -> Bool { disputes.any(dispute => dispute.keys.has(key)) }
 
-fn Memory.settled_after(self, figure: Figure, is_typed: Bool, has_moved_on: Bool) -> Settled? {
-  settled = @find(figure)?.settled
-
+fn Memory.settled_after(
+  self,
+  figure: Figure,
+  settled: Settled?,
+  is_typed: Bool,
+  has_moved_on: Bool,
+) -> Settled? {
   // A zero that he types never grows back, even if it's the one that the watcher last wrote.
   if is_typed {
     return settled.map(last => Settled { ..last, before_zero: none })
