@@ -139,6 +139,5 @@ proof fn old_text_is_revised_alike(before: Recipe, known: Memory) {
   if revision.revise(before, known) returns first
       and known.after_replaced(before, first.memory) returns left {
     memory.second_save_adds_nothing(known, before, left, before)
-    if first.numbers != before.numbers() { prove left.has_figures_of(before) }
   }
 }
