@@ -192,8 +192,8 @@ pub fn solve(recipe: Recipe, known: [Known], amounts: [Amount], earlier: [Disput
     .sorted_by(at => (not recipe.figures[at].is_locked, not known[at].is_held, known[at].age))
 
   values = together.balance(formulas, groups, alone, amounts, keep_order) else {
-    standing = earlier.map(dispute => conflict_of(recipe, dispute))
-    conflicts = choice.conflicts(formulas, together.tie(groups, alone, amounts), standing)
+    disputed = earlier.map(dispute => conflict_of(recipe, dispute))
+    conflicts = choice.conflicts(formulas, together.tie(groups, alone, amounts), disputed)
     fail Unsolved {
       notes: conflicts.map(conflict => notes.on_conflict(recipe, conflict)),
       disputes: conflicts.map(conflict => dispute_of(recipe, conflict)),
